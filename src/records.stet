@@ -1,0 +1,93 @@
+// The lines of a records file, as they were written.
+import time { Date }
+import unicode
+import ./sheet { BadRow, Row }
+
+// The text on an ear tag, in capitals.
+pub type Tag = Text
+
+pub table Sex | letter: Str | parent_role: Str {
+  male        | "M"         | "sire"
+  female      | "F"         | "dam"
+}
+
+// How a cow was bred. `ai` is artificial insemination.
+pub type Service = natural | ai | not_stated
+
+// A bought animal has no parent tags, because any that came with it belong to another herd.
+pub type Origin = purchase | birth(Birth)
+pub data Birth { sire: Tag?, dam: Tag?, service: Service }
+
+// A birth or purchase line. Each is one animal.
+pub data Animal { line: Int, date: Date, tag: Tag, sex: Sex, origin: Origin }
+
+// A line on which an animal stops wearing a tag. With no new tag, it has left the herd.
+pub data Change { line: Int, date: Date, tag: Tag, sex: Sex?, new_tag: Tag? }
+
+pub data Records { animals: List<Animal> = [], changes: List<Change> = [] }
+
+// Any bad line fails the whole file. Skipping it could hide one of the animals that wore a tag,
+// and so make another look certain.
+pub fn parse(text: Str) -> Records {
+  var records = Records {}
+  sheet.each_row(text, ["date", "event", "tag", "sex", "sire", "dam"], row => records.add(row))
+  records
+}
+
+type Event = birth | purchase | retag | sale | death
+
+fn Records.add(edit self, row: Row) {
+  event = Event.from_name(row.required_cell("event").lower_ascii())
+    else fail row.bad_cell("event", "birth, purchase, retag, sale or death")
+  if event != :retag and row.cell("new_tag") is not none {
+    fail BadRow { message: "only a retag line can have a new_tag" }
+  }
+
+  match event {
+    :birth => @animals.push(read_animal(row, :birth(read_birth(row))))
+    :purchase => @animals.push(read_animal(row, :purchase))
+    :retag => @changes.push(read_change(row, required_tag(row, "new_tag")))
+    :sale | :death => @changes.push(read_change(row, none))
+  }
+}
+
+fn read_animal(row: Row, take origin: Origin) -> Animal {
+  sex = read_sex(row) else fail BadRow { message: "sex is missing" }
+  Animal { line: row.line, date: read_date(row), tag: required_tag(row, "tag"), sex, origin }
+}
+
+fn read_birth(row: Row) -> Birth {
+  Birth { sire: read_tag(row, "sire"), dam: read_tag(row, "dam"), service: read_service(row) }
+}
+
+fn read_change(row: Row, take new_tag: Tag?) -> Change {
+  sex = read_sex(row)
+  Change { line: row.line, date: read_date(row), tag: required_tag(row, "tag"), sex, new_tag }
+}
+
+fn read_date(row: Row) -> Date {
+  Date.parse(row.required_cell("date")) else fail row.bad_cell("date", "a real day as YYYY-MM-DD")
+}
+
+pub fn read_tag(row: Row, column: Str) -> Tag? { unicode.upper(try row.cell(column)) }
+
+fn required_tag(row: Row, column: Str) -> Tag {
+  read_tag(row, column) else fail BadRow { message: "{column} is missing" }
+}
+
+fn read_sex(row: Row) -> Sex? {
+  match (try row.cell("sex")).lower_ascii() {
+    "m" | "male" => :male
+    "f" | "female" => :female
+    else => fail row.bad_cell("sex", "M or F")
+  }
+}
+
+pub fn read_service(row: Row) -> Service {
+  word = row.cell("service") else return :not_stated
+  match word.lower_ascii() {
+    "natural" => :natural
+    "ai" => :ai
+    else => fail row.bad_cell("service", "natural, ai or blank")
+  }
+}

@@ -1,0 +1,43 @@
+const header = "date,event,tag,sex,sire,dam,service,new_tag\n"
+
+fn fault_in(line: Str) -> Text {
+  _ = parse(header + line) catch bad { return bad.remarks[0].message }
+  ""
+}
+
+test "each kind of line is read" {
+  date = Date { year: 1990, month: 3, day: 1 }
+  records = parse(
+    header + """
+      1990-03-01,Birth,a7,f,b1,007,AI
+      1990-03-01,purchase,8,Male,1,2
+      1990-03-01,retag,8,,,,,y9
+      1990-03-01,sale,Y9,M
+      1990-03-01,death,A7
+      """
+  )
+  birth = Birth { sire: "B1", dam: "007", service: :ai }
+  expect records.animals == [
+    Animal { line: 2, date, tag: "A7", sex: :female, origin: :birth(birth) },
+    Animal { line: 3, date, tag: "8", sex: :male, origin: :purchase },
+  ]
+  expect records.changes == [
+    Change { line: 4, date, tag: "8", sex: none, new_tag: "Y9" },
+    Change { line: 5, date, tag: "Y9", sex: :male, new_tag: none },
+    Change { line: 6, date, tag: "A7", sex: none, new_tag: none },
+  ]
+}
+
+test "a line that can't be understood is refused" {
+  expect fault_in("1990-02-30,birth,7,F")
+    == `date should be a real day as YYYY-MM-DD, not "1990-02-30"`
+  expect fault_in("1990-03-01,weaning,7")
+    == `event should be birth, purchase, retag, sale or death, not "weaning"`
+  expect fault_in("1990-03-01,birth,,F") == "tag is missing"
+  expect fault_in("1990-03-01,purchase,7") == "sex is missing"
+  expect fault_in("1990-03-01,sale,7,X") == `sex should be M or F, not "X"`
+  expect fault_in("1990-03-01,birth,7,F,1,2,et")
+    == `service should be natural, ai or blank, not "et"`
+  expect fault_in("1990-03-01,retag,7") == "new_tag is missing"
+  expect fault_in("1990-03-01,sale,7,,,,,8") == "only a retag line can have a new_tag"
+}

@@ -1,0 +1,80 @@
+// Reads a CSV file that people keep by hand, and reports all of its bad lines at once.
+import csv
+import unicode
+
+// Something to tell the user about a line of their file.
+pub data Remark { line: Int, message: Text }
+
+pub data BadRow { message: Text }
+pub data BadSheet { remarks: List<Remark> }
+
+pub type Row { pub readonly line: Int, columns: [Text], cells: [Text] }
+
+// The cell without the spaces around it, or none if it's blank or missing.
+pub fn Row.cell(self, column: Str) -> Str? {
+  position = try @columns.find_where(name => name == column)
+  cell = unicode.trim(try @cells.get(position))
+  if cell.is_empty() { none } else { cell }
+}
+
+pub fn Row.required_cell(self, column: Str) -> Str {
+  @cell(column) else fail BadRow { message: "{column} is missing" }
+}
+
+pub fn Row.bad_cell(self, column: Str, expected: Str) -> BadRow {
+  BadRow { message: "{column} should be {expected}, not \"{@cell(column) else ""}\"" }
+}
+
+// Calls `handle` with each row below the header, and then fails if any of them was bad.
+pub fn each_row(text: Str, required_columns: [Str], handle: fn(Row) fails BadRow) {
+  var reader = csv.reader(text, ','), remarks = List<Remark>()
+  {
+    columns = read_header(edit reader, required_columns)
+    while next_filled_row(edit reader) {
+      {
+        check_width(reader.row, columns.size)
+        handle(Row { line: reader.line, columns, cells: reader.row })
+      } catch bad {
+        remarks.push(Remark { line: reader.line, message: bad.message })
+      }
+    }
+  } catch csv.ParseError(broken) {
+    remarks.push(Remark { line: broken.line, message: "{broken.kind.message()}" })
+  }
+
+  if not remarks.is_empty() { fail BadSheet { remarks } }
+}
+
+fn next_filled_row(edit reader: csv.Reader) -> Bool {
+  while reader.next() {
+    if reader.row.any(cell => not cell.is_blank()) { return true }
+  }
+
+  false
+}
+
+fn read_header(edit reader: csv.Reader, required_columns: [Str]) -> List<Text> {
+  if not next_filled_row(edit reader) { fail bad_header(1, "is missing") }
+  columns = reader.row.map(name => unicode.name_key(name))
+  missing = required_columns.filter(wanted => not columns.any(name => name == wanted))
+  if not missing.is_empty() { fail bad_header(reader.line, "lacks {missing.join(", ")}") }
+
+  var seen = Set<Text>()
+  for name in columns {
+    if not name.is_empty() and not seen.add(name) {
+      fail bad_header(reader.line, "has {name} twice")
+    }
+  }
+
+  columns
+}
+
+fn bad_header(line: Int, fault: Str) -> BadSheet {
+  BadSheet { remarks: [Remark { line, message: "the header {fault}" }] }
+}
+
+fn check_width(cells: [Text], width: Size) {
+  if cells.size > width and cells[width..].any(cell => not cell.is_blank()) {
+    fail BadRow { message: "there are more cells than the header has" }
+  }
+}
