@@ -3,6 +3,11 @@
 // An animal's position in the pedigree, from 0.
 pub type Id = Size
 
+// The number that users see. They start at 1, because a pedigree file has 0 for an unknown parent.
+pub fn number(animal: Id?) -> Int {
+  if animal is some(id) { id + 1 } else { 0 }
+}
+
 // An unknown parent is none, so it has no Id that two animals could share.
 pub data Parents { sire: Id? = none, dam: Id? = none }
 

@@ -1,0 +1,164 @@
+// Works out who may have worn each tag, and when. Where the records leave that open, every
+// possibility is kept, so that nothing later rests on a guess.
+import ./pedigree { Id }
+import ./records { Animal, Change, Sex, Tag }
+import ./sheet { Remark }
+
+// A day number, as `Date.day_number` gives.
+pub type Day = Int
+
+// An animal with no line for its leaving is taken to be gone after 25 years in the herd.
+const longest_stay_days = 9131
+
+// A stranger was retagged or left the herd, but has no birth or purchase line. It isn't in the
+// pedigree, but a parent tag could still mean it.
+pub type Wearer = recorded(Id) | stranger(line: Int, day: Day, sex: Sex?)
+
+// A stretch of days, with both ends included, in which an animal may have worn a tag in the herd.
+pub data Wearing {
+  wearer: Wearer,
+  line: Int,  // The line that shows it wearing the tag.
+  from: Day,
+  until: Day,
+  is_ended: Bool = false,  // Until a line ends it, `until` is only the latest day possible.
+}
+
+pub fn Wearer.may_be(self, sex: Sex, animals: [Animal]) -> Bool {
+  match self {
+    :recorded(id) => animals[id].sex == sex
+    :stranger(_, _, stated) => stated is none or stated == sex
+  }
+}
+
+pub fn Wearer.describe(self, animals: [Animal]) -> Text {
+  match self {
+    :recorded(id) => "animal {pedigree.number(id)} (line {animals[id].line})"
+    :stranger(line, _, _) => "an unrecorded animal (line {line})"
+  }
+}
+
+fn Wearer.last_possible_day(self, animals: [Animal]) -> Day {
+  longest_stay_days + match self {
+    :recorded(id) => animals[id].date.day_number()
+    :stranger(_, day, _) => day
+  }
+}
+
+const most_named = 5
+
+// As in "animal 1 (line 2) or animal 7 (line 12)". A long list keeps only its last few.
+pub fn describe_choice(wearers: [Wearer], animals: [Animal]) -> Text {
+  named = wearers.last_items(most_named).map(wearer => wearer.describe(animals)).join(" or ")
+  if wearers.size > most_named { "{named} or {wearers.size - most_named} more" } else { named }
+}
+
+pub type Register {
+  by_tag: Map<Tag, List<Wearing>> = Map(),
+  tags_worn: Map<Wearer, Set<Tag>> = Map(),
+  retagged: Map<Wearer, Tag> = Map(),
+  pub readonly warnings: List<Remark> = [],
+}
+
+// An animal's Id is its position in `animals`.
+pub fn Register.new(animals: [Animal], changes: [Change]) -> Register {
+  var register = Register {}
+  for id, animal in animals {
+    register.put_on(animal.tag, :recorded(id), animal.line, animal.date.day_number(), animals)
+  }
+
+  // Retagging comes first, since an animal can be retagged and then sold on one day.
+  for change in changes.sorted_by(it => (it.date, it.new_tag is none)) {
+    register.apply(change, animals)
+  }
+
+  for tag, wearings in register.by_tag { register.warnings.append(clashes(tag, wearings, animals)) }
+  register
+}
+
+pub fn Register.wearings(self, tag: Str) -> [Wearing] { @by_tag.get(tag) else [] }
+
+// The last tag that a retag line certainly gave this animal.
+pub fn Register.latest_new_tag(self, id: Id) -> Tag? { @retagged.get(:recorded(id)) }
+
+fn Register.apply(edit self, change: Change, animals: [Animal]) {
+  day = change.date.day_number()
+  var wearers = @wearers_meant_by(change, animals)
+  if wearers.is_empty() { wearers.push(@add_stranger(change, animals)) }
+
+  if wearers is [wearer] {
+    @take_off_tags(wearer, day)
+    if change.new_tag is some(new_tag) { @retagged[wearer] = new_tag }
+  } else {
+    choice = describe_choice(wearers, animals)
+    @warn(change, "could mean {choice}, so any of them may still be wearing it")
+  }
+
+  if change.new_tag is some(new_tag) {
+    for wearer in wearers { @put_on(new_tag, wearer, change.line, day, animals) }
+  }
+}
+
+fn Register.wearers_meant_by(self, change: Change, animals: [Animal]) -> List<Wearer> {
+  day = change.date.day_number()
+  current = @wearings(change.tag).filter(it => {
+    has_right_sex = if change.sex is some(sex) { it.wearer.may_be(sex, animals) } else { true }
+    has_right_sex and not it.is_ended and it.from <= day <= it.until
+  })
+
+  // When a tag passes to another animal within a day, the line is about the one that gave it up.
+  overnight = current.filter(it => it.from < day)
+  (if overnight.is_empty() { current } else { overnight }).map(it => it.wearer)
+}
+
+// The stranger may have had the tag ever since it was last free.
+fn Register.add_stranger(edit self, change: Change, animals: [Animal]) -> Wearer {
+  day = change.date.day_number()
+  var from = day - longest_stay_days
+  for earlier in @wearings(change.tag) {
+    if earlier.is_ended { from = max(from, earlier.until) }
+  }
+
+  stranger = Wearer.stranger(change.line, day, change.sex)
+  @put_on(change.tag, stranger, change.line, from, animals)
+  @warn(change, "fits no animal in the herd on {change.date}")
+  stranger
+}
+
+fn Register.put_on(edit self, tag: Str, wearer: Wearer, line: Int, from: Day, animals: [Animal]) {
+  if @tags_worn.get_or_insert(wearer, Set()).add(tag) {
+    until = wearer.last_possible_day(animals)
+    @by_tag.get_or_insert(tag, []).push(Wearing { wearer, line, from, until })
+  }
+}
+
+// An animal can have several possible tags, after a retag line that may have been about it.
+fn Register.take_off_tags(edit self, wearer: Wearer, day: Day) {
+  worn = @tags_worn.swap_remove(wearer) else panic("the wearer was found by its tag")
+  for tag in worn {
+    edit wearings = @by_tag.get(tag) else panic("put_on fills both maps")
+    edit wearing =
+      wearings.last_where(it => it.wearer == wearer) else panic("put_on fills both maps")
+    (wearing.until, wearing.is_ended) = (day, true)
+  }
+}
+
+fn Register.warn(edit self, change: Change, fault: Str) {
+  @warnings.push(Remark { line: change.line, message: "tag {change.tag} {fault}" })
+}
+
+// Warns where two animals of one sex wear a tag together, which usually means a line is missing.
+fn clashes(tag: Str, wearings: [Wearing], animals: [Animal]) -> List<Remark> {
+  in_order = wearings.sorted_by(it => it.from)
+  var warnings = List<Remark>()
+  for at, later in in_order {
+    rival = in_order[..at].last_where(it => {
+      later.from < min(it.until, later.until)
+        and Sex.all.any(sex => it.wearer.may_be(sex, animals) and later.wearer.may_be(sex, animals))
+    }) else continue
+
+    message = "tag {tag} may still be worn by {rival.wearer.describe(animals)}"
+    warnings.push(Remark { line: later.line, message })
+  }
+
+  warnings
+}

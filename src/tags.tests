@@ -1,0 +1,84 @@
+import time { Date }
+
+fn register_of(lines: [Str]) -> Register {
+  parsed = records.parse("date,event,tag,sex,new_tag,sire,dam\n" + lines.join("\n"))
+  Register(parsed.animals, parsed.changes)
+}
+
+// The numbers of the animals that may wear the tag on that day, with 0 for a stranger.
+fn Register.on(self, date: Str, tag: Str) -> List<Int> {
+  day = (Date.parse(date) else panic("a test gives real dates")).day_number()
+  @wearings(tag)
+    .filter(it => it.from <= day <= it.until)
+    .map(it => if it.wearer is :recorded(id) { id + 1 } else { 0 })
+    .sorted()
+}
+
+fn Register.messages(self) -> List<Text> { @warnings.map(it => "{it.line}: {it.message}") }
+
+test "a tag can be reused on the day of a sale" {
+  register = register_of(["1990-01-01,birth,7,F", "1995-01-01,birth,7,F", "1995-01-01,sale,7"])
+  expect register.on("1994-12-31", "7") == [1]
+  expect register.on("1995-01-01", "7") == [1, 2]
+  expect register.on("1995-01-02", "7") == [2]
+  expect register.messages() == []
+}
+
+test "a calf can be born, retagged and sold on one day, in any order of lines" {
+  register = register_of(["1990-01-01,sale,8", "1990-01-01,retag,7,,8", "1990-01-01,birth,7,F"])
+  expect register.on("1990-01-01", "8") == [1]
+  expect register.on("1990-01-02", each("7", "8")) == []
+  expect register.messages() == []
+}
+
+test "two animals can swap tags" {
+  register = register_of([
+    "1990-01-01,birth,1,F",
+    "1990-01-01,birth,2,F",
+    "1991-01-01,retag,1,,2",
+    "1991-01-01,retag,2,,1",
+  ])
+  expect register.on("1991-01-02", "1") == [2] and register.on("1991-01-02", "2") == [1]
+  expect register.latest_new_tag(0) == "2"
+  expect register.messages() == []
+}
+
+test "sex says which animal was sold" {
+  register = register_of(["1990-01-01,birth,7,F", "1990-01-01,birth,7,M", "1991-01-01,sale,7,M"])
+  expect register.on("1991-01-02", "7") == [1]
+  expect register.messages() == []
+}
+
+test "a sale that could mean two animals removes neither" {
+  register = register_of(["1990-01-01,birth,7,F", "1992-01-01,birth,7,F", "1995-01-01,sale,7"])
+  expect register.on("1996-01-01", "7") == [1, 2]
+  expect register.messages() == [
+    "4: tag 7 could mean animal 1 (line 2) or animal 2 (line 3), "
+      + "so any of them may still be wearing it",
+    "3: tag 7 may still be worn by animal 1 (line 2)",
+  ]
+}
+
+test "after a retagging that could mean two animals, each may wear either tag until it leaves" {
+  register = register_of([
+    "1990-01-01,birth,7,F",
+    "1990-01-01,birth,7,M",
+    "1991-01-01,retag,7,,8",
+    "1993-01-01,sale,8,F",
+  ])
+  tag = each("7", "8")
+  expect register.on("1992-01-01", tag) == [1, 2] and register.on("1993-01-02", tag) == [2]
+  expect register.latest_new_tag(1) is none
+}
+
+test "a line about no known animal reveals a stranger" {
+  register = register_of(["1990-01-01,birth,7,F", "1991-01-01,sale,7", "1995-01-01,retag,7,,8"])
+  expect register.on("1990-12-31", "7") == [1] and register.on("1991-01-02", "7") == [0]
+  expect register.on("1996-01-01", "7") == [] and register.on("1996-01-01", "8") == [0]
+  expect register.messages() == ["4: tag 7 fits no animal in the herd on 1995-01-01"]
+}
+
+test "an animal that never leaves is gone after 25 years" {
+  register = register_of(["1990-01-01,birth,7,F"])
+  expect register.on("2015-01-01", "7") == [1] and register.on("2015-01-02", "7") == []
+}
