@@ -1,0 +1,154 @@
+// Decides which animal each parent tag meant.
+import ./pedigree { Id, Parents, Pedigree }
+import ./records { Animal, Records, Service }
+import ./tags { Day, Register, Wearer, Wearing }
+
+part herd_rules
+
+// These are generous on purpose. A wide limit can only leave a parent unknown, while a narrow one
+// could rule out the true parent and leave a wrong one looking certain.
+const shortest_gestation_days = 240
+const longest_gestation_days = 320
+const youngest_calving_days = 420
+const youngest_service_days = 270
+
+// An animal's Id is its position in `animals`.
+pub type Herd { pub readonly animals: List<Animal>, pub readonly register: Register }
+  claim every later in 0..@animals.size {
+    every earlier in 0..later {
+      arrival_rank(@animals[earlier]) <= arrival_rank(@animals[later])
+    }
+  }
+
+// A day's purchases come before its births, since a cow can calve on the day she arrives.
+fn arrival_rank(animal: Animal) -> Int {
+  2 * animal.date.day_number() + if animal.origin is :purchase { 0 } else { 1 }
+}
+
+pub fn Herd.new(lines: Records) -> Herd {
+  claim is_permutation(result.animals, lines.animals)
+
+  animals = lines.animals.sorted_by(animal => arrival_rank(animal))
+  Herd { animals, register: Register(animals, lines.changes) }
+}
+
+// What a tag turned out to mean.
+pub type Verdict =
+  | known(Id)
+  | not_given
+  | nobody
+  | uncertain(List<Wearer>)  // Several animals fit, or a stranger does.
+  | conceived_elsewhere
+
+pub fn Verdict.id(self) -> Id? {
+  if self is :known(id) { id } else { none }
+}
+
+// `candidates` are the wearings that fit. An animal that had the tag twice can be in two of them.
+pub fn verdict_on(candidates: [Wearing]) -> Verdict {
+  claim every id: Id {
+    (result.id() == id)
+      == (candidates.size > 0 and candidates.all(it => it.wearer == :recorded(id)))
+  }
+
+  first = candidates.first() else return :nobody
+  if first.wearer is :recorded(id) and candidates.all(it => it.wearer == first.wearer) {
+    return :known(id)
+  }
+
+  :uncertain(Set.of(candidates.map(it => it.wearer)).keys())
+}
+
+// A bought animal's age isn't recorded, so it counts as grown from the day it arrives.
+fn Herd.has_reached_age(self, wearer: Wearer, age_days: Int, day: Day) -> Bool {
+  :recorded(id) = wearer else return true
+  animal = @animals[id]
+  day >= animal.date.day_number() + if animal.origin is :purchase { 0 } else { age_days }
+}
+
+fn Herd.could_be_dam(self, wearing: Wearing, born: Day) -> Bool {
+  claim result == @fits_dam(wearing, born)
+
+  wearing.wearer.may_be(:female, @animals)
+    and wearing.from <= born <= wearing.until
+    and @has_reached_age(wearing.wearer, youngest_calving_days, born)
+}
+
+// Whether this is a bull who could have served, or given semen, while he wore the tag.
+pub fn Herd.is_grown_bull(self, wearing: Wearing) -> Bool {
+  wearing.wearer.may_be(:male, @animals)
+    and @has_reached_age(wearing.wearer, youngest_service_days, wearing.until)
+}
+
+// A bull who was retagged during the pregnancy may be written down by either tag.
+fn Herd.could_be_sire(self, wearing: Wearing, born: Day, service: Service) -> Bool {
+  claim result == @fits_sire(wearing, born, service)
+
+  @is_grown_bull(wearing)
+    and @has_reached_age(wearing.wearer, youngest_service_days, born - shortest_gestation_days)
+    and wearing.from <= born
+    and (service != :natural or wearing.until >= born - longest_gestation_days)
+}
+
+fn Herd.possible_dams(self, calf: Animal) -> List<Wearing> {
+  :birth(birth) = calf.origin else return []
+  tag = birth.dam else return []
+  @register.wearings(tag).filter(it => @could_be_dam(it, calf.date.day_number()))
+}
+
+// If the dam was bought in calf, the sire's tag is the seller's, whoever wears that number here.
+fn Herd.may_be_conceived_elsewhere(self, calf: Animal) -> Bool {
+  latest_conception = calf.date.day_number() - shortest_gestation_days
+  @possible_dams(calf).any(it => {
+    it.wearer is :recorded(dam) and @animals[dam].date.day_number() > latest_conception
+  })
+}
+
+pub fn Herd.dam_of(self, calf: Animal) -> Verdict {
+  claim every id: Id { (result.id() == id) == @is_only_possible_dam(id, calf) }
+
+  if calf.origin is :birth(birth) and birth.dam is not none {
+    verdict_on(@possible_dams(calf))
+  } else {
+    :not_given
+  }
+}
+
+pub fn Herd.sire_of(self, calf: Animal) -> Verdict {
+  claim every id: Id {
+    (result.id() == id)
+      == (@is_only_possible_sire(id, calf) and not @may_be_conceived_elsewhere(calf))
+  }
+
+  :birth(birth) = calf.origin else return :not_given
+  tag = birth.sire else return :not_given
+  if @may_be_conceived_elsewhere(calf) { return :conceived_elsewhere }
+  born = calf.date.day_number()
+  verdict_on(@register.wearings(tag).filter(it => @could_be_sire(it, born, birth.service)))
+}
+
+fn Herd.parents_of(self, id: Id) -> Parents {
+  require id < @animals.size
+  claim result.come_before(id)
+  claim @are_plausible_parents(result, @animals[id])
+
+  Parents { sire: @sire_of(@animals[id]).id(), dam: @dam_of(@animals[id]).id() }
+}
+
+pub fn Herd.pedigree(self) -> Pedigree {
+  claim result.parents.size == @animals.size
+  claim every id, pair in result.parents {
+    pair.sire == @sire_of(@animals[id]).id() and pair.dam == @dam_of(@animals[id]).id()
+  }
+
+  claim every id, pair in result.parents { @are_plausible_parents(pair, @animals[id]) }
+
+  var built = Pedigree()
+  for id in 0..@animals.size {
+    invariant built.parents.size == id
+
+    built.add(@parents_of(id))
+  }
+
+  built
+}

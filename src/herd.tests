@@ -1,0 +1,109 @@
+// The lines that hold the sire and dam of the calf tagged 1, counted from 1, with 0 for unknown.
+fn parents_in(lines: [Str]) -> (Int, Int) {
+  herd = Herd(records.parse("date,event,tag,sex,sire,dam,service,new_tag\n" + lines.join("\n")))
+  calf = herd.animals.find_where(it => it.tag == "1") else panic("each test has that calf")
+  pair = herd.pedigree().parents[calf]
+  (herd.position(pair.sire), herd.position(pair.dam))
+}
+
+fn Herd.position(self, parent: Id?) -> Int {
+  if parent is some(id) { @animals[id].line - 1 } else { 0 }
+}
+
+test "sex tells apart a bull and a cow with one tag, wherever their lines are" {
+  expect parents_in([
+    "1992-01-01,birth,1,F,7,7", "1990-01-01,purchase,7,F", "1990-01-01,purchase,7,M",
+  ]) == (3, 2)
+}
+
+test "the dam is the cow who wore the tag on the day of the birth" {
+  (born, dam) = each(
+    ("1989-12-31", 0),
+    ("1990-01-01", 2),
+    ("1995-01-01", 2),
+    ("1995-01-02", 0),
+    ("1996-01-01", 4),
+  )
+  expect parents_in([
+    "{born},birth,1,F,,7",
+    "1990-01-01,purchase,7,F",
+    "1995-01-01,sale,7",
+    "1996-01-01,purchase,7,F",
+  ]) == (0, dam)
+}
+
+test "a heifer with her dam's tag makes it ambiguous once she's 420 days old" {
+  (born, dam) = each(("1992-02-24", 1), ("1992-02-25", 0))
+  expect parents_in(["1990-01-01,purchase,7,F", "1991-01-01,birth,7,F,,7", "{born},birth,1,F,,7"])
+    == (0, dam)
+}
+
+test "a bull who is long gone can be the sire, unless the service was natural" {
+  (born, service, sire) = each(
+    ("2025-01-01", "", 1),
+    ("2025-01-01", "ai", 1),
+    ("1971-11-17", "natural", 1),
+    ("1971-11-18", "natural", 0),
+  )
+  expect parents_in([
+    "1970-01-01,purchase,7,M",
+    "1971-01-01,sale,7",
+    "{born},birth,1,F,7,,{service}",
+  ]) == (sire, 0)
+}
+
+test "stored semen makes a reused bull's tag ambiguous" {
+  (service, sire) = each(("", 0), ("ai", 0), ("natural", 3))
+  expect parents_in([
+    "1970-01-01,purchase,7,M",
+    "1975-01-01,sale,7",
+    "1990-01-01,purchase,7,M",
+    "1992-01-01,birth,1,F,7,,{service}",
+  ]) == (sire, 0)
+}
+
+test "a bull calf who left before he was 270 days old left no semen" {
+  (sold, sire) = each(("1970-09-27", 3), ("1970-09-28", 0))
+  expect parents_in([
+    "1970-01-01,birth,7,M",
+    "{sold},sale,7",
+    "1990-01-01,purchase,7,M",
+    "1992-01-01,birth,1,F,7",
+  ]) == (sire, 0)
+}
+
+test "a sire was grown and in the herd at least 240 days before the birth" {
+  bull = each("1990-01-01,birth,7,M", "1990-09-28,purchase,7,M")
+  expect parents_in([bull, "1991-05-25,birth,1,F,7"]) == (0, 0)
+  expect parents_in([bull, "1991-05-26,birth,1,F,7"]) == (1, 0)
+}
+
+test "a sire may go by any tag that he had worn by the birth" {
+  (tag, sire) = each(("7", 1), ("8", 1), ("9", 0))
+  expect parents_in([
+    "1990-01-01,purchase,7,M",
+    "1991-01-01,retag,7,,,,,7",
+    "1992-01-01,retag,7,,,,,8",
+    "1992-01-02,retag,8,,,,,9",
+    "1992-01-01,birth,1,F,{tag},,{each("", "natural")}",
+  ]) == (sire, 0)
+}
+
+test "the sire of a calf whose dam was bought in calf isn't looked for in this herd" {
+  (bought, sire) = each(("1991-05-06", 1), ("1991-05-07", 0))
+  expect parents_in([
+    "1990-01-01,purchase,7,M",
+    "{bought},purchase,8,F",
+    "1992-01-01,birth,1,F,7,8",
+  ]) == (sire, 2)
+}
+
+test "the calves of an unrecorded bull don't go to an earlier bull with his tag" {
+  (sex, sire) = each(("", 0), ("M", 0), ("F", 1))
+  expect parents_in([
+    "1970-01-01,purchase,7,M",
+    "1975-01-01,sale,7",
+    "1982-01-01,birth,1,F,7",
+    "1985-01-01,sale,7,{sex}",
+  ]) == (sire, 0)
+}

@@ -1,0 +1,57 @@
+// The rules for parents, as herd's claims state them. They repeat the code's numbers on purpose,
+// so that a slip in one place fails the proof.
+part of herd
+
+spec fn Herd.fits_dam(self, wearing: Wearing, born: Day) -> Bool {
+  if not wearing.from <= born <= wearing.until { return false }
+  match wearing.wearer {
+    :stranger(_, _, sex) => sex != :male
+    :recorded(id) =>
+      @animals.get(id) is some(cow) and cow.sex == :female and grown_on(cow, 420) <= born
+  }
+}
+
+spec fn Herd.fits_sire(self, wearing: Wearing, born: Day, service: Service) -> Bool {
+  if wearing.from > born or (service == :natural and wearing.until < born - 320) { return false }
+  match wearing.wearer {
+    :stranger(_, _, sex) => sex != :female
+    :recorded(id) => @animals.get(id) is some(bull)
+      and bull.sex == :male
+      and grown_on(bull, 270) <= min(wearing.until, born - 240)
+  }
+}
+
+spec fn grown_on(animal: Animal, age_days: Int) -> Day {
+  animal.date.day_number() + if animal.origin is :birth(_) { age_days } else { 0 }
+}
+
+spec fn Herd.is_only_possible_dam(self, id: Id, calf: Animal) -> Bool {
+  :birth(birth) = calf.origin else return false
+  tag = birth.dam else return false
+  (wearings, born) = (@register.wearings(tag), calf.date.day_number())
+  wearings.any(it => @fits_dam(it, born)) and every it in wearings {
+    if @fits_dam(it, born) { it.wearer == :recorded(id) }
+  }
+}
+
+spec fn Herd.is_only_possible_sire(self, id: Id, calf: Animal) -> Bool {
+  :birth(birth) = calf.origin else return false
+  tag = birth.sire else return false
+  (wearings, born) = (@register.wearings(tag), calf.date.day_number())
+  wearings.any(it => @fits_sire(it, born, birth.service)) and every it in wearings {
+    if @fits_sire(it, born, birth.service) { it.wearer == :recorded(id) }
+  }
+}
+
+// Whatever the tags say, a sire is male and a dam is female, and a parent that was born in the
+// herd is more than a year older than its calf.
+spec fn Herd.are_plausible_parents(self, pair: Parents, calf: Animal) -> Bool {
+  @is_plausible_parent(pair.sire, :male, calf) and @is_plausible_parent(pair.dam, :female, calf)
+}
+
+spec fn Herd.is_plausible_parent(self, id: Id?, sex: records.Sex, calf: Animal) -> Bool {
+  known = id else return true
+  parent = @animals.get(known) else return false
+  parent.sex == sex
+    and (parent.origin is :purchase or parent.date.day_number() + 366 < calf.date.day_number())
+}
