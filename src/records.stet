@@ -69,7 +69,14 @@ fn read_date(row: Row) -> Date {
   Date.parse(row.required_cell("date")) else fail row.bad_cell("date", "a real day as YYYY-MM-DD")
 }
 
-pub fn read_tag(row: Row, column: Str) -> Tag? { unicode.upper(try row.cell(column)) }
+pub fn read_tag(row: Row, column: Str) -> Tag? {
+  tag = try row.cell(column)
+  if tag.chars.any(c => c == '\n' or c.is_unsafe_to_print()) {
+    fail BadRow { message: "{column} has a control character in it" }
+  }
+
+  unicode.upper(tag)
+}
 
 fn required_tag(row: Row, column: Str) -> Tag {
   read_tag(row, column) else fail BadRow { message: "{column} is missing" }

@@ -34,6 +34,7 @@ test "a line that can't be understood is refused" {
   expect fault_in("1990-03-01,weaning,7")
     == `event should be birth, purchase, retag, sale or death, not "weaning"`
   expect fault_in("1990-03-01,birth,,F") == "tag is missing"
+  expect fault_in("1990-03-01,birth,7\u{1b},F") == "tag has a control character in it"
   expect fault_in("1990-03-01,purchase,7") == "sex is missing"
   expect fault_in("1990-03-01,sale,7,X") == `sex should be M or F, not "X"`
   expect fault_in("1990-03-01,birth,7,F,1,2,et")

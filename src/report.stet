@@ -1,0 +1,56 @@
+// Turns results into the CSV and the warnings that the user reads.
+import csv
+import ./herd { Herd, Verdict }
+import ./pedigree { number }
+import ./records { Animal, Sex }
+import ./sheet { Remark }
+import ./tags
+
+pub data Report { csv: Text, warnings: List<Remark> }
+
+pub fn of_pedigree(herd: Herd) -> Report {
+  var writer = csv.Writer.for_people(',', line_ending: :lf), warnings = copy herd.register.warnings
+  writer.write_row([
+    "id", "sire_id", "dam_id", "sex", "first_tag", "last_tag", "origin", "date", "line", "note",
+  ])
+  for id, parents in herd.pedigree().parents {
+    animal = herd.animals[id]
+    notes = notes_on_parents(herd, animal)
+    warnings.append(notes.map(message => Remark { line: animal.line, message }))
+    writer.write_row([
+      "{number(id)}",
+      "{number(parents.sire)}",
+      "{number(parents.dam)}",
+      animal.sex.letter,
+      animal.tag,
+      herd.register.latest_new_tag(id) else animal.tag,
+      if animal.origin is :purchase { "purchase" } else { "birth" },
+      "{animal.date}",
+      "{animal.line}",
+      notes.join("; "),
+    ])
+  }
+
+  warnings.sort_by(it => it.line)
+  Report { csv: writer.take_text(), warnings }
+}
+
+fn notes_on_parents(herd: Herd, animal: Animal) -> List<Text> {
+  :birth(birth) = animal.origin else return []
+  [
+    why_unknown(herd, :male, birth.sire, herd.sire_of(animal)),
+    why_unknown(herd, :female, birth.dam, herd.dam_of(animal)),
+  ].filter_map(note => note)
+}
+
+// Returns none if the parent is known, or if no tag was given.
+fn why_unknown(herd: Herd, sex: Sex, tag: Str?, verdict: Verdict) -> Text? {
+  reason: Text = match verdict {
+    :known(_) | :not_given => return none
+    :nobody => "fits no {sex.name} at the time"
+    :uncertain(wearers) => "could mean {tags.describe_choice(wearers, herd.animals)}"
+    :conceived_elsewhere => "may be another herd's, as the dam may have been bought in calf"
+  }
+
+  "{sex.parent_role} tag {try tag} {reason}"
+}
