@@ -3,6 +3,7 @@ import cli
 import io
 import system
 import ./herd { Herd }
+import ./matings
 import ./records
 import ./report
 import ./sheet { BadSheet, Remark }
@@ -15,6 +16,7 @@ data Options {
 
 type Command =
   | pedigree(records: cli.File)  // write a numbered pedigree, with parents before offspring
+  | matings(records: cli.File, matings: cli.File)  // give each proposed calf's inbreeding
 
 Options is cli.Cli { out as "-o --out FILE", command as "COMMAND" }
 
@@ -23,6 +25,7 @@ table Failure  | exit_code: u8 {
   bad_lines    | 1
   cannot_start | 2
   cannot_write | 3
+  unanswered   | 4
 }
 
 fn main() -> u8 {
@@ -34,6 +37,7 @@ fn main() -> u8 {
 fn run(options: Options) {
   match options.command {
     :pedigree(records_file) => write_pedigree(records_file, options.out)
+    :matings(records_file, matings_file) => write_matings(records_file, matings_file, options.out)
   }
 }
 
@@ -42,6 +46,15 @@ fn write_pedigree(records_file: cli.File, out: cli.File?) {
   pedigree = report.of_pedigree(herd)
   print_remarks(records_file, "warning", pedigree.warnings)
   write_output(out, pedigree.csv)
+}
+
+fn write_matings(records_file: cli.File, matings_file: cli.File, out: cli.File?) {
+  herd = Herd(read_input(records_file, out, text => records.parse(text)))
+  assessments = matings.assess(herd, read_input(matings_file, out, text => matings.parse(text)))
+  results = report.of_matings(herd, assessments)
+  print_remarks(matings_file, "warning", results.warnings)
+  write_output(out, results.csv)
+  if assessments.any(it => it.coefficient is none) { fail Failure.unanswered }
 }
 
 fn read_input<T: Owned>(file: cli.File, out: cli.File?, parse: fn(Str) -> T fails BadSheet) -> T {

@@ -5,6 +5,7 @@ import server/scenarios {
 }
 
 const example_records: [u8] = embed "../example/records.csv"
+const example_matings: [u8] = embed "../example/matings.csv"
 
 const example_pedigree = """
   id,sire_id,dam_id,sex,first_tag,last_tag,origin,date,line,note
@@ -26,6 +27,7 @@ const header = "date,event,tag,sex,sire,dam\n"
 fn with_example(scene: fn()) {
   scenarios.run(main, autostart: false, () => {
     write_file("records.csv", example_records)
+    write_file("matings.csv", example_matings)
     scene()
   })
 }
@@ -37,6 +39,41 @@ test "the example's pedigree is printed or saved" with scenarios {
     expect run_command("pedigree records.csv --out p.csv")
       == CommandResult { stderr: example_warning }
     expect read_file("p.csv") == example_pedigree
+  })
+}
+
+test "the example's matings" with scenarios {
+  with_example(() => {
+    expect run_command("matings records.csv matings.csv") == CommandResult {
+      stdout: "sire,dam,sire_id,dam_id,inbreeding,percent,note\n"
+        + "21,12,4,3,3/8,37.50,\n"
+        + "7,12,5,3,0,0.00,\n"
+        + "7,23,1,7,1/8,12.50,\n",
+    }
+  })
+}
+
+test "a mating whose animals aren't certain gets no coefficient, but the others do" with scenarios {
+  with_example(() => {
+    write_file("m", "sire,dam,dam_id\n7,12\n21,20\n21,12,6\n21,23")
+    run = run_command("matings records.csv m")
+    expect run.exit_code == 4
+    expect run.stdout.lines()[1..] == [
+      "7,12,0,3,,,sire tag 7 could mean animal 1 (line 2) or animal 5 (line 9)",
+      "21,20,4,0,,,dam tag 20 fits no available female",
+      "21,12,4,0,,,animal 6 isn't a female that has worn tag 12",
+      "21,23,4,7,3/16,18.75,",
+    ]
+    expect run.stderr.lines()[1] == "m:3: warning: dam tag 20 fits no available female"
+  })
+}
+
+test "the results can't overwrite either input" with scenarios {
+  input = each("records.csv", "matings.csv")
+  with_example(() => {
+    before = read_file(input)
+    expect run_command("matings records.csv matings.csv --out {input}").exit_code == 2
+    expect read_file(input) == before
   })
 }
 

@@ -8,6 +8,10 @@ pub fn number(animal: Id?) -> Int {
   if animal is some(id) { id + 1 } else { 0 }
 }
 
+pub fn id_of(number: Int) -> Id? {
+  if number >= 1 { Id.of(number - 1) } else { none }
+}
+
 // An unknown parent is none, so it has no Id that two animals could share.
 pub data Parents { sire: Id? = none, dam: Id? = none }
 

@@ -78,7 +78,7 @@ pub fn read_tag(row: Row, column: Str) -> Tag? {
   unicode.upper(tag)
 }
 
-fn required_tag(row: Row, column: Str) -> Tag {
+pub fn required_tag(row: Row, column: Str) -> Tag {
   read_tag(row, column) else fail BadRow { message: "{column} is missing" }
 }
 

@@ -1,6 +1,7 @@
 // Turns results into the CSV and the warnings that the user reads.
 import csv
 import ./herd { Herd, Verdict }
+import ./matings { Assessment, Mate }
 import ./pedigree { number }
 import ./records { Animal, Sex }
 import ./sheet { Remark }
@@ -41,6 +42,38 @@ fn notes_on_parents(herd: Herd, animal: Animal) -> List<Text> {
     why_unknown(herd, :male, birth.sire, herd.sire_of(animal)),
     why_unknown(herd, :female, birth.dam, herd.dam_of(animal)),
   ].filter_map(note => note)
+}
+
+pub fn of_matings(herd: Herd, assessments: [Assessment]) -> Report {
+  var writer = csv.Writer.for_people(',', line_ending: :lf), warnings = List<Remark>()
+  writer.write_row(["sire", "dam", "sire_id", "dam_id", "inbreeding", "percent", "note"])
+  for Assessment { proposal, sire, dam, coefficient } in assessments {
+    notes = [
+      why_unidentified(herd, :male, proposal.sire, sire),
+      why_unidentified(herd, :female, proposal.dam, dam),
+    ].filter_map(note => note)
+    warnings.append(notes.map(message => Remark { line: proposal.line, message }))
+    writer.write_row([
+      proposal.sire.tag,
+      proposal.dam.tag,
+      "{number(sire.id())}",
+      "{number(dam.id())}",
+      coefficient?.text() else "",
+      coefficient?.rounded_percent() else "",
+      notes.join("; "),
+    ])
+  }
+
+  Report { csv: writer.take_text(), warnings }
+}
+
+fn why_unidentified(herd: Herd, sex: Sex, mate: Mate, verdict: Verdict) -> Text? {
+  if verdict is not :nobody { return why_unknown(herd, sex, mate.tag, verdict) }
+  if mate.id is none {
+    return "{sex.parent_role} tag {mate.tag} fits no available {sex.name}"
+  }
+
+  "animal {number(mate.id)} isn't a {sex.name} that has worn tag {mate.tag}"
 }
 
 // Returns none if the parent is known, or if no tag was given.

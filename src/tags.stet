@@ -56,12 +56,14 @@ pub type Register {
   by_tag: Map<Tag, List<Wearing>> = Map(),
   tags_worn: Map<Wearer, Set<Tag>> = Map(),
   retagged: Map<Wearer, Tag> = Map(),
+  last_day: Day?,  // The latest date in the records.
   pub readonly warnings: List<Remark> = [],
 }
 
 // An animal's Id is its position in `animals`.
 pub fn Register.new(animals: [Animal], changes: [Change]) -> Register {
-  var register = Register {}
+  last_date = (animals.map(it => it.date) + changes.map(it => it.date)).max()
+  var register = Register { last_day: last_date?.day_number() }
   for id, animal in animals {
     register.put_on(animal.tag, :recorded(id), animal.line, animal.date.day_number(), animals)
   }
@@ -76,6 +78,11 @@ pub fn Register.new(animals: [Animal], changes: [Change]) -> Register {
 }
 
 pub fn Register.wearings(self, tag: Str) -> [Wearing] { @by_tag.get(tag) else [] }
+
+// Whether it lasts to the end of the records.
+pub fn Register.is_still_worn(self, wearing: Wearing) -> Bool {
+  not wearing.is_ended and @last_day is some(day) and day <= wearing.until
+}
 
 // The last tag that a retag line certainly gave this animal.
 pub fn Register.latest_new_tag(self, id: Id) -> Tag? { @retagged.get(:recorded(id)) }

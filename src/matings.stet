@@ -1,0 +1,79 @@
+// Finds the animals of each proposed mating, and how inbred their calf would be.
+import ./fraction { Fraction }
+import ./herd { Herd, Verdict, verdict_on }
+import ./inbreeding { Calculator, kinship }
+import ./pedigree { Id, Pedigree }
+import ./records { Service, Sex, Tag }
+import ./sheet { Row }
+import ./tags { Wearing }
+
+// `id` picks one of the animals that have worn the tag.
+pub data Mate { tag: Tag, id: Id? }
+pub data Proposal { line: Int, sire: Mate, dam: Mate, service: Service }
+
+pub fn parse(text: Str) -> List<Proposal> {
+  var proposals = List<Proposal>()
+  sheet.each_row(text, ["sire", "dam"], row => {
+    (sire, dam) = (read_mate(row, "sire", "sire_id"), read_mate(row, "dam", "dam_id"))
+    proposals.push(Proposal { line: row.line, sire, dam, service: records.read_service(row) })
+  })
+
+  proposals
+}
+
+fn read_mate(row: Row, tag_column: Str, id_column: Str) -> Mate {
+  tag = records.required_tag(row, tag_column)
+  digits = row.cell(id_column) else return Mate { tag, id: none }
+  if digits.to_int() is some(number) and pedigree.id_of(number) is some(id) {
+    return Mate { tag, id }
+  }
+
+  fail row.bad_cell(id_column, "an id from the pedigree")
+}
+
+pub data Assessment { proposal: Proposal, sire: Verdict, dam: Verdict, coefficient: Fraction? }
+
+// There's a coefficient just when both animals are known, and it's exactly their kinship.
+spec fn Assessment.is_exact(self, ancestry: Pedigree) -> Bool {
+  are_known = @sire is :known(_) and @dam is :known(_)
+  coefficient = @coefficient else return not are_known
+  are_known and coefficient.ratio().equals(kinship(ancestry, @sire.id(), @dam.id()))
+}
+
+pub fn assess(herd: Herd, proposals: [Proposal]) -> List<Assessment> {
+  claim result.size == proposals.size
+  claim every at, assessment in result { assessment.proposal == proposals[at] }
+  claim every assessment in result { assessment.is_exact(herd.pedigree()) }
+
+  var calculator = Calculator(herd.pedigree()), assessments = List<Assessment>()
+  for proposal in proposals {
+    sire = identify(herd, proposal.sire, :male, proposal.service)
+    dam = identify(herd, proposal.dam, :female, proposal.service)
+    coefficient = if (sire, dam) is (:known(bull), :known(cow)) {
+      some(calculator.coefficient(bull, cow))
+    } else {
+      none
+    }
+
+    assessments.push(Assessment { proposal, sire, dam, coefficient })
+  }
+
+  assessments
+}
+
+fn identify(herd: Herd, mate: Mate, sex: Sex, service: Service) -> Verdict {
+  verdict_on(herd.register.wearings(mate.tag).filter(it => {
+    it.wearer.may_be(sex, herd.animals)
+      and if mate.id is some(id) {
+        it.wearer == :recorded(id)
+      } else {
+        is_available(herd, it, sex, service)
+      }
+  }))
+}
+
+// A calf counts, since a mating can be planned before it's grown.
+fn is_available(herd: Herd, wearing: Wearing, sex: Sex, service: Service) -> Bool {
+  herd.register.is_still_worn(wearing)
+    or (sex == :male and service != :natural and herd.is_grown_bull(wearing))
+}

@@ -1,0 +1,40 @@
+const herd_lines = """
+  date,event,tag,sex,sire,dam
+  1960-01-01,purchase,2,F
+  1990-01-01,purchase,1,M
+  1990-01-01,purchase,2,F
+  1990-01-01,purchase,5,F
+  1991-01-01,birth,3,M,1,2
+  1991-01-01,birth,4,M,1,5
+  1991-02-01,sale,1
+  1991-02-01,sale,4
+  1991-02-01,sale,5
+  """
+
+// The pedigree numbers of the sire and the dam.
+fn animals_in(proposal: Str) -> (Int, Int) {
+  proposals = parse("sire,dam,service,sire_id,dam_id\n" + proposal)
+  assessment = assess(Herd(records.parse(herd_lines)), proposals)[0]
+  (pedigree.number(assessment.sire.id()), pedigree.number(assessment.dam.id()))
+}
+
+test "a tag means the animal that wears it when the records end, however young" {
+  expect animals_in("3,2") == (5, 3)
+}
+
+test "of the animals that have left, only a grown bull is available, by his semen" {
+  expect animals_in("1,2") == (2, 3)
+  expect animals_in("1,2,natural") == (0, 3)
+  expect animals_in("4,5") == (0, 0)
+}
+
+test "an id picks any animal of the right sex that has worn the tag" {
+  expect animals_in("4,2,,6,1") == (6, 1)
+  expect animals_in("2,2,,3,4") == (0, 0)
+  expect animals_in("1,2,,99") == (0, 3)
+}
+
+test "an id is a number from 1" {
+  id = each("0", "-1", "x", "-9223372036854775808", "9223372036854775807")
+  expect parse("sire,dam,sire_id\n1,2,{id}") fails sheet.BadSheet { .. }
+}
