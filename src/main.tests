@@ -68,6 +68,19 @@ test "a mating whose animals aren't certain gets no coefficient, but the others 
   })
 }
 
+test "a coefficient is flagged if an unresolved tag may hide a shared ancestor" with scenarios {
+  with_example(() => {
+    write_file("r", concat([example_records, "2000-01-01,birth,24,M,21,22"]))
+    write_file("m", "sire,dam,service\n7,22,natural\n24,23")
+    run = run_command("matings r m")
+    expect run.exit_code == 0
+    expect run.stdout.lines()[1..] == [
+      "7,22,5,6,0,0.00,could be higher: a parent tag of animal 6 is unresolved",
+      "24,23,8,7,5/32,15.63,could be higher: a parent tag of animal 6 is unresolved",
+    ]
+  })
+}
+
 test "the results can't overwrite either input" with scenarios {
   input = each("records.csv", "matings.csv")
   with_example(() => {

@@ -2,7 +2,7 @@
 import csv
 import ./herd { Herd, Verdict }
 import ./matings { Assessment, Mate }
-import ./pedigree { number }
+import ./pedigree { Id, number }
 import ./records { Animal, Sex }
 import ./sheet { Remark }
 import ./tags
@@ -47,10 +47,12 @@ fn notes_on_parents(herd: Herd, animal: Animal) -> List<Text> {
 pub fn of_matings(herd: Herd, assessments: [Assessment]) -> Report {
   var writer = csv.Writer.for_people(',', line_ending: :lf), warnings = List<Remark>()
   writer.write_row(["sire", "dam", "sire_id", "dam_id", "inbreeding", "percent", "note"])
+  gaps = latest_gaps(herd)
   for Assessment { proposal, sire, dam, coefficient } in assessments {
     notes = [
       why_unidentified(herd, :male, proposal.sire, sire),
       why_unidentified(herd, :female, proposal.dam, dam),
+      note_on_gap(gaps, sire, dam),
     ].filter_map(note => note)
     warnings.append(notes.map(message => Remark { line: proposal.line, message }))
     writer.write_row([
@@ -74,6 +76,23 @@ fn why_unidentified(herd: Herd, sex: Sex, mate: Mate, verdict: Verdict) -> Text?
   }
 
   "animal {number(mate.id)} isn't a {sex.name} that has worn tag {mate.tag}"
+}
+
+// For each animal, the latest of itself and its ancestors that has an unresolved parent tag.
+fn latest_gaps(herd: Herd) -> List<Id?> {
+  var gaps = List<Id?>()
+  for id, parents in herd.pedigree().parents {
+    inherited = [parents.sire, parents.dam].filter_map(parent => gaps[try parent]).max()
+    gaps.push(if notes_on_parents(herd, herd.animals[id]).is_empty() { inherited } else { id })
+  }
+
+  gaps
+}
+
+// Without this, a bull mated to what may be his own daughter would get a reassuring 0.
+fn note_on_gap(gaps: [Id?], sire: Verdict, dam: Verdict) -> Text? {
+  gap = try [try sire.id(), try dam.id()].filter_map(id => gaps[id]).max()
+  "could be higher: a parent tag of animal {number(gap)} is unresolved"
 }
 
 // Returns none if the parent is known, or if no tag was given.
