@@ -1,0 +1,140 @@
+// Simulates a farm that knows every calf's true parents, and compares the pedigree with them.
+import random
+import time { Date }
+import ./herd { Herd }
+import ./pedigree { Parents }
+import ./records
+
+const tag_count = 12
+const gestation_days = 283
+
+data Beast {
+  sex: Text,
+  grown: Int,
+  tag: Int?,  // This is none once it has left.
+  tags_as_bull: List<Int> = [],
+  parents: Parents = Parents {},
+  is_sire_tag_shared: Bool = false,
+}
+
+// A careless farm gives out tags that are in use, and doesn't write down every sale.
+data Farm {
+  is_careless: Bool,
+  rng: random.Rng,
+  today: Int = 0,
+  beasts: List<Beast> = [],
+  lines: List<Text> = [],
+}
+
+fn Farm.write(edit self, cells: Str) { @lines.push("{Date.from_day_number(@today)},{cells}") }
+
+fn Farm.pick(edit self, ids: [Size]) -> Size? { @rng.choice(ids) }
+
+fn Farm.ids_where(self, is_wanted: fn(Beast) -> Bool) -> List<Size> {
+  var ids = List<Size>()
+  for id, beast in @beasts {
+    if is_wanted(beast) { ids.push(id) }
+  }
+
+  ids
+}
+
+fn Farm.pass_days(edit self, days: Int) {
+  @today += days
+  for edit beast in @beasts {
+    if beast.sex == "M" and beast.grown <= @today and beast.tag is some(tag) {
+      beast.tags_as_bull.push(tag)
+    }
+  }
+}
+
+fn Farm.buy(edit self, tag: Int, sex: Str) {
+  @write("purchase,{tag},{sex}")
+  @beasts.push(Beast { sex, grown: @today, tag })
+}
+
+fn Farm.calve(edit self, tag: Int, sex: Str) {
+  conceived = @today - gestation_days
+  cows = @ids_where(it => it.sex == "F" and it.tag is not none and it.grown <= conceived)
+  bulls = @ids_where(it => not it.tags_as_bull.is_empty() and it.grown <= conceived)
+  (some(sire), some(dam)) = (@pick(bulls), @pick(cows)) else return
+  sire_tag = @beasts[sire].tags_as_bull.last() else panic("he was chosen for having one")
+  dam_tag = @beasts[dam].tag else panic("she was chosen for having one")
+  service = if @is_careless and @beasts[sire].tag is not none { "natural" } else { "" }
+  @write("birth,{tag},{sex},{sire_tag},{dam_tag},{service}")
+
+  namesakes = @beasts.count(it => it.tags_as_bull.has(sire_tag) and it.grown + 240 <= @today)
+  parents = Parents { sire, dam }
+  @beasts.push(Beast { sex, grown: @today + 270, tag, parents, is_sire_tag_shared: namesakes > 1 })
+}
+
+fn Farm.retag(edit self, id: Size, new_tag: Int) {
+  tag = replace(edit @beasts[id].tag, new_tag) else panic("it's in the herd")
+  @write("retag,{tag},,,,,{new_tag}")
+}
+
+fn Farm.sell(edit self, id: Size) {
+  tag = @beasts[id].tag.take() else panic("it's in the herd")
+  sex: Text = if @rng.below(2) == 0 { @beasts[id].sex } else { "" }
+  if not @is_careless or @rng.below(5) > 0 { @write("sale,{tag},{sex}") }
+}
+
+fn Farm.do_something(edit self) {
+  present = @ids_where(it => it.tag is not none)
+  if present.first() is some(oldest) and @today - @beasts[oldest].grown > 12 * 365 {
+    return @sell(oldest)
+  }
+
+  tag = @rng.below(tag_count)
+  if not @is_careless and @beasts.any(it => it.tag == tag) { return }
+  sex = ["M", "F"][@rng.below(2)]
+  match (@rng.below(8), @pick(present)) {
+    (0 | 1, some(id)) => @sell(id)
+    (2, some(id)) => @retag(id, tag)
+    (3, _) => @buy(tag, sex)
+    else => @calve(tag, sex)
+  }
+}
+
+// About 40 years of a small farm.
+fn run_farm(seed: u64, is_careless: Bool) -> Farm {
+  var farm = Farm { is_careless, rng: random.new(seed) }
+  farm.buy(0, "M")
+  farm.buy(1, "F")
+  for _ in 0..150 {
+    farm.pass_days(1 + farm.rng.below(200))
+    farm.do_something()
+  }
+
+  farm
+}
+
+// Only the first two lines share a day, so the order of the rest mustn't matter.
+fn Farm.resolve_shuffled(edit self) -> List<Parents> {
+  @rng.shuffle(edit @lines[2..])
+  text = "date,event,tag,sex,sire,dam,service,new_tag\n" + @lines.join("\n")
+  Herd(records.parse(text)).pedigree().parents
+}
+
+test "full records give every parent, except a sire whose tag another bull wore" (seed: u64) {
+  var farm = run_farm(seed, is_careless: false)
+  expect farm.resolve_shuffled() == farm.beasts.map(it => {
+    if it.is_sire_tag_shared { Parents { dam: it.parents.dam } } else { it.parents }
+  })
+}
+
+test "careless records may leave a parent unknown, but never give a wrong one" (seed: u64) {
+  var farm = run_farm(seed, is_careless: true)
+  found = farm.resolve_shuffled()
+  for id, beast in farm.beasts {
+    expect found[id].sire is none or found[id].sire == beast.parents.sire
+    expect found[id].dam is none or found[id].dam == beast.parents.dam
+  }
+}
+
+test "the simulated farms have both kinds of calf" {
+  var farm = run_farm(1, is_careless: each(false, true))
+  calves = farm.ids_where(it => it.parents.sire is not none)
+  found = farm.resolve_shuffled()
+  expect 0 < calves.count(id => found[id].sire is none) < calves.size
+}
