@@ -113,8 +113,14 @@ fn Register.wearers_meant_by(self, change: Change, animals: [Animal]) -> List<We
   })
 
   // When a tag passes to another animal within a day, the line is about the one that gave it up.
-  overnight = current.filter(it => it.from < day)
-  (if overnight.is_empty() { current } else { overnight }).map(it => it.wearer)
+  earlier = current.filter(it => it.from < day or it.is_arrival_above(change.line, animals))
+  (if earlier.is_empty() { current } else { earlier }).map(it => it.wearer)
+}
+
+// An animal may arrive with a tag that's in use, and be retagged or die that same day. So a line
+// below its arrival could be about it, just as well as about the older wearer.
+fn Wearing.is_arrival_above(self, line: Int, animals: [Animal]) -> Bool {
+  @wearer is :recorded(id) and animals[id].line == @line and @line < line
 }
 
 // The stranger may have had the tag ever since it was last free.

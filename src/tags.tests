@@ -17,11 +17,18 @@ fn Register.on(self, date: Str, tag: Str) -> List<Int> {
 fn Register.messages(self) -> List<Text> { @warnings.map(it => "{it.line}: {it.message}") }
 
 test "a tag can be reused on the day of a sale" {
-  register = register_of(["1990-01-01,birth,7,F", "1995-01-01,birth,7,F", "1995-01-01,sale,7"])
+  register = register_of(["1990-01-01,birth,7,F", "1995-01-01,sale,7", "1995-01-01,birth,7,F"])
   expect register.on("1994-12-31", "7") == [1]
   expect register.on("1995-01-01", "7") == [1, 2]
   expect register.on("1995-01-02", "7") == [2]
   expect register.messages() == []
+}
+
+test "a line below a newcomer's could mean either animal with that tag" {
+  change = each("1995-01-01,retag,7,,8", "1995-01-01,sale,7")
+  register =
+    register_of(["1990-01-01,birth,7,F", "1995-01-01,{each("birth", "purchase")},7,F", change])
+  expect register.on("1995-01-02", "7") == [1, 2]
 }
 
 test "a calf can be born, retagged and sold on one day, in any order of lines" {
