@@ -1,0 +1,96 @@
+#!/usr/bin/env python3
+"""Runs the built program on a wide herd and on a very deep one, against Python's own fractions."""
+import csv
+import datetime
+import functools
+import os
+import random
+import subprocess
+from decimal import Decimal
+from fractions import Fraction
+
+HEADER = "date,event,tag,sex,sire,dam,service"
+
+
+def run(command, *files):
+    names = [f"{position}.csv" for position in range(len(files))]
+    for name, lines in zip(names, files):
+        with open(name, "w") as file:
+            file.write("\n".join(lines))
+    result = subprocess.run([os.environ["PROGRAM"], command, *names], capture_output=True, text=True)
+    assert (result.returncode, result.stderr) == (0, ""), (result.returncode, result.stderr[:500])
+    return list(csv.DictReader(result.stdout.splitlines()))
+
+
+class Farm:
+    """A closed herd that reuses its tags. Animals are numbered as the pedigree should have them."""
+
+    def __init__(self):
+        self.lines, self.free_tags, self.tags, self.parents = [HEADER], list(range(600)), {}, {}
+
+    def add(self, date, event, sex, sire=0, dam=0):
+        animal = len(self.parents) + 1
+        self.tags[animal], self.parents[animal] = self.free_tags.pop(0), (sire, dam)
+        breeding = f",{self.tags[sire]},{self.tags[dam]},natural" if sire else ""
+        self.lines.append(f"{date},{event},{self.tags[animal]},{sex}{breeding}")
+        return animal
+
+    def sell(self, date, animal):
+        self.lines.append(f"{date},sale,{self.tags[animal]}")
+        self.free_tags.append(self.tags[animal])
+
+    @functools.cache
+    def kinship(self, one, other):
+        if one < other:
+            return self.kinship(other, one)
+        if other == 0:
+            return Fraction(0)
+        sire, dam = self.parents[one]
+        if one == other:
+            return (1 + self.kinship(sire, dam)) / 2
+        return (self.kinship(sire, other) + self.kinship(dam, other)) / 2
+
+
+def check_200_cows_for_70_years():
+    farm, rng = Farm(), random.Random(1)
+    cows = [farm.add("1950-01-01", "purchase", "F") for _ in range(200)]
+    bulls = [farm.add("1950-01-01", "purchase", "M") for _ in range(8)]
+    heifers, young_bulls = [], []
+    for year in range(1951, 2021):
+        calves = [
+            farm.add(f"{year}-03-01", "birth", "FM"[position % 2], rng.choice(bulls), cow)
+            for position, cow in enumerate(cows)
+        ]
+        before = cows + bulls + calves
+        cows, bulls = cows[len(heifers):] + heifers, bulls[len(young_bulls):] + young_bulls
+        heifers, young_bulls = rng.sample(calves[0::2], 40), rng.sample(calves[1::2], 4)
+        for animal in sorted(set(before) - set(cows + bulls + heifers + young_bulls)):
+            farm.sell(f"{year}-04-01", animal)
+
+    rows = run("pedigree", farm.lines)
+    assert {int(row["id"]): (int(row["sire_id"]), int(row["dam_id"])) for row in rows} == farm.parents
+
+    pairs = [(bull, cow) for bull in bulls for cow in cows]
+    proposals = [f"{farm.tags[bull]},{farm.tags[cow]},natural" for bull, cow in pairs]
+    rows = run("matings", farm.lines, ["sire,dam,service"] + proposals)
+    assert [row["inbreeding"] for row in rows] == [str(farm.kinship(*pair)) for pair in pairs]
+
+
+def check_as_many_generations_as_dates_allow():
+    """Two cow families are bred back to one bull's semen until the year 9998."""
+    generations = 8694
+    lines = [HEADER] + [f"0001-01-01,purchase,{animal}" for animal in ["B,M", "X0,F", "Y0,F"]]
+    for generation in range(1, generations + 1):
+        date = datetime.date.fromordinal(1 + 420 * generation).isoformat()
+        for family, sex in zip("XY", "MF" if generation == generations else "FF"):
+            lines.append(f"{date},birth,{family}{generation},{sex},B,{family}{generation - 1}")
+
+    [row] = run("matings", lines, ["sire,dam", f"X{generations},Y{generations}"])
+    share_of_bull = 1 - Fraction(1, 2**generations)
+    expected = share_of_bull**2 / 2
+    # Decimal prints numbers that are longer than Python's limit for an int.
+    assert row["inbreeding"] == f"{Decimal(expected.numerator)}/{Decimal(expected.denominator)}"
+
+
+check_200_cows_for_70_years()
+check_as_many_generations_as_dates_allow()
