@@ -8,6 +8,11 @@
 - **Does reusing a tag show that its last wearer is gone?** Not today. Without a line that says so,
   both animals may be wearing it. If deaths were never written down, this leaves many parents
   unknown until those lines are added.
+- **Are the ages and gestation limits in README.md right for this herd?** They're our own, and
+  generous. A bull calf who left before he was 270 days old is taken to have left no semen.
+- **Are animals ever bought back, or embryos transferred?** Each purchase is a new animal with
+  unknown parents, and a dam has to be in the herd at the birth. To keep a returning animal's
+  ancestry, remove its sale and purchase lines.
 
 ## Rules that must always hold
 1. Every parent comes before its offspring in the pedigree.
@@ -18,3 +23,27 @@
 5. Unknown parents are never treated as one shared ancestor.
 6. Inbreeding coefficients are exact fractions.
 7. A run never damages the records, and never leaves half a pedigree file.
+
+## Other rules
+- Animals are numbered by date of birth or purchase. Within a day, purchases come first, and then
+  the order of the lines. Adding an earlier animal renumbers the later ones.
+- Tags ignore case and the spaces around them, and are printed in capitals. 007 and 7 are different.
+- Columns can be in any order and case. Other columns and blank rows are ignored, and a row may
+  leave off its last cells. Sex may also be written `male` or `female`.
+- `sire`, `dam` and `service` are read only on birth lines. A bought animal's are another herd's.
+- A dam bought less than 240 days before she calved was bought in calf. If any possible dam was,
+  the sire is unknown.
+- An animal still wears its tag on the day it's retagged or leaves. One that never leaves is taken
+  to be gone 25 years after its birth or purchase.
+- A day's retaggings come before its sales and deaths. Such a line means an animal that had the tag
+  overnight, or that was born or bought with it that day on a line above. If there's none, it means
+  any that got the tag that day. So to reuse a tag within a day, write the sale above the birth.
+- A retag, sale or death line that could mean several animals ends nobody's tag, and any of them may
+  also wear the new one. It gets a warning, as do two animals of one sex with the same tag.
+- Such a line that fits no animal gets a warning, and shows an unrecorded animal that may have had
+  the tag since it was last given up. That animal isn't in the pedigree, and a parent tag that
+  could mean it stays unknown.
+- A message names at most five of the animals that a tag could mean.
+- Only `pedigree` prints the warnings about the records.
+- Percentages are rounded to two places, with halves going up.
+- An output cell that a spreadsheet would run as a formula gets a `'` in front.
