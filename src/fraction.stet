@@ -46,9 +46,7 @@ pub fn Fraction.mean(self, other: Fraction) -> Fraction {
   spec unreduced = Ratio { top: sum.value(), bottom: big.power(2, common + 1) }
   prove unreduced.equals(@ratio().mean(other.ratio()))
 
-  reduced = in_lowest_terms(sum, common + 1)
-  proof equality_is_transitive(reduced.ratio(), unreduced, @ratio().mean(other.ratio()))
-  reduced
+  in_lowest_terms(sum, common + 1)
 }
 
 fn in_lowest_terms(take numerator: Nat, halvings: Size) -> Fraction {
@@ -57,6 +55,7 @@ fn in_lowest_terms(take numerator: Nat, halvings: Size) -> Fraction {
 
   var left = halvings
   while left > 0 and not numerator.is_odd() {
+    // Halving both parts keeps the value.
     invariant given.equals(Ratio { top: numerator.value(), bottom: big.power(2, left) })
 
     numerator = numerator.shr(1)

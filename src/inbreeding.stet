@@ -76,7 +76,6 @@ pub proof fn unknown_parents_are_not_shared(pedigree: Pedigree, one: Id?, other:
   claim kinship(pedigree, one, other).top == 0
 
   if (one, other) is (some(a), some(b)) and pedigree.parents.get(max(a, b)) is some(parents) {
-    prove descends_from(pedigree, a, a)
     unknown_parents_are_not_shared(pedigree, parents.sire, min(a, b))
     unknown_parents_are_not_shared(pedigree, parents.dam, min(a, b))
   }
