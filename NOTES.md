@@ -31,8 +31,8 @@
 - Columns can be in any order and case. Other columns and blank rows are ignored, and a row may
   leave off its last cells. Sex may also be written `male` or `female`.
 - `sire`, `dam` and `service` are read only on birth lines. A bought animal's are another herd's.
-- A dam bought less than 240 days before she calved was bought in calf. If any possible dam was,
-  the sire is unknown.
+- A dam bought 320 days or less before she calved may have been bought in calf. If any possible dam
+  was bought that late, the sire is unknown.
 - An animal still wears its tag on the day it's retagged or leaves. One that never leaves is taken
   to be gone 25 years after its birth or purchase.
 - A day's retaggings come before its sales and deaths. Such a line means an animal that had the tag

@@ -33,8 +33,9 @@ needn't be sorted by date.
 | `service` | Optional column. On a birth, `natural`, `ai` (artificial insemination) or blank |
 | `new_tag` | Optional column. On a retag line, the new tag |
 
-Enter the founding animals as purchases. For an outside bull whose semen was bought, enter a
-purchase and a sale on the day it arrived.
+Enter the founding animals as purchases. A cow who calves within 320 days of her purchase may have
+been bought in calf, so that calf's sire is unknown. For an outside bull whose semen was bought,
+enter a purchase and a sale on the day it arrived.
 
 A parent is filled in only when exactly one animal fits:
 
@@ -76,13 +77,13 @@ Proved, for the pedigree and the coefficients before they're printed:
 - Every parent comes before its offspring, and no animal is its own ancestor.
 - Of the animals found to have worn a tag, one is made the parent exactly when it alone fits the
   rules above. There are two exceptions: an animal with no birth or purchase line is never a parent,
-  and a dam bought in calf leaves the sire unknown.
+  and a possible dam who was bought in the 320 days before the birth leaves the sire unknown.
 - A sire is male, a dam is female, and a parent born in the herd is over a year older than its calf.
 - Each mating of two identified animals gets the textbook coefficient, exact and in lowest terms.
 - That coefficient is 0 exactly when the two share no known ancestor and neither descends from the
   other, so unknown parents never make animals related.
 
-Only tested: reading the files, finding who wore each tag and when, spotting a dam bought in calf,
+Only tested: reading the files, finding who wore each tag and when,
 identifying the animals of a proposed mating, the notes, percentages and printing, that the inputs
 are never overwritten, and that a crash never leaves half an output file. The tests include
 simulated farms that know each calf's true parents, Wright's path method, and 70 years of a 200-cow

@@ -6,15 +6,15 @@ import ./pedigree { Parents }
 import ./records
 
 const tag_count = 12
-const gestation_days = 283
 
 data Beast {
   sex: Text,
   grown: Int,
-  tag: Int?,  // This is none once it has left.
-  tags_as_bull: List<Int> = [],
+  is_bought: Bool = false,
+  tag: Int?,                            // This is none once it has left.
+  tags_as_bull: Map<Int, Int> = Map(),  // With the last day on which he wore each.
   parents: Parents = Parents {},
-  is_sire_tag_shared: Bool = false,
+  is_sire_in_doubt: Bool = false,  // Even full records can't show who he was.
 }
 
 // A careless farm gives out tags that are in use, and doesn't write down every sale.
@@ -43,29 +43,58 @@ fn Farm.pass_days(edit self, days: Int) {
   @today += days
   for edit beast in @beasts {
     if beast.sex == "M" and beast.grown <= @today and beast.tag is some(tag) {
-      beast.tags_as_bull.push(tag)
+      beast.tags_as_bull[tag] = @today
     }
   }
 }
 
 fn Farm.buy(edit self, tag: Int, sex: Str) {
   @write("purchase,{tag},{sex}")
-  @beasts.push(Beast { sex, grown: @today, tag })
+  @beasts.push(Beast { sex, grown: @today, is_bought: true, tag })
+}
+
+// The bull, and the tag that he's written down by. Stored semen can be from any day.
+fn Farm.pick_sire(edit self, conceived: Int, service: Str) -> (Size, Int)? {
+  var choices = List<(Size, Int)>()
+  for id, beast in @beasts {
+    for tag, last_day in beast.tags_as_bull {
+      if beast.grown <= conceived and (service != "natural" or last_day >= conceived) {
+        choices.push((id, tag))
+      }
+    }
+  }
+
+  @rng.choice(choices)
+}
+
+fn Farm.count_namesakes(self, sire_tag: Int, service: Str) -> Int {
+  @beasts.count(it => {
+    last_day = it.tags_as_bull.get(sire_tag) else return false
+    it.grown + 240 <= @today and (service != "natural" or last_day + 320 >= @today)
+  })
 }
 
 fn Farm.calve(edit self, tag: Int, sex: Str) {
-  conceived = @today - gestation_days
-  cows = @ids_where(it => it.sex == "F" and it.tag is not none and it.grown <= conceived)
-  bulls = @ids_where(it => not it.tags_as_bull.is_empty() and it.grown <= conceived)
-  (some(sire), some(dam)) = (@pick(bulls), @pick(cows)) else return
-  sire_tag = @beasts[sire].tags_as_bull.last() else panic("he was chosen for having one")
+  conceived = @today - 240 - @rng.below(81)
+  service = ["", "ai", "natural"][@rng.below(3)]
+  cows = @ids_where(
+    it => it.sex == "F" and it.tag is not none and (it.is_bought or it.grown <= conceived)
+  )
+  dam = @pick(cows) else return
   dam_tag = @beasts[dam].tag else panic("she was chosen for having one")
-  service = if @is_careless and @beasts[sire].tag is not none { "natural" } else { "" }
-  @write("birth,{tag},{sex},{sire_tag},{dam_tag},{service}")
 
-  namesakes = @beasts.count(it => it.tags_as_bull.has(sire_tag) and it.grown + 240 <= @today)
+  // A cow that was bought in calf comes with the tag of the seller's bull.
+  var sire: Size? = none, sire_tag = @rng.below(tag_count)
+  if @beasts[dam].grown <= conceived {
+    (bull, bull_tag) = @pick_sire(conceived, service) else return
+    (sire, sire_tag) = (bull, bull_tag)
+  }
+
+  @write("birth,{tag},{sex},{sire_tag},{dam_tag},{service}")
+  is_dam_new = @beasts[dam].is_bought and @beasts[dam].grown + 320 >= @today
+  is_sire_in_doubt = is_dam_new or @count_namesakes(sire_tag, service) > 1
   parents = Parents { sire, dam }
-  @beasts.push(Beast { sex, grown: @today + 270, tag, parents, is_sire_tag_shared: namesakes > 1 })
+  @beasts.push(Beast { sex, grown: @today + 270, tag, parents, is_sire_in_doubt })
 }
 
 fn Farm.retag(edit self, id: Size, new_tag: Int) {
@@ -116,10 +145,10 @@ fn Farm.resolve_shuffled(edit self) -> List<Parents> {
   Herd(records.parse(text)).pedigree().parents
 }
 
-test "full records give every parent, except a sire whose tag another bull wore" (seed: u64) {
+test "full records give every parent, except a sire who could be another bull" (seed: u64) {
   var farm = run_farm(seed, is_careless: false)
   expect farm.resolve_shuffled() == farm.beasts.map(it => {
-    if it.is_sire_tag_shared { Parents { dam: it.parents.dam } } else { it.parents }
+    if it.is_sire_in_doubt { Parents { dam: it.parents.dam } } else { it.parents }
   })
 }
 
@@ -137,4 +166,11 @@ test "the simulated farms have both kinds of calf" {
   calves = farm.ids_where(it => it.parents.sire is not none)
   found = farm.resolve_shuffled()
   expect 0 < calves.count(id => found[id].sire is none) < calves.size
+}
+
+test "the simulated farms have every kind of service, and cows that were bought in calf" {
+  farm = run_farm(1, is_careless: each(false, true))
+  service = each(",", ",ai", ",natural")
+  expect farm.lines.any(line => line.contains("birth") and line.ends_with(service))
+  expect farm.beasts.any(it => it.parents.dam is not none and it.parents.sire is none)
 }

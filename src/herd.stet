@@ -98,9 +98,9 @@ fn Herd.possible_dams(self, calf: Animal) -> List<Wearing> {
 
 // If the dam was bought in calf, the sire's tag is the seller's, whoever wears that number here.
 fn Herd.may_be_conceived_elsewhere(self, calf: Animal) -> Bool {
-  latest_conception = calf.date.day_number() - shortest_gestation_days
+  earliest_conception = calf.date.day_number() - longest_gestation_days
   @possible_dams(calf).any(it => {
-    it.wearer is :recorded(dam) and @animals[dam].date.day_number() > latest_conception
+    it.wearer is :recorded(dam) and @animals[dam].date.day_number() >= earliest_conception
   })
 }
 
@@ -116,8 +116,7 @@ pub fn Herd.dam_of(self, calf: Animal) -> Verdict {
 
 pub fn Herd.sire_of(self, calf: Animal) -> Verdict {
   claim every id: Id {
-    (result.id() == id)
-      == (@is_only_possible_sire(id, calf) and not @may_be_conceived_elsewhere(calf))
+    (result.id() == id) == (@is_only_possible_sire(id, calf) and not @has_newcomer_as_dam(calf))
   }
 
   :birth(birth) = calf.origin else return :not_given
@@ -131,6 +130,7 @@ fn Herd.parents_of(self, id: Id) -> Parents {
   require id < @animals.size
   claim result.come_before(id)
   claim @are_plausible_parents(result, @animals[id])
+  claim @were_together(result, @animals[id])
 
   Parents { sire: @sire_of(@animals[id]).id(), dam: @dam_of(@animals[id]).id() }
 }
@@ -142,6 +142,7 @@ pub fn Herd.pedigree(self) -> Pedigree {
   }
 
   claim every id, pair in result.parents { @are_plausible_parents(pair, @animals[id]) }
+  claim every id, pair in result.parents { @were_together(pair, @animals[id]) }
 
   var built = Pedigree()
   for id in 0..@animals.size {

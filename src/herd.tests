@@ -90,7 +90,7 @@ test "a sire may go by any tag that he had worn by the birth" {
 }
 
 test "the sire of a calf whose dam was bought in calf isn't looked for in this herd" {
-  (bought, sire) = each(("1991-05-06", 1), ("1991-05-07", 0))
+  (bought, sire) = each(("1991-02-14", 1), ("1991-02-15", 0), ("1991-05-06", 0), ("1991-05-07", 0))
   expect parents_in([
     "1990-01-01,purchase,7,M",
     "{bought},purchase,8,F",

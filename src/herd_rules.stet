@@ -43,10 +43,28 @@ spec fn Herd.is_only_possible_sire(self, id: Id, calf: Animal) -> Bool {
   }
 }
 
+// Whether any possible dam arrived so lately that she may have been in calf already.
+spec fn Herd.has_newcomer_as_dam(self, calf: Animal) -> Bool {
+  :birth(birth) = calf.origin else return false
+  tag = birth.dam else return false
+  born = calf.date.day_number()
+  any it in @register.wearings(tag) {
+    @fits_dam(it, born)
+      and it.wearer is :recorded(id)
+      and born - @animals[id].date.day_number() <= 320
+  }
+}
+
 // Whatever the tags say, a sire is male and a dam is female, and a parent that was born in the
 // herd is more than a year older than its calf.
 spec fn Herd.are_plausible_parents(self, pair: Parents, calf: Animal) -> Bool {
   @is_plausible_parent(pair.sire, :male, calf) and @is_plausible_parent(pair.dam, :female, calf)
+}
+
+// A cow carries for about 283 days, so one of our bulls can't have served her if she came later.
+spec fn Herd.were_together(self, pair: Parents, calf: Animal) -> Bool {
+  (some(_), some(dam)) = (pair.sire, pair.dam) else return true
+  @animals.get(dam) is some(cow) and cow.date.day_number() + 283 < calf.date.day_number()
 }
 
 spec fn Herd.is_plausible_parent(self, id: Id?, sex: records.Sex, calf: Animal) -> Bool {
