@@ -8,6 +8,8 @@
 - **Does reusing a tag show that its last wearer is gone?** Not today. Without a line that says so,
   both animals may be wearing it. If deaths were never written down, this leaves many parents
   unknown until those lines are added.
+- **Should a calf get a sire when its dam's tag is blank, or fits nobody?** It does today. If that
+  dam was in fact bought in calf, the seller's sire tag is taken for one of our bulls.
 - **Are the ages and gestation limits in README.md right for this herd?** They're our own, and
   generous. A bull calf who left before he was 270 days old is taken to have left no semen.
 - **Are animals ever bought back, or embryos transferred?** Each purchase is a new animal with
@@ -32,7 +34,7 @@
   leave off its last cells. Sex may also be written `male` or `female`.
 - `sire`, `dam` and `service` are read only on birth lines. A bought animal's are another herd's.
 - A dam bought 320 days or less before she calved may have been bought in calf. If any possible dam
-  was bought that late, the sire is unknown.
+  was bought that late, or is unrecorded and on no earlier retag line, the sire is unknown.
 - An animal still wears its tag on the day it's retagged or leaves. One that never leaves is taken
   to be gone 25 years after its birth or purchase.
 - A day's retaggings come before its sales and deaths. Such a line means an animal that had the tag
@@ -41,8 +43,8 @@
 - A retag, sale or death line that could mean several animals ends nobody's tag, and any of them may
   also wear the new one. It gets a warning, as do two animals of one sex with the same tag.
 - Such a line that fits no animal gets a warning, and shows an unrecorded animal that may have had
-  the tag since it was last given up. That animal isn't in the pedigree, and a parent tag that
-  could mean it stays unknown.
+  the tag since it was last given up. If the line gives a sex, the other sex's giving it up doesn't
+  count. That animal isn't in the pedigree, and a parent tag that could mean it stays unknown.
 - A message names at most five of the animals that a tag could mean.
 - Only `pedigree` prints the warnings about the records.
 - Percentages are rounded to two places, with halves going up.

@@ -77,7 +77,7 @@ Proved, for the pedigree and the coefficients before they're printed:
 - Every parent comes before its offspring, and no animal is its own ancestor.
 - Of the animals found to have worn a tag, one is made the parent exactly when it alone fits the
   rules above. There are two exceptions: an animal with no birth or purchase line is never a parent,
-  and a possible dam who was bought in the 320 days before the birth leaves the sire unknown.
+  and a possible dam who may have been bought in the 320 days before the birth leaves the sire unknown.
 - A sire is male, a dam is female, and a parent born in the herd is over a year older than its calf.
 - Each mating of two identified animals gets the textbook coefficient, exact and in lowest terms.
 - That coefficient is 0 exactly when the two share no known ancestor and neither descends from the

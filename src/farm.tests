@@ -11,15 +11,23 @@ data Beast {
   sex: Text,
   grown: Int,
   is_bought: Bool = false,
+  is_recorded: Bool,                    // Its birth or purchase was written down.
   tag: Int?,                            // This is none once it has left.
   tags_as_bull: Map<Int, Int> = Map(),  // With the last day on which he wore each.
   parents: Parents = Parents {},
   is_sire_in_doubt: Bool = false,  // Even full records can't show who he was.
 }
 
-// A careless farm gives out tags that are in use, and doesn't write down every sale.
+// No farm is both careless and forgetful. The sale of an unrecorded animal would then pass for that
+// of a recorded one with its tag, and no program could tell.
+type Habit =
+  | careful
+  | careless   // It gives out tags that are in use, and doesn't write down every sale.
+  | forgetful  // It doesn't write down every birth or purchase.
+
 data Farm {
-  is_careless: Bool,
+  habit: Habit,
+  has_tags_for_each_sex: Bool,  // A bull and a cow can have one tag, so every line gives the sex.
   rng: random.Rng,
   today: Int = 0,
   beasts: List<Beast> = [],
@@ -48,9 +56,16 @@ fn Farm.pass_days(edit self, days: Int) {
   }
 }
 
+// Returns false if the line was forgotten.
+fn Farm.write_arrival(edit self, cells: Str) -> Bool {
+  if @habit is :forgetful and @rng.below(4) == 0 { return false }
+  @write(cells)
+  true
+}
+
 fn Farm.buy(edit self, tag: Int, sex: Str) {
-  @write("purchase,{tag},{sex}")
-  @beasts.push(Beast { sex, grown: @today, is_bought: true, tag })
+  is_recorded = @write_arrival("purchase,{tag},{sex}")
+  @beasts.push(Beast { sex, grown: @today, is_bought: true, is_recorded, tag })
 }
 
 // The bull, and the tag that he's written down by. Stored semen can be from any day.
@@ -90,22 +105,32 @@ fn Farm.calve(edit self, tag: Int, sex: Str) {
     (sire, sire_tag) = (bull, bull_tag)
   }
 
-  @write("birth,{tag},{sex},{sire_tag},{dam_tag},{service}")
+  is_recorded = @write_arrival("birth,{tag},{sex},{sire_tag},{dam_tag},{service}")
   is_dam_new = @beasts[dam].is_bought and @beasts[dam].grown + 320 >= @today
   is_sire_in_doubt = is_dam_new or @count_namesakes(sire_tag, service) > 1
   parents = Parents { sire, dam }
-  @beasts.push(Beast { sex, grown: @today + 270, tag, parents, is_sire_in_doubt })
+  @beasts.push(Beast { sex, grown: @today + 270, is_recorded, tag, parents, is_sire_in_doubt })
+}
+
+fn Farm.sex_cell(edit self, id: Size) -> Text {
+  if @has_tags_for_each_sex or @rng.below(2) == 0 { @beasts[id].sex } else { "" }
 }
 
 fn Farm.retag(edit self, id: Size, new_tag: Int) {
   tag = replace(edit @beasts[id].tag, new_tag) else panic("it's in the herd")
-  @write("retag,{tag},,,,,{new_tag}")
+  sex = @sex_cell(id)
+  @write("retag,{tag},{sex},,,,{new_tag}")
 }
 
 fn Farm.sell(edit self, id: Size) {
   tag = @beasts[id].tag.take() else panic("it's in the herd")
-  sex: Text = if @rng.below(2) == 0 { @beasts[id].sex } else { "" }
-  if not @is_careless or @rng.below(5) > 0 { @write("sale,{tag},{sex}") }
+  sex = @sex_cell(id)
+  if @habit is not :careless or @rng.below(5) > 0 { @write("sale,{tag},{sex}") }
+}
+
+fn Farm.can_give_out(self, tag: Int, sex: Str) -> Bool {
+  @habit is :careless
+    or not @beasts.any(it => it.tag == tag and (it.sex == sex or not @has_tags_for_each_sex))
 }
 
 fn Farm.do_something(edit self) {
@@ -115,19 +140,18 @@ fn Farm.do_something(edit self) {
   }
 
   tag = @rng.below(tag_count)
-  if not @is_careless and @beasts.any(it => it.tag == tag) { return }
   sex = ["M", "F"][@rng.below(2)]
   match (@rng.below(8), @pick(present)) {
     (0 | 1, some(id)) => @sell(id)
-    (2, some(id)) => @retag(id, tag)
-    (3, _) => @buy(tag, sex)
-    else => @calve(tag, sex)
+    (2, some(id)) => if @can_give_out(tag, @beasts[id].sex) { @retag(id, tag) }
+    (3, _) => if @can_give_out(tag, sex) { @buy(tag, sex) }
+    else => if @can_give_out(tag, sex) { @calve(tag, sex) }
   }
 }
 
 // About 40 years of a small farm.
-fn run_farm(seed: u64, is_careless: Bool) -> Farm {
-  var farm = Farm { is_careless, rng: random.new(seed) }
+fn run_farm(seed: u64, habit: Habit) -> Farm {
+  var farm = Farm { habit, has_tags_for_each_sex: seed % 2 == 0, rng: random.new(seed) }
   farm.buy(0, "M")
   farm.buy(1, "F")
   for _ in 0..150 {
@@ -135,25 +159,41 @@ fn run_farm(seed: u64, is_careless: Bool) -> Farm {
     farm.do_something()
   }
 
+  // No program could know of an animal that's on no line at all.
+  for id in farm.ids_where(it => it.tag is not none and not it.is_recorded) {
+    farm.pass_days(1)
+    farm.sell(id)
+  }
+
   farm
 }
 
-// Only the first two lines share a day, so the order of the rest mustn't matter.
+// What the program makes of each beast's parents, as positions in `beasts`. Only the first two
+// lines share a day, so the order of the rest mustn't matter.
 fn Farm.resolve_shuffled(edit self) -> List<Parents> {
   @rng.shuffle(edit @lines[2..])
   text = "date,event,tag,sex,sire,dam,service,new_tag\n" + @lines.join("\n")
-  Herd(records.parse(text)).pedigree().parents
+  recorded = @ids_where(it => it.is_recorded)
+  var found = List.filled(@beasts.size, Parents {})
+  for id, Parents { sire, dam } in Herd(records.parse(text)).pedigree().parents {
+    found[recorded[id]] = Parents {
+      sire: sire.map(it => recorded[it]),
+      dam: dam.map(it => recorded[it]),
+    }
+  }
+
+  found
 }
 
 test "full records give every parent, except a sire who could be another bull" (seed: u64) {
-  var farm = run_farm(seed, is_careless: false)
+  var farm = run_farm(seed, :careful)
   expect farm.resolve_shuffled() == farm.beasts.map(it => {
     if it.is_sire_in_doubt { Parents { dam: it.parents.dam } } else { it.parents }
   })
 }
 
-test "careless records may leave a parent unknown, but never give a wrong one" (seed: u64) {
-  var farm = run_farm(seed, is_careless: true)
+test "poor records may leave a parent unknown, but never give a wrong one" (seed: u64) {
+  var farm = run_farm(seed, each(Habit.careless, Habit.forgetful))
   found = farm.resolve_shuffled()
   for id, beast in farm.beasts {
     expect found[id].sire is none or found[id].sire == beast.parents.sire
@@ -162,15 +202,21 @@ test "careless records may leave a parent unknown, but never give a wrong one" (
 }
 
 test "the simulated farms have both kinds of calf" {
-  var farm = run_farm(1, is_careless: each(false, true))
-  calves = farm.ids_where(it => it.parents.sire is not none)
+  var farm = run_farm(1, each(Habit.all))
+  calves = farm.ids_where(it => it.parents.sire is not none and it.is_recorded)
   found = farm.resolve_shuffled()
   expect 0 < calves.count(id => found[id].sire is none) < calves.size
 }
 
 test "the simulated farms have every kind of service, and cows that were bought in calf" {
-  farm = run_farm(1, is_careless: each(false, true))
+  farm = run_farm(2, each(Habit.all))
   service = each(",", ",ai", ",natural")
   expect farm.lines.any(line => line.contains("birth") and line.ends_with(service))
   expect farm.beasts.any(it => it.parents.dam is not none and it.parents.sire is none)
+}
+
+test "a forgetful farm has unrecorded sires and dams" {
+  farm = run_farm(1, :forgetful)
+  expect farm.beasts.any(it => it.parents.sire is some(id) and not farm.beasts[id].is_recorded)
+  expect farm.beasts.any(it => it.parents.dam is some(id) and not farm.beasts[id].is_recorded)
 }

@@ -97,11 +97,10 @@ fn Herd.possible_dams(self, calf: Animal) -> List<Wearing> {
 }
 
 // If the dam was bought in calf, the sire's tag is the seller's, whoever wears that number here.
+// An unrecorded dam may have been bought on any day before she's first seen.
 fn Herd.may_be_conceived_elsewhere(self, calf: Animal) -> Bool {
   earliest_conception = calf.date.day_number() - longest_gestation_days
-  @possible_dams(calf).any(it => {
-    it.wearer is :recorded(dam) and @animals[dam].date.day_number() >= earliest_conception
-  })
+  @possible_dams(calf).any(it => it.wearer.first_seen(@animals) >= earliest_conception)
 }
 
 pub fn Herd.dam_of(self, calf: Animal) -> Verdict {

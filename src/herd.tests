@@ -107,3 +107,23 @@ test "the calves of an unrecorded bull don't go to an earlier bull with his tag"
     "1985-01-01,sale,7,{sex}",
   ]) == (sire, 0)
 }
+
+test "a cow's sale doesn't hide an unrecorded bull who had her tag" {
+  expect parents_in([
+    "1970-01-01,purchase,7,M",
+    "1975-01-01,sale,7,M",
+    "1976-01-01,purchase,7,F",
+    "1982-01-01,birth,1,F,7",
+    "1984-01-01,sale,7,F",
+    "1985-01-01,sale,7,M",
+  ]) == (0, 0)
+}
+
+test "an unrecorded dam may have been bought in calf, unless a line shows her here before that" {
+  (retagged, sire) = each(("1991-02-14", 1), ("1991-02-15", 0))
+  expect parents_in([
+    "1990-01-01,purchase,7,M",
+    "{retagged},retag,9,,,,,8",
+    "1992-01-01,birth,1,F,7,8",
+  ]) == (sire, 0)
+}

@@ -49,9 +49,10 @@ spec fn Herd.has_newcomer_as_dam(self, calf: Animal) -> Bool {
   tag = birth.dam else return false
   born = calf.date.day_number()
   any it in @register.wearings(tag) {
-    @fits_dam(it, born)
-      and it.wearer is :recorded(id)
-      and born - @animals[id].date.day_number() <= 320
+    @fits_dam(it, born) and match it.wearer {
+      :recorded(id) => born - @animals[id].date.day_number() <= 320
+      :stranger(_, first_line_day, _) => born - first_line_day <= 320
+    }
   }
 }
 

@@ -30,6 +30,10 @@ pub fn Wearer.may_be(self, sex: Sex, animals: [Animal]) -> Bool {
   }
 }
 
+fn Wearer.suits_sex_on(self, change: Change, animals: [Animal]) -> Bool {
+  if change.sex is some(sex) { @may_be(sex, animals) } else { true }
+}
+
 pub fn Wearer.describe(self, animals: [Animal]) -> Text {
   match self {
     :recorded(id) => "animal {pedigree.number(id)} (line {animals[id].line})"
@@ -37,8 +41,9 @@ pub fn Wearer.describe(self, animals: [Animal]) -> Text {
   }
 }
 
-fn Wearer.last_possible_day(self, animals: [Animal]) -> Day {
-  longest_stay_days + match self {
+// The first day on which the records show it in the herd.
+pub fn Wearer.first_seen(self, animals: [Animal]) -> Day {
+  match self {
     :recorded(id) => animals[id].date.day_number()
     :stranger(_, day, _) => day
   }
@@ -108,8 +113,7 @@ fn Register.apply(edit self, change: Change, animals: [Animal]) {
 fn Register.wearers_meant_by(self, change: Change, animals: [Animal]) -> List<Wearer> {
   day = change.date.day_number()
   current = @wearings(change.tag).filter(it => {
-    has_right_sex = if change.sex is some(sex) { it.wearer.may_be(sex, animals) } else { true }
-    has_right_sex and not it.is_ended and it.from <= day <= it.until
+    it.wearer.suits_sex_on(change, animals) and not it.is_ended and it.from <= day <= it.until
   })
 
   // When a tag passes to another animal within a day, the line is about the one that gave it up.
@@ -123,12 +127,15 @@ fn Wearing.is_arrival_above(self, line: Int, animals: [Animal]) -> Bool {
   @wearer is :recorded(id) and animals[id].line == @line and @line < line
 }
 
-// The stranger may have had the tag ever since it was last free.
+// The stranger may have had the tag ever since it was last free. A bull and a cow can have one tag,
+// so an animal that's known to be of the other sex doesn't count.
 fn Register.add_stranger(edit self, change: Change, animals: [Animal]) -> Wearer {
   day = change.date.day_number()
   var from = day - longest_stay_days
   for earlier in @wearings(change.tag) {
-    if earlier.is_ended { from = max(from, earlier.until) }
+    if earlier.is_ended and earlier.wearer.suits_sex_on(change, animals) {
+      from = max(from, earlier.until)
+    }
   }
 
   stranger = Wearer.stranger(change.line, day, change.sex)
@@ -139,7 +146,7 @@ fn Register.add_stranger(edit self, change: Change, animals: [Animal]) -> Wearer
 
 fn Register.put_on(edit self, tag: Str, wearer: Wearer, line: Int, from: Day, animals: [Animal]) {
   if @tags_worn.get_or_insert(wearer, Set()).add(tag) {
-    until = wearer.last_possible_day(animals)
+    until = wearer.first_seen(animals) + longest_stay_days
     @by_tag.get_or_insert(tag, []).push(Wearing { wearer, line, from, until })
   }
 }
