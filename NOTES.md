@@ -10,6 +10,8 @@
   unknown until those lines are added.
 - **Should a calf get a sire when its dam's tag is blank, or fits nobody?** It does today. If that
   dam was in fact bought in calf, the seller's sire tag is taken for one of our bulls.
+- **Is an animal ever retagged twice in a day?** If another animal had the middle tag overnight, the
+  second line is taken to be about that one, as it is when two animals swap tags.
 - **Are the ages and gestation limits in README.md right for this herd?** They're our own, and
   generous. A bull calf who left before he was 270 days old is taken to have left no semen.
 - **Are animals ever bought back, or embryos transferred?** Each purchase is a new animal with
@@ -38,8 +40,9 @@
 - An animal still wears its tag on the day it's retagged or leaves. One that never leaves is taken
   to be gone 25 years after its birth or purchase.
 - A day's retaggings come before its sales and deaths. Such a line means an animal that had the tag
-  overnight, or that was born or bought with it that day on a line above. If there's none, it means
-  any that got the tag that day. So to reuse a tag within a day, write the sale above the birth.
+  overnight, or that got it that day on a line above, except that one retag line doesn't count for
+  another. If there's none, it means any that got the tag that day. So to reuse a tag within a day,
+  write the sale above the birth, purchase or retagging.
 - A retag, sale or death line that could mean several animals ends nobody's tag, and any of them may
   also wear the new one. It gets a warning, as do two animals of one sex with the same tag.
 - Such a line that fits no animal gets a warning, and shows an unrecorded animal that may have had

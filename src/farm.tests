@@ -11,7 +11,8 @@ data Beast {
   sex: Text,
   grown: Int,
   is_bought: Bool = false,
-  is_recorded: Bool,                    // Its birth or purchase was written down.
+  arrival: Size?,  // Its birth or purchase in `lines`, if that was written down.
+  last_retagged: Int? = none,
   tag: Int?,                            // This is none once it has left.
   tags_as_bull: Map<Int, Int> = Map(),  // With the last day on which he wore each.
   parents: Parents = Parents {},
@@ -22,7 +23,7 @@ data Beast {
 // of a recorded one with its tag, and no program could tell.
 type Habit =
   | careful
-  | careless   // It gives out tags that are in use, and doesn't write down every sale.
+  | careless  // It gives out tags that are in use or just freed, and doesn't write down every sale.
   | forgetful  // It doesn't write down every birth or purchase.
 
 data Farm {
@@ -32,6 +33,7 @@ data Farm {
   today: Int = 0,
   beasts: List<Beast> = [],
   lines: List<Text> = [],
+  tags_used_today: Set<Int> = Set(),
 }
 
 fn Farm.write(edit self, cells: Str) { @lines.push("{Date.from_day_number(@today)},{cells}") }
@@ -49,6 +51,7 @@ fn Farm.ids_where(self, is_wanted: fn(Beast) -> Bool) -> List<Size> {
 
 fn Farm.pass_days(edit self, days: Int) {
   @today += days
+  if days > 0 { @tags_used_today = Set() }
   for edit beast in @beasts {
     if beast.sex == "M" and beast.grown <= @today and beast.tag is some(tag) {
       beast.tags_as_bull[tag] = @today
@@ -56,16 +59,15 @@ fn Farm.pass_days(edit self, days: Int) {
   }
 }
 
-// Returns false if the line was forgotten.
-fn Farm.write_arrival(edit self, cells: Str) -> Bool {
-  if @habit is :forgetful and @rng.below(4) == 0 { return false }
+fn Farm.write_arrival(edit self, cells: Str) -> Size? {
+  if @habit is :forgetful and @rng.below(4) == 0 { return none }
   @write(cells)
-  true
+  @lines.size - 1
 }
 
 fn Farm.buy(edit self, tag: Int, sex: Str) {
-  is_recorded = @write_arrival("purchase,{tag},{sex}")
-  @beasts.push(Beast { sex, grown: @today, is_bought: true, is_recorded, tag })
+  arrival = @write_arrival("purchase,{tag},{sex}")
+  @beasts.push(Beast { sex, grown: @today, is_bought: true, arrival, tag })
 }
 
 // The bull, and the tag that he's written down by. Stored semen can be from any day.
@@ -105,11 +107,12 @@ fn Farm.calve(edit self, tag: Int, sex: Str) {
     (sire, sire_tag) = (bull, bull_tag)
   }
 
-  is_recorded = @write_arrival("birth,{tag},{sex},{sire_tag},{dam_tag},{service}")
+  @tags_used_today.add(sire_tag)
+  arrival = @write_arrival("birth,{tag},{sex},{sire_tag},{dam_tag},{service}")
   is_dam_new = @beasts[dam].is_bought and @beasts[dam].grown + 320 >= @today
   is_sire_in_doubt = is_dam_new or @count_namesakes(sire_tag, service) > 1
   parents = Parents { sire, dam }
-  @beasts.push(Beast { sex, grown: @today + 270, is_recorded, tag, parents, is_sire_in_doubt })
+  @beasts.push(Beast { sex, grown: @today + 270, arrival, tag, parents, is_sire_in_doubt })
 }
 
 fn Farm.sex_cell(edit self, id: Size) -> Text {
@@ -117,20 +120,27 @@ fn Farm.sex_cell(edit self, id: Size) -> Text {
 }
 
 fn Farm.retag(edit self, id: Size, new_tag: Int) {
+  // If another animal has the middle tag, retagging one twice in a day reads just like moving each
+  // of the two along by one tag, and no program could tell.
+  if @habit is :careless and @beasts[id].last_retagged == @today { return }
+  @beasts[id].last_retagged = @today
   tag = replace(edit @beasts[id].tag, new_tag) else panic("it's in the herd")
+  @tags_used_today.add(tag)
   sex = @sex_cell(id)
   @write("retag,{tag},{sex},,,,{new_tag}")
 }
 
 fn Farm.sell(edit self, id: Size) {
   tag = @beasts[id].tag.take() else panic("it's in the herd")
+  @tags_used_today.add(tag)
   sex = @sex_cell(id)
   if @habit is not :careless or @rng.below(5) > 0 { @write("sale,{tag},{sex}") }
 }
 
 fn Farm.can_give_out(self, tag: Int, sex: Str) -> Bool {
-  @habit is :careless
-    or not @beasts.any(it => it.tag == tag and (it.sex == sex or not @has_tags_for_each_sex))
+  if @habit is :careless { return true }
+  not @tags_used_today.has(tag)
+    and not @beasts.any(it => it.tag == tag and (it.sex == sex or not @has_tags_for_each_sex))
 }
 
 fn Farm.do_something(edit self) {
@@ -149,18 +159,18 @@ fn Farm.do_something(edit self) {
   }
 }
 
-// About 40 years of a small farm.
+// About 40 years of a small farm. On most days when something happens, several things do.
 fn run_farm(seed: u64, habit: Habit) -> Farm {
   var farm = Farm { habit, has_tags_for_each_sex: seed % 2 == 0, rng: random.new(seed) }
   farm.buy(0, "M")
   farm.buy(1, "F")
-  for _ in 0..150 {
-    farm.pass_days(1 + farm.rng.below(200))
+  for _ in 0..300 {
+    farm.pass_days(if farm.rng.below(3) == 0 { 1 + farm.rng.below(300) } else { 0 })
     farm.do_something()
   }
 
   // No program could know of an animal that's on no line at all.
-  for id in farm.ids_where(it => it.tag is not none and not it.is_recorded) {
+  for id in farm.ids_where(it => it.tag is not none and it.arrival is none) {
     farm.pass_days(1)
     farm.sell(id)
   }
@@ -168,17 +178,30 @@ fn run_farm(seed: u64, habit: Habit) -> Farm {
   farm
 }
 
-// What the program makes of each beast's parents, as positions in `beasts`. Only the first two
-// lines share a day, so the order of the rest mustn't matter.
+// The positions of the lines in a random order, except that those of one day keep theirs.
+fn Farm.shuffled_lines(edit self) -> List<Size> {
+  var days = List
+    .filled_by(@lines.size, at => Size(at))
+    .group_by(at => copy @lines[at].first_bytes(10))
+    .values()
+  @rng.shuffle(edit days)
+  days.flat_map(day => day)
+}
+
+// What the program makes of each beast's parents, as positions in `beasts`.
 fn Farm.resolve_shuffled(edit self) -> List<Parents> {
-  @rng.shuffle(edit @lines[2..])
-  text = "date,event,tag,sex,sire,dam,service,new_tag\n" + @lines.join("\n")
-  recorded = @ids_where(it => it.is_recorded)
+  order = @shuffled_lines()
+  text = "date,event,tag,sex,sire,dam,service,new_tag\n" + order.map(at => @lines[at]).join("\n")
+  herd = Herd(records.parse(text))
+  beast_of = herd.animals.map(animal => {
+    @beasts.find_where(it => it.arrival == order[animal.line - 2]) else panic("it has a line")
+  })
+
   var found = List.filled(@beasts.size, Parents {})
-  for id, Parents { sire, dam } in Herd(records.parse(text)).pedigree().parents {
-    found[recorded[id]] = Parents {
-      sire: sire.map(it => recorded[it]),
-      dam: dam.map(it => recorded[it]),
+  for id, Parents { sire, dam } in herd.pedigree().parents {
+    found[beast_of[id]] = Parents {
+      sire: sire.map(it => beast_of[it]),
+      dam: dam.map(it => beast_of[it]),
     }
   }
 
@@ -203,7 +226,7 @@ test "poor records may leave a parent unknown, but never give a wrong one" (seed
 
 test "the simulated farms have both kinds of calf" {
   var farm = run_farm(1, each(Habit.all))
-  calves = farm.ids_where(it => it.parents.sire is not none and it.is_recorded)
+  calves = farm.ids_where(it => it.parents.sire is not none and it.arrival is not none)
   found = farm.resolve_shuffled()
   expect 0 < calves.count(id => found[id].sire is none) < calves.size
 }
@@ -217,6 +240,6 @@ test "the simulated farms have every kind of service, and cows that were bought 
 
 test "a forgetful farm has unrecorded sires and dams" {
   farm = run_farm(1, :forgetful)
-  expect farm.beasts.any(it => it.parents.sire is some(id) and not farm.beasts[id].is_recorded)
-  expect farm.beasts.any(it => it.parents.dam is some(id) and not farm.beasts[id].is_recorded)
+  expect farm.beasts.any(it => it.parents.sire is some(id) and farm.beasts[id].arrival is none)
+  expect farm.beasts.any(it => it.parents.dam is some(id) and farm.beasts[id].arrival is none)
 }

@@ -117,14 +117,16 @@ fn Register.wearers_meant_by(self, change: Change, animals: [Animal]) -> List<We
   })
 
   // When a tag passes to another animal within a day, the line is about the one that gave it up.
-  earlier = current.filter(it => it.from < day or it.is_arrival_above(change.line, animals))
+  earlier = current.filter(it => it.from < day or it.began_above(change, animals))
   (if earlier.is_empty() { current } else { earlier }).map(it => it.wearer)
 }
 
-// An animal may arrive with a tag that's in use, and be retagged or die that same day. So a line
-// below its arrival could be about it, just as well as about the older wearer.
-fn Wearing.is_arrival_above(self, line: Int, animals: [Animal]) -> Bool {
-  @wearer is :recorded(id) and animals[id].line == @line and @line < line
+// An animal may be given a tag that's in use, and be retagged or die that same day. So a line below
+// the one that gave it could be about that animal, just as well as about the older wearer. Only a
+// day's retaggings don't follow on from each other, so that two animals can swap tags.
+fn Wearing.began_above(self, change: Change, animals: [Animal]) -> Bool {
+  is_arrival = @wearer is :recorded(id) and animals[id].line == @line
+  @line < change.line and (is_arrival or change.new_tag is none)
 }
 
 // The stranger may have had the tag ever since it was last free. A bull and a cow can have one tag,

@@ -31,6 +31,13 @@ test "a line below a newcomer's could mean either animal with that tag" {
   expect register.on("1995-01-02", "7") == [1, 2]
 }
 
+test "a sale could mean an animal that a line above retagged that day, but not a line below" {
+  (retag, sale) = ("1995-01-01,retag,8,,7", "1995-01-01,sale,7")
+  cows = ["1990-01-01,birth,7,F", "1990-01-01,birth,8,F"]
+  expect register_of([cows[0], cows[1], retag, sale]).on("1995-01-02", "7") == [1, 2]
+  expect register_of([cows[0], cows[1], sale, retag]).on("1995-01-02", "7") == [2]
+}
+
 test "a calf can be born, retagged and sold on one day, in any order of lines" {
   register = register_of(["1990-01-01,sale,8", "1990-01-01,retag,7,,8", "1990-01-01,birth,7,F"])
   expect register.on("1990-01-01", "8") == [1]
