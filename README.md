@@ -79,12 +79,14 @@ Proved, for the pedigree and the coefficients before they're printed:
   rules above. There are two exceptions: an animal with no birth or purchase line is never a parent,
   and a possible dam who may have been bought in the 320 days before the birth leaves the sire unknown.
 - A sire is male, a dam is female, and a parent born in the herd is over a year older than its calf.
+- Of the animals found to have worn a tag, one is taken for a proposed mating exactly when it alone
+  fits. It's of the right sex, and has the id if one was given.
 - Each mating of two identified animals gets the textbook coefficient, exact and in lowest terms.
 - That coefficient is 0 exactly when the two share no known ancestor and neither descends from the
   other, so unknown parents never make animals related.
 
 Only tested: reading the files, finding who wore each tag and when,
-identifying the animals of a proposed mating, the notes, percentages and printing, that the inputs
+the notes, percentages and printing, that the inputs
 are never overwritten, and that a crash never leaves half an output file. The tests include
 simulated farms that know each calf's true parents, Wright's path method, and 70 years of a 200-cow
 herd, which takes well under a second.

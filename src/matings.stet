@@ -7,6 +7,8 @@ import ./records { Service, Sex, Tag }
 import ./sheet { Row }
 import ./tags { Wearing }
 
+part matings_rules
+
 // `id` picks one of the animals that have worn the tag.
 pub data Mate { tag: Tag, id: Id? }
 pub data Proposal { line: Int, sire: Mate, dam: Mate, service: Service }
@@ -33,16 +35,11 @@ fn read_mate(row: Row, tag_column: Str, id_column: Str) -> Mate {
 
 pub data Assessment { proposal: Proposal, sire: Verdict, dam: Verdict, coefficient: Fraction? }
 
-// There's a coefficient just when both animals are known, and it's exactly their kinship.
-spec fn Assessment.is_exact(self, ancestry: Pedigree) -> Bool {
-  are_known = @sire is :known(_) and @dam is :known(_)
-  coefficient = @coefficient else return not are_known
-  are_known and coefficient.ratio().equals(kinship(ancestry, @sire.id(), @dam.id()))
-}
-
 pub fn assess(herd: Herd, proposals: [Proposal]) -> List<Assessment> {
   claim result.size == proposals.size
   claim every at, assessment in result { assessment.proposal == proposals[at] }
+  claim every assessment in result { assessment.names_only_fits(herd) }
+  claim every assessment in result { assessment.is_as_asked(herd) }
   claim every assessment in result { assessment.is_exact(herd.pedigree()) }
 
   var calculator = Calculator(herd.pedigree()), assessments = List<Assessment>()
@@ -62,6 +59,9 @@ pub fn assess(herd: Herd, proposals: [Proposal]) -> List<Assessment> {
 }
 
 fn identify(herd: Herd, mate: Mate, sex: Sex, service: Service) -> Verdict {
+  claim mate.is_settled_by(result, sex, service, herd)
+  claim mate.describes(result, sex, herd)
+
   verdict_on(herd.register.wearings(mate.tag).filter(it => {
     it.wearer.may_be(sex, herd.animals)
       and if mate.id is some(id) {

@@ -38,3 +38,10 @@ test "an id is a number from 1" {
   id = each("0", "-1", "x", "-9223372036854775808", "9223372036854775807")
   expect parse("sire,dam,sire_id\n1,2,{id}") fails sheet.BadSheet { .. }
 }
+
+test "a tag that two cows wear, or that an unrecorded one does, means neither without an id" {
+  rival = each("1991-03-01,purchase,2,F,,,", "1991-03-01,retag,9,,,,2")
+  text = herd_lines.replace("sire,dam", "sire,dam,new_tag") + "\n" + rival
+  assessments = assess(Herd(records.parse(text)), parse("sire,dam,dam_id\n3,2\n3,2,3"))
+  expect assessments.map(it => pedigree.number(it.dam.id())) == [0, 3]
+}

@@ -61,7 +61,7 @@ pub type Register {
   by_tag: Map<Tag, List<Wearing>> = Map(),
   tags_worn: Map<Wearer, Set<Tag>> = Map(),
   retagged: Map<Wearer, Tag> = Map(),
-  last_day: Day?,  // The latest date in the records.
+  pub readonly last_day: Day?,  // The latest date in the records.
   pub readonly warnings: List<Remark> = [],
 }
 
