@@ -4,6 +4,8 @@ import ./pedigree { Id }
 import ./records { Animal, Change, Sex, Tag }
 import ./sheet { Remark }
 
+part ledger
+
 // A day number, as `Date.day_number` gives.
 pub type Day = Int
 
@@ -58,8 +60,7 @@ pub fn describe_choice(wearers: [Wearer], animals: [Animal]) -> Text {
 }
 
 pub type Register {
-  by_tag: Map<Tag, List<Wearing>> = Map(),
-  tags_worn: Map<Wearer, Set<Tag>> = Map(),
+  ledger: Ledger = Ledger {},
   retagged: Map<Wearer, Tag> = Map(),
   pub readonly last_day: Day?,  // The latest date in the records.
   pub readonly warnings: List<Remark> = [],
@@ -78,11 +79,14 @@ pub fn Register.new(animals: [Animal], changes: [Change]) -> Register {
     register.apply(change, animals)
   }
 
-  for tag, wearings in register.by_tag { register.warnings.append(clashes(tag, wearings, animals)) }
+  for tag, wearings in register.ledger.by_tag {
+    register.warnings.append(clashes(tag, wearings, animals))
+  }
+
   register
 }
 
-pub fn Register.wearings(self, tag: Str) -> [Wearing] { @by_tag.get(tag) else [] }
+pub fn Register.wearings(self, tag: Str) -> [Wearing] { @ledger.wearings(tag) }
 
 // Whether it lasts to the end of the records.
 pub fn Register.is_still_worn(self, wearing: Wearing) -> Bool {
@@ -98,7 +102,7 @@ fn Register.apply(edit self, change: Change, animals: [Animal]) {
   if wearers.is_empty() { wearers.push(@add_stranger(change, animals)) }
 
   if wearers is [wearer] {
-    @take_off_tags(wearer, day)
+    @ledger.take_off_tags(wearer, day)
     if change.new_tag is some(new_tag) { @retagged[wearer] = new_tag }
   } else {
     choice = describe_choice(wearers, animals)
@@ -146,22 +150,9 @@ fn Register.add_stranger(edit self, change: Change, animals: [Animal]) -> Wearer
   stranger
 }
 
-fn Register.put_on(edit self, tag: Str, wearer: Wearer, line: Int, from: Day, animals: [Animal]) {
-  if @tags_worn.get_or_insert(wearer, Set()).add(tag) {
-    until = wearer.first_seen(animals) + longest_stay_days
-    @by_tag.get_or_insert(tag, []).push(Wearing { wearer, line, from, until })
-  }
-}
-
-// An animal can have several possible tags, after a retag line that may have been about it.
-fn Register.take_off_tags(edit self, wearer: Wearer, day: Day) {
-  worn = @tags_worn.swap_remove(wearer) else panic("the wearer was found by its tag")
-  for tag in worn {
-    edit wearings = @by_tag.get(tag) else panic("put_on fills both maps")
-    edit wearing =
-      wearings.last_where(it => it.wearer == wearer) else panic("put_on fills both maps")
-    (wearing.until, wearing.is_ended) = (day, true)
-  }
+fn Register.put_on(edit self, tag: Tag, wearer: Wearer, line: Int, from: Day, animals: [Animal]) {
+  until = wearer.first_seen(animals) + longest_stay_days
+  @ledger.put_on(tag, Wearing { wearer, line, from, until })
 }
 
 fn Register.warn(edit self, change: Change, fault: Str) {
