@@ -27,6 +27,8 @@ fn arrival_rank(animal: Animal) -> Int {
 
 pub fn Herd.new(lines: Records) -> Herd {
   claim is_permutation(result.animals, lines.animals)
+  claim result.register.is_made_from(result.animals, tags.in_order(lines.changes))
+  claim tags.is_last_day(result.register.last_day, result.animals, lines.changes)
 
   animals = lines.animals.sorted_by(animal => arrival_rank(animal))
   Herd { animals, register: Register(animals, lines.changes) }

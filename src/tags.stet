@@ -4,7 +4,7 @@ import ./pedigree { Id }
 import ./records { Animal, Change, Sex, Tag }
 import ./sheet { Remark }
 
-part ledger
+part ledger, tags_rules, proofs/tags
 
 // A day number, as `Date.day_number` gives.
 pub type Day = Int
@@ -25,6 +25,10 @@ pub data Wearing {
   is_ended: Bool = false,  // Until a line ends it, `until` is only the latest day possible.
 }
 
+fn Wearing.new(wearer: Wearer, line: Int, from: Day, animals: [Animal]) -> Wearing {
+  Wearing { wearer, line, from, until: wearer.first_seen(animals) + longest_stay_days }
+}
+
 pub fn Wearer.may_be(self, sex: Sex, animals: [Animal]) -> Bool {
   match self {
     :recorded(id) => animals[id].sex == sex
@@ -33,6 +37,8 @@ pub fn Wearer.may_be(self, sex: Sex, animals: [Animal]) -> Bool {
 }
 
 fn Wearer.suits_sex_on(self, change: Change, animals: [Animal]) -> Bool {
+  claim result == allows_sex_of(change, self, animals)
+
   if change.sex is some(sex) { @may_be(sex, animals) } else { true }
 }
 
@@ -68,14 +74,19 @@ pub type Register {
 
 // An animal's Id is its position in `animals`.
 pub fn Register.new(animals: [Animal], changes: [Change]) -> Register {
-  last_date = (animals.map(it => it.date) + changes.map(it => it.date)).max()
-  var register = Register { last_day: last_date?.day_number() }
-  for id, animal in animals {
-    register.put_on(animal.tag, :recorded(id), animal.line, animal.date.day_number(), animals)
+  claim result.is_made_from(animals, in_order(changes))
+  claim is_last_day(result.last_day, animals, changes)
+
+  var register = Register {
+    ledger: Ledger.of_arrivals(animals),
+    last_day: latest_day(animals, changes),
   }
 
-  // Retagging comes first, since an animal can be retagged and then sold on one day.
-  for change in changes.sorted_by(it => (it.date, it.new_tag is none)) {
+  ordered = in_order(changes)
+  for at, change in ordered {
+    invariant register.ledger.results_from(animals, ordered[..at])
+    invariant is_last_day(register.last_day, animals, changes)
+
     register.apply(change, animals)
   }
 
@@ -84,6 +95,36 @@ pub fn Register.new(animals: [Animal], changes: [Change]) -> Register {
   }
 
   register
+}
+
+fn latest_day(animals: [Animal], changes: [Change]) -> Day? {
+  claim is_last_day(result, animals, changes)
+
+  (animals.map(it => it.date.day_number()) + changes.map(it => it.date.day_number())).max()
+    .map(day => Day(day))
+}
+
+// Retagging comes first, since an animal can be retagged and then sold on one day.
+pub fn in_order(changes: [Change]) -> List<Change> {
+  claim is_permutation(result, changes) and are_in_order(result)
+
+  changes.sorted_by(it => (it.date.day_number(), it.new_tag is none, it.line))
+}
+
+fn Ledger.of_arrivals(animals: [Animal]) -> Ledger {
+  claim result.has_just_arrivals(animals, animals.size)
+
+  var ledger = Ledger {}
+  for id, animal in animals {
+    invariant ledger.has_just_arrivals(animals, id)
+
+    ledger.put_on(
+      animal.tag,
+      Wearing(:recorded(id), animal.line, animal.date.day_number(), animals),
+    )
+  }
+
+  ledger
 }
 
 pub fn Register.wearings(self, tag: Str) -> [Wearing] { @ledger.wearings(tag) }
@@ -97,24 +138,48 @@ pub fn Register.is_still_worn(self, wearing: Wearing) -> Bool {
 pub fn Register.latest_new_tag(self, id: Id) -> Tag? { @retagged.get(:recorded(id)) }
 
 fn Register.apply(edit self, change: Change, animals: [Animal]) {
+  claim @ledger.follows(old @ledger, change, animals)
+
   day = change.date.day_number()
   var wearers = @wearers_meant_by(change, animals)
   if wearers.is_empty() { wearers.push(@add_stranger(change, animals)) }
 
+  spec seen = @ledger
+  prove every wearer: Wearer {
+    wearers.has(wearer) == could_mean(change, wearer, (old @ledger).wearings(change.tag), animals)
+  }
+
   if wearers is [wearer] {
     @ledger.take_off_tags(wearer, day)
+    proof ending_one(@ledger, seen, old @ledger, change, wearer, animals)
     if change.new_tag is some(new_tag) { @retagged[wearer] = new_tag }
   } else {
+    proof ending_nothing(@ledger, change, wearers, animals)
     choice = describe_choice(wearers, animals)
     @warn(change, "could mean {choice}, so any of them may still be wearing it")
   }
 
-  if change.new_tag is some(new_tag) {
-    for wearer in wearers { @put_on(new_tag, wearer, change.line, day, animals) }
+  new_tag = change.new_tag else return
+  for at, wearer in wearers {
+    invariant @ledger.is_part_way(old @ledger, change, animals)
+    invariant every done in wearers[..at] { is_open_for(@wearings(new_tag), done) }
+
+    spec was = @ledger
+    wearing = Wearing(wearer, change.line, day, animals)
+    @ledger.put_on(new_tag, wearing)
+    proof retagging_one(@ledger, was, old @ledger, change, new_tag, wearing, animals)
   }
 }
 
 fn Register.wearers_meant_by(self, change: Change, animals: [Animal]) -> List<Wearer> {
+  spec rivals = @wearings(change.tag)
+  claim result.is_empty() == not fits_any(change, rivals, animals)
+  claim every wearer: Wearer {
+    result.is_empty() or result.has(wearer) == could_mean(change, wearer, rivals, animals)
+  }
+
+  claim result.all_distinct(wearer => wearer)
+
   day = change.date.day_number()
   current = @wearings(change.tag).filter(it => {
     it.wearer.suits_sex_on(change, animals) and not it.is_ended and it.from <= day <= it.until
@@ -122,6 +187,21 @@ fn Register.wearers_meant_by(self, change: Change, animals: [Animal]) -> List<We
 
   // When a tag passes to another animal within a day, the line is about the one that gave it up.
   earlier = current.filter(it => it.from < day or it.began_above(change, animals))
+  prove current.all_distinct(it => it.wearer)
+  prove earlier.all_distinct(it => it.wearer)
+  prove every it in current { fits(change, it, animals) }
+  prove every it in rivals {
+    if fits(change, it, animals) { current.has(it) }
+  }
+
+  prove every it in earlier {
+    fits(change, it, animals) and comes_after(change, it, animals)
+  }
+
+  prove every it in rivals {
+    if fits(change, it, animals) and comes_after(change, it, animals) { earlier.has(it) }
+  }
+
   (if earlier.is_empty() { current } else { earlier }).map(it => it.wearer)
 }
 
@@ -136,23 +216,22 @@ fn Wearing.began_above(self, change: Change, animals: [Animal]) -> Bool {
 // The stranger may have had the tag ever since it was last free. A bull and a cow can have one tag,
 // so an animal that's known to be of the other sex doesn't count.
 fn Register.add_stranger(edit self, change: Change, animals: [Animal]) -> Wearer {
+  claim result == stranger_on(change) and @ledger.adds_stranger_to(old @ledger, change, animals)
+
   day = change.date.day_number()
   var from = day - longest_stay_days
-  for earlier in @wearings(change.tag) {
+  for at, earlier in @wearings(change.tag) {
+    invariant is_last_free_day(change, from, @wearings(change.tag)[..at], animals)
+
     if earlier.is_ended and earlier.wearer.suits_sex_on(change, animals) {
       from = max(from, earlier.until)
     }
   }
 
   stranger = Wearer.stranger(change.line, day, change.sex)
-  @put_on(change.tag, stranger, change.line, from, animals)
+  @ledger.put_on(change.tag, Wearing(stranger, change.line, from, animals))
   @warn(change, "fits no animal in the herd on {change.date}")
   stranger
-}
-
-fn Register.put_on(edit self, tag: Tag, wearer: Wearer, line: Int, from: Day, animals: [Animal]) {
-  until = wearer.first_seen(animals) + longest_stay_days
-  @ledger.put_on(tag, Wearing { wearer, line, from, until })
 }
 
 fn Register.warn(edit self, change: Change, fault: Str) {

@@ -1,0 +1,89 @@
+part of tags
+
+// The three stages of `Register.apply` follow. In the first, a stranger may be added.
+spec fn Ledger.adds_stranger_to(self, before: Ledger, change: Change, animals: [Animal]) -> Bool {
+  (was, now) = (before.wearings(change.tag), @wearings(change.tag))
+  (every tag: Tag { tag == change.tag or @wearings(tag) == before.wearings(tag) })
+    and is_open_for(now, stranger_on(change))
+    and (now == was
+      or (now.size == was.size + 1
+        and now[..was.size] == was
+        and now[was.size].wearer == stranger_on(change)
+        and not now[was.size].is_ended
+        and is_last_free_day(change, now[was.size].from, was, animals)))
+}
+
+// In the second, the tags come off. That leaves nothing to do but give out the new one.
+spec fn Ledger.is_part_way(self, before: Ledger, change: Change, animals: [Animal]) -> Bool {
+  @ends_only_whats_certain(before, change, animals)
+    and @shows_any_stranger(before, change, animals)
+    and @adds_nothing_else(before, change, animals)
+}
+
+proof fn ending_nothing(before: Ledger, change: Change, wearers: [Wearer], animals: [Animal]) {
+  spec rivals = before.wearings(change.tag)
+
+  require wearers.size >= 2 and wearers[0] != wearers[1] and fits_any(change, rivals, animals)
+  require could_mean(change, wearers[0], rivals, animals),
+    could_mean(change, wearers[1], rivals, animals)
+
+  claim before.is_part_way(before, change, animals)
+}
+
+proof fn ending_one(
+  now: Ledger,
+  seen: Ledger,
+  before: Ledger,
+  change: Change,
+  wearer: Wearer,
+  animals: [Animal],
+) {
+  spec rivals = before.wearings(change.tag)
+
+  require means_only(change, wearer, rivals, animals)
+  require if fits_any(change, rivals, animals) {
+    identical(seen, before)
+  } else {
+    seen.adds_stranger_to(before, change, animals)
+  }
+
+  require every tag: Tag {
+    is_taken_off(now.wearings(tag), seen.wearings(tag), wearer, day_of(change))
+  }
+
+  claim now.is_part_way(before, change, animals)
+
+  prove every other: Wearer {
+    means_only(change, other, rivals, animals) == (other == wearer)
+  }
+
+  prove now.ends_only_whats_certain(before, change, animals)
+  prove now.shows_any_stranger(before, change, animals)
+  prove now.adds_nothing_else(before, change, animals)
+}
+
+// In the third, each animal that the line could mean gets the new tag.
+proof fn retagging_one(
+  now: Ledger,
+  was: Ledger,
+  before: Ledger,
+  change: Change,
+  new_tag: Tag,
+  wearing: Wearing,
+  animals: [Animal],
+) {
+  require was.is_part_way(before, change, animals), change.new_tag == new_tag
+  require could_mean(change, wearing.wearer, before.wearings(change.tag), animals)
+  require wearing.begins(change.line, day_of(change), animals)
+  require now.wearings(new_tag) == was.wearings(new_tag)
+    or now.wearings(new_tag) == was.wearings(new_tag) + [wearing]
+  require every other: Tag {
+    other == new_tag or now.wearings(other) == was.wearings(other)
+  }
+
+  claim now.is_part_way(before, change, animals)
+
+  prove now.ends_only_whats_certain(before, change, animals)
+  prove now.shows_any_stranger(before, change, animals)
+  prove now.adds_nothing_else(before, change, animals)
+}

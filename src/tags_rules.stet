@@ -1,0 +1,190 @@
+// What each line of the records does to the wearings, as the register's claims state it. These
+// repeat the code's numbers and call none of its rules, so that a slip in one place fails the
+// proof.
+part of tags
+
+// Whether the register comes from all these lines, and from nothing else.
+pub spec fn Register.is_made_from(self, animals: [Animal], changes: [Change]) -> Bool {
+  @ledger.results_from(animals, changes)
+}
+
+pub spec fn is_last_day(last: Day?, animals: [Animal], changes: [Change]) -> Bool {
+  day = last else return animals.size == 0 and changes.size == 0
+  animals.all(it => it.date.day_number() <= day)
+    and changes.all(it => day_of(it) <= day)
+    and (animals.any(it => it.date.day_number() == day) or changes.any(it => day_of(it) == day))
+}
+
+// By date, with a day's retaggings before its sales and deaths, and then as they were written.
+pub spec fn are_in_order(changes: [Change]) -> Bool {
+  every later in 0..changes.size {
+    every earlier in 0..later {
+      (a, b) = (changes[earlier], changes[later])
+      day_of(a) < day_of(b)
+        or (day_of(a) == day_of(b)
+          and if (a.new_tag is none) == (b.new_tag is none) {
+            a.line <= b.line
+          } else {
+            b.new_tag is none
+          })
+    }
+  }
+}
+
+spec fn day_of(change: Change) -> Day { change.date.day_number() }
+
+spec fn Ledger.results_from(self, animals: [Animal], changes: [Change]) -> Bool {
+  decreases changes.size
+
+  change = changes.last() else return @has_just_arrivals(animals, animals.size)
+  any before: Ledger {
+    before.results_from(animals, changes[..changes.size - 1]) and @follows(before, change, animals)
+  }
+}
+
+// Each of the first `count` animals wears the tag that it was born or bought with.
+spec fn Ledger.has_just_arrivals(self, animals: [Animal], count: Int) -> Bool {
+  (every id, animal in animals {
+    if id < count { is_open_for(@wearings(animal.tag), :recorded(id)) }
+  })
+    and every tag: Tag {
+      every it in @wearings(tag) {
+        it.wearer is :recorded(id)
+          and id < count
+          and animals.get(id) is some(animal)
+          and animal.tag == tag
+          and it.begins(animal.line, animal.date.day_number(), animals)
+      }
+    }
+}
+
+spec fn Wearing.begins(self, line: Int, day: Day, animals: [Animal]) -> Bool {
+  @line == line and @from == day and not @is_ended and @wearer.must_leave_by(@until, animals)
+}
+
+spec fn Wearer.must_leave_by(self, day: Day, animals: [Animal]) -> Bool {
+  match self {
+    :recorded(id) => animals.get(id) is some(animal) and day == animal.date.day_number() + 9131
+    :stranger(_, first_line_day, _) => day == first_line_day + 9131
+  }
+}
+
+// What a retag, sale or death line does.
+spec fn Ledger.follows(self, before: Ledger, change: Change, animals: [Animal]) -> Bool {
+  @ends_only_whats_certain(before, change, animals)
+    and @gives_new_tag(before, change, animals)
+    and @shows_any_stranger(before, change, animals)
+    and @adds_nothing_else(before, change, animals)
+}
+
+// No wearing is lost. One is ended just when the line means its wearer, and can mean no other.
+spec fn Ledger.ends_only_whats_certain(
+  self,
+  before: Ledger,
+  change: Change,
+  animals: [Animal],
+) -> Bool {
+  rivals = before.wearings(change.tag)
+  every tag: Tag {
+    (was, now) = (before.wearings(tag), @wearings(tag))
+    now.size >= was.size and every at, it in was {
+      is_over = not it.is_ended and means_only(change, it.wearer, rivals, animals)
+      now[at] == if is_over { it.ended_on(day_of(change)) } else { it }
+    }
+  }
+}
+
+// Every animal that the line could mean gets the new tag.
+spec fn Ledger.gives_new_tag(self, before: Ledger, change: Change, animals: [Animal]) -> Bool {
+  new_tag = change.new_tag else return true
+  every wearer: Wearer {
+    if could_mean(change, wearer, before.wearings(change.tag), animals) {
+      is_open_for(@wearings(new_tag), wearer)
+    }
+  }
+}
+
+// A line that fits nobody shows that a stranger had the tag.
+spec fn Ledger.shows_any_stranger(self, before: Ledger, change: Change, animals: [Animal]) -> Bool {
+  fits_any(change, before.wearings(change.tag), animals) or any it in @wearings(change.tag) {
+    it.wearer == stranger_on(change) and it.until == day_of(change)
+  }
+}
+
+// A new wearing is by an animal that the line could mean, and of a tag that the line gives.
+spec fn Ledger.adds_nothing_else(self, before: Ledger, change: Change, animals: [Animal]) -> Bool {
+  rivals = before.wearings(change.tag)
+  every tag: Tag {
+    now = @wearings(tag)
+    every at in before.wearings(tag).size..now.size {
+      is_new_tag = tag == change.new_tag and now[at].begins(change.line, day_of(change), animals)
+      is_old_tag = tag == change.tag and reveals(change, now[at], rivals, animals)
+      could_mean(change, now[at].wearer, rivals, animals) and (is_new_tag or is_old_tag)
+    }
+  }
+}
+
+// `rivals` are the wearings of the line's tag, as they were before the line.
+spec fn could_mean(change: Change, wearer: Wearer, rivals: [Wearing], animals: [Animal]) -> Bool {
+  if not fits_any(change, rivals, animals) { return wearer == stranger_on(change) }
+  has_earlier = rivals.any(it => fits(change, it, animals) and comes_after(change, it, animals))
+  rivals.any(it => {
+    it.wearer == wearer
+      and fits(change, it, animals)
+      and (comes_after(change, it, animals) or not has_earlier)
+  })
+}
+
+spec fn means_only(change: Change, wearer: Wearer, rivals: [Wearing], animals: [Animal]) -> Bool {
+  every other: Wearer {
+    could_mean(change, other, rivals, animals) == (other == wearer)
+  }
+}
+
+spec fn fits_any(change: Change, rivals: [Wearing], animals: [Animal]) -> Bool {
+  rivals.any(it => fits(change, it, animals))
+}
+
+spec fn fits(change: Change, wearing: Wearing, animals: [Animal]) -> Bool {
+  not wearing.is_ended
+    and wearing.from <= day_of(change) <= wearing.until
+    and allows_sex_of(change, wearing.wearer, animals)
+}
+
+spec fn allows_sex_of(change: Change, wearer: Wearer, animals: [Animal]) -> Bool {
+  sex = change.sex else return true
+  match wearer {
+    :recorded(id) => animals.get(id) is some(animal) and animal.sex == sex
+    :stranger(_, _, stated) => (stated else sex) == sex
+  }
+}
+
+// The animal had the tag overnight, or got it on a line above, unless both lines are retaggings.
+spec fn comes_after(change: Change, wearing: Wearing, animals: [Animal]) -> Bool {
+  is_arrival = wearing.wearer is :recorded(id) and animals.get(id)?.line == wearing.line
+  wearing.from < day_of(change)
+    or (wearing.line < change.line and (is_arrival or change.new_tag is none))
+}
+
+spec fn stranger_on(change: Change) -> Wearer {
+  :stranger(change.line, change.date.day_number(), change.sex)
+}
+
+// A stranger had the tag up to this line, from when it was last given up, or for 25 years.
+spec fn reveals(change: Change, wearing: Wearing, rivals: [Wearing], animals: [Animal]) -> Bool {
+  not fits_any(change, rivals, animals)
+    and wearing.is_ended
+    and wearing.until == day_of(change)
+    and is_last_free_day(change, wearing.from, rivals, animals)
+}
+
+spec fn is_last_free_day(change: Change, day: Day, rivals: [Wearing], animals: [Animal]) -> Bool {
+  longest_ago = day_of(change) - 9131
+  day >= longest_ago
+    and rivals.all(it => not frees_tag(change, it, animals) or it.until <= day)
+    and (day == longest_ago or rivals.any(it => frees_tag(change, it, animals) and it.until == day))
+}
+
+spec fn frees_tag(change: Change, wearing: Wearing, animals: [Animal]) -> Bool {
+  wearing.is_ended and allows_sex_of(change, wearing.wearer, animals)
+}
