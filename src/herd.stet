@@ -1,7 +1,8 @@
 // Decides which animal each parent tag meant.
 import ./pedigree { Id, Parents, Pedigree }
-import ./records { Animal, Records, Service }
+import ./records { Animal, Records, Service, Tag }
 import ./tags { Day, Register, Wearer, Wearing }
+import ./truth
 
 part herd_rules
 

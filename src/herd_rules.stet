@@ -74,3 +74,46 @@ spec fn Herd.is_plausible_parent(self, id: Id?, sex: records.Sex, calf: Animal) 
   parent.sex == sex
     and (parent.origin is :purchase or parent.date.day_number() + 366 < calf.date.day_number())
 }
+
+// If the records are true, whichever animals their lines were about, a calf is never given to any
+// cow but its own.
+pub proof fn no_wrong_dam(lines: Records, meant: [Id], calf: Animal, tag: Tag, dam: Id) {
+  spec (herd, changes) = (Herd(lines), tags.in_order(lines.changes))
+  spec born = calf.date.day_number()
+
+  require truth.is_possible(meant, herd.animals, changes)
+  require calf.origin is :birth(birth) and birth.dam == tag
+  require herd.animals.get(dam) is some(cow) and cow.sex == :female and grown_on(cow, 420) <= born
+  require truth.wore(dam, tag, born, meant, herd.animals, changes)
+
+  claim if herd.dam_of(calf) returns verdict { (verdict.id() else dam) == dam }
+
+  tags.no_wearer_is_missed(herd.register, dam, tag, born, meant, herd.animals, changes)
+}
+
+// Nor to any bull but its own, who wore the tag on the day that he served or gave semen.
+pub proof fn no_wrong_sire(
+  lines: Records,
+  meant: [Id],
+  calf: Animal,
+  tag: Tag,
+  sire: Id,
+  served: Day,
+) {
+  spec (herd, changes) = (Herd(lines), tags.in_order(lines.changes))
+  spec days_before = calf.date.day_number() - served
+
+  require truth.is_possible(meant, herd.animals, changes)
+  require calf.origin is :birth(birth)
+    and birth.sire == tag
+    and days_before >= 240
+    and (birth.service != :natural or days_before <= 320)
+  require herd.animals.get(sire) is some(bull)
+    and bull.sex == :male
+    and grown_on(bull, 270) <= served
+  require truth.wore(sire, tag, served, meant, herd.animals, changes)
+
+  claim if herd.sire_of(calf) returns verdict { (verdict.id() else sire) == sire }
+
+  tags.no_wearer_is_missed(herd.register, sire, tag, served, meant, herd.animals, changes)
+}

@@ -3,8 +3,9 @@
 import ./pedigree { Id }
 import ./records { Animal, Change, Sex, Tag }
 import ./sheet { Remark }
+import ./truth { Tagging }
 
-part ledger, tags_rules, proofs/tags
+part ledger, tags_rules, proofs/tags, proofs/tags_truth
 
 // A day number, as `Date.day_number` gives.
 pub type Day = Int

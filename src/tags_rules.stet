@@ -8,6 +8,32 @@ pub spec fn Register.is_made_from(self, animals: [Animal], changes: [Change]) ->
   @ledger.results_from(animals, changes)
 }
 
+// Whichever animals the lines were really about, an animal that wore a tag on a day is found.
+pub proof fn no_wearer_is_missed(
+  register: Register,
+  id: Id,
+  tag: Tag,
+  day: Day,
+  meant: [Id],
+  animals: [Animal],
+  changes: [Change],
+) {
+  require register.is_made_from(animals, changes), are_in_order(changes)
+  require truth.is_possible(meant, animals, changes),
+    truth.wore(id, tag, day, meant, animals, changes)
+  claim show_wearer(register.wearings(tag), id, day)
+
+  ledger_shows_wearer(register.ledger, id, tag, day, meant, animals, changes)
+}
+
+pub spec fn show_wearer(wearings: [Wearing], id: Id, day: Day) -> Bool {
+  any it in wearings { it.shows(id, day) }
+}
+
+spec fn Wearing.shows(self, id: Id, day: Day) -> Bool {
+  @wearer == :recorded(id) and @from <= day <= @until
+}
+
 pub spec fn is_last_day(last: Day?, animals: [Animal], changes: [Change]) -> Bool {
   day = last else return animals.size == 0 and changes.size == 0
   animals.all(it => it.date.day_number() <= day)
