@@ -15,6 +15,15 @@ pub spec fn Ratio.equals(self, other: Ratio) -> Bool {
   @bottom > 0 and other.bottom > 0 and @top * other.bottom == other.top * @bottom
 }
 
+// As in "3/16", or "0".
+pub spec fn Ratio.spelling(self) -> [u8] {
+  if @bottom == 1 {
+    signed_decimal(@top)
+  } else {
+    signed_decimal(@top) + "/" + signed_decimal(@bottom)
+  }
+}
+
 // numerator / 2^halvings
 pub type Fraction { numerator: Nat, halvings: Size }
   // It's in lowest terms.
@@ -67,9 +76,10 @@ fn in_lowest_terms(take numerator: Nat, halvings: Size) -> Fraction {
 
 fn Fraction.denominator(self) -> Nat { Nat.from_u64(1).shl(@halvings) }
 
-// As in "3/16", or "0".
 pub Fraction is Shown {
   fn text(self) -> Text {
+    claim result == @ratio().spelling()
+
     if @halvings == 0 { "{@numerator}" } else { "{@numerator}/{@denominator()}" }
   }
 }

@@ -1,39 +1,66 @@
 // Turns results into the CSV and the warnings that the user reads.
-import csv
 import ./herd { Herd, Verdict }
 import ./matings { Assessment, Mate }
-import ./pedigree { Id, number }
+import ./output { Output }
+import ./pedigree { Id, Parents, number }
 import ./records { Animal, Sex }
 import ./sheet { Remark }
 import ./tags
 
-pub data Report { csv: Text, warnings: List<Remark> }
+part report_rules
+
+pub type Report {
+  pub readonly csv: Text,
+  pub readonly warnings: List<Remark>,
+  rows: ProofOnly<List<List<Text>>>,
+}
+  claim output.holds_rows(@csv, @rows)
+
+fn Report.new(take file: Output, take warnings: List<Remark>) -> Report {
+  claim result.rows == old file.rows
+
+  rows = file.rows
+  Report { csv: file.finish(), warnings, rows }
+}
 
 pub fn of_pedigree(herd: Herd) -> Report {
-  var writer = csv.Writer.for_people(',', line_ending: :lf), warnings = copy herd.register.warnings
-  writer.write_row([
+  claim is_pedigree_table(result.rows, herd.animals, herd.pedigree().parents)
+
+  var file = Output(), warnings = copy herd.register.warnings
+  file.add([
     "id", "sire_id", "dam_id", "sex", "first_tag", "last_tag", "origin", "date", "line", "note",
   ])
-  for id, parents in herd.pedigree().parents {
+  ancestry = herd.pedigree()
+  for id, parents in ancestry.parents {
+    invariant is_pedigree_table(file.rows, herd.animals[..id], ancestry.parents[..id])
+
     animal = herd.animals[id]
     notes = notes_on_parents(herd, animal)
     warnings.append(notes.map(message => Remark { line: animal.line, message }))
-    writer.write_row([
-      "{number(id)}",
-      "{number(parents.sire)}",
-      "{number(parents.dam)}",
-      animal.sex.letter,
-      animal.tag,
-      herd.register.latest_new_tag(id) else animal.tag,
-      if animal.origin is :purchase { "purchase" } else { "birth" },
-      "{animal.date}",
-      "{animal.line}",
-      notes.join("; "),
-    ])
+    file.add(pedigree_row(herd, id, parents, notes))
   }
 
   warnings.sort_by(it => it.line)
-  Report { csv: writer.take_text(), warnings }
+  Report(file, warnings)
+}
+
+fn pedigree_row(herd: Herd, id: Id, parents: Parents, notes: [Text]) -> List<Text> {
+  require id < herd.animals.size
+  claim is_pedigree_row(result, id, herd.animals[id], parents)
+
+  animal = herd.animals[id]
+  [
+    "{number(id)}",
+    "{number(parents.sire)}",
+    "{number(parents.dam)}",
+    animal.sex.letter,
+    animal.tag,
+    herd.register.latest_new_tag(id) else animal.tag,
+    if animal.origin is :purchase { "purchase" } else { "birth" },
+    "{animal.date}",
+    "{animal.line}",
+    notes.join("; "),
+  ]
 }
 
 fn notes_on_parents(herd: Herd, animal: Animal) -> List<Text> {
@@ -45,28 +72,40 @@ fn notes_on_parents(herd: Herd, animal: Animal) -> List<Text> {
 }
 
 pub fn of_matings(herd: Herd, assessments: [Assessment]) -> Report {
-  var writer = csv.Writer.for_people(',', line_ending: :lf), warnings = List<Remark>()
-  writer.write_row(["sire", "dam", "sire_id", "dam_id", "inbreeding", "percent", "note"])
+  claim is_matings_table(result.rows, assessments)
+
+  var file = Output(), warnings = List<Remark>()
+  file.add(["sire", "dam", "sire_id", "dam_id", "inbreeding", "percent", "note"])
   gaps = latest_gaps(herd)
-  for Assessment { proposal, sire, dam, coefficient } in assessments {
+  for at, assessment in assessments {
+    invariant is_matings_table(file.rows, assessments[..at])
+
+    Assessment { proposal, sire, dam, .. } = assessment
     notes = [
       why_unidentified(herd, :male, proposal.sire, sire),
       why_unidentified(herd, :female, proposal.dam, dam),
       note_on_gap(gaps, sire, dam),
     ].filter_map(note => note)
     warnings.append(notes.map(message => Remark { line: proposal.line, message }))
-    writer.write_row([
-      proposal.sire.tag,
-      proposal.dam.tag,
-      "{number(sire.id())}",
-      "{number(dam.id())}",
-      coefficient?.text() else "",
-      coefficient?.rounded_percent() else "",
-      notes.join("; "),
-    ])
+    file.add(mating_row(assessment, notes))
   }
 
-  Report { csv: writer.take_text(), warnings }
+  Report(file, warnings)
+}
+
+fn mating_row(assessment: Assessment, notes: [Text]) -> List<Text> {
+  claim is_mating_row(result, assessment)
+
+  Assessment { proposal, sire, dam, coefficient } = assessment
+  [
+    proposal.sire.tag,
+    proposal.dam.tag,
+    "{number(sire.id())}",
+    "{number(dam.id())}",
+    coefficient?.text() else "",
+    coefficient?.rounded_percent() else "",
+    notes.join("; "),
+  ]
 }
 
 fn why_unidentified(herd: Herd, sex: Sex, mate: Mate, verdict: Verdict) -> Text? {
