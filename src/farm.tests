@@ -1,9 +1,12 @@
-// Simulates a farm that knows every calf's true parents, and compares the pedigree with them.
+// Simulates a farm that knows every calf's true parents, and compares the written files with them.
+import csv
 import random
 import time { Date }
 import ./herd { Herd }
+import ./matings
 import ./pedigree { Parents }
 import ./records
+import ./report
 
 const tag_count = 12
 
@@ -13,7 +16,8 @@ data Beast {
   is_bought: Bool = false,
   arrival: Size?,  // Its birth or purchase in `lines`, if that was written down.
   last_retagged: Int? = none,
-  tag: Int?,                            // This is none once it has left.
+  tag: Int?,  // This is none once it has left.
+  last_tag: Int,
   tags_as_bull: Map<Int, Int> = Map(),  // With the last day on which he wore each.
   parents: Parents = Parents {},
   is_sire_in_doubt: Bool = false,  // Even full records can't show who he was.
@@ -67,7 +71,7 @@ fn Farm.write_arrival(edit self, cells: Str) -> Size? {
 
 fn Farm.buy(edit self, tag: Int, sex: Str) {
   arrival = @write_arrival("purchase,{tag},{sex}")
-  @beasts.push(Beast { sex, grown: @today, is_bought: true, arrival, tag })
+  @beasts.push(Beast { sex, grown: @today, is_bought: true, arrival, tag, last_tag: tag })
 }
 
 // The bull, and the tag that he's written down by. Stored semen can be from any day.
@@ -112,7 +116,15 @@ fn Farm.calve(edit self, tag: Int, sex: Str) {
   is_dam_new = @beasts[dam].is_bought and @beasts[dam].grown + 320 >= @today
   is_sire_in_doubt = is_dam_new or @count_namesakes(sire_tag, service) > 1
   parents = Parents { sire, dam }
-  @beasts.push(Beast { sex, grown: @today + 270, arrival, tag, parents, is_sire_in_doubt })
+  @beasts.push(Beast {
+    sex,
+    grown: @today + 270,
+    arrival,
+    tag,
+    last_tag: tag,
+    parents,
+    is_sire_in_doubt,
+  })
 }
 
 fn Farm.sex_cell(edit self, id: Size) -> Text {
@@ -123,7 +135,7 @@ fn Farm.retag(edit self, id: Size, new_tag: Int) {
   // If another animal has the middle tag, retagging one twice in a day reads just like moving each
   // of the two along by one tag, and no program could tell.
   if @habit is :careless and @beasts[id].last_retagged == @today { return }
-  @beasts[id].last_retagged = @today
+  (@beasts[id].last_retagged, @beasts[id].last_tag) = (@today, new_tag)
   tag = replace(edit @beasts[id].tag, new_tag) else panic("it's in the herd")
   @tags_used_today.add(tag)
   sex = @sex_cell(id)
@@ -188,24 +200,99 @@ fn Farm.shuffled_lines(edit self) -> List<Size> {
   days.flat_map(day => day)
 }
 
-// What the program makes of each beast's parents, as positions in `beasts`.
-fn Farm.resolve_shuffled(edit self) -> List<Parents> {
+// The rows of the pedigree file below its header, and the beast that each is about.
+data Written { herd: Herd, rows: List<List<Text>>, beasts: List<Size> }
+
+fn number_in(cell: Str) -> Int { cell.to_int() else panic("the cell should be a number") }
+
+fn Farm.write_pedigree(edit self) -> Written {
   order = @shuffled_lines()
   text = "date,event,tag,sex,sire,dam,service,new_tag\n" + order.map(at => @lines[at]).join("\n")
   herd = Herd(records.parse(text))
-  beast_of = herd.animals.map(animal => {
-    @beasts.find_where(it => it.arrival == order[animal.line - 2]) else panic("it has a line")
+  rows = copy csv.rows(report.of_pedigree(herd).csv, ',')[1..]
+  beasts: List<Size> = rows.map(row => {
+    @beasts.find_where(it => it.arrival == order[number_in(row[8]) - 2]) else panic("it has a line")
   })
 
+  Written { herd, rows, beasts }
+}
+
+fn Written.beast_in(self, cell: Str) -> Size? {
+  if cell == "0" { none } else { @beasts[number_in(cell) - 1] }
+}
+
+// What the file says of each beast's parents, as positions in `beasts`.
+fn Farm.resolve_shuffled(edit self) -> List<Parents> {
+  written = @write_pedigree()
   var found = List.filled(@beasts.size, Parents {})
-  for id, Parents { sire, dam } in herd.pedigree().parents {
-    found[beast_of[id]] = Parents {
-      sire: sire.map(it => beast_of[it]),
-      dam: dam.map(it => beast_of[it]),
+  for at, row in written.rows {
+    found[written.beasts[at]] = Parents {
+      sire: written.beast_in(row[1]),
+      dam: written.beast_in(row[2]),
     }
   }
 
   found
+}
+
+const model_unit = 1 << 60
+
+// The table method, on the file's own numbers, in parts of `model_unit`. Row 0 is an unknown
+// parent.
+fn Written.kinships(self) -> List<List<Int>> {
+  var parts = List.filled(@rows.size + 1, List.filled(@rows.size + 1, 0))
+  for row in @rows {
+    (animal, sire, dam) = (number_in(row[0]), number_in(row[1]), number_in(row[2]))
+    for other in 1..animal {
+      shared = (parts[sire][other] + parts[dam][other]) / 2
+      parts[animal][other] = shared
+      parts[other][animal] = shared
+    }
+
+    parts[animal][animal] = (model_unit + parts[sire][dam]) / 2
+  }
+
+  parts
+}
+
+test "the file has each recorded animal once, below its parents" (seed: u64) {
+  var farm = run_farm(seed, each(Habit.all))
+  written = farm.write_pedigree()
+  expect written.beasts.sorted() == farm.ids_where(it => it.arrival is not none)
+  for at, row in written.rows {
+    expect row[0] == "{at + 1}" and number_in(row[1]) <= at and number_in(row[2]) <= at
+
+    beast = farm.beasts[written.beasts[at]]
+    line = farm.lines[beast.arrival else panic("it's recorded")]
+    expect line.split(',').list()[..4].join(",") == "{row[7]},{row[6]},{row[4]},{row[3]}"
+    expect farm.habit is :careless or row[5] == "{beast.last_tag}"
+  }
+}
+
+test "each mating gets the two animals that wear its tags, and their exact kinship" (seed: u64) {
+  var farm = run_farm(seed, :careful)
+  written = farm.write_pedigree()
+  var proposals = "sire,dam,service\n", pairs = List<(Size, Size)>()
+  for bull in farm.ids_where(it => it.sex == "M" and it.tag is not none) {
+    for cow in farm.ids_where(it => it.sex == "F" and it.tag is not none) {
+      proposals.add("{farm.beasts[bull].last_tag},{farm.beasts[cow].last_tag},natural\n")
+      pairs.push((bull, cow))
+    }
+  }
+
+  assessments = matings.assess(written.herd, matings.parse(proposals))
+  rows = copy csv.rows(report.of_matings(written.herd, assessments).csv, ',')[1..]
+  expect rows.size == pairs.size
+  kinships = written.kinships()
+  for at, row in rows {
+    expect written.beast_in(row[2]) == pairs[at].0 and written.beast_in(row[3]) == pairs[at].1
+
+    parts = kinships[number_in(row[2])][number_in(row[3])]
+    divisor = parts.gcd(model_unit)
+    expect row[4] == if parts == 0 { "0" } else { "{parts / divisor}/{model_unit / divisor}" }
+    expect number_in(row[5].replace(".", ""))
+      == (i128(parts) * 10_000 + model_unit / 2) / model_unit
+  }
 }
 
 test "full records give every parent, except a sire who could be another bull" (seed: u64) {

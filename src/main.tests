@@ -1,4 +1,5 @@
 // These tests run the real main on a simulated machine.
+import csv
 import server/scenarios {
   CommandResult, check_all_or_nothing, check_concurrent, read_file, run_command, start_command,
   write_file,
@@ -103,6 +104,17 @@ test "each reason for an unknown parent is given, in the order of the lines" wit
       "r:3: warning: sire tag 8 may be another herd's, as the dam may have been bought in calf",
       "r:5: warning: tag 8 fits no animal in the herd on 1991-01-01",
     ]
+  })
+}
+
+test "a tag can't break out of its cell, or be run as a formula" with scenarios {
+  (tag, cell) = each((`A,1`, `A,1`), (`A""1`, `A"1`), ("=1+1", "'=1+1"))
+  with_example(() => {
+    write_file("r", header + "1990-01-01,purchase,\"{tag}\",F\n1992-01-01,birth,2,F,,\"{tag}\"")
+    expect run_command("pedigree r --out p.csv") == CommandResult {}
+    rows = csv.rows(read_file("p.csv") else "", ',')
+    expect rows[1..].map(row => copy row[..6])
+      == [["1", "0", "0", "F", cell, cell], ["2", "0", "1", "F", "2", "2"]]
   })
 }
 
