@@ -28,6 +28,15 @@ table Failure  | exit_code: u8 {
   unanswered   | 4
 }
 
+// There's one way to change a file, and it's never used on a file that this run has read.
+claim never uses files except [files.read, io.save_or_print]
+
+claim before io.save_or_print(out, _) {
+  every io.read_text(input, _) returned _ {
+    if out is some(target) { io.is_same_file(input, target) returned false }
+  }
+}
+
 fn main() -> u8 {
   options = cli.read<Options>("herd") catch e { return cli.report(e) }
   run(options) catch failure { return failure.exit_code }
