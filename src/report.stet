@@ -32,8 +32,6 @@ pub fn of_pedigree(herd: Herd) -> Report {
   ])
   ancestry = herd.pedigree()
   for id, parents in ancestry.parents {
-    invariant is_pedigree_table(file.rows, herd.animals[..id], ancestry.parents[..id])
-
     animal = herd.animals[id]
     notes = notes_on_parents(herd, animal)
     warnings.append(notes.map(message => Remark { line: animal.line, message }))

@@ -85,8 +85,8 @@ pub fn Register.new(animals: [Animal], changes: [Change]) -> Register {
 
   ordered = in_order(changes)
   for at, change in ordered {
+    // The ledger reflects just the lines so far.
     invariant register.ledger.results_from(animals, ordered[..at])
-    invariant is_last_day(register.last_day, animals, changes)
 
     register.apply(change, animals)
   }
@@ -189,18 +189,9 @@ fn Register.wearers_meant_by(self, change: Change, animals: [Animal]) -> List<We
   // When a tag passes to another animal within a day, the line is about the one that gave it up.
   earlier = current.filter(it => it.from < day or it.began_above(change, animals))
   prove current.all_distinct(it => it.wearer)
-  prove earlier.all_distinct(it => it.wearer)
   prove every it in current { fits(change, it, animals) }
   prove every it in rivals {
     if fits(change, it, animals) { current.has(it) }
-  }
-
-  prove every it in earlier {
-    fits(change, it, animals) and comes_after(change, it, animals)
-  }
-
-  prove every it in rivals {
-    if fits(change, it, animals) and comes_after(change, it, animals) { earlier.has(it) }
   }
 
   (if earlier.is_empty() { current } else { earlier }).map(it => it.wearer)

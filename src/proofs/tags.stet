@@ -52,14 +52,6 @@ proof fn ending_one(
   }
 
   claim now.is_part_way(before, change, animals)
-
-  prove every other: Wearer {
-    means_only(change, other, rivals, animals) == (other == wearer)
-  }
-
-  prove now.ends_only_whats_certain(before, change, animals)
-  prove now.shows_any_stranger(before, change, animals)
-  prove now.adds_nothing_else(before, change, animals)
 }
 
 // In the third, each animal that the line could mean gets the new tag.
@@ -82,8 +74,4 @@ proof fn retagging_one(
   }
 
   claim now.is_part_way(before, change, animals)
-
-  prove now.ends_only_whats_certain(before, change, animals)
-  prove now.shows_any_stranger(before, change, animals)
-  prove now.adds_nothing_else(before, change, animals)
 }

@@ -31,19 +31,10 @@ proof fn wearings_are_explained(ledger: Ledger, animals: [Animal], changes: [Cha
       }
     } by {
       wearings_are_explained(before, animals, earlier)
-      prove every tag: Tag {
-        every it in before.wearings(tag) { is_explained(it, animals, changes) }
-      }
 
       prove every tag: Tag {
         every at, it in ledger.wearings(tag) {
           if at < before.wearings(tag).size { is_explained(it, animals, changes) }
-        }
-      }
-
-      prove every tag: Tag {
-        every at, it in ledger.wearings(tag) {
-          if at >= before.wearings(tag).size { is_explained(it, animals, changes) }
         }
       }
     }
@@ -83,31 +74,6 @@ spec fn Ledger.tracks(self, id: Id, meant: [Id], animals: [Animal], changes: [Ch
   any it in @wearings(worn.tag) { it.stands_for(id, worn, animals) }
 }
 
-// So a line can always mean the animal that it's really about.
-proof fn true_animal_is_meant(
-  before: Ledger,
-  id: Id,
-  meant: [Id],
-  animals: [Animal],
-  changes: [Change],
-) {
-  require changes.size > 0 and truth.is_possible(meant, animals, changes)
-
-  spec (earlier, change) = (changes[..changes.size - 1], changes[changes.size - 1])
-
-  require meant.get(earlier.size) == id and before.tracks(id, meant, animals, earlier)
-
-  claim could_mean(change, :recorded(id), before.wearings(change.tag), animals)
-
-  if truth.tagging(id, meant, animals, earlier) is some(worn) {
-    prove every it in before.wearings(change.tag) {
-      if it.stands_for(id, worn, animals) {
-        fits(change, it, animals) and comes_after(change, it, animals)
-      }
-    }
-  }
-}
-
 proof fn retagged_animal_is_tracked(
   ledger: Ledger,
   id: Id,
@@ -123,17 +89,6 @@ proof fn retagged_animal_is_tracked(
   claim ledger.tracks(id, meant, animals, changes)
 
   tagging_follows_arrival(id, meant, animals, changes)
-  if truth.tagging(id, meant, animals, changes) is some(worn) {
-    prove every it in changes {
-      if it.new_tag is not none {
-        day_of(it) < worn.day or (day_of(it) == worn.day and it.line <= worn.line)
-      }
-    }
-
-    prove every it in ledger.wearings(new_tag) {
-      if it.wearer == :recorded(id) and not it.is_ended { it.stands_for(id, worn, animals) }
-    }
-  }
 }
 
 proof fn other_animal_is_tracked(
@@ -149,11 +104,6 @@ proof fn other_animal_is_tracked(
   require could_mean(change, :recorded(about), before.wearings(change.tag), animals)
   require any it in before.wearings(worn.tag) { it.stands_for(id, worn, animals) }
   claim any it in ledger.wearings(worn.tag) { it.stands_for(id, worn, animals) }
-
-  prove not means_only(change, :recorded(id), before.wearings(change.tag), animals)
-  prove every at, it in before.wearings(worn.tag) {
-    if it.stands_for(id, worn, animals) { ledger.wearings(worn.tag)[at] == it }
-  }
 }
 
 proof fn every_animal_is_tracked(
@@ -170,7 +120,6 @@ proof fn every_animal_is_tracked(
 
   if changes.last() is some(change) and meant.get(changes.size - 1) is some(about) {
     earlier = changes[..changes.size - 1]
-    prove are_in_order(earlier)
     wearings_are_explained(ledger, animals, changes)
     prove every before: Ledger {
       if before.results_from(animals, earlier) and ledger.follows(before, change, animals) {
@@ -178,7 +127,9 @@ proof fn every_animal_is_tracked(
       }
     } by {
       every_animal_is_tracked(before, about, meant, animals, earlier)
-      true_animal_is_meant(before, about, meant, animals, changes)
+
+      // The line can always mean the animal that it's really about, so it ends no other's wearing.
+      prove could_mean(change, :recorded(about), before.wearings(change.tag), animals)
       if id == about {
         if change.new_tag is some(new_tag) {
           retagged_animal_is_tracked(ledger, id, new_tag, meant, animals, changes)
@@ -188,25 +139,6 @@ proof fn every_animal_is_tracked(
         other_animal_is_tracked(ledger, before, id, about, worn, change, animals)
       }
     }
-  }
-}
-
-// A line doesn't cut a wearing off before its own day.
-proof fn past_is_kept(
-  ledger: Ledger,
-  before: Ledger,
-  id: Id,
-  tag: Tag,
-  day: Day,
-  change: Change,
-  animals: [Animal],
-) {
-  require ledger.ends_only_whats_certain(before, change, animals), day <= day_of(change)
-  require show_wearer(before.wearings(tag), id, day)
-  claim show_wearer(ledger.wearings(tag), id, day)
-
-  prove every at, it in before.wearings(tag) {
-    if it.shows(id, day) { ledger.wearings(tag)[at].shows(id, day) }
   }
 }
 
@@ -248,14 +180,12 @@ proof fn ledger_shows_wearer(
   } else if changes.last() is some(change) {
     earlier = changes[..changes.size - 1]
     giving_up_is_past(id, tag, day, meant, animals, changes)
-    prove are_in_order(earlier)
     prove every before: Ledger {
       if before.results_from(animals, earlier) and ledger.follows(before, change, animals) {
         show_wearer(ledger.wearings(tag), id, day)
       }
     } by {
       ledger_shows_wearer(before, id, tag, day, meant, animals, earlier)
-      past_is_kept(ledger, before, id, tag, day, change, animals)
     }
   }
 }
