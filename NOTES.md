@@ -10,6 +10,9 @@
   unknown until those lines are added.
 - **Should a calf get a sire when its dam's tag is blank, or fits nobody?** It does today. If that
   dam was in fact bought in calf, the seller's sire tag is taken for one of our bulls.
+- **Are many birth or purchase lines missing?** An unrecorded animal is only noticed by a line that
+  fits nobody else. If it shared its tag with a recorded animal, or is on no line at all, its calves
+  can go to another animal with that tag.
 - **Is an animal ever retagged twice in a day?** If another animal had the middle tag overnight, the
   second line is taken to be about that one, as it is when two animals swap tags.
 - **Are the ages and gestation limits in README.md right for this herd?** They're our own, and

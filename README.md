@@ -72,21 +72,39 @@ ancestor, has a parent tag that wasn't resolved.
 
 ## What's proved, and what's only tested
 
-Proved, for the pedigree and the coefficients before they're printed:
+The proofs start from the lines once they've been read, and end at the CSV text. They prove that:
 
 - Every parent comes before its offspring, and no animal is its own ancestor.
-- Of the animals found to have worn a tag, one is made the parent exactly when it alone fits the
-  rules above. There are two exceptions: an animal with no birth or purchase line is never a parent,
-  and a possible dam who may have been bought in the 320 days before the birth leaves the sire unknown.
+- Every animal is found under the tag that it was born or bought with, and under any that a retag
+  line could have given it. A retag, sale or death line ends an animal's tags exactly when it can
+  mean that animal and no other, by the rules in [NOTES.md](NOTES.md).
+- Of a tag's wearers, one is made the parent exactly when it alone fits the rules above. There are
+  two exceptions: an animal with no birth or purchase line is never a parent, and the sire is
+  unknown if a possible dam may have been bought in the 320 days before the birth.
 - A sire is male, a dam is female, and a parent born in the herd is over a year older than its calf.
-- Of the animals found to have worn a tag, one is taken for a proposed mating exactly when it alone
-  fits. It's of the right sex, and has the id if one was given.
+- If a calf's true parent is in the records, wore the tag given and is within the limits above, no
+  other animal is put in its place, however tags were reused or shared, or sales left out. This
+  assumes that every retag, sale and death line is true of an animal that was born or bought on
+  another line in the 25 years before, that one day's lines about an animal are in order, and that
+  none is retagged twice in a day.
+- Of a tag's wearers, one is taken for a proposed mating exactly when it alone fits the rules above.
+  It's of the right sex, and has the id if one was given.
 - Each mating of two identified animals gets the textbook coefficient, exact and in lowest terms.
 - That coefficient is 0 exactly when the two share no known ancestor and neither descends from the
   other, so unknown parents never make animals related.
+- The CSV text has one row for each animal or mating, in order. Read back, it gives those results in
+  `id`, `sire_id`, `dam_id` and `inbreeding`, and the right `sex`, `first_tag`, `line`, `sire` and
+  `dam`.
+- Nothing is saved until the system has said that `--out` isn't the same file as an input.
 
-Only tested: reading the files, finding who wore each tag and when,
-the notes, percentages and printing, that the inputs
-are never overwritten, and that a crash never leaves half an output file. The tests include
-simulated farms that know each calf's true parents, Wright's path method, and 70 years of a 200-cow
-herd, which takes well under a second.
+The proofs cover runs that finish, and don't rule out a crash. Only tested:
+
+- Reading the files, handing the text to the output, and that a crash never leaves half a file.
+- The other columns, the warnings and the exit codes.
+- That no wrong parent is given when birth or purchase lines are missing. The tests assume that such
+  an animal's leaving is written down, and that no tag is shared within a sex or reused within a
+  day. Otherwise it can be taken for another animal, and its calves can get a wrong parent.
+
+The tests include Wright's path method, 70 years of a 200-cow herd, which takes well under a second,
+and simulated farms that know each calf's true parents. Those have busy days, stored semen, cows
+bought in calf, shared tags and missing lines, and their CSV is read back and checked.
