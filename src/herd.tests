@@ -127,3 +127,19 @@ test "an unrecorded dam may have been bought in calf, unless a line shows her he
     "1992-01-01,birth,1,F,7,8",
   ]) == (sire, 0)
 }
+
+test "a dam who isn't named may be any cow, and so one that was bought in calf" {
+  (arrival, sire) = each(
+    ("1991-02-14,purchase,8,F", 1),
+    ("1991-02-15,purchase,8,F", 0),
+    ("1992-01-01,purchase,8,F", 0),
+    ("1992-01-02,purchase,8,F", 1),
+    ("1991-12-01,purchase,8,M", 1),
+    ("1991-12-01,birth,8,F", 1),
+  )
+  expect parents_in(["1990-01-01,purchase,7,M", "1992-01-01,birth,1,F,7", arrival]) == (sire, 0)
+}
+
+test "a dam whose tag fits nobody may have been bought in calf" {
+  expect parents_in(["1990-01-01,purchase,7,M", "1992-01-01,birth,1,F,7,8"]) == (0, 0)
+}
