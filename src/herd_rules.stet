@@ -117,3 +117,36 @@ pub proof fn no_wrong_sire(
 
   tags.no_wearer_is_missed(herd.register, sire, tag, served, meant, herd.animals, changes)
 }
+
+// A cow that was served before she was bought never has her calf put down to one of our bulls,
+// whether or not the birth line names her.
+pub proof fn no_sire_if_bought_in_calf(
+  lines: Records,
+  meant: [Id],
+  calf: Animal,
+  tag: Tag,
+  dam: Id,
+) {
+  spec (herd, changes) = (Herd(lines), tags.in_order(lines.changes))
+  spec born = calf.date.day_number()
+
+  require truth.is_possible(meant, herd.animals, changes)
+  require calf.origin is :birth(birth) and (birth.dam is none or birth.dam == tag)
+  require herd.animals.get(dam) is some(cow)
+    and cow.sex == :female
+    and cow.origin is :purchase
+    and 0 <= born - cow.date.day_number() <= 320
+  require truth.wore(dam, tag, born, meant, herd.animals, changes)
+
+  claim if herd.sire_of(calf) returns verdict { verdict.id() is none }
+
+  tags.no_wearer_is_missed(herd.register, dam, tag, born, meant, herd.animals, changes)
+}
+
+// Nor does a cow that the records don't show in the herd, since nothing says when she came.
+pub proof fn no_sire_if_dam_is_missing(herd: Herd, calf: Animal, tag: Tag) {
+  require calf.origin is :birth(birth) and birth.dam == tag
+  require not herd.register.wearings(tag).any(it => herd.fits_dam(it, calf.date.day_number()))
+
+  claim if herd.sire_of(calf) returns verdict { verdict.id() is none }
+}
