@@ -8,8 +8,8 @@
 - **Does reusing a tag show that its last wearer is gone?** Not today. Without a line that says so,
   both animals may be wearing it. If deaths were never written down, this leaves many parents
   unknown until those lines are added.
-- **Should a calf get a sire when its dam's tag is blank, or fits nobody?** It does today. If that
-  dam was in fact bought in calf, the seller's sire tag is taken for one of our bulls.
+- **Does a birth line ever give a seller's bull as the sire?** We assume that it may. If it never
+  does, calves whose dam is new, unnamed or unrecorded could keep their sires.
 - **Are many birth or purchase lines missing?** An unrecorded animal is only noticed by a line that
   fits nobody else. If it shared its tag with a recorded animal, or is on no line at all, its calves
   can go to another animal with that tag.
@@ -39,7 +39,8 @@
   leave off its last cells. Sex may also be written `male` or `female`.
 - `sire`, `dam` and `service` are read only on birth lines. A bought animal's are another herd's.
 - A dam bought 320 days or less before she calved may have been bought in calf. If any possible dam
-  was bought that late, or is unrecorded and on no earlier retag line, the sire is unknown.
+  was bought that late, or is unrecorded and on no earlier retag line, the sire is unknown. A dam
+  whose tag fits nobody counts as unrecorded, and one whose tag is blank may be any recorded cow.
 - An animal still wears its tag on the day it's retagged or leaves. One that never leaves is taken
   to be gone 25 years after its birth or purchase.
 - A day's retaggings come before its sales and deaths. Such a line means an animal that had the tag

@@ -34,8 +34,9 @@ needn't be sorted by date.
 | `new_tag` | Optional column. On a retag line, the new tag |
 
 Enter the founding animals as purchases. A cow who calves within 320 days of her purchase may have
-been bought in calf, so that calf's sire is unknown. For an outside bull whose semen was bought,
-enter a purchase and a sale on the day it arrived.
+been bought in calf, so that calf's sire is unknown. So is the sire of a calf whose dam's tag fits
+nobody, or is blank within 320 days of any cow's purchase. For an outside bull whose semen was
+bought, enter a purchase and a sale on the day it arrived.
 
 A parent is filled in only when exactly one animal fits:
 

@@ -14,11 +14,24 @@ const youngest_calving_days = 420
 const youngest_service_days = 270
 
 // An animal's Id is its position in `animals`.
-pub type Herd { pub readonly animals: List<Animal>, pub readonly register: Register }
+pub type Herd {
+  pub readonly animals: List<Animal>,
+  pub readonly register: Register,
+  cow_purchase_days: Set<Day>,
+}
   claim every later in 0..@animals.size {
     every earlier in 0..later {
       arrival_rank(@animals[earlier]) <= arrival_rank(@animals[later])
     }
+  }
+
+  // `cow_purchase_days` is an index of `animals`.
+  claim every it in @animals {
+    if is_bought_cow(it) { @cow_purchase_days.has(it.date.day_number()) }
+  }
+
+  claim every day in @cow_purchase_days {
+    @animals.any(it => is_bought_cow(it) and it.date.day_number() == day)
   }
 
 // A day's purchases come before its births, since a cow can calve on the day she arrives.
@@ -32,7 +45,9 @@ pub fn Herd.new(lines: Records) -> Herd {
   claim tags.is_last_day(result.register.last_day, result.animals, lines.changes)
 
   animals = lines.animals.sorted_by(animal => arrival_rank(animal))
-  Herd { animals, register: Register(animals, lines.changes) }
+  bought_cows = animals.filter(it => it.sex == :female and it.origin is :purchase)
+  cow_purchase_days = Set.of(bought_cows.map(it => Day(it.date.day_number())))
+  Herd { animals, register: Register(animals, lines.changes), cow_purchase_days }
 }
 
 // What a tag turned out to mean.
@@ -100,10 +115,19 @@ fn Herd.possible_dams(self, calf: Animal) -> List<Wearing> {
 }
 
 // If the dam was bought in calf, the sire's tag is the seller's, whoever wears that number here.
-// An unrecorded dam may have been bought on any day before she's first seen.
+// An unnamed dam may be any cow, and an unrecorded one may have come on any day before she's seen.
 fn Herd.may_be_conceived_elsewhere(self, calf: Animal) -> Bool {
-  earliest_conception = calf.date.day_number() - longest_gestation_days
-  @possible_dams(calf).any(it => it.wearer.first_seen(@animals) >= earliest_conception)
+  claim result == @has_newcomer_as_dam(calf)
+
+  :birth(birth) = calf.origin else return false
+  born = calf.date.day_number()
+  earliest_conception = born - longest_gestation_days
+  if birth.dam is none {
+    return @cow_purchase_days.any(day => earliest_conception <= day <= born)
+  }
+
+  dams = @possible_dams(calf)
+  dams.is_empty() or dams.any(it => it.wearer.first_seen(@animals) >= earliest_conception)
 }
 
 pub fn Herd.dam_of(self, calf: Animal) -> Verdict {

@@ -46,14 +46,22 @@ spec fn Herd.is_only_possible_sire(self, id: Id, calf: Animal) -> Bool {
 // Whether any possible dam arrived so lately that she may have been in calf already.
 spec fn Herd.has_newcomer_as_dam(self, calf: Animal) -> Bool {
   :birth(birth) = calf.origin else return false
-  tag = birth.dam else return false
   born = calf.date.day_number()
-  any it in @register.wearings(tag) {
+  tag = birth.dam else return any it in @animals {
+    is_bought_cow(it) and 0 <= born - it.date.day_number() <= 320
+  }
+
+  wearings = @register.wearings(tag)
+  not wearings.any(it => @fits_dam(it, born)) or any it in wearings {
     @fits_dam(it, born) and match it.wearer {
       :recorded(id) => born - @animals[id].date.day_number() <= 320
       :stranger(_, first_line_day, _) => born - first_line_day <= 320
     }
   }
+}
+
+spec fn is_bought_cow(animal: Animal) -> Bool {
+  animal.sex == :female and animal.origin is :purchase
 }
 
 // Whatever the tags say, a sire is male and a dam is female, and a parent that was born in the

@@ -96,13 +96,15 @@ test "each reason for an unknown parent is given, in the order of the lines" wit
     write_file(
       "r",
       header
-        + "1990-01-01,birth,1,F,8,9\n1990-01-01,birth,2,F,8,3\n1989-12-01,purchase,3,F\n1991-01-01,sale,8",
+        + "1990-01-01,birth,1,F,8,9\n1990-01-01,birth,2,F,8,3\n1989-12-01,purchase,3,F\n"
+        + "1991-01-01,sale,8\n1991-01-01,birth,4,F,8,3",
     )
     expect run_command("pedigree r").stderr.lines() == [
-      "r:2: warning: sire tag 8 could mean an unrecorded animal (line 5)",
+      "r:2: warning: sire tag 8 may be another herd's, as the dam may have been bought in calf",
       "r:2: warning: dam tag 9 fits no female at the time",
       "r:3: warning: sire tag 8 may be another herd's, as the dam may have been bought in calf",
       "r:5: warning: tag 8 fits no animal in the herd on 1991-01-01",
+      "r:6: warning: sire tag 8 could mean an unrecorded animal (line 5)",
     ]
   })
 }
