@@ -143,3 +143,14 @@ test "a dam who isn't named may be any cow, and so one that was bought in calf" 
 test "a dam whose tag fits nobody may have been bought in calf" {
   expect parents_in(["1990-01-01,purchase,7,M", "1992-01-01,birth,1,F,7,8"]) == (0, 0)
 }
+
+test "a cow retagged twice in a day isn't taken for the one that had her middle tag" {
+  expect parents_in([
+    "1990-01-01,purchase,7,F",
+    "1990-01-01,purchase,8,F",
+    each("", "1992-01-01,sale,8"),
+    "1992-01-01,retag,7,,,,,8",
+    "1992-01-01,retag,8,,,,,9",
+    "1994-01-01,birth,1,F,,9",
+  ]) == (0, 0)
+}
