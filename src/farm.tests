@@ -38,6 +38,7 @@ data Farm {
   beasts: List<Beast> = [],
   lines: List<Text> = [],
   tags_used_today: Set<Int> = Set(),
+  retaggings_today: Set<(Int, Int)> = Set(),
 }
 
 fn Farm.write(edit self, cells: Str) { @lines.push("{Date.from_day_number(@today)},{cells}") }
@@ -55,7 +56,7 @@ fn Farm.ids_where(self, is_wanted: fn(Beast) -> Bool) -> List<Size> {
 
 fn Farm.pass_days(edit self, days: Int) {
   @today += days
-  if days > 0 { @tags_used_today = Set() }
+  if days > 0 { (@tags_used_today, @retaggings_today) = (Set(), Set()) }
   for edit beast in @beasts {
     if beast.sex == "M" and beast.grown <= @today and beast.tag is some(tag) {
       beast.tags_as_bull[tag] = @today
@@ -132,11 +133,14 @@ fn Farm.sex_cell(edit self, id: Size) -> Text {
 }
 
 fn Farm.retag(edit self, id: Size, new_tag: Int) {
-  // If another animal has the middle tag, retagging one twice in a day reads just like moving each
-  // of the two along by one tag, and no program could tell.
-  if @habit is :careless and @beasts[id].last_retagged == @today { return }
-  (@beasts[id].last_retagged, @beasts[id].last_tag) = (@today, new_tag)
-  tag = replace(edit @beasts[id].tag, new_tag) else panic("it's in the herd")
+  edit beast = @beasts[id]
+  tag = beast.tag else panic("it's in the herd")
+
+  // Undoing a retagging on the same day, while another animal has that tag, reads just like a swap.
+  is_undoing = beast.last_retagged == @today and @retaggings_today.has((new_tag, tag))
+  if @habit is :careless and is_undoing { return }
+  (beast.tag, beast.last_tag, beast.last_retagged) = (new_tag, new_tag, @today)
+  @retaggings_today.add((tag, new_tag))
   @tags_used_today.add(tag)
   sex = @sex_cell(id)
   @write("retag,{tag},{sex},,,,{new_tag}")

@@ -37,17 +37,26 @@ pub spec fn is_possible(meant: [Id], animals: [Animal], changes: [Change]) -> Bo
     (animals.get(id), tagging(id, meant, animals, earlier)) else return false
   day = change.date.day_number()
 
-  // A day's lines about one animal are in the order that they happened, with one retagging at most.
+  // A day's lines about one animal are in the order that they happened, and a line that reads as
+  // the second half of a swap isn't about an animal that has already been retagged that day.
   is_in_order = worn.day < day
     or (worn.day == day
       and worn.line < change.line
-      and not (worn.is_retagging and change.new_tag is not none))
+      and not (worn.is_retagging and ends_a_swap(change, earlier)))
 
   is_possible(meant, animals, earlier)
     and worn.tag == change.tag
     and (change.sex else animal.sex) == animal.sex
     and is_in_order
     and is_within_25_years(animal, day)
+}
+
+spec fn ends_a_swap(change: Change, earlier: [Change]) -> Bool {
+  any it in earlier {
+    it.date.day_number() == change.date.day_number()
+      and it.tag == change.new_tag
+      and it.new_tag == change.tag
+  }
 }
 
 spec fn is_within_25_years(animal: Animal, day: Int) -> Bool {
