@@ -13,8 +13,10 @@
 - **Are many birth or purchase lines missing?** An unrecorded animal is only noticed by a line that
   fits nobody else. If it shared its tag with a recorded animal, or is on no line at all, its calves
   can go to another animal with that tag.
-- **Is an animal ever retagged twice in a day?** If another animal had the middle tag overnight, the
-  second line is taken to be about that one, as it is when two animals swap tags.
+- **Is an animal ever retagged twice in a day?** We assume that it may be. So "1 to 2" above "2 to 3"
+  is ambiguous if another animal had tag 2, and a herd renumbered in one day needs each tag freed
+  above its reuse. But "1 to 2" and "2 to 1" are taken for a swap. If the second line was really
+  undoing a mistake, the two animals get each other's calves.
 - **Are the ages and gestation limits in README.md right for this herd?** They're our own, and
   generous. A bull calf who left before he was 270 days old is taken to have left no semen.
 - **Are animals ever bought back, or embryos transferred?** Each purchase is a new animal with
@@ -44,9 +46,9 @@
 - An animal still wears its tag on the day it's retagged or leaves. One that never leaves is taken
   to be gone 25 years after its birth or purchase.
 - A day's retaggings come before its sales and deaths. Such a line means an animal that had the tag
-  overnight, or that got it that day on a line above, except that one retag line doesn't count for
-  another. If there's none, it means any that got the tag that day. So to reuse a tag within a day,
-  write the sale above the birth, purchase or retagging.
+  overnight, or that got it that day on a line above, unless the two lines are a swap. If there's
+  none, it means any that got the tag that day. So to reuse a tag within a day, write the line that
+  frees it above the birth, purchase or retagging.
 - A retag, sale or death line that could mean several animals ends nobody's tag, and any of them may
   also wear the new one. It gets a warning, as do two animals of one sex with the same tag.
 - Such a line that fits no animal gets a warning, and shows an unrecorded animal that may have had

@@ -87,7 +87,7 @@ The proofs start from the lines once they've been read, and end at the CSV text.
   other animal is put in its place, however tags were reused or shared, or sales left out. This
   assumes that every retag, sale and death line is true of an animal that was born or bought on
   another line in the 25 years before, that one day's lines about an animal are in order, and that
-  none is retagged twice in a day.
+  retag lines which read as a swap of two tags aren't about an animal retagged twice that day.
 - Of a tag's wearers, one is taken for a proposed mating exactly when it alone fits the rules above.
   It's of the right sex, and has the id if one was given.
 - Each mating of two identified animals gets the textbook coefficient, exact and in lowest terms.

@@ -145,12 +145,13 @@ test "a dam whose tag fits nobody may have been bought in calf" {
 }
 
 test "a cow retagged twice in a day isn't taken for the one that had her middle tag" {
+  (sale, dam) = each(("", 0), ("1992-01-01,sale,8", 1))
   expect parents_in([
     "1990-01-01,purchase,7,F",
     "1990-01-01,purchase,8,F",
-    each("", "1992-01-01,sale,8"),
+    sale,
     "1992-01-01,retag,7,,,,,8",
     "1992-01-01,retag,8,,,,,9",
     "1994-01-01,birth,1,F,,9",
-  ]) == (0, 0)
+  ]) == (0, dam)
 }

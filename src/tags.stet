@@ -20,7 +20,8 @@ pub type Wearer = recorded(Id) | stranger(line: Int, day: Day, sex: Sex?)
 // A stretch of days, with both ends included, in which an animal may have worn a tag in the herd.
 pub data Wearing {
   wearer: Wearer,
-  line: Int,  // The line that shows it wearing the tag.
+  line: Int,                  // The line that shows it wearing the tag.
+  replaced_tag: Tag? = none,  // The old tag, if that's a retag line.
   from: Day,
   until: Day,
   is_ended: Bool = false,  // Until a line ends it, `until` is only the latest day possible.
@@ -166,7 +167,7 @@ fn Register.apply(edit self, change: Change, animals: [Animal]) {
     invariant every done in wearers[..at] { is_open_for(@wearings(new_tag), done) }
 
     spec was = @ledger
-    wearing = Wearing(wearer, change.line, day, animals)
+    wearing = Wearing { ..Wearing(wearer, change.line, day, animals), replaced_tag: change.tag }
     @ledger.put_on(new_tag, wearing)
     proof retagging_one(@ledger, was, old @ledger, change, new_tag, wearing, animals)
   }
@@ -187,7 +188,7 @@ fn Register.wearers_meant_by(self, change: Change, animals: [Animal]) -> List<We
   })
 
   // When a tag passes to another animal within a day, the line is about the one that gave it up.
-  earlier = current.filter(it => it.from < day or it.began_above(change, animals))
+  earlier = current.filter(it => it.from < day or it.began_above(change))
   prove current.all_distinct(it => it.wearer)
   prove every it in current { fits(change, it, animals) }
   prove every it in rivals {
@@ -198,11 +199,10 @@ fn Register.wearers_meant_by(self, change: Change, animals: [Animal]) -> List<We
 }
 
 // An animal may be given a tag that's in use, and be retagged or die that same day. So a line below
-// the one that gave it could be about that animal, just as well as about the older wearer. Only a
-// day's retaggings don't follow on from each other, so that two animals can swap tags.
-fn Wearing.began_above(self, change: Change, animals: [Animal]) -> Bool {
-  is_arrival = @wearer is :recorded(id) and animals[id].line == @line
-  @line < change.line and (is_arrival or change.new_tag is none)
+// the one that gave it could be about that animal, just as well as about the older wearer. The
+// exception is a line that would just undo that retagging, so that two animals can swap tags.
+fn Wearing.began_above(self, change: Change) -> Bool {
+  @line < change.line and (@replaced_tag is none or @replaced_tag != change.new_tag)
 }
 
 // The stranger may have had the tag ever since it was last free. A bull and a cow can have one tag,

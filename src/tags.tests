@@ -57,6 +57,20 @@ test "two animals can swap tags" {
   expect register.messages() == []
 }
 
+test "tags can move along, or round by a spare one, if each is freed above its reuse" {
+  register = register_of([
+    "1990-01-01,birth,1,F",
+    "1990-01-01,birth,2,F",
+    "1990-01-01,birth,3,F",
+    "1991-01-01,retag,3,,spare",
+    "1991-01-01,retag,2,,3",
+    "1991-01-01,retag,1,,2",
+    "1991-01-01,retag,spare,,1",
+  ])
+  expect ["1", "2", "3"].map(tag => register.on("1991-01-02", tag)) == [[3], [1], [2]]
+  expect register.messages() == []
+}
+
 test "sex says which animal was sold" {
   register = register_of(["1990-01-01,birth,7,F", "1990-01-01,birth,7,M", "1991-01-01,sale,7,M"])
   expect register.on("1991-01-02", "7") == [1]

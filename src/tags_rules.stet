@@ -79,6 +79,7 @@ spec fn Ledger.has_just_arrivals(self, animals: [Animal], count: Int) -> Bool {
           and id < count
           and animals.get(id) is some(animal)
           and animal.tag == tag
+          and it.replaced_tag is none
           and it.begins(animal.line, animal.date.day_number(), animals)
       }
     }
@@ -143,7 +144,9 @@ spec fn Ledger.adds_nothing_else(self, before: Ledger, change: Change, animals: 
   every tag: Tag {
     now = @wearings(tag)
     every at in before.wearings(tag).size..now.size {
-      is_new_tag = tag == change.new_tag and now[at].begins(change.line, day_of(change), animals)
+      is_new_tag = tag == change.new_tag
+        and now[at].replaced_tag == change.tag
+        and now[at].begins(change.line, day_of(change), animals)
       is_old_tag = tag == change.tag and reveals(change, now[at], rivals, animals)
       could_mean(change, now[at].wearer, rivals, animals) and (is_new_tag or is_old_tag)
     }
@@ -153,11 +156,11 @@ spec fn Ledger.adds_nothing_else(self, before: Ledger, change: Change, animals: 
 // `rivals` are the wearings of the line's tag, as they were before the line.
 spec fn could_mean(change: Change, wearer: Wearer, rivals: [Wearing], animals: [Animal]) -> Bool {
   if not fits_any(change, rivals, animals) { return wearer == stranger_on(change) }
-  has_earlier = rivals.any(it => fits(change, it, animals) and comes_after(change, it, animals))
+  has_earlier = rivals.any(it => fits(change, it, animals) and comes_after(change, it))
   rivals.any(it => {
     it.wearer == wearer
       and fits(change, it, animals)
-      and (comes_after(change, it, animals) or not has_earlier)
+      and (comes_after(change, it) or not has_earlier)
   })
 }
 
@@ -185,11 +188,10 @@ spec fn allows_sex_of(change: Change, wearer: Wearer, animals: [Animal]) -> Bool
   }
 }
 
-// The animal had the tag overnight, or got it on a line above, unless both lines are retaggings.
-spec fn comes_after(change: Change, wearing: Wearing, animals: [Animal]) -> Bool {
-  is_arrival = wearing.wearer is :recorded(id) and animals.get(id)?.line == wearing.line
-  wearing.from < day_of(change)
-    or (wearing.line < change.line and (is_arrival or change.new_tag is none))
+// The animal had the tag overnight, or got it on a line above, unless the two lines are a swap.
+spec fn comes_after(change: Change, wearing: Wearing) -> Bool {
+  is_swap = change.new_tag is not none and wearing.replaced_tag == change.new_tag
+  wearing.from < day_of(change) or (wearing.line < change.line and not is_swap)
 }
 
 spec fn stranger_on(change: Change) -> Wearer {

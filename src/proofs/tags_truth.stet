@@ -4,17 +4,22 @@ part of tags
 // Each recorded animal's wearing began with its arrival, or with one of these retag lines.
 spec fn Ledger.is_explained(self, animals: [Animal], changes: [Change]) -> Bool {
   every tag: Tag {
-    every it in @wearings(tag) { is_explained(it, animals, changes) }
+    every it in @wearings(tag) { is_explained(it, tag, animals, changes) }
   }
 }
 
-spec fn is_explained(wearing: Wearing, animals: [Animal], changes: [Change]) -> Bool {
+spec fn is_explained(wearing: Wearing, tag: Tag, animals: [Animal], changes: [Change]) -> Bool {
   :recorded(id) = wearing.wearer else return true
   animal = animals.get(id) else return false
   (wearing.is_ended or wearing.until == animal.date.day_number() + 9131)
-    and ((wearing.from == animal.date.day_number() and wearing.line == animal.line)
+    and ((wearing.from == animal.date.day_number()
+        and wearing.line == animal.line
+        and wearing.replaced_tag is none)
       or any it in changes {
-        it.new_tag is not none and wearing.from == day_of(it) and wearing.line == it.line
+        it.new_tag == tag
+          and wearing.replaced_tag == it.tag
+          and wearing.from == day_of(it)
+          and wearing.line == it.line
       })
 }
 
@@ -34,7 +39,7 @@ proof fn wearings_are_explained(ledger: Ledger, animals: [Animal], changes: [Cha
 
       prove every tag: Tag {
         every at, it in ledger.wearings(tag) {
-          if at < before.wearings(tag).size { is_explained(it, animals, changes) }
+          if at < before.wearings(tag).size { is_explained(it, tag, animals, changes) }
         }
       }
     }
@@ -65,7 +70,7 @@ spec fn Wearing.stands_for(self, id: Id, worn: Tagging, animals: [Animal]) -> Bo
     and if worn.is_retagging {
       @from < worn.day or (@from == worn.day and @line <= worn.line)
     } else {
-      @from == worn.day and @line == worn.line and @line == animal.line
+      @from == worn.day and @line == worn.line and @replaced_tag is none
     }
 }
 
@@ -126,6 +131,7 @@ proof fn every_animal_is_tracked(
         ledger.tracks(id, meant, animals, changes)
       }
     } by {
+      wearings_are_explained(before, animals, earlier)
       every_animal_is_tracked(before, about, meant, animals, earlier)
 
       // The line can always mean the animal that it's really about, so it ends no other's wearing.
