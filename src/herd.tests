@@ -155,3 +155,14 @@ test "a cow retagged twice in a day isn't taken for the one that had her middle 
     "1994-01-01,birth,1,F,,9",
   ]) == (0, dam)
 }
+
+test "a cow's sale doesn't hide an unrecorded bull whose own line leaves out his sex" {
+  expect parents_in([
+    "1970-01-01,purchase,7,M",
+    "1975-01-01,sale,7",
+    "1976-01-01,purchase,7,F",
+    "1982-01-01,birth,1,F,7,7",
+    "1984-01-01,sale,7",
+    "1985-01-01,sale,7",
+  ]) == (0, 3)
+}
