@@ -166,3 +166,19 @@ test "a cow's sale doesn't hide an unrecorded bull whose own line leaves out his
     "1985-01-01,sale,7",
   ]) == (0, 3)
 }
+
+test "an unrecorded animal of no stated sex casts just the doubts that a bull or a cow would" (
+  are_bulls: [Bool; 4],
+  year: u8,
+) {
+  var earlier = "1969-01-01,purchase,8,F\n"
+  for at, is_bull in are_bulls {
+    earlier.add("{1970 + 4 * at}-01-01,purchase,7,{if is_bull { "M" } else { "F" }}\n")
+    earlier.add("{1973 + 4 * at}-01-01,sale,7\n")
+  }
+
+  (birth, sale) = ("{1970 + Int(year) % 20}-06-01,birth,1,F", "1988-01-01,sale,7")
+  (parent_tags, sex) = each(("7,8", "M"), ("7,8,natural", "M"), (",7", "F"))
+  expect parents_in([earlier, "{birth},{parent_tags}", sale])
+    == parents_in([earlier, "{birth},{parent_tags}", "{sale},{sex}"])
+}
