@@ -52,8 +52,8 @@
 - A retag, sale or death line that could mean several animals ends nobody's tag, and any of them may
   also wear the new one. It gets a warning, as do two animals of one sex with the same tag.
 - Such a line that fits no animal gets a warning, and shows an unrecorded animal that may have had
-  the tag since it was last given up. If the line gives a sex, the other sex's giving it up doesn't
-  count. That animal isn't in the pedigree, and a parent tag that could mean it stays unknown.
+  the tag since one of its own sex last gave it up. If the line gives no sex, it may be either. That
+  animal isn't in the pedigree, and a parent tag that could mean it stays unknown.
 - A message names at most five of the animals that a tag could mean.
 - Only `pedigree` prints the warnings about the records.
 - Percentages are rounded to two places, with halves going up.

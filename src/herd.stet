@@ -88,7 +88,7 @@ fn Herd.could_be_dam(self, wearing: Wearing, born: Day) -> Bool {
   claim result == @fits_dam(wearing, born)
 
   wearing.wearer.may_be(:female, @animals)
-    and wearing.from <= born <= wearing.until
+    and wearing.first_day_as(:female) <= born <= wearing.until
     and @has_reached_age(wearing.wearer, youngest_calving_days, born)
 }
 
@@ -104,7 +104,7 @@ fn Herd.could_be_sire(self, wearing: Wearing, born: Day, service: Service) -> Bo
 
   @is_grown_bull(wearing)
     and @has_reached_age(wearing.wearer, youngest_service_days, born - shortest_gestation_days)
-    and wearing.from <= born
+    and wearing.first_day_as(:male) <= born
     and (service != :natural or wearing.until >= born - longest_gestation_days)
 }
 

@@ -3,20 +3,23 @@
 part of herd
 
 spec fn Herd.fits_dam(self, wearing: Wearing, born: Day) -> Bool {
-  if not wearing.from <= born <= wearing.until { return false }
+  if born > wearing.until { return false }
   match wearing.wearer {
-    :stranger(_, _, sex) => sex != :male
-    :recorded(id) =>
-      @animals.get(id) is some(cow) and cow.sex == :female and grown_on(cow, 420) <= born
+    :stranger(_, _, sex) => sex != :male and wearing.from_if_female <= born
+    :recorded(id) => @animals.get(id) is some(cow)
+      and cow.sex == :female
+      and wearing.from <= born
+      and grown_on(cow, 420) <= born
   }
 }
 
 spec fn Herd.fits_sire(self, wearing: Wearing, born: Day, service: Service) -> Bool {
-  if wearing.from > born or (service == :natural and wearing.until < born - 320) { return false }
+  if service == :natural and wearing.until < born - 320 { return false }
   match wearing.wearer {
-    :stranger(_, _, sex) => sex != :female
+    :stranger(_, _, sex) => sex != :female and wearing.from_if_male <= born
     :recorded(id) => @animals.get(id) is some(bull)
       and bull.sex == :male
+      and wearing.from <= born
       and grown_on(bull, 270) <= min(wearing.until, born - 240)
   }
 }

@@ -25,10 +25,23 @@ pub data Wearing {
   from: Day,
   until: Day,
   is_ended: Bool = false,  // Until a line ends it, `until` is only the latest day possible.
+
+  // A stranger of no stated sex may have had the tag before `from`, alongside one of the other sex.
+  from_if_male: Day,
+  from_if_female: Day,
 }
 
 fn Wearing.new(wearer: Wearer, line: Int, from: Day, animals: [Animal]) -> Wearing {
-  Wearing { wearer, line, from, until: wearer.first_seen(animals) + longest_stay_days }
+  until = wearer.first_seen(animals) + longest_stay_days
+  Wearing { wearer, line, from, until, from_if_male: from, from_if_female: from }
+}
+
+pub fn Wearing.first_day_as(self, sex: Sex) -> Day {
+  match (@wearer, sex) {
+    (:recorded(_), _) => @from
+    (_, :male) => @from_if_male
+    (_, :female) => @from_if_female
+  }
 }
 
 pub fn Wearer.may_be(self, sex: Sex, animals: [Animal]) -> Bool {
@@ -38,10 +51,10 @@ pub fn Wearer.may_be(self, sex: Sex, animals: [Animal]) -> Bool {
   }
 }
 
-fn Wearer.suits_sex_on(self, change: Change, animals: [Animal]) -> Bool {
-  claim result == allows_sex_of(change, self, animals)
+fn Wearer.suits(self, given: Sex?, animals: [Animal]) -> Bool {
+  claim result == allows_sex_of(given, self, animals)
 
-  if change.sex is some(sex) { @may_be(sex, animals) } else { true }
+  if given is some(sex) { @may_be(sex, animals) } else { true }
 }
 
 pub fn Wearer.describe(self, animals: [Animal]) -> Text {
@@ -184,7 +197,7 @@ fn Register.wearers_meant_by(self, change: Change, animals: [Animal]) -> List<We
 
   day = change.date.day_number()
   current = @wearings(change.tag).filter(it => {
-    it.wearer.suits_sex_on(change, animals) and not it.is_ended and it.from <= day <= it.until
+    it.wearer.suits(change.sex, animals) and not it.is_ended and it.from <= day <= it.until
   })
 
   // When a tag passes to another animal within a day, the line is about the one that gave it up.
@@ -205,25 +218,35 @@ fn Wearing.began_above(self, change: Change) -> Bool {
   @line < change.line and (@replaced_tag is none or @replaced_tag != change.new_tag)
 }
 
-// The stranger may have had the tag ever since it was last free. A bull and a cow can have one tag,
-// so an animal that's known to be of the other sex doesn't count.
+// The stranger may have had the tag ever since it was last free.
 fn Register.add_stranger(edit self, change: Change, animals: [Animal]) -> Wearer {
   claim result == stranger_on(change) and @ledger.adds_stranger_to(old @ledger, change, animals)
 
-  day = change.date.day_number()
-  var from = day - longest_stay_days
-  for at, earlier in @wearings(change.tag) {
-    invariant is_last_free_day(change, from, @wearings(change.tag)[..at], animals)
-
-    if earlier.is_ended and earlier.wearer.suits_sex_on(change, animals) {
-      from = max(from, earlier.until)
-    }
+  stranger = Wearer.stranger(change.line, change.date.day_number(), change.sex)
+  wearing = Wearing {
+    ..Wearing(stranger, change.line, @last_free_day(change, change.sex, animals), animals),
+    from_if_male: @last_free_day(change, :male, animals),
+    from_if_female: @last_free_day(change, :female, animals),
   }
 
-  stranger = Wearer.stranger(change.line, day, change.sex)
-  @ledger.put_on(change.tag, Wearing(stranger, change.line, from, animals))
+  @ledger.put_on(change.tag, wearing)
   @warn(change, "fits no animal in the herd on {change.date}")
   stranger
+}
+
+// A bull and a cow can have one tag, so an animal that's known to be of the other sex doesn't
+// count.
+fn Register.last_free_day(self, change: Change, sex: Sex?, animals: [Animal]) -> Day {
+  claim is_last_free_day(change, sex, result, @wearings(change.tag), animals)
+
+  var day = change.date.day_number() - longest_stay_days
+  for at, earlier in @wearings(change.tag) {
+    invariant is_last_free_day(change, sex, day, @wearings(change.tag)[..at], animals)
+
+    if earlier.is_ended and earlier.wearer.suits(sex, animals) { day = max(day, earlier.until) }
+  }
+
+  day
 }
 
 fn Register.warn(edit self, change: Change, fault: Str) {

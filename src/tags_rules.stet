@@ -86,7 +86,10 @@ spec fn Ledger.has_just_arrivals(self, animals: [Animal], count: Int) -> Bool {
 }
 
 spec fn Wearing.begins(self, line: Int, day: Day, animals: [Animal]) -> Bool {
-  @line == line and @from == day and not @is_ended and @wearer.must_leave_by(@until, animals)
+  @line == line
+    and @from == @from_if_male == @from_if_female == day
+    and not @is_ended
+    and @wearer.must_leave_by(@until, animals)
 }
 
 spec fn Wearer.must_leave_by(self, day: Day, animals: [Animal]) -> Bool {
@@ -177,11 +180,11 @@ spec fn fits_any(change: Change, rivals: [Wearing], animals: [Animal]) -> Bool {
 spec fn fits(change: Change, wearing: Wearing, animals: [Animal]) -> Bool {
   not wearing.is_ended
     and wearing.from <= day_of(change) <= wearing.until
-    and allows_sex_of(change, wearing.wearer, animals)
+    and allows_sex_of(change.sex, wearing.wearer, animals)
 }
 
-spec fn allows_sex_of(change: Change, wearer: Wearer, animals: [Animal]) -> Bool {
-  sex = change.sex else return true
+spec fn allows_sex_of(given: Sex?, wearer: Wearer, animals: [Animal]) -> Bool {
+  sex = given else return true
   match wearer {
     :recorded(id) => animals.get(id) is some(animal) and animal.sex == sex
     :stranger(_, _, stated) => (stated else sex) == sex
@@ -203,16 +206,33 @@ spec fn reveals(change: Change, wearing: Wearing, rivals: [Wearing], animals: [A
   not fits_any(change, rivals, animals)
     and wearing.is_ended
     and wearing.until == day_of(change)
-    and is_last_free_day(change, wearing.from, rivals, animals)
+    and began_when_free(change, wearing, rivals, animals)
 }
 
-spec fn is_last_free_day(change: Change, day: Day, rivals: [Wearing], animals: [Animal]) -> Bool {
+spec fn began_when_free(
+  change: Change,
+  wearing: Wearing,
+  rivals: [Wearing],
+  animals: [Animal],
+) -> Bool {
+  is_last_free_day(change, change.sex, wearing.from, rivals, animals)
+    and is_last_free_day(change, :male, wearing.from_if_male, rivals, animals)
+    and is_last_free_day(change, :female, wearing.from_if_female, rivals, animals)
+}
+
+spec fn is_last_free_day(
+  change: Change,
+  sex: Sex?,
+  day: Day,
+  rivals: [Wearing],
+  animals: [Animal],
+) -> Bool {
   longest_ago = day_of(change) - 9131
   day >= longest_ago
-    and rivals.all(it => not frees_tag(change, it, animals) or it.until <= day)
-    and (day == longest_ago or rivals.any(it => frees_tag(change, it, animals) and it.until == day))
+    and rivals.all(it => not frees_tag(sex, it, animals) or it.until <= day)
+    and (day == longest_ago or rivals.any(it => frees_tag(sex, it, animals) and it.until == day))
 }
 
-spec fn frees_tag(change: Change, wearing: Wearing, animals: [Animal]) -> Bool {
-  wearing.is_ended and allows_sex_of(change, wearing.wearer, animals)
+spec fn frees_tag(sex: Sex?, wearing: Wearing, animals: [Animal]) -> Bool {
+  wearing.is_ended and allows_sex_of(sex, wearing.wearer, animals)
 }

@@ -10,7 +10,7 @@ spec fn Ledger.adds_stranger_to(self, before: Ledger, change: Change, animals: [
         and now[..was.size] == was
         and now[was.size].wearer == stranger_on(change)
         and not now[was.size].is_ended
-        and is_last_free_day(change, now[was.size].from, was, animals)))
+        and began_when_free(change, now[was.size], was, animals)))
 }
 
 // In the second, the tags come off. That leaves nothing to do but give out the new one.
