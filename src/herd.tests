@@ -182,3 +182,12 @@ test "an unrecorded animal of no stated sex casts just the doubts that a bull or
   expect parents_in([earlier, "{birth},{parent_tags}", sale])
     == parents_in([earlier, "{birth},{parent_tags}", "{sale},{sex}"])
 }
+
+test "a difference that nobody can see doesn't hide a second bull with the tag" {
+  (tag, pasted) = each(("7", "7\u{200b}"), ("UK 7", "UK\u{a0}7"), ("\u{c4}7", "A\u{308}7"))
+  expect parents_in([
+    "1970-01-01,purchase,{tag},M",
+    "1990-01-01,purchase,{pasted},M",
+    "1995-01-01,birth,1,F,{tag}",
+  ]) == (0, 0)
+}
