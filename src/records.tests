@@ -42,3 +42,29 @@ test "a line that can't be understood is refused" {
   expect fault_in("1990-03-01,retag,7") == "new_tag is missing"
   expect fault_in("1990-03-01,sale,7,,,,,8") == "only a retag line can have a new_tag"
 }
+
+// Each character of a tag as it's printed, and the ways in which it may have been typed or pasted.
+const spellings: List<(Text, List<Text>)> = [
+  ("7", ["7", "\u{200b}7", "7\u{feff}", "7\u{ad}"]),
+  ("\u{c4}", ["\u{e4}", "A\u{308}", "a\u{308}", "a\u{2060}\u{308}"]),
+  (" K", [" k", "\u{a0}K", "  K", " \u{200b}\u{202f}k"]),
+]
+
+test "a tag is read as it looks, in every column" (picks: List<(u8, u8)>) {
+  var printed = "X", typed = "\u{200b} x"
+  for (character, way) in picks {
+    (plain, ways) = spellings[character % spellings.size]
+    printed.add(plain)
+    typed.add(ways[way % ways.size])
+  }
+
+  typed.add(" \u{200b}")
+  lines = header + "1990-03-01,birth,#,F,#,#\n1990-03-01,retag,#,,,,,#"
+  records = parse(lines.replace("#", typed))
+  expect records == parse(lines.replace("#", printed)) and records.animals[0].tag == printed
+}
+
+test "a tag that looks blank is blank" {
+  expect fault_in("1990-03-01,birth,\u{200b},F") == "tag is missing"
+  expect parse(header + "1990-03-01,birth,7,F,\u{200b}") == parse(header + "1990-03-01,birth,7,F")
+}
