@@ -36,7 +36,8 @@
 ## Other rules
 - Animals are numbered by date of birth or purchase. Within a day, purchases come first, and then
   the order of the lines. Adding an earlier animal renumbers the later ones.
-- Tags ignore case and the spaces around them, and are printed in capitals. 007 and 7 are different.
+- Tags ignore case, invisible characters, how an accent was typed and the spaces around them, and
+  any run of spaces inside counts as one. They're printed in capitals. 007 and 7 are different.
 - Columns can be in any order and case. Other columns and blank rows are ignored, and a row may
   leave off its last cells. Sex may also be written `male` or `female`.
 - `sire`, `dam` and `service` are read only on birth lines. A bought animal's are another herd's.

@@ -75,7 +75,14 @@ pub fn read_tag(row: Row, column: Str) -> Tag? {
     fail BadRow { message: "{column} has a control character in it" }
   }
 
-  unicode.upper(tag)
+  printed = as_printed(tag)
+  if printed.is_empty() { none } else { printed }
+}
+
+// Two spellings that differ only in what nobody can see have to be one tag.
+fn as_printed(tag: Str) -> Tag {
+  visible = Text.from_chars(tag.char_list().filter(c => not unicode.is_default_ignorable(c)))
+  unicode.nfc(unicode.upper(unicode.words(visible).join(" ")))
 }
 
 pub fn required_tag(row: Row, column: Str) -> Tag {
