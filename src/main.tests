@@ -179,3 +179,20 @@ test "a reader that goes away ends the tool with 141" with scenarios {
     expect process.wait_for_exit(1m) == 141
   })
 }
+
+test "two ditto marks in a notes column can't hide the line between them" with scenarios {
+  with_example(() => {
+    write_file(
+      "r",
+      "date,event,tag,sex,sire,dam,notes\n"
+        + "1970-01-01,purchase,7,M,,,at market\n"
+        + "1975-01-01,sale,7,,,,\"\n"
+        + "1990-01-01,purchase,7,M,,,\"\n"
+        + "1995-01-01,birth,1,F,7",
+    )
+    expect run_command("pedigree r") == CommandResult {
+      exit_code: 1,
+      stderr: "r:3: error: a quote mark seems to join this line to the rows below\n",
+    }
+  })
+}
