@@ -45,3 +45,9 @@ test "a tag that two cows wear, or that an unrecorded one does, means neither wi
   assessments = assess(Herd(records.parse(text)), parse("sire,dam,dam_id\n3,2\n3,2,3"))
   expect assessments.map(it => pedigree.number(it.dam.id())) == [0, 3]
 }
+
+test "a note can have a line break, but can't swallow a mating" {
+  text = each("n,sire,dam\n#,1,2\n#,1,3", "sire,n,dam\n1,#,2\n1,#,3", "sire,dam,n\n1,2,#\n1,3,#")
+  expect parse(text.replace("#", `"`)) fails sheet.BadSheet { .. }
+  expect parse(text.replace("#", "\"spring,\nif well\"")).size == 2
+}

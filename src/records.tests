@@ -68,3 +68,24 @@ test "a tag that looks blank is blank" {
   expect fault_in("1990-03-01,birth,\u{200b},F") == "tag is missing"
   expect parse(header + "1990-03-01,birth,7,F,\u{200b}") == parse(header + "1990-03-01,birth,7,F")
 }
+
+test "wherever the notes are, they can have line breaks but can't swallow a line" {
+  (column, first, span) = (each(0..=6), each(0..2), each(1..3))
+  (opening, closing) = each((`"`, `"`), (`"Big Red`, `horn 5"`))
+  var stray = "", sound = ""
+  lines = ["date,event,tag,sex,sire,dam"] + List.filled(4, "1990-03-01,birth,7,F,,")
+  for at, line in lines {
+    note = if at == 1 + first { opening } else if at == 1 + first + span { closing } else { "note" }
+    stray.add(with_cell(line, column, note))
+    sound.add(with_cell(line, column, "\"hard birth, vet came,\n1990-03-02, calm, fed, well\""))
+  }
+
+  expect parse(stray) fails sheet.BadSheet { .. }
+  expect parse(sound).animals.size == 4
+}
+
+fn with_cell(line: Str, column: Size, cell: Str) -> Text {
+  var cells = line.split(',').list()
+  cells.insert(column, cell)
+  cells.join(",") + "\n"
+}
