@@ -40,6 +40,9 @@
   any run of spaces inside counts as one. They're printed in capitals. 007 and 7 are different.
 - Columns can be in any order and case. Other columns and blank rows are ignored, and a row may
   leave off its last cells. Sex may also be written `male` or `female`.
+- A quoted note may have line breaks, unless it looks like rows caught between two stray quotes. In
+  the records, that's a date and an event, each alone between commas or breaks. In the matings, it's
+  three or more commas and breaks.
 - `sire`, `dam` and `service` are read only on birth lines. A bought animal's are another herd's.
 - A dam bought 320 days or less before she calved may have been bought in calf. If any possible dam
   was bought that late, or is unrecorded and on no earlier retag line, the sire is unknown. A dam

@@ -37,6 +37,11 @@ pub fn parse(text: Str) -> Records {
 type Event = birth | purchase | retag | sale | death
 
 fn Records.add(edit self, row: Row) {
+  row.check_for_hidden_rows(pieces => {
+    pieces.any(it => Date.parse(it) is not none)
+      and pieces.any(it => Event.from_name(it.lower_ascii()) is not none)
+  })
+
   event = Event.from_name(row.required_cell("event").lower_ascii())
     else fail row.bad_cell("event", "birth, purchase, retag, sale or death")
   if event != :retag and row.cell("new_tag") is not none {

@@ -25,6 +25,20 @@ pub fn Row.bad_cell(self, column: Str, expected: Str) -> BadRow {
   BadRow { message: "{column} should be {expected}, not \"{@cell(column) else ""}\"" }
 }
 
+// Two stray quotes, such as ditto marks, make one cell of all that's between them. A real note can
+// have line breaks too, so `could_be_row` judges the pieces between such a cell's commas and
+// breaks.
+pub fn Row.check_for_hidden_rows(self, could_be_row: fn([Str]) -> Bool) {
+  for cell in @cells {
+    if cell.has('\n')
+        and could_be_row(cell.split_in(separators).map(piece => unicode.trim(piece))) {
+      fail BadRow { message: "a quote mark seems to join this line to the rows below" }
+    }
+  }
+}
+
+const separators = ascii_set(",\n")
+
 // Calls `handle` with each row below the header, and then fails if any of them was bad.
 pub fn each_row(text: Str, required_columns: [Str], handle: fn(Row) fails BadRow) {
   var reader = csv.reader(text, ','), remarks = List<Remark>()
