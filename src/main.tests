@@ -196,3 +196,15 @@ test "two ditto marks in a notes column can't hide the line between them" with s
     }
   })
 }
+
+test "an animal's last tag is the one that it was certainly sold with" with scenarios {
+  with_example(() => {
+    write_file(
+      "r",
+      "date,event,tag,sex,new_tag,sire,dam\n1990-01-01,birth,7,F\n1990-01-01,birth,7,M\n"
+        + "1991-01-01,retag,7,,8\n1993-01-01,sale,8,F",
+    )
+    expect run_command("pedigree r").stdout.lines()[1..]
+      == ["1,0,0,F,7,8,birth,1990-01-01,2,", "2,0,0,M,7,7,birth,1990-01-01,3,"]
+  })
+}
