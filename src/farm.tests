@@ -14,7 +14,8 @@ data Beast {
   sex: Text,
   grown: Int,
   is_bought: Bool = false,
-  arrival: Size?,  // Its birth or purchase in `lines`, if that was written down.
+  arrival: Size?,      // Its birth or purchase in `lines`, if that was written down.
+  sale: Size? = none,  // Its sale in `lines`, likewise.
   last_retagged: Int? = none,
   tag: Int?,  // This is none once it has left.
   last_tag: Int,
@@ -28,6 +29,8 @@ data Beast {
 type Habit =
   | careful
   | careless  // It gives out tags that are in use or just freed, and doesn't write down every sale.
+  // It gives out a tag that's in use just now and then, so later lines often settle a doubt.
+  | hasty
   | forgetful  // It doesn't write down every birth or purchase.
 
 data Farm {
@@ -138,7 +141,7 @@ fn Farm.retag(edit self, id: Size, new_tag: Int) {
 
   // Undoing a retagging on the same day, while another animal has that tag, reads just like a swap.
   is_undoing = beast.last_retagged == @today and @retaggings_today.has((new_tag, tag))
-  if @habit is :careless and is_undoing { return }
+  if @habit is :careless | :hasty and is_undoing { return }
   (beast.tag, beast.last_tag, beast.last_retagged) = (new_tag, new_tag, @today)
   @retaggings_today.add((tag, new_tag))
   @tags_used_today.add(tag)
@@ -150,11 +153,14 @@ fn Farm.sell(edit self, id: Size) {
   tag = @beasts[id].tag.take() else panic("it's in the herd")
   @tags_used_today.add(tag)
   sex = @sex_cell(id)
-  if @habit is not :careless or @rng.below(5) > 0 { @write("sale,{tag},{sex}") }
+  if @habit is not :careless or @rng.below(5) > 0 {
+    @beasts[id].sale = @lines.size
+    @write("sale,{tag},{sex}")
+  }
 }
 
 fn Farm.can_give_out(self, tag: Int, sex: Str) -> Bool {
-  if @habit is :careless { return true }
+  if @habit is :careless or (@habit is :hasty and @today % 8 == 0) { return true }
   not @tags_used_today.has(tag)
     and not @beasts.any(it => it.tag == tag and (it.sex == sex or not @has_tags_for_each_sex))
 }
@@ -205,7 +211,12 @@ fn Farm.shuffled_lines(edit self) -> List<Size> {
 }
 
 // The rows of the pedigree file below its header, and the beast that each is about.
-data Written { herd: Herd, rows: List<List<Text>>, beasts: List<Size> }
+data Written {
+  herd: Herd,
+  rows: List<List<Text>>,
+  beasts: List<Size>,
+  doubted: Set<Size>,  // The positions in `lines` that got a warning.
+}
 
 fn number_in(cell: Str) -> Int { cell.to_int() else panic("the cell should be a number") }
 
@@ -218,7 +229,8 @@ fn Farm.write_pedigree(edit self) -> Written {
     @beasts.find_where(it => it.arrival == order[number_in(row[8]) - 2]) else panic("it has a line")
   })
 
-  Written { herd, rows, beasts }
+  doubted = Set.of(herd.register.warnings.map(it => order[it.line - 2]))
+  Written { herd, rows, beasts, doubted }
 }
 
 fn Written.beast_in(self, cell: Str) -> Size? {
@@ -269,7 +281,11 @@ test "the file has each recorded animal once, below its parents" (seed: u64) {
     beast = farm.beasts[written.beasts[at]]
     line = farm.lines[beast.arrival else panic("it's recorded")]
     expect line.split(',').list()[..4].join(",") == "{row[7]},{row[6]},{row[4]},{row[3]}"
-    expect farm.habit is :careless or row[5] == "{beast.last_tag}"
+
+    is_sale_certain = beast.sale is some(sale) and not written.doubted.has(sale)
+    if farm.habit is :careful | :forgetful or is_sale_certain {
+      expect row[5] == "{beast.last_tag}"
+    }
   }
 }
 
@@ -307,7 +323,7 @@ test "full records give every parent, except a sire who could be another bull" (
 }
 
 test "poor records may leave a parent unknown, but never give a wrong one" (seed: u64) {
-  var farm = run_farm(seed, each(Habit.careless, Habit.forgetful))
+  var farm = run_farm(seed, each(Habit.careless, Habit.hasty, Habit.forgetful))
   found = farm.resolve_shuffled()
   for id, beast in farm.beasts {
     expect found[id].sire is none or found[id].sire == beast.parents.sire
