@@ -58,6 +58,7 @@
 - Such a line that fits no animal gets a warning, and shows an unrecorded animal that may have had
   the tag since one of its own sex last gave it up. If the line gives no sex, it may be either. That
   animal isn't in the pedigree, and a parent tag that could mean it stays unknown.
+- `last_tag` comes from the last line that was certainly about the animal.
 - A message names at most five of the animals that a tag could mean.
 - Only `pedigree` prints the warnings about the records.
 - Percentages are rounded to two places, with halves going up.

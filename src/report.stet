@@ -53,7 +53,7 @@ fn pedigree_row(herd: Herd, id: Id, parents: Parents, notes: [Text]) -> List<Tex
     "{number(parents.dam)}",
     animal.sex.letter,
     animal.tag,
-    herd.register.latest_new_tag(id) else animal.tag,
+    herd.register.latest_tag(id) else animal.tag,
     if animal.origin is :purchase { "purchase" } else { "birth" },
     "{animal.date}",
     "{animal.line}",

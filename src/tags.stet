@@ -82,7 +82,7 @@ pub fn describe_choice(wearers: [Wearer], animals: [Animal]) -> Text {
 
 pub type Register {
   ledger: Ledger = Ledger {},
-  retagged: Map<Wearer, Tag> = Map(),
+  latest_tags: Map<Wearer, Tag> = Map(),
   pub readonly last_day: Day?,  // The latest date in the records.
   pub readonly warnings: List<Remark> = [],
 }
@@ -149,8 +149,8 @@ pub fn Register.is_still_worn(self, wearing: Wearing) -> Bool {
   not wearing.is_ended and @last_day is some(day) and day <= wearing.until
 }
 
-// The last tag that a retag line certainly gave this animal.
-pub fn Register.latest_new_tag(self, id: Id) -> Tag? { @retagged.get(:recorded(id)) }
+// Its tag as of the last retag, sale or death line that was certainly about this animal.
+pub fn Register.latest_tag(self, id: Id) -> Tag? { @latest_tags.get(:recorded(id)) }
 
 fn Register.apply(edit self, change: Change, animals: [Animal]) {
   claim @ledger.follows(old @ledger, change, animals)
@@ -167,7 +167,7 @@ fn Register.apply(edit self, change: Change, animals: [Animal]) {
   if wearers is [wearer] {
     @ledger.take_off_tags(wearer, day)
     proof ending_one(@ledger, seen, old @ledger, change, wearer, animals)
-    if change.new_tag is some(new_tag) { @retagged[wearer] = new_tag }
+    @latest_tags[wearer] = change.new_tag else change.tag
   } else {
     proof ending_nothing(@ledger, change, wearers, animals)
     choice = describe_choice(wearers, animals)

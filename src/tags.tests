@@ -53,7 +53,7 @@ test "two animals can swap tags" {
     "1991-01-01,retag,2,,1",
   ])
   expect register.on("1991-01-02", "1") == [2] and register.on("1991-01-02", "2") == [1]
-  expect register.latest_new_tag(0) == "2"
+  expect register.latest_tag(0) == "2"
   expect register.messages() == []
 }
 
@@ -96,7 +96,7 @@ test "after a retagging that could mean two animals, each may wear either tag un
   ])
   tag = each("7", "8")
   expect register.on("1992-01-01", tag) == [1, 2] and register.on("1993-01-02", tag) == [2]
-  expect register.latest_new_tag(1) is none
+  expect register.latest_tag(1) is none
 }
 
 test "a line about no known animal reveals a stranger" {
