@@ -51,3 +51,10 @@ test "a note can have a line break, but can't swallow a mating" {
   expect parse(text.replace("#", `"`)) fails sheet.BadSheet { .. }
   expect parse(text.replace("#", "\"spring,\nif well\"")).size == 2
 }
+
+test "only the columns that are read have to have different names" {
+  expect parse("sire,name,dam,name\n1,Duke,2,Bess").size == 1
+
+  column = each("dam", "service", "sire_id", "dam_id")
+  expect parse("sire,dam,{column},{column}") fails sheet.BadSheet { .. }
+}

@@ -89,3 +89,8 @@ fn with_cell(line: Str, column: Size, cell: Str) -> Text {
   cells.insert(column, cell)
   cells.join(",") + "\n"
 }
+
+test "only the columns that are read have to have different names" {
+  expect parse("weight,weight," + header + "40,200,1990-03-01,birth,7,F").animals.size == 1
+  expect parse("{each("tag", "service", "new_tag")}," + header) fails sheet.BadSheet { .. }
+}
