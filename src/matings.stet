@@ -15,7 +15,7 @@ pub data Proposal { line: Int, sire: Mate, dam: Mate, service: Service }
 
 pub fn parse(text: Str) -> List<Proposal> {
   var proposals = List<Proposal>()
-  sheet.each_row(text, ["sire", "dam"], row => {
+  sheet.each_row(text, ["sire", "dam"], ["service", "sire_id", "dam_id"], row => {
     // A hidden row has at least two tags, between the ends of two notes.
     row.check_for_hidden_rows(pieces => pieces.size >= 4)
     (sire, dam) = (read_mate(row, "sire", "sire_id"), read_mate(row, "dam", "dam_id"))

@@ -30,7 +30,8 @@ pub data Records { animals: List<Animal> = [], changes: List<Change> = [] }
 // and so make another look certain.
 pub fn parse(text: Str) -> Records {
   var records = Records {}
-  sheet.each_row(text, ["date", "event", "tag", "sex", "sire", "dam"], row => records.add(row))
+  required = ["date", "event", "tag", "sex", "sire", "dam"]
+  sheet.each_row(text, required, ["service", "new_tag"], row => records.add(row))
   records
 }
 

@@ -40,10 +40,15 @@ pub fn Row.check_for_hidden_rows(self, could_be_row: fn([Str]) -> Bool) {
 const separators = ascii_set(",\n")
 
 // Calls `handle` with each row below the header, and then fails if any of them was bad.
-pub fn each_row(text: Str, required_columns: [Str], handle: fn(Row) fails BadRow) {
+pub fn each_row(
+  text: Str,
+  required_columns: [Str],
+  optional_columns: [Str],
+  handle: fn(Row) fails BadRow,
+) {
   var reader = csv.reader(text, ','), remarks = List<Remark>()
   {
-    columns = read_header(edit reader, required_columns)
+    columns = read_header(edit reader, required_columns, optional_columns)
     while next_filled_row(edit reader) {
       {
         check_width(reader.row, columns.size)
@@ -67,16 +72,19 @@ fn next_filled_row(edit reader: csv.Reader) -> Bool {
   false
 }
 
-fn read_header(edit reader: csv.Reader, required_columns: [Str]) -> List<Text> {
+fn read_header(
+  edit reader: csv.Reader,
+  required_columns: [Str],
+  optional_columns: [Str],
+) -> List<Text> {
   if not next_filled_row(edit reader) { fail bad_header(1, "is missing") }
   columns = reader.row.map(name => unicode.name_key(name))
   missing = required_columns.filter(wanted => not columns.any(name => name == wanted))
   if not missing.is_empty() { fail bad_header(reader.line, "lacks {missing.join(", ")}") }
 
-  var seen = Set<Text>()
-  for name in columns {
-    if not name.is_empty() and not seen.add(name) {
-      fail bad_header(reader.line, "has {name} twice")
+  for wanted in required_columns + optional_columns {
+    if columns.count(name => name == wanted) > 1 {
+      fail bad_header(reader.line, "has {wanted} twice")
     }
   }
 

@@ -1,6 +1,6 @@
 fn tags_in(text: Str) -> List<Text> {
   var tags = List<Text>()
-  each_row(text, ["tag"], row => tags.push(row.required_cell("tag")))
+  each_row(text, ["tag"], [], row => tags.push(row.required_cell("tag")))
   tags
 }
 
