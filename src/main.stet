@@ -28,8 +28,9 @@ table Failure  | exit_code: u8 {
   unanswered   | 4
 }
 
-// There's one way to change a file, and it's never used on a file that this run has read.
-claim never uses files except [files.read, io.save_or_print]
+// There's one way to read a file and one to change it, and no file that this run has read is
+// changed.
+claim never uses files except [io.read_text, io.is_same_file, io.save_or_print]
 
 claim before io.save_or_print(out, _) {
   every io.read_text(input, _) returned _ {
