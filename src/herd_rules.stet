@@ -102,31 +102,31 @@ pub proof fn no_wrong_dam(lines: Records, meant: [Id], calf: Animal, tag: Tag, d
   tags.no_wearer_is_missed(herd.register, dam, tag, born, meant, herd.animals, changes)
 }
 
-// Nor to any bull but its own, who wore the tag on the day that he served or gave semen.
+// Nor to any bull but its own, who wore the tag on some day between growing up and the birth.
 pub proof fn no_wrong_sire(
   lines: Records,
   meant: [Id],
   calf: Animal,
   tag: Tag,
   sire: Id,
-  served: Day,
+  worn: Day,
 ) {
   spec (herd, changes) = (Herd(lines), tags.in_order(lines.changes))
-  spec days_before = calf.date.day_number() - served
+  spec born = calf.date.day_number()
 
   require truth.is_possible(meant, herd.animals, changes)
   require calf.origin is :birth(birth)
     and birth.sire == tag
-    and days_before >= 240
-    and (birth.service != :natural or days_before <= 320)
+    and worn <= born
+    and (birth.service != :natural or born - worn <= 320)
   require herd.animals.get(sire) is some(bull)
     and bull.sex == :male
-    and grown_on(bull, 270) <= served
-  require truth.wore(sire, tag, served, meant, herd.animals, changes)
+    and grown_on(bull, 270) <= min(worn, born - 240)
+  require truth.wore(sire, tag, worn, meant, herd.animals, changes)
 
   claim if herd.sire_of(calf) returns verdict { (verdict.id() else sire) == sire }
 
-  tags.no_wearer_is_missed(herd.register, sire, tag, served, meant, herd.animals, changes)
+  tags.no_wearer_is_missed(herd.register, sire, tag, worn, meant, herd.animals, changes)
 }
 
 // A cow that was served before she was bought never has her calf put down to one of our bulls,
