@@ -7,28 +7,38 @@
   may have left stored semen, so the sire is unknown unless the line says the service was natural.
 - **Does reusing a tag show that its last wearer is gone?** Not today. Without a line that says so,
   both animals may be wearing it. If deaths were never written down, this leaves many parents
-  unknown until those lines are added.
+  unknown until those lines are added. The doubt passes to each later wearer: on a simulated 200-cow
+  herd, leaving out 2% of the sales lost 17% of the dams. Even two sales of a tag that two animals
+  share remove neither, so one of them can still be named as a later dam.
 - **Does a birth line ever give a seller's bull as the sire?** We assume that it may. If it never
   does, calves whose dam is new, unnamed or unrecorded could keep their sires.
-- **Are many birth or purchase lines missing?** An unrecorded animal is only noticed by a line that
-  fits nobody else. If it shared its tag with a recorded animal, or is on no line at all, its calves
-  can go to another animal with that tag.
+- **Are many birth or purchase lines missing?** An unrecorded animal is only noticed by a retag,
+  sale or death line that fits nobody else. If it has no such line, or shared its tag with a
+  recorded animal, its calves can go to another animal with that tag. We could distrust a tag for 25
+  years before such a line, or after a birth whose parent fits nobody, but one typing mistake would
+  then cost many parents.
+- **Is `?`, `0` or `unknown` ever written for a tag?** Each is read as a real tag. If an animal was
+  entered under one, calves with that parent tag become its offspring, and so look related. With a
+  list of such words, we could read them as blank.
 - **Is an animal ever retagged twice in a day?** We assume that it may be. So "1 to 2" above "2 to 3"
   is ambiguous if another animal had tag 2, and a herd renumbered in one day needs each tag freed
   above its reuse. But "1 to 2" and "2 to 1" are taken for a swap. If the second line was really
   undoing a mistake, the two animals get each other's calves.
 - **Are the ages and gestation limits in README.md right for this herd?** They're our own, and
-  generous. A bull calf who left before he was 270 days old is taken to have left no semen.
+  generous. A bull calf who left before he was 270 days old is taken to have left no semen, so
+  if his was bought later, his calves can go to an older bull with his tag.
 - **Are animals ever bought back, or embryos transferred?** Each purchase is a new animal with
   unknown parents, and a dam has to be in the herd at the birth. To keep a returning animal's
-  ancestry, remove its sale and purchase lines.
+  ancestry, remove its sale and purchase lines. Otherwise a mating with its own parent gets 0, with
+  no note.
 
 ## Rules that must always hold
 1. Every parent comes before its offspring in the pedigree.
 2. No animal is its own ancestor.
 3. A tag that could mean two animals leaves the parent unknown.
 4. A parent is of the right sex, was old enough, and wore the tag that the birth line gives. A bull
-   who is long gone can still be a sire, but a cow who is gone can't be a dam.
+   who is long gone can still be a sire, but a cow can't be a dam after a sale or death line that
+   can only mean her.
 5. Unknown parents are never treated as one shared ancestor.
 6. Inbreeding coefficients are exact fractions.
 7. A run never damages the records, and never leaves half a pedigree file.

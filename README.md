@@ -29,7 +29,7 @@ needn't be sorted by date.
 | `event` | `birth`, `purchase`, `retag`, `sale` or `death` |
 | `tag` | The animal's tag. On a retag line, the old one |
 | `sex` | `M` or `F`. Optional on a retag, sale or death, where it helps to pick the animal |
-| `sire`, `dam` | On a birth, the parents' tags, or blank if unknown |
+| `sire`, `dam` | On a birth, the parents' tags, or blank if unknown. `?` and `0` are read as tags |
 | `service` | Optional column. On a birth, `natural`, `ai` (artificial insemination) or blank |
 | `new_tag` | Optional column. On a retag line, the new tag |
 
@@ -70,6 +70,7 @@ ancestor, has a parent tag that wasn't resolved.
 | 2 | The command line is wrong, or an input can't be read |
 | 3 | The output couldn't be written |
 | 4 | The output was written, but some mating has no coefficient. Its note says why |
+| 141 | The output's reader went away, as with `head` |
 
 ## What's proved, and what's only tested
 
@@ -81,18 +82,21 @@ The proofs start from the lines once they've been read, and end at the CSV text.
   mean that animal and no other, by the rules in [NOTES.md](NOTES.md).
 - Of a tag's wearers, one is made the parent exactly when it alone fits the rules above. There are
   two exceptions: an animal with no birth or purchase line is never a parent, and the sire is
-  unknown if a possible dam may have been bought in the 320 days before the birth.
+  unknown if the dam's tag fits nobody or a possible dam may have been bought in the 320 days before
+  the birth.
 - A sire is male, a dam is female, and a parent born in the herd is over a year older than its calf.
 - If a calf's true parent is in the records, wore the tag given and is within the limits above, no
   other animal is put in its place, however tags were reused or shared, or sales left out. This
   assumes that every retag, sale and death line is true of an animal that was born or bought on
   another line in the 25 years before, that one day's lines about an animal are in order, and that
   retag lines which read as a swap of two tags aren't about an animal retagged twice that day.
+- On the same assumptions, a cow who calves within 320 days of her purchase line never has a sire
+  given to that calf, whether the birth line has her tag or leaves it blank.
 - Of a tag's wearers, one is taken for a proposed mating exactly when it alone fits the rules above.
   It's of the right sex, and has the id if one was given.
 - Each mating of two identified animals gets the textbook coefficient, exact and in lowest terms.
 - That coefficient is 0 exactly when the two share no known ancestor and neither descends from the
-  other, so unknown parents never make animals related.
+  other, so parents that are 0 in the pedigree never make animals related.
 - The CSV text has one row for each animal or mating, in order. Read back, it gives those results in
   `id`, `sire_id`, `dam_id` and `inbreeding`, and the right `sex`, `first_tag`, `line`, `sire` and
   `dam`.
