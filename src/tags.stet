@@ -240,9 +240,7 @@ fn Register.last_free_day(self, change: Change, sex: Sex?, animals: [Animal]) ->
   claim is_last_free_day(change, sex, result, @wearings(change.tag), animals)
 
   var day = change.date.day_number() - longest_stay_days
-  for at, earlier in @wearings(change.tag) {
-    invariant is_last_free_day(change, sex, day, @wearings(change.tag)[..at], animals)
-
+  for earlier in @wearings(change.tag) {
     if earlier.is_ended and earlier.wearer.suits(sex, animals) { day = max(day, earlier.until) }
   }
 

@@ -125,7 +125,6 @@ proof fn every_animal_is_tracked(
 
   if changes.last() is some(change) and meant.get(changes.size - 1) is some(about) {
     earlier = changes[..changes.size - 1]
-    wearings_are_explained(ledger, animals, changes)
     prove every before: Ledger {
       if before.results_from(animals, earlier) and ledger.follows(before, change, animals) {
         ledger.tracks(id, meant, animals, changes)
