@@ -20,8 +20,8 @@
 - **Is `?`, `0` or `unknown` ever written for a tag?** Each is read as a real tag. If an animal was
   entered under one, calves with that parent tag become its offspring, and so look related. With a
   list of such words, we could read them as blank.
-- **Is an animal ever retagged twice in a day?** We assume that it may be. So "1 to 2" above "2 to 3"
-  is ambiguous if another animal had tag 2, and a herd renumbered in one day needs each tag freed
+- **Is an animal ever retagged twice in a day?** We assume that it may be. So "1 to 2" above "2 to
+  3" is ambiguous if another animal had tag 2, and a herd renumbered in one day needs each tag freed
   above its reuse. But "1 to 2" and "2 to 1" are taken for a swap. If the second line was really
   undoing a mistake, the two animals get each other's calves.
 - **Are the ages and gestation limits in README.md right for this herd?** They're our own, and
