@@ -3,14 +3,14 @@ import ./fraction { Fraction }
 import ./herd { Herd, Verdict, verdict_on }
 import ./inbreeding { Calculator, kinship }
 import ./pedigree { Id, Pedigree }
-import ./records { Service, Sex, Tag }
+import ./records { ParentTag, Service, Sex }
 import ./sheet { Row }
 import ./tags { Wearing }
 
 part matings_rules
 
 // `id` picks one of the animals that have worn the tag.
-pub data Mate { tag: Tag, id: Id? }
+pub data Mate { tag: ParentTag, id: Id? }
 pub data Proposal { line: Int, sire: Mate, dam: Mate, service: Service }
 
 pub fn parse(text: Str) -> List<Proposal> {

@@ -58,3 +58,15 @@ test "only the columns that are read have to have different names" {
   column = each("dam", "service", "sire_id", "dam_id")
   expect parse("sire,dam,{column},{column}") fails sheet.BadSheet { .. }
 }
+
+test "a word for unknown is refused as a blank is, even with an id" {
+  line = each("#,2", "1,#", "#,2,2", "1,#,,3")
+  expect faults_in(line.replace("#", each("?", "0", "-", "na", "Unknown")))
+    == faults_in(line.replace("#", ""))
+  expect faults_in(line.replace("#", "")).size == 1
+}
+
+fn faults_in(line: Str) -> List<sheet.Remark> {
+  _ = parse("sire,dam,sire_id,dam_id\n" + line) catch bad { return bad.remarks }
+  []
+}

@@ -6,6 +6,11 @@ import ./sheet { BadRow, Row }
 // The text on an ear tag, in capitals.
 pub type Tag = Text
 
+// An untagged animal can be entered under one of these words, but as a parent they name nobody.
+pub fn means_unknown(tag: Str) -> Bool { tag is "?" | "0" | "-" | "NA" | "UNKNOWN" }
+
+pub type ParentTag = Tag where not means_unknown(it)
+
 pub table Sex | letter: Str | parent_role: Str {
   male        | "M"         | "sire"
   female      | "F"         | "dam"
@@ -16,7 +21,7 @@ pub type Service = natural | ai | not_stated
 
 // A bought animal has no parent tags, because any that came with it belong to another herd.
 pub type Origin = purchase | birth(Birth)
-pub data Birth { sire: Tag?, dam: Tag?, service: Service }
+pub data Birth { sire: ParentTag?, dam: ParentTag?, service: Service }
 
 // A birth or purchase line. Each is one animal.
 pub data Animal { line: Int, date: Date, tag: Tag, sex: Sex, origin: Origin }

@@ -94,3 +94,40 @@ test "only the columns that are read have to have different names" {
   expect parse("weight,weight," + header + "40,200,1990-03-01,birth,7,F").animals.size == 1
   expect parse("{each("tag", "service", "new_tag")}," + header) fails sheet.BadSheet { .. }
 }
+
+// Each word for an unknown parent, in some of the ways that it may have been typed.
+const unknown_words: List<Text> = [
+  "?",
+  " ? ",
+  "0",
+  "0\u{200b}",
+  "-",
+  "\u{a0}-",
+  "NA",
+  "na",
+  "N\u{ad}a",
+  "unknown",
+  "Unknown",
+  "UNKNOWN",
+]
+
+test "a word for an unknown parent is a blank, whoever was entered under it" (
+  picks: List<(u8, u8, u8)>,
+) {
+  cells = unknown_words + ["7", "8"]
+  var worded = copy header, blank = copy header
+  for at, pick in picks {
+    [tag, sire, dam] = [pick.0, pick.1, pick.2].map(it => cells[it % cells.size]) else return
+    (calf, kept) = ("{1900 + at}-03-01,birth,{tag},{["M", "F"][at % 2]}", ["7", "8"])
+    worded.add("{calf},{sire},{dam}\n")
+    blank.add("{calf},{[sire, dam].map(it => if kept.has(it) { it } else { "" }).join(",")}\n")
+  }
+
+  expect parse(worded) == parse(blank)
+}
+
+test "a tag that's only like a word for unknown still names a parent" {
+  tag = each("00", "N/A", "??", "--", "0.", "O", "NAN", "N A", "UNKNOWN 2")
+  expect parse(header + "1990-03-01,birth,7,F,{tag},{tag}").animals[0].origin
+    == :birth(Birth { sire: tag, dam: tag, service: :not_stated })
+}
