@@ -17,9 +17,6 @@
   recorded animal, its calves can go to another animal with that tag. We could distrust a tag for 25
   years before such a line, or after a birth whose parent fits nobody, but one typing mistake would
   then cost many parents.
-- **Is `?`, `0` or `unknown` ever written for a tag?** Each is read as a real tag. If an animal was
-  entered under one, calves with that parent tag become its offspring, and so look related. With a
-  list of such words, we could read them as blank.
 - **Is an animal ever retagged twice in a day?** We assume that it may be. So "1 to 2" above "2 to
   3" is ambiguous if another animal had tag 2, and a herd renumbered in one day needs each tag freed
   above its reuse. But "1 to 2" and "2 to 1" are taken for a swap. If the second line was really
@@ -39,7 +36,8 @@
 4. A parent is of the right sex, was old enough, and wore the tag that the birth line gives. A bull
    who is long gone can still be a sire, but a cow can't be a dam after a sale or death line that
    can only mean her.
-5. Unknown parents are never treated as one shared ancestor.
+5. An unknown parent, left blank or written as `?`, `0`, `-`, `NA` or `unknown`, never makes two
+   animals related.
 6. Inbreeding coefficients are exact fractions.
 7. A run never damages the records, and never leaves half a pedigree file.
 
@@ -50,6 +48,7 @@
   any run of spaces inside counts as one. They're printed in capitals. 007 and 7 are different.
 - Columns can be in any order and case. Other columns and blank rows are ignored, and a row may
   leave off its last cells. Sex may also be written `male` or `female`.
+- A mating with a word for unknown is a bad line, even if it gives an id or has nothing else in it.
 - A quoted note may have line breaks, unless it looks like rows caught between two stray quotes. In
   the records, that's a date and an event, each alone between commas or breaks. In the matings, it's
   three or more commas and breaks.

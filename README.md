@@ -29,9 +29,13 @@ needn't be sorted by date.
 | `event` | `birth`, `purchase`, `retag`, `sale` or `death` |
 | `tag` | The animal's tag. On a retag line, the old one |
 | `sex` | `M` or `F`. Optional on a retag, sale or death, where it helps to pick the animal |
-| `sire`, `dam` | On a birth, the parents' tags, or blank if unknown. `?` and `0` are read as tags |
+| `sire`, `dam` | On a birth, the parents' tags, or blank if unknown |
 | `service` | Optional column. On a birth, `natural`, `ai` (artificial insemination) or blank |
 | `new_tag` | Optional column. On a retag line, the new tag |
+
+As a `sire` or `dam`, in either file, `?`, `0`, `-`, `NA` and `unknown` are the same as a blank, in
+any case of letters. `00` and `N/A` are tags. An untagged calf can be entered, retagged and sold
+under one of those five words, but can't be named as a parent by it.
 
 Enter the founding animals as purchases. A cow who calves within 320 days of her purchase may have
 been bought in calf, so that calf's sire is unknown. So is the sire of a calf whose dam's tag fits
@@ -55,10 +59,11 @@ A bought animal counts as old enough from the day it arrives.
     7,12,5,3,0,0.00,
     7,23,1,7,1/8,12.50,
 
-The [matings file](example/matings.csv) has tags in `sire` and `dam`. A tag means the animal that
-wears it when the records end. Unless `service` is `natural`, a sire's tag can also mean any grown
-bull who ever wore it. To pick one of a tag's wearers, give its pedigree number in `sire_id` or
-`dam_id`. In a spreadsheet, import `inbreeding` as text, or 3/8 may become a date.
+The [matings file](example/matings.csv) has tags in `sire` and `dam`, and neither can be blank. A
+tag means the animal that wears it when the records end. Unless `service` is `natural`, a sire's tag
+can also mean any grown bull who ever wore it. To pick one of a tag's wearers, give its pedigree
+number in `sire_id` or `dam_id`. In a spreadsheet, import `inbreeding` as text, or 3/8 may become a
+date.
 
 A coefficient counts only known ancestry. Its note says "could be higher" if either animal, or an
 ancestor, has a parent tag that wasn't resolved.

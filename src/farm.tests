@@ -48,6 +48,9 @@ fn Farm.write(edit self, cells: Str) { @lines.push("{Date.from_day_number(@today
 
 fn Farm.pick(edit self, ids: [Size]) -> Size? { @rng.choice(ids) }
 
+// Tags start at 1, since 0 can't name a parent.
+fn Farm.pick_tag(edit self) -> Int { 1 + @rng.below(tag_count) }
+
 fn Farm.ids_where(self, is_wanted: fn(Beast) -> Bool) -> List<Size> {
   var ids = List<Size>()
   for id, beast in @beasts {
@@ -109,7 +112,7 @@ fn Farm.calve(edit self, tag: Int, sex: Str) {
   dam_tag = @beasts[dam].tag else panic("she was chosen for having one")
 
   // A cow that was bought in calf comes with the tag of the seller's bull.
-  var sire: Size? = none, sire_tag = @rng.below(tag_count)
+  var sire: Size? = none, sire_tag = @pick_tag()
   if @beasts[dam].grown <= conceived {
     (bull, bull_tag) = @pick_sire(conceived, service) else return
     (sire, sire_tag) = (bull, bull_tag)
@@ -171,7 +174,7 @@ fn Farm.do_something(edit self) {
     return @sell(oldest)
   }
 
-  tag = @rng.below(tag_count)
+  tag = @pick_tag()
   sex = ["M", "F"][@rng.below(2)]
   match (@rng.below(8), @pick(present)) {
     (0 | 1, some(id)) => @sell(id)
@@ -184,8 +187,8 @@ fn Farm.do_something(edit self) {
 // About 40 years of a small farm. On most days when something happens, several things do.
 fn run_farm(seed: u64, habit: Habit) -> Farm {
   var farm = Farm { habit, has_tags_for_each_sex: seed % 2 == 0, rng: random.new(seed) }
-  farm.buy(0, "M")
-  farm.buy(1, "F")
+  farm.buy(1, "M")
+  farm.buy(2, "F")
   for _ in 0..300 {
     farm.pass_days(if farm.rng.below(3) == 0 { 1 + farm.rng.below(300) } else { 0 })
     farm.do_something()

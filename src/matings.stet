@@ -4,7 +4,7 @@ import ./herd { Herd, Verdict, verdict_on }
 import ./inbreeding { Calculator, kinship }
 import ./pedigree { Id, Pedigree }
 import ./records { ParentTag, Service, Sex }
-import ./sheet { Row }
+import ./sheet { BadRow, Row }
 import ./tags { Wearing }
 
 part matings_rules
@@ -26,7 +26,7 @@ pub fn parse(text: Str) -> List<Proposal> {
 }
 
 fn read_mate(row: Row, tag_column: Str, id_column: Str) -> Mate {
-  tag = records.required_tag(row, tag_column)
+  tag = records.read_parent(row, tag_column) else fail BadRow { message: "{tag_column} is missing" }
   digits = row.cell(id_column) else return Mate { tag, id: none }
   if digits.to_int() is some(number) and pedigree.id_of(number) is some(id) {
     return Mate { tag, id }

@@ -68,7 +68,8 @@ fn read_animal(row: Row, take origin: Origin) -> Animal {
 }
 
 fn read_birth(row: Row) -> Birth {
-  Birth { sire: read_tag(row, "sire"), dam: read_tag(row, "dam"), service: read_service(row) }
+  (sire, dam) = (read_parent(row, "sire"), read_parent(row, "dam"))
+  Birth { sire, dam, service: read_service(row) }
 }
 
 fn read_change(row: Row, take new_tag: Tag?) -> Change {
@@ -80,7 +81,12 @@ fn read_date(row: Row) -> Date {
   Date.parse(row.required_cell("date")) else fail row.bad_cell("date", "a real day as YYYY-MM-DD")
 }
 
-pub fn read_tag(row: Row, column: Str) -> Tag? {
+pub fn read_parent(row: Row, column: Str) -> ParentTag? {
+  tag = try read_tag(row, column)
+  if means_unknown(tag) { none } else { tag }
+}
+
+fn read_tag(row: Row, column: Str) -> Tag? {
   tag = try row.cell(column)
   if tag.chars.any(c => c == '\n' or c.is_unsafe_to_print()) {
     fail BadRow { message: "{column} has a control character in it" }
@@ -96,7 +102,7 @@ fn as_printed(tag: Str) -> Tag {
   unicode.nfc(unicode.upper(unicode.words(visible).join(" ")))
 }
 
-pub fn required_tag(row: Row, column: Str) -> Tag {
+fn required_tag(row: Row, column: Str) -> Tag {
   read_tag(row, column) else fail BadRow { message: "{column} is missing" }
 }
 

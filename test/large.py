@@ -26,7 +26,7 @@ class Farm:
     """A closed herd that reuses its tags. Animals are numbered as the pedigree should have them."""
 
     def __init__(self):
-        self.lines, self.free_tags, self.tags, self.parents = [HEADER], list(range(600)), {}, {}
+        self.lines, self.free_tags, self.tags, self.parents = [HEADER], list(range(1, 601)), {}, {}
 
     def add(self, date, event, sex, sire=0, dam=0):
         animal = len(self.parents) + 1
