@@ -35,7 +35,8 @@ needn't be sorted by date.
 
 As a `sire` or `dam`, in either file, `?`, `0`, `-`, `NA` and `unknown` are the same as a blank, in
 any case of letters. `00` and `N/A` are tags. An untagged calf can be entered, retagged and sold
-under one of those five words, but can't be named as a parent by it.
+under one of those five words, but can't be named as a parent by it. Each line that gives an animal
+such a tag gets a warning.
 
 Enter the founding animals as purchases. A cow who calves within 320 days of her purchase may have
 been bought in calf, so that calf's sire is unknown. So is the sire of a calf whose dam's tag fits

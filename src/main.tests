@@ -256,7 +256,7 @@ test "an animal tagged 0 stays in the pedigree, and is a parent once it's retagg
         """,
     )
     run = run_command("pedigree r")
-    expect run.exit_code == 0
+    expect run.exit_code == 0 and run.stderr == "r:4: warning: tag 0 can't name a parent\n"
     expect run.stdout.lines()[1..] == [
       "1,0,0,M,00,00,purchase,1990-01-01,2,",
       "2,0,0,F,10,10,purchase,1990-01-01,3,",

@@ -105,6 +105,8 @@ pub fn Register.new(animals: [Animal], changes: [Change]) -> Register {
     register.apply(change, animals)
   }
 
+  register.warnings.append(animals.filter_map(it => note_if_unusable(it.tag, it.line)))
+  register.warnings.append(changes.filter_map(it => note_if_unusable(try it.new_tag, it.line)))
   for tag, wearings in register.ledger.by_tag {
     register.warnings.append(clashes(tag, wearings, animals))
   }
@@ -249,6 +251,11 @@ fn Register.last_free_day(self, change: Change, sex: Sex?, animals: [Animal]) ->
 
 fn Register.warn(edit self, change: Change, fault: Str) {
   @warnings.push(Remark { line: change.line, message: "tag {change.tag} {fault}" })
+}
+
+fn note_if_unusable(tag: Str, line: Int) -> Remark? {
+  if not records.means_unknown(tag) { return none }
+  Remark { line, message: "tag {tag} can't name a parent" }
 }
 
 // Warns where two animals of one sex wear a tag together, which usually means a line is missing.

@@ -110,3 +110,15 @@ test "an animal that never leaves is gone after 25 years" {
   register = register_of(["1990-01-01,birth,7,F"])
   expect register.on("2015-01-01", "7") == [1] and register.on("2015-01-02", "7") == []
 }
+
+test "each line that gives an animal a word for unknown is warned about, and no other" {
+  (typed, tag) = each(("?", "?"), ("0", "0"), ("-", "-"), ("na", "NA"), ("Unknown", "UNKNOWN"))
+  register = register_of([
+    "1990-01-01,{each("birth", "purchase")},{typed},F",
+    "1991-01-01,retag,{typed},,00",
+    "1992-01-01,retag,00,,{typed}",
+    "1993-01-01,sale,{typed}",
+  ])
+  expect register.messages() == [2, 4].map(line => "{line}: tag {tag} can't name a parent")
+  expect register.on("1993-01-01", tag) == [1] and register.on("1993-01-02", tag) == []
+}
