@@ -8,8 +8,7 @@
 - **Does reusing a tag show that its last wearer is gone?** Not today. Without a line that says so,
   both animals may be wearing it. If deaths were never written down, this leaves many parents
   unknown until those lines are added. The doubt passes to each later wearer: on a simulated 200-cow
-  herd, leaving out 2% of the sales lost 17% of the dams. Even two sales of a tag that two animals
-  share remove neither, so one of them can still be named as a later dam.
+  herd, leaving out 2% of the sales lost 17% of the dams.
 - **Does a birth line ever give a seller's bull as the sire?** We assume that it may. If it never
   does, calves whose dam is new, unnamed or unrecorded could keep their sires.
 - **Are many birth or purchase lines missing?** An unrecorded animal is only noticed by a retag,
@@ -34,8 +33,8 @@
 2. No animal is its own ancestor.
 3. A tag that could mean two animals leaves the parent unknown.
 4. A parent is of the right sex, was old enough, and wore the tag that the birth line gives. A bull
-   who is long gone can still be a sire, but a cow can't be a dam after a sale or death line that
-   can only mean her.
+   who is long gone can still be a sire, but a cow is never the dam of a calf born after the sale
+   and death lines, counted as README.md says, show her gone.
 5. An unknown parent, left blank or written as `?`, `0`, `-`, `NA` or `unknown`, never makes two
    animals related.
 6. Inbreeding coefficients are exact fractions.
@@ -62,9 +61,12 @@
   overnight, or that got it that day on a line above, unless the two lines are a swap. If there's
   none, it means any that got the tag that day. So to reuse a tag within a day, write the line that
   frees it above the birth, purchase or retagging.
-- A retag, sale or death line that could mean several animals ends nobody's tag, and any of them may
-  also wear the new one. It gets a warning, as do two animals of one sex with the same tag.
-- Such a line that fits no animal gets a warning, and shows an unrecorded animal that may have had
+- A retag, sale or death line that could mean several animals ends nobody's tag, unless it completes
+  a group's count, and any of them may also wear the new one. It gets a warning, unless it completes
+  a count. So do two animals of one sex with the same tag.
+- A member of a group that had left, or outstayed its 25 years, before the count was complete keeps
+  that earlier day. An unrecorded animal that a retag line showed can be a member.
+- A retag, sale or death line that fits no animal gets a warning, and shows an unrecorded animal that may have had
   the tag since one of its own sex last gave it up. If the line gives no sex, it may be either. That
   animal isn't in the pedigree, and a parent tag that could mean it stays unknown.
 - `last_tag` comes from the last line that was certainly about the animal.

@@ -52,6 +52,13 @@ A parent is filled in only when exactly one animal fits:
 
 A bought animal counts as old enough from the day it arrives.
 
+A sale or death line that could mean several animals doesn't say which one left. Call those animals
+a group, and count the sale and death lines, earlier or later, that could mean only its members.
+Lines with the same date and tag count as one. Once the count reaches the group's size, all of its
+members are gone, under every tag, as if sold on the day of the line that completed the count.
+Nothing is deduced beyond this count, even where a person could work out who left. So if two animals
+share a tag, two identical sale lines remove neither.
+
 ## Proposed matings
 
     $ tmp/herd matings example/records.csv example/matings.csv

@@ -274,6 +274,19 @@ fn Written.kinships(self) -> List<List<Int>> {
   parts
 }
 
+// A sale that completes a group's count has no warning, though it could mean another member. That
+// one was really sold on a line above, but is only now taken to have given up the tag.
+fn Farm.may_complete_count(self, sale: Size, written: Written) -> Bool {
+  cells = @lines[sale].split(',').list()
+  day = (Date.parse(cells[0]) else panic("the farm writes real dates")).day_number()
+  written.herd.register.wearings(cells[2]).any(it => {
+    it.until == day
+      and it.wearer is :recorded(id)
+      and @beasts[written.beasts[id]].sale is some(earlier)
+      and earlier < sale
+  })
+}
+
 test "the file has each recorded animal once, below its parents" (seed: u64) {
   var farm = run_farm(seed, each(Habit.all))
   written = farm.write_pedigree()
@@ -285,7 +298,9 @@ test "the file has each recorded animal once, below its parents" (seed: u64) {
     line = farm.lines[beast.arrival else panic("it's recorded")]
     expect line.split(',').list()[..4].join(",") == "{row[7]},{row[6]},{row[4]},{row[3]}"
 
-    is_sale_certain = beast.sale is some(sale) and not written.doubted.has(sale)
+    is_sale_certain = beast.sale is some(sale)
+      and not written.doubted.has(sale)
+      and not farm.may_complete_count(sale, written)
     if farm.habit is :careful | :forgetful or is_sale_certain {
       expect row[5] == "{beast.last_tag}"
     }

@@ -1,5 +1,6 @@
 // Works out who may have worn each tag, and when. Where the records leave that open, every
 // possibility is kept, so that nothing later rests on a guess.
+import ./departures { Tally }
 import ./pedigree { Id }
 import ./records { Animal, Change, Sex, Tag }
 import ./sheet { Remark }
@@ -32,7 +33,7 @@ pub data Wearing {
 }
 
 fn Wearing.new(wearer: Wearer, line: Int, from: Day, animals: [Animal]) -> Wearing {
-  until = wearer.first_seen(animals) + longest_stay_days
+  until = wearer.last_possible_day(animals)
   Wearing { wearer, line, from, until, from_if_male: from, from_if_female: from }
 }
 
@@ -70,6 +71,10 @@ pub fn Wearer.first_seen(self, animals: [Animal]) -> Day {
     :recorded(id) => animals[id].date.day_number()
     :stranger(_, day, _) => day
   }
+}
+
+fn Wearer.last_possible_day(self, animals: [Animal]) -> Day {
+  @first_seen(animals) + longest_stay_days
 }
 
 const most_named = 5
@@ -161,20 +166,20 @@ fn Register.apply(edit self, change: Change, animals: [Animal]) {
   var wearers = @wearers_meant_by(change, animals)
   if wearers.is_empty() { wearers.push(@add_stranger(change, animals)) }
 
-  spec seen = @ledger
   prove every wearer: Wearer {
     wearers.has(wearer) == could_mean(change, wearer, (old @ledger).wearings(change.tag), animals)
   }
 
+  var losing_tags = @ledger.count_out(change, wearers, animals)
   if wearers is [wearer] {
-    @ledger.take_off_tags(wearer, day)
-    proof ending_one(@ledger, seen, old @ledger, change, wearer, animals)
+    losing_tags.push(wearer)
     @latest_tags[wearer] = change.new_tag else change.tag
-  } else {
-    proof ending_nothing(@ledger, change, wearers, animals)
+  } else if losing_tags.is_empty() {
     choice = describe_choice(wearers, animals)
     @warn(change, "could mean {choice}, so any of them may still be wearing it")
   }
+
+  @ledger.take_off_all_tags(losing_tags, day)
 
   new_tag = change.new_tag else return
   for at, wearer in wearers {

@@ -87,6 +87,62 @@ test "a sale that could mean two animals removes neither" {
   ]
 }
 
+test "the sale that completes the count removes both, and gets no warning" {
+  register = register_of([
+    "1990-01-01,birth,7,F",
+    "1992-01-01,birth,7,F",
+    "1995-01-01,sale,7",
+    "1996-01-01,death,7",
+    "1997-01-01,birth,7,F",
+  ])
+  expect register.on("1996-01-01", "7") == [1, 2] and register.on("1996-01-02", "7") == []
+  expect register.warnings.map(it => it.line) == [4, 3]
+  expect register.latest_tag(each(0, 1)) is none
+}
+
+test "a member of a group that had outstayed its 25 years keeps that day" {
+  register = register_of([
+    "1990-01-01,birth,7,F",
+    "2000-01-01,birth,7,F",
+    "2010-01-01,sale,7",
+    "2020-01-01,sale,7",
+  ])
+  expect register.on("2015-01-01", "7") == [1, 2] and register.on("2015-01-02", "7") == [2]
+}
+
+test "an unrecorded animal can be in a group" {
+  register = register_of([
+    "1990-01-01,birth,7,F",
+    "1991-01-01,retag,9,,7",
+    "1992-01-01,sale,7",
+    "1993-01-01,sale,7",
+  ])
+  expect register.on("1993-01-01", "7") == [0, 1] and register.on("1993-01-02", "7") == []
+}
+
+test "a line that could mean an outsider isn't counted, even once it has another tag" {
+  register = register_of([
+    "1990-01-01,birth,7,F",
+    "1990-01-01,birth,7,F",
+    "1990-01-01,birth,7,M",
+    "1991-01-01,sale,7",
+    "1992-01-01,retag,7,M,8",
+    "1993-01-01,sale,7",
+  ])
+  expect register.on("1994-01-01", "7") == [1, 2]
+}
+
+test "a line too many for a group reveals a stranger, as after any sale" {
+  register = register_of([
+    "1990-01-01,birth,7,F",
+    "1990-01-01,birth,7,F",
+    "1991-01-01,sale,7",
+    "1992-01-01,sale,7",
+    "1993-01-01,sale,7",
+  ])
+  expect register.on("1991-12-31", "7") == [1, 2] and register.on("1992-01-02", "7") == [0]
+}
+
 test "after a retagging that could mean two animals, each may wear either tag until it leaves" {
   register = register_of([
     "1990-01-01,birth,7,F",

@@ -92,5 +92,18 @@ def check_as_many_generations_as_dates_allow():
     assert row["inbreeding"] == f"{Decimal(expected.numerator)}/{Decimal(expected.denominator)}"
 
 
+def check_thousands_of_cows_with_one_tag():
+    """Each sale could mean any cow so far, and only the last one completes the count."""
+    cows = 3000
+    lines = [HEADER, "2000-01-01,purchase,B,M"]
+    for cow in range(cows):
+        bought = datetime.date(2000, 1, 2) + datetime.timedelta(days=cow)
+        lines += [f"{bought},purchase,5,F", f"{bought + datetime.timedelta(days=200)},sale,5"]
+
+    [row] = run("matings", lines + ["2010-01-01,purchase,5,F"], ["sire,dam", "B,5"])
+    assert row["dam_id"] == str(cows + 2)
+
+
 check_200_cows_for_70_years()
+check_thousands_of_cows_with_one_tag()
 check_as_many_generations_as_dates_allow()

@@ -20,40 +20,6 @@ spec fn Ledger.is_part_way(self, before: Ledger, change: Change, animals: [Anima
     and @adds_nothing_else(before, change, animals)
 }
 
-proof fn ending_nothing(before: Ledger, change: Change, wearers: [Wearer], animals: [Animal]) {
-  spec rivals = before.wearings(change.tag)
-
-  require wearers.size >= 2 and wearers[0] != wearers[1] and fits_any(change, rivals, animals)
-  require could_mean(change, wearers[0], rivals, animals),
-    could_mean(change, wearers[1], rivals, animals)
-
-  claim before.is_part_way(before, change, animals)
-}
-
-proof fn ending_one(
-  now: Ledger,
-  seen: Ledger,
-  before: Ledger,
-  change: Change,
-  wearer: Wearer,
-  animals: [Animal],
-) {
-  spec rivals = before.wearings(change.tag)
-
-  require means_only(change, wearer, rivals, animals)
-  require if fits_any(change, rivals, animals) {
-    identical(seen, before)
-  } else {
-    seen.adds_stranger_to(before, change, animals)
-  }
-
-  require every tag: Tag {
-    is_taken_off(now.wearings(tag), seen.wearings(tag), wearer, day_of(change))
-  }
-
-  claim now.is_part_way(before, change, animals)
-}
-
 // In the third, each animal that the line could mean gets the new tag.
 proof fn retagging_one(
   now: Ledger,
