@@ -1,4 +1,5 @@
 // Decides which animal each parent tag meant.
+import ./departures
 import ./pedigree { Id, Parents, Pedigree }
 import ./records { Animal, Records, Service, Tag }
 import ./tags { Day, Register, Wearer, Wearing }

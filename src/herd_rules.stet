@@ -161,3 +161,26 @@ pub proof fn no_sire_if_dam_is_missing(herd: Herd, calf: Animal, tag: Tag) {
 
   claim if herd.sire_of(calf) returns verdict { verdict.id() is none }
 }
+
+// Whether or not the records are true, a cow is never the dam of a calf born after the first
+// `count` sale and death lines show her gone.
+pub proof fn no_dam_once_gone(lines: Records, calf: Animal, cow: Id, count: Int) {
+  spec herd = Herd(lines)
+  spec sales = herd.register.departure_lines()
+
+  require 0 < count <= sales.size and departures.show_gone(sales[..count], :recorded(cow))
+  require sales[count - 1].day < calf.date.day_number()
+
+  claim if herd.dam_of(calf) returns verdict { verdict.id() != cow }
+
+  if calf.origin is :birth(birth) and birth.dam is some(tag) {
+    tags.no_tag_is_worn_once_gone(
+      herd.register,
+      cow,
+      tag,
+      count,
+      herd.animals,
+      tags.in_order(lines.changes),
+    )
+  }
+}

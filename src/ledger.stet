@@ -1,12 +1,7 @@
-// The wearings of each tag, which can be added and ended but never removed, and the count of sale
-// and death lines.
+// The wearings of each tag. They can be added and ended, but never removed.
 part of tags
 
-type Ledger {
-  by_tag: Map<Tag, List<Wearing>> = Map(),
-  tags_worn: Map<Wearer, Set<Tag>> = Map(),
-  tally: Tally = Tally(),
-}
+type Ledger { by_tag: Map<Tag, List<Wearing>> = Map(), tags_worn: Map<Wearer, Set<Tag>> = Map() }
   // `tags_worn` is an index of the wearings that haven't ended.
   claim every tag: Tag {
     every wearer: Wearer {
@@ -53,26 +48,27 @@ spec fn is_taken_off(now: [Wearing], was: [Wearing], wearer: Wearer, day: Day) -
   }
 }
 
+spec fn are_taken_off(now: [Wearing], was: [Wearing], wearers: [Wearer], day: Day) -> Bool {
+  now.size == was.size and every at, it in was {
+    now[at] == if wearers.has(it.wearer) and not it.is_ended { it.ended_on(day) } else { it }
+  }
+}
+
 spec fn Wearing.ended_on(self, day: Day) -> Wearing {
   Wearing { ..self, until: day, is_ended: true }
 }
 
-// Counts a sale or death line, and returns the animals that it shows to be gone. One that has
-// outstayed its 25 years is left out, as it was gone already.
-fn Ledger.count_out(
-  edit self,
-  change: Change,
-  wearers: [Wearer],
-  animals: [Animal],
-) -> List<Wearer> {
-  if change.new_tag is not none { return [] }
-  day = change.date.day_number()
-  @tally.add(day, change.tag, wearers).filter(it => day <= it.last_possible_day(animals))
-}
-
 // An animal that has already left has no tags, and keeps its day.
 fn Ledger.take_off_all_tags(edit self, wearers: [Wearer], day: Day) {
-  for wearer in wearers {
+  claim every tag: Tag {
+    are_taken_off(@wearings(tag), (old self).wearings(tag), wearers, day)
+  }
+
+  for at, wearer in wearers {
+    invariant every tag: Tag {
+      are_taken_off(@wearings(tag), (old self).wearings(tag), wearers[..at], day)
+    }
+
     if @tags_worn.has(wearer) { @take_off_tags(wearer, day) }
   }
 }

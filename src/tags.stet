@@ -1,12 +1,12 @@
 // Works out who may have worn each tag, and when. Where the records leave that open, every
 // possibility is kept, so that nothing later rests on a guess.
-import ./departures { Tally }
+import ./departures { Departure, Tally }
 import ./pedigree { Id }
 import ./records { Animal, Change, Sex, Tag }
 import ./sheet { Remark }
 import ./truth { Tagging }
 
-part ledger, tags_rules, proofs/tags, proofs/tags_truth
+part ledger, tags_rules, proofs/tags, proofs/tags_gone, proofs/tags_truth
 
 // A day number, as `Date.day_number` gives.
 pub type Day = Int
@@ -87,6 +87,7 @@ pub fn describe_choice(wearers: [Wearer], animals: [Animal]) -> Text {
 
 pub type Register {
   ledger: Ledger = Ledger {},
+  tally: Tally = Tally(),
   latest_tags: Map<Wearer, Tag> = Map(),
   pub readonly last_day: Day?,  // The latest date in the records.
   pub readonly warnings: List<Remark> = [],
@@ -105,8 +106,15 @@ pub fn Register.new(animals: [Animal], changes: [Change]) -> Register {
   ordered = in_order(changes)
   for at, change in ordered {
     // The ledger reflects just the lines so far.
-    invariant register.ledger.results_from(animals, ordered[..at])
+    invariant register.ledger.results_from(animals, ordered[..at], register.tally.lines)
 
+    proof line_fits_nobody_gone(
+      register.ledger,
+      change,
+      animals,
+      ordered[..at],
+      register.tally.lines,
+    )
     register.apply(change, animals)
   }
 
@@ -160,17 +168,19 @@ pub fn Register.is_still_worn(self, wearing: Wearing) -> Bool {
 pub fn Register.latest_tag(self, id: Id) -> Tag? { @latest_tags.get(:recorded(id)) }
 
 fn Register.apply(edit self, change: Change, animals: [Animal]) {
-  claim @ledger.follows(old @ledger, change, animals)
+  proved require @ledger.fits_nobody_gone(change, animals, @tally.lines)
+  claim @ledger.follows(old @ledger, change, animals, @tally.lines)
+  claim sales_before(change, @tally.lines) == old @tally.lines
 
   day = change.date.day_number()
   var wearers = @wearers_meant_by(change, animals)
   if wearers.is_empty() { wearers.push(@add_stranger(change, animals)) }
 
-  prove every wearer: Wearer {
-    wearers.has(wearer) == could_mean(change, wearer, (old @ledger).wearings(change.tag), animals)
-  }
+  spec seen = @ledger
+  prove lists_meant(wearers, change, (old @ledger).wearings(change.tag), animals)
+  proof none_has_certainly_left(old @ledger, change, wearers, animals, @tally.lines)
 
-  var losing_tags = @ledger.count_out(change, wearers, animals)
+  var losing_tags = @count_out(change, wearers, animals)
   if wearers is [wearer] {
     losing_tags.push(wearer)
     @latest_tags[wearer] = change.new_tag else change.tag
@@ -179,18 +189,51 @@ fn Register.apply(edit self, change: Change, animals: [Animal]) {
     @warn(change, "could mean {choice}, so any of them may still be wearing it")
   }
 
+  prove every wearer: Wearer {
+    means_only(change, wearer, (old @ledger).wearings(change.tag), animals) == (wearers == [wearer])
+  } by {
+    meaning_one(wearers, wearer, change, (old @ledger).wearings(change.tag), animals)
+  }
+
   @ledger.take_off_all_tags(losing_tags, day)
+  proof ending(@ledger, seen, old @ledger, change, losing_tags, animals, @tally.lines)
 
   new_tag = change.new_tag else return
   for at, wearer in wearers {
-    invariant @ledger.is_part_way(old @ledger, change, animals)
+    invariant @ledger.is_part_way(old @ledger, change, animals, @tally.lines)
     invariant every done in wearers[..at] { is_open_for(@wearings(new_tag), done) }
 
     spec was = @ledger
     wearing = Wearing { ..Wearing(wearer, change.line, day, animals), replaced_tag: change.tag }
     @ledger.put_on(new_tag, wearing)
-    proof retagging_one(@ledger, was, old @ledger, change, new_tag, wearing, animals)
+    proof retagging_one(@ledger, was, old @ledger, change, new_tag, wearing, animals, @tally.lines)
   }
+}
+
+// Counts a sale or death line, and returns the animals that it shows to be gone. One that has
+// outstayed its 25 years is left out, as it was gone already.
+fn Register.count_out(
+  edit self,
+  change: Change,
+  wearers: [Wearer],
+  animals: [Animal],
+) -> List<Wearer> {
+  proved require wearers.size > 0
+    and not any it in @tally.lines { departures.is_certain_of_any(it, wearers) }
+  claim if change.new_tag is none {
+    departures.adds_line(@tally.lines, old @tally.lines, day_of(change), change.tag)
+      and @tally.lines[@tally.lines.size - 1].group.value == wearers
+  } else {
+    @tally.lines == old @tally.lines
+  }
+
+  claim every wearer: Wearer {
+    result.has(wearer) == counts_out(change, wearer, animals, @tally.lines)
+  }
+
+  if change.new_tag is not none { return [] }
+  day = change.date.day_number()
+  @tally.add(day, change.tag, wearers).filter(it => day <= it.last_possible_day(animals))
 }
 
 fn Register.wearers_meant_by(self, change: Change, animals: [Animal]) -> List<Wearer> {

@@ -5,7 +5,7 @@ part of tags
 
 // Whether the register comes from all these lines, and from nothing else.
 pub spec fn Register.is_made_from(self, animals: [Animal], changes: [Change]) -> Bool {
-  @ledger.results_from(animals, changes)
+  @ledger.results_from(animals, changes, @tally.lines)
 }
 
 // Whichever animals the lines were really about, an animal that wore a tag on a day is found.
@@ -23,7 +23,31 @@ pub proof fn no_wearer_is_missed(
     truth.wore(id, tag, day, meant, animals, changes)
   claim show_wearer(register.wearings(tag), id, day)
 
-  ledger_shows_wearer(register.ledger, id, tag, day, meant, animals, changes)
+  ledger_shows_wearer(register.ledger, id, tag, day, meant, animals, changes, register.tally.lines)
+}
+
+// The sale and death lines in order, each with the animals that it could mean.
+pub spec fn Register.departure_lines(self) -> [Departure] { @tally.lines }
+
+// Once the first `count` of those show an animal gone, it wears no tag on any later day.
+pub proof fn no_tag_is_worn_once_gone(
+  register: Register,
+  id: Id,
+  tag: Tag,
+  count: Int,
+  animals: [Animal],
+  changes: [Change],
+) {
+  spec lines = register.departure_lines()
+
+  require register.is_made_from(animals, changes), are_in_order(changes)
+  require 0 < count <= lines.size and departures.show_gone(lines[..count], :recorded(id))
+
+  claim every it in register.wearings(tag) {
+    if it.wearer == :recorded(id) { it.until <= lines[count - 1].day }
+  }
+
+  gone_stays_gone(register.ledger, id, count, animals, changes, register.tally.lines)
 }
 
 pub spec fn show_wearer(wearings: [Wearing], id: Id, day: Day) -> Bool {
@@ -59,12 +83,19 @@ pub spec fn are_in_order(changes: [Change]) -> Bool {
 
 spec fn day_of(change: Change) -> Day { change.date.day_number() }
 
-spec fn Ledger.results_from(self, animals: [Animal], changes: [Change]) -> Bool {
+// `sales` are the sale and death lines among `changes`, each with the animals that it could mean.
+spec fn Ledger.results_from(
+  self,
+  animals: [Animal],
+  changes: [Change],
+  sales: [Departure],
+) -> Bool {
   decreases changes.size
 
-  change = changes.last() else return @has_just_arrivals(animals, animals.size)
+  change = changes.last() else return @has_just_arrivals(animals, animals.size) and sales.size == 0
   any before: Ledger {
-    before.results_from(animals, changes[..changes.size - 1]) and @follows(before, change, animals)
+    before.results_from(animals, changes[..changes.size - 1], sales_before(change, sales))
+      and @follows(before, change, animals, sales)
   }
 }
 
@@ -100,27 +131,76 @@ spec fn Wearer.must_leave_by(self, day: Day, animals: [Animal]) -> Bool {
 }
 
 // What a retag, sale or death line does.
-spec fn Ledger.follows(self, before: Ledger, change: Change, animals: [Animal]) -> Bool {
-  @ends_only_whats_certain(before, change, animals)
+spec fn Ledger.follows(
+  self,
+  before: Ledger,
+  change: Change,
+  animals: [Animal],
+  sales: [Departure],
+) -> Bool {
+  is_counted(change, before.wearings(change.tag), animals, sales)
+    and @ends_only_whats_certain(before, change, animals, sales)
     and @gives_new_tag(before, change, animals)
     and @shows_any_stranger(before, change, animals)
     and @adds_nothing_else(before, change, animals)
 }
 
-// No wearing is lost. One is ended just when the line means its wearer, and can mean no other.
+// A sale or death line goes into the count, with just the animals that it could mean.
+spec fn is_counted(
+  change: Change,
+  rivals: [Wearing],
+  animals: [Animal],
+  sales: [Departure],
+) -> Bool {
+  if change.new_tag is not none { return true }
+  sales.last() is some(it)
+    and it.day == day_of(change)
+    and it.tag == change.tag
+    and lists_meant(it.group.value, change, rivals, animals)
+}
+
+spec fn sales_before(change: Change, sales: [Departure]) -> [Departure] {
+  if change.new_tag is none and sales.size > 0 { sales[..sales.size - 1] } else { sales }
+}
+
+spec fn lists_meant(
+  wearers: [Wearer],
+  change: Change,
+  rivals: [Wearing],
+  animals: [Animal],
+) -> Bool {
+  wearers.all_distinct(it => it) and every wearer: Wearer {
+    wearers.has(wearer) == could_mean(change, wearer, rivals, animals)
+  }
+}
+
+// No wearing is lost. One is ended just when the line means its wearer and can mean no other, or
+// completes the count of a group that its wearer is in.
 spec fn Ledger.ends_only_whats_certain(
   self,
   before: Ledger,
   change: Change,
   animals: [Animal],
+  sales: [Departure],
 ) -> Bool {
   rivals = before.wearings(change.tag)
   every tag: Tag {
     (was, now) = (before.wearings(tag), @wearings(tag))
     now.size >= was.size and every at, it in was {
-      is_over = not it.is_ended and means_only(change, it.wearer, rivals, animals)
+      is_over = not it.is_ended
+        and (means_only(change, it.wearer, rivals, animals)
+          or counts_out(change, it.wearer, animals, sales))
       now[at] == if is_over { it.ended_on(day_of(change)) } else { it }
     }
+  }
+}
+
+// An animal that has outstayed its 25 years is gone already.
+spec fn counts_out(change: Change, wearer: Wearer, animals: [Animal], sales: [Departure]) -> Bool {
+  change.new_tag is none and departures.last_shows_gone(sales, wearer) and match wearer {
+    :recorded(id) =>
+      animals.get(id) is some(animal) and day_of(change) <= animal.date.day_number() + 9131
+    :stranger(_, first_line_day, _) => day_of(change) <= first_line_day + 9131
   }
 }
 

@@ -14,10 +14,67 @@ spec fn Ledger.adds_stranger_to(self, before: Ledger, change: Change, animals: [
 }
 
 // In the second, the tags come off. That leaves nothing to do but give out the new one.
-spec fn Ledger.is_part_way(self, before: Ledger, change: Change, animals: [Animal]) -> Bool {
-  @ends_only_whats_certain(before, change, animals)
+spec fn Ledger.is_part_way(
+  self,
+  before: Ledger,
+  change: Change,
+  animals: [Animal],
+  sales: [Departure],
+) -> Bool {
+  is_counted(change, before.wearings(change.tag), animals, sales)
+    and @ends_only_whats_certain(before, change, animals, sales)
     and @shows_any_stranger(before, change, animals)
     and @adds_nothing_else(before, change, animals)
+}
+
+proof fn meaning_one(
+  wearers: [Wearer],
+  wearer: Wearer,
+  change: Change,
+  rivals: [Wearing],
+  animals: [Animal],
+) {
+  require wearers.size > 0 and lists_meant(wearers, change, rivals, animals)
+  claim means_only(change, wearer, rivals, animals) == (wearers == [wearer])
+
+  prove could_mean(change, wearers[0], rivals, animals)
+
+  if wearers.size > 1 {
+    prove could_mean(change, wearers[1], rivals, animals) and wearers[0] != wearers[1]
+  }
+}
+
+proof fn ending(
+  now: Ledger,
+  seen: Ledger,
+  before: Ledger,
+  change: Change,
+  losing_tags: [Wearer],
+  animals: [Animal],
+  sales: [Departure],
+) {
+  spec rivals = before.wearings(change.tag)
+
+  require is_counted(change, before.wearings(change.tag), animals, sales)
+  require every wearer: Wearer {
+    losing_tags.has(wearer)
+      == (means_only(change, wearer, rivals, animals) or counts_out(change, wearer, animals, sales))
+  }
+
+  require if fits_any(change, rivals, animals) {
+    identical(seen, before)
+  } else {
+    seen.adds_stranger_to(before, change, animals)
+  }
+
+  require every tag: Tag {
+    are_taken_off(now.wearings(tag), seen.wearings(tag), losing_tags, day_of(change))
+  }
+
+  claim now.is_part_way(before, change, animals, sales)
+
+  prove now.ends_only_whats_certain(before, change, animals, sales)
+  if not fits_any(change, rivals, animals) { prove losing_tags.has(stranger_on(change)) }
 }
 
 // In the third, each animal that the line could mean gets the new tag.
@@ -29,8 +86,9 @@ proof fn retagging_one(
   new_tag: Tag,
   wearing: Wearing,
   animals: [Animal],
+  sales: [Departure],
 ) {
-  require was.is_part_way(before, change, animals), change.new_tag == new_tag
+  require was.is_part_way(before, change, animals, sales), change.new_tag == new_tag
   require could_mean(change, wearing.wearer, before.wearings(change.tag), animals)
   require wearing.begins(change.line, day_of(change), animals), wearing.replaced_tag == change.tag
   require now.wearings(new_tag) == was.wearings(new_tag)
@@ -39,5 +97,5 @@ proof fn retagging_one(
     other == new_tag or now.wearings(other) == was.wearings(other)
   }
 
-  claim now.is_part_way(before, change, animals)
+  claim now.is_part_way(before, change, animals, sales)
 }

@@ -23,19 +23,25 @@ spec fn is_explained(wearing: Wearing, tag: Tag, animals: [Animal], changes: [Ch
       })
 }
 
-proof fn wearings_are_explained(ledger: Ledger, animals: [Animal], changes: [Change]) {
-  require ledger.results_from(animals, changes)
+proof fn wearings_are_explained(
+  ledger: Ledger,
+  animals: [Animal],
+  changes: [Change],
+  sales: [Departure],
+) {
+  require ledger.results_from(animals, changes, sales)
   decreases changes.size
   claim ledger.is_explained(animals, changes)
 
   if changes.last() is some(change) {
     earlier = changes[..changes.size - 1]
     prove every before: Ledger {
-      if before.results_from(animals, earlier) and ledger.follows(before, change, animals) {
+      if before.results_from(animals, earlier, sales_before(change, sales))
+          and ledger.follows(before, change, animals, sales) {
         ledger.is_explained(animals, changes)
       }
     } by {
-      wearings_are_explained(before, animals, earlier)
+      wearings_are_explained(before, animals, earlier, sales_before(change, sales))
 
       prove every tag: Tag {
         every at, it in ledger.wearings(tag) {
@@ -104,11 +110,97 @@ proof fn other_animal_is_tracked(
   worn: Tagging,
   change: Change,
   animals: [Animal],
+  sales: [Departure],
 ) {
-  require ledger.ends_only_whats_certain(before, change, animals), id != about
+  require ledger.ends_only_whats_certain(before, change, animals, sales), id != about
   require could_mean(change, :recorded(about), before.wearings(change.tag), animals)
+  require not counts_out(change, :recorded(id), animals, sales)
   require any it in before.wearings(worn.tag) { it.stands_for(id, worn, animals) }
   claim any it in ledger.wearings(worn.tag) { it.stands_for(id, worn, animals) }
+}
+
+spec fn has_left(wearer: Wearer, meant: [Id], animals: [Animal], changes: [Change]) -> Bool {
+  wearer is :recorded(id) and truth.tagging(id, meant, animals, changes) is none
+}
+
+spec fn count_leavers(group: [Wearer], meant: [Id], animals: [Animal], changes: [Change]) -> Int {
+  group.count(it => has_left(it, meant, animals, changes))
+}
+
+// Nobody comes back, and a sale or death line is about an animal that hadn't left before.
+proof fn leavers_grow(
+  group: [Wearer],
+  about: Id,
+  meant: [Id],
+  animals: [Animal],
+  changes: [Change],
+) {
+  require changes.size > 0 and truth.is_possible(meant, animals, changes),
+    meant.get(changes.size - 1) == about
+  decreases group.size
+  claim count_leavers(group, meant, animals, changes)
+    >= count_leavers(group, meant, animals, changes[..changes.size - 1])
+      + Int(changes[changes.size - 1].new_tag is none and group.has(:recorded(about)))
+
+  if group.size > 0 {
+    leavers_grow(group[..group.size - 1], about, meant, animals, changes)
+  }
+}
+
+// Each line that's counted for a group is really about another of its members.
+proof fn count_is_of_leavers(
+  ledger: Ledger,
+  group: [Wearer],
+  meant: [Id],
+  animals: [Animal],
+  changes: [Change],
+  sales: [Departure],
+) {
+  require ledger.results_from(animals, changes, sales), are_in_order(changes)
+  require truth.is_possible(meant, animals, changes)
+  decreases (changes.size, 0)
+  claim departures.counted(sales, group).size <= count_leavers(group, meant, animals, changes)
+
+  if changes.last() is some(change) and meant.get(changes.size - 1) is some(about) {
+    earlier = changes[..changes.size - 1]
+    leavers_grow(group, about, meant, animals, changes)
+    prove every before: Ledger {
+      if before.results_from(animals, earlier, sales_before(change, sales))
+          and ledger.follows(before, change, animals, sales) {
+        departures.counted(sales, group).size <= count_leavers(group, meant, animals, changes)
+      }
+    } by {
+      count_is_of_leavers(before, group, meant, animals, earlier, sales_before(change, sales))
+      wearings_are_explained(before, animals, earlier, sales_before(change, sales))
+      every_animal_is_tracked(before, about, meant, animals, earlier, sales_before(change, sales))
+      prove could_mean(change, :recorded(about), before.wearings(change.tag), animals)
+    }
+  }
+}
+
+// So once the count is the group's size, every member has really left.
+proof fn only_leavers_are_counted_out(
+  ledger: Ledger,
+  id: Id,
+  meant: [Id],
+  animals: [Animal],
+  changes: [Change],
+  sales: [Departure],
+) {
+  require ledger.results_from(animals, changes, sales), are_in_order(changes)
+  require truth.is_possible(meant, animals, changes)
+  decreases (changes.size, 1)
+  claim if departures.show_gone(sales, :recorded(id)) {
+    truth.tagging(id, meant, animals, changes) is none
+  }
+
+  prove every it in sales {
+    if it.group.has(:recorded(id)) and departures.is_complete(sales, it.group.value) {
+      has_left(:recorded(id), meant, animals, changes)
+    }
+  } by {
+    count_is_of_leavers(ledger, it.group.value, meant, animals, changes, sales)
+  }
 }
 
 proof fn every_animal_is_tracked(
@@ -117,21 +209,23 @@ proof fn every_animal_is_tracked(
   meant: [Id],
   animals: [Animal],
   changes: [Change],
+  sales: [Departure],
 ) {
-  require ledger.results_from(animals, changes), are_in_order(changes)
+  require ledger.results_from(animals, changes, sales), are_in_order(changes)
   require truth.is_possible(meant, animals, changes)
-  decreases changes.size
+  decreases (changes.size, 2)
   claim ledger.tracks(id, meant, animals, changes)
 
   if changes.last() is some(change) and meant.get(changes.size - 1) is some(about) {
     earlier = changes[..changes.size - 1]
     prove every before: Ledger {
-      if before.results_from(animals, earlier) and ledger.follows(before, change, animals) {
+      if before.results_from(animals, earlier, sales_before(change, sales))
+          and ledger.follows(before, change, animals, sales) {
         ledger.tracks(id, meant, animals, changes)
       }
     } by {
-      wearings_are_explained(before, animals, earlier)
-      every_animal_is_tracked(before, about, meant, animals, earlier)
+      wearings_are_explained(before, animals, earlier, sales_before(change, sales))
+      every_animal_is_tracked(before, about, meant, animals, earlier, sales_before(change, sales))
 
       // The line can always mean the animal that it's really about, so it ends no other's wearing.
       prove could_mean(change, :recorded(about), before.wearings(change.tag), animals)
@@ -140,8 +234,9 @@ proof fn every_animal_is_tracked(
           retagged_animal_is_tracked(ledger, id, new_tag, meant, animals, changes)
         }
       } else if truth.tagging(id, meant, animals, earlier) is some(worn) {
-        every_animal_is_tracked(before, id, meant, animals, earlier)
-        other_animal_is_tracked(ledger, before, id, about, worn, change, animals)
+        every_animal_is_tracked(before, id, meant, animals, earlier, sales_before(change, sales))
+        only_leavers_are_counted_out(ledger, id, meant, animals, changes, sales)
+        other_animal_is_tracked(ledger, before, id, about, worn, change, animals, sales)
       }
     }
   }
@@ -173,24 +268,35 @@ proof fn ledger_shows_wearer(
   meant: [Id],
   animals: [Animal],
   changes: [Change],
+  sales: [Departure],
 ) {
-  require ledger.results_from(animals, changes), are_in_order(changes)
+  require ledger.results_from(animals, changes, sales), are_in_order(changes)
   require truth.is_possible(meant, animals, changes),
     truth.wore(id, tag, day, meant, animals, changes)
   decreases changes.size
   claim show_wearer(ledger.wearings(tag), id, day)
 
   if truth.has_kept(id, tag, day, meant, animals, changes) {
-    every_animal_is_tracked(ledger, id, meant, animals, changes)
+    every_animal_is_tracked(ledger, id, meant, animals, changes, sales)
   } else if changes.last() is some(change) {
     earlier = changes[..changes.size - 1]
     giving_up_is_past(id, tag, day, meant, animals, changes)
     prove every before: Ledger {
-      if before.results_from(animals, earlier) and ledger.follows(before, change, animals) {
+      if before.results_from(animals, earlier, sales_before(change, sales))
+          and ledger.follows(before, change, animals, sales) {
         show_wearer(ledger.wearings(tag), id, day)
       }
     } by {
-      ledger_shows_wearer(before, id, tag, day, meant, animals, earlier)
+      ledger_shows_wearer(
+        before,
+        id,
+        tag,
+        day,
+        meant,
+        animals,
+        earlier,
+        sales_before(change, sales),
+      )
     }
   }
 }
