@@ -37,14 +37,14 @@ pub fn Tally.add(edit self, day: Day, tag: Tag, wearers: [Wearer]) -> List<Weare
   claim adds_line(@lines, old @lines, day, tag) and @lines[@lines.size - 1].group.value == wearers
   claim every wearer: Wearer { result.has(wearer) == last_shows_gone(@lines, wearer) }
 
-  // Most lines are certain, and about an animal that no other line could mean.
+  // Most lines are certain, and about an animal that's in no group. Once it's gone it can't join
+  // one, so the line will never be counted, and needn't be kept.
   if wearers is [:recorded(_)] and @groups.with_member(wearers[0]).is_empty() {
     @lines = proof_only(@lines + [Departure { day, tag, group: Frozen.of(copy wearers) }])
     prove every it in @lines {
       if it.group.has(wearers[0]) { it.group.value == wearers }
     }
 
-    proof a_certain_line_is_complete(@lines, @lines[@lines.size - 1])
     return copy wearers
   }
 

@@ -48,15 +48,7 @@ pub spec fn is_certain_of_any(line: Departure, wearers: [Wearer]) -> Bool {
   line.group.value is [:recorded(_)] and wearers.has(line.group.value[0])
 }
 
-// A group can only be completed by a line that counts for it.
-pub proof fn only_the_last_line_is_news(lines: [Departure], wearer: Wearer) {
-  require lines.size > 0 and show_gone(lines, wearer)
-  claim show_gone(lines[..lines.size - 1], wearer) or last_shows_gone(lines, wearer)
-}
-
 pub proof fn a_certain_line_is_complete(lines: [Departure], line: Departure) {
   require lines.has(line) and line.group.size == 1
   claim is_complete(lines, line.group.value)
-
-  counted_lines(lines, line.group.value)
 }

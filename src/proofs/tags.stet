@@ -13,7 +13,8 @@ spec fn Ledger.adds_stranger_to(self, before: Ledger, change: Change, animals: [
         and began_when_free(change, now[was.size], was, animals)))
 }
 
-// In the second, the tags come off. That leaves nothing to do but give out the new one.
+// In the second, the line is counted and the tags come off. That leaves nothing to do but give out
+// the new one.
 spec fn Ledger.is_part_way(
   self,
   before: Ledger,
@@ -36,12 +37,6 @@ proof fn meaning_one(
 ) {
   require wearers.size > 0 and lists_meant(wearers, change, rivals, animals)
   claim means_only(change, wearer, rivals, animals) == (wearers == [wearer])
-
-  prove could_mean(change, wearers[0], rivals, animals)
-
-  if wearers.size > 1 {
-    prove could_mean(change, wearers[1], rivals, animals) and wearers[0] != wearers[1]
-  }
 }
 
 proof fn ending(

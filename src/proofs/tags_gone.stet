@@ -30,11 +30,6 @@ proof fn ledger_is_past(
       }
     } by {
       ledger_is_past(before, day, animals, earlier, sales_before(change, sales))
-      prove every tag: Tag {
-        every at, it in ledger.wearings(tag) {
-          if at < before.wearings(tag).size and it.is_ended { it.until <= day }
-        }
-      }
     }
   }
 }
@@ -67,22 +62,6 @@ proof fn line_leaves_it_gone(
       and change.new_tag is none
       and departures.last_shows_gone(sales, :recorded(id)))
   claim ledger.has_gone(id, day)
-
-  if before.has_gone(id, day) {
-    prove not could_mean(change, :recorded(id), before.wearings(change.tag), animals)
-  }
-
-  prove every tag: Tag {
-    every at, it in ledger.wearings(tag) {
-      if it.wearer == :recorded(id) { at < before.wearings(tag).size }
-    }
-  }
-
-  prove every tag: Tag {
-    every at, it in before.wearings(tag) {
-      if it.wearer == :recorded(id) { ledger.wearings(tag)[at].is_over_by(day) }
-    }
-  }
 }
 
 proof fn gone_stays_gone(
@@ -108,18 +87,12 @@ proof fn gone_stays_gone(
       }
     } by {
       was = sales_before(change, sales)
-      wearings_are_explained(before, animals, earlier, sales_before(change, sales))
-      ledger_is_past(before, day_of(change), animals, earlier, sales_before(change, sales))
+      wearings_are_explained(before, animals, earlier, was)
+      ledger_is_past(before, day_of(change), animals, earlier, was)
       if count <= was.size {
-        prove sales[..count] == was[..count] and sales[count - 1] == was[count - 1]
-        gone_stays_gone(before, id, count, animals, earlier, sales_before(change, sales))
-      } else {
-        prove sales[..count] == sales and sales[..sales.size - 1] == was
-        departures.only_the_last_line_is_news(sales, :recorded(id))
-        if departures.show_gone(was, :recorded(id)) {
-          gone_stays_gone(before, id, was.size, animals, earlier, sales_before(change, sales))
-          prove before.has_gone(id, day_of(change))
-        }
+        gone_stays_gone(before, id, count, animals, earlier, was)
+      } else if departures.show_gone(was, :recorded(id)) {
+        gone_stays_gone(before, id, was.size, animals, earlier, was)
       }
 
       line_leaves_it_gone(ledger, before, id, sales[count - 1].day, change, animals, earlier, sales)
