@@ -85,6 +85,18 @@ ancestor, has a parent tag that wasn't resolved.
 | 4 | The output was written, but some mating has no coefficient. Its note says why |
 | 141 | The output's reader went away, as with `head` |
 
+## Limits
+
+- An animal with no birth or purchase line is only noticed by a retag, sale or death line that fits
+  nobody else. Its calves can go to another wearer of its tag, and its sale or death can be counted
+  as another wearer's.
+- A bull who left under 270 days old is taken to have left no semen. If his was used later, his
+  calves can go to another wearer of his tag.
+- A retagging that's undone on the same day reads as a swap. If another animal had the new tag, the
+  two get each other's calves, so remove both lines.
+- An animal that's bought back is a new, unrelated animal, unless its sale and purchase lines are
+  removed. Until then, a mating with its own parent gets 0, with no note.
+
 ## What's proved, and what's only tested
 
 The proofs start from the lines once they've been read, and end at the CSV text. They prove that:
@@ -92,7 +104,9 @@ The proofs start from the lines once they've been read, and end at the CSV text.
 - Every parent comes before its offspring, and no animal is its own ancestor.
 - Every animal is found under the tag that it was born or bought with, and under any that a retag
   line could have given it. A retag, sale or death line ends an animal's tags exactly when it can
-  mean that animal and no other, by the rules in [NOTES.md](NOTES.md).
+  mean that animal and no other, by the rules in [NOTES.md](NOTES.md), or when it completes the
+  count of a group that the animal is in, within the animal's 25 years.
+- A cow is never the dam of a calf born after the sale and death lines, so counted, show her gone.
 - Of a tag's wearers, one is made the parent exactly when it alone fits the rules above. There are
   two exceptions: an animal with no birth or purchase line is never a parent, and the sire is
   unknown if the dam's tag fits nobody or a possible dam may have been bought in the 320 days before
@@ -117,12 +131,15 @@ The proofs start from the lines once they've been read, and end at the CSV text.
 
 The proofs cover runs that finish, and don't rule out a crash. Only tested:
 
-- Reading the files, handing the text to the output, and that a crash never leaves half a file.
+- Reading the files, including that the five words for an unknown parent are read as blanks.
+- Handing the text to the output, and that a crash never leaves half a file.
 - The other columns, the warnings and the exit codes.
 - That no wrong parent is given when birth or purchase lines are missing. The tests assume that such
-  an animal's leaving is written down, and that no tag is shared within a sex or reused within a
-  day. Otherwise it can be taken for another animal, and its calves can get a wrong parent.
+  an animal's leaving is written down, that no tag is shared within a sex or reused within a day,
+  and that lines give the sex if bulls and cows share tags. Otherwise it can be taken for another
+  animal, and a calf can get a wrong parent.
 
 The tests include Wright's path method, 70 years of a 200-cow herd, which takes well under a second,
 and simulated farms that know each calf's true parents. Those have busy days, stored semen, cows
-bought in calf, shared tags and missing lines, and their CSV is read back and checked.
+bought in calf, shared tags and missing lines, and their CSV is read back and checked. The count of
+sales and deaths is also compared with a plain model, and run on 3,000 cows with one tag.
