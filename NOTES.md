@@ -1,23 +1,28 @@
 # Notes
 
 ## Open questions for the owner
-- **Should a line with no sex be counted for a group of bulls and cows?** It is, as the rule says.
-  But if it was really about an unrecorded animal, the count takes a member to be gone too soon, and
-  a parent that used to be unknown can now be wrong. The records of the two cases look the same.
-  Giving the sex on every retag, sale and death line avoids it, unless a tag is shared within a sex.
+- **Do birth lines ever give a bull's old tag when his semen wasn't stored?** A bull who isn't on the
+  semen list is judged as if the service were `natural`, as the ticket says, so a tag that he gave up
+  over 320 days before the birth no longer means him, even if he's still in the herd. If people go on
+  calling him by it, his calves go to its next wearer, where without the list their sire was unknown.
+  I took a true list to mean that the others are written down as for a natural service. Listing such
+  a bull, or stating the sire, avoids it.
 
 ## Rules that must always hold
 1. Every parent comes before its offspring in the pedigree.
 2. No animal is its own ancestor.
-3. A tag that could mean two animals leaves the parent unknown.
-4. A parent is of the right sex, was old enough, and wore the tag that the birth line gives. A bull
-   who is long gone can still be a sire, but a cow is never the dam of a calf born after the sale
-   and death lines, counted as README.md says, show her gone.
+3. A tag that could mean two animals leaves the parent unknown, unless that parent is stated.
+4. A parent, stated or not, is of the right sex and was old enough. A bull who is long gone can
+   still be a sire, but a cow is never the dam of a calf born after the sale and death lines,
+   counted as README.md says, show her gone. Unless it's stated, a parent wore the tag that the
+   birth line gives.
 5. An unknown parent, left blank or written as `?`, `0`, `-`, `NA` or `unknown`, never makes two
    animals related.
 6. Inbreeding coefficients are exact fractions.
-7. No wrong parent is given wherever README.md promises that.
-8. A run never damages the records, and never leaves half a pedigree file.
+7. If the facts are true, no wrong parent is given wherever README.md promises that.
+8. A run never damages an input, and never leaves half a pedigree file.
+9. A stated parent is used exactly as stated, or the run is refused.
+10. The order of the facts changes no answer, and a file with no facts changes none.
 
 ## Other rules
 - Animals are numbered by date of birth or purchase. Within a day, purchases come first, and then
@@ -29,7 +34,7 @@
 - A mating with a word for unknown is a bad line, even if it gives an id or has nothing else in it.
 - A quoted note may have line breaks, unless it looks like rows caught between two stray quotes. In
   the records, that's a date and an event, each alone between commas or breaks. In the matings, it's
-  three or more commas and breaks.
+  three or more commas and breaks. In the facts, it's `semen`, or a date and `sire` or `dam`.
 - A bull in the herd doesn't win over an earlier one with his tag, who may have left stored semen.
   The sire is then unknown, unless a natural service rules the earlier one out.
 - Reusing a tag doesn't show that its last wearer is gone. Until lines show it, both may wear the
@@ -41,7 +46,8 @@
 - `sire`, `dam` and `service` are read only on birth lines. A bought animal's are another herd's.
 - A dam bought 320 days or less before she calved may have been bought in calf. If any possible dam
   was bought that late, or is unrecorded and on no earlier retag line, the sire is unknown. A dam
-  whose tag fits nobody counts as unrecorded, and one whose tag is blank may be any recorded cow.
+  whose tag fits nobody counts as unrecorded, and one whose tag is blank may be any recorded cow. A
+  stated dam is the only possible one, and a stated sire is used however lately the dam came.
 - An animal still wears its tag on the day it's retagged or leaves. One that never leaves is taken
   to be gone 25 years after its birth or purchase.
 - A day's retaggings come before its sales and deaths. Such a line means an animal that had the tag
@@ -51,6 +57,7 @@
 - A retag, sale or death line that could mean several animals ends nobody's tag, unless it completes
   a group's count, and any of them may also wear the new one. It gets a warning, unless it completes
   a count. Two animals of one sex with the same tag get one too.
+- A line with no sex counts for a group of bulls and cows.
 - A member of a group that had left, or outstayed its 25 years, before the count was complete keeps
   that earlier day. An unrecorded animal that a retag line showed can be a member.
 - A retag, sale or death line that fits no animal gets a warning, and shows an unrecorded animal
@@ -58,6 +65,15 @@
   may be either. That animal isn't in the pedigree, and a parent tag that could mean it stays
   unknown. A group gives its tags up on the day that its count is complete.
 - `last_tag` comes from the last line that was certainly about the animal.
+- A stated parent is taken to have stayed until the last day on which it may have worn any tag. It
+  doesn't settle which animal a retag or sale was about, and doesn't put a bull on the semen list.
+- "In place of" names the animal that the birth line would give with all the other facts kept, so a
+  stated dam or the semen list can change it. Its warning is given at the birth line.
+- A stated parent passes on a "could be higher" from its own ancestors, as any parent does.
+- A line of `semen` alone takes nobody off the list. Any male can be listed, even one who left too
+  young to be a sire.
+- Of two different sires or dams for one calf, the lower line is the bad one.
+- The inputs are read in the order records, facts, matings, and a run stops at the first bad one.
 - A message names at most five of the animals that a tag could mean.
 - Only `pedigree` prints the warnings about the records.
 - Percentages are rounded to two places, with halves going up.
