@@ -164,6 +164,18 @@ pub fn Register.is_still_worn(self, wearing: Wearing) -> Bool {
   not wearing.is_ended and @last_day is some(day) and day <= wearing.until
 }
 
+// For each of the `count` recorded animals, the last day on which it may have worn any tag.
+pub fn Register.last_days(self, count: Size) -> List<Day?> {
+  var days = List<Day?>.filled(count, none)
+  for _, wearings in @ledger.by_tag {
+    for it in wearings {
+      if it.wearer is :recorded(id) { days[id] = max(days[id] else it.until, it.until) }
+    }
+  }
+
+  days
+}
+
 // Its tag as of the last retag, sale or death line that was certainly about this animal.
 pub fn Register.latest_tag(self, id: Id) -> Tag? { @latest_tags.get(:recorded(id)) }
 
