@@ -1,11 +1,11 @@
-// Decides which animal each parent tag meant.
+// Decides who each calf's parents are: the ones stated, or else the animals that its tags meant.
 import ./departures
 import ./pedigree { Id, Parents, Pedigree }
-import ./records { Animal, Records, Service, Tag }
+import ./records { Animal, Records, Service, Sex, Tag }
 import ./tags { Day, Register, Wearer, Wearing }
 import ./truth
 
-part herd_rules
+part herd_facts, herd_rules
 
 // These are generous on purpose. A wide limit can only leave a parent unknown, while a narrow one
 // could rule out the true parent and leave a wrong one looking certain.
@@ -18,7 +18,9 @@ const youngest_service_days = 270
 pub type Herd {
   pub readonly animals: List<Animal>,
   pub readonly register: Register,
+  pub readonly stated: Map<(Id, Sex), Id> = Map(),  // By the calf, and the parent's sex.
   cow_purchase_days: Set<Day>,
+  last_days: List<Day?>,
 }
   claim every later in 0..@animals.size {
     every earlier in 0..later {
@@ -48,7 +50,9 @@ pub fn Herd.new(lines: Records) -> Herd {
   animals = lines.animals.sorted_by(animal => arrival_rank(animal))
   bought_cows = animals.filter(it => it.sex == :female and it.origin is :purchase)
   cow_purchase_days = Set.of(bought_cows.map(it => Day(it.date.day_number())))
-  Herd { animals, register: Register(animals, lines.changes), cow_purchase_days }
+  register = Register(animals, lines.changes)
+  last_days = register.last_days(animals.size)
+  Herd { animals, register, cow_purchase_days, last_days }
 }
 
 // What a tag turned out to mean.
@@ -117,12 +121,16 @@ fn Herd.possible_dams(self, calf: Animal) -> List<Wearing> {
 
 // If the dam was bought in calf, the sire's tag is the seller's, whoever wears that number here.
 // An unnamed dam may be any cow, and an unrecorded one may have come on any day before she's seen.
-fn Herd.may_be_conceived_elsewhere(self, calf: Animal) -> Bool {
-  claim result == @has_newcomer_as_dam(calf)
+fn Herd.may_be_conceived_elsewhere(self, calf: Animal, stated_dam: Id?) -> Bool {
+  claim result == @has_newcomer_as_dam(calf, stated_dam)
 
   :birth(birth) = calf.origin else return false
   born = calf.date.day_number()
   earliest_conception = born - longest_gestation_days
+  if stated_dam is some(cow) {
+    return @animals[cow].date.day_number() >= earliest_conception
+  }
+
   if birth.dam is none {
     return @cow_purchase_days.any(day => earliest_conception <= day <= born)
   }
@@ -131,7 +139,7 @@ fn Herd.may_be_conceived_elsewhere(self, calf: Animal) -> Bool {
   dams.is_empty() or dams.any(it => it.wearer.first_seen(@animals) >= earliest_conception)
 }
 
-pub fn Herd.dam_of(self, calf: Animal) -> Verdict {
+pub fn Herd.dam_by_tag(self, calf: Animal) -> Verdict {
   claim every id: Id { (result.id() == id) == @is_only_possible_dam(id, calf) }
 
   if calf.origin is :birth(birth) and birth.dam is not none {
@@ -141,35 +149,50 @@ pub fn Herd.dam_of(self, calf: Animal) -> Verdict {
   }
 }
 
-pub fn Herd.sire_of(self, calf: Animal) -> Verdict {
+pub fn Herd.sire_by_tag(self, calf: Animal, stated_dam: Id?) -> Verdict {
   claim every id: Id {
-    (result.id() == id) == (@is_only_possible_sire(id, calf) and not @has_newcomer_as_dam(calf))
+    (result.id() == id)
+      == (@is_only_possible_sire(id, calf) and not @has_newcomer_as_dam(calf, stated_dam))
   }
 
   :birth(birth) = calf.origin else return :not_given
   tag = birth.sire else return :not_given
-  if @may_be_conceived_elsewhere(calf) { return :conceived_elsewhere }
+  if @may_be_conceived_elsewhere(calf, stated_dam) { return :conceived_elsewhere }
   born = calf.date.day_number()
   verdict_on(@register.wearings(tag).filter(it => @could_be_sire(it, born, birth.service)))
+}
+
+// What the birth line gives for this parent, whether or not another is stated.
+pub fn Herd.parent_by_tag(self, calf: Id, sex: Sex) -> Verdict {
+  match sex {
+    :male => @sire_by_tag(@animals[calf], @stated.get((calf, :female)))
+    :female => @dam_by_tag(@animals[calf])
+  }
+}
+
+pub fn Herd.parent_of(self, calf: Id, sex: Sex) -> Id? {
+  @stated.get((calf, sex)) else @parent_by_tag(calf, sex).id()
 }
 
 fn Herd.parents_of(self, id: Id) -> Parents {
   require id < @animals.size
   claim result.come_before(id)
   claim @are_plausible_parents(result, @animals[id])
-  claim @were_together(result, @animals[id])
+  claim @stated.has((id, :male)) or @were_together(result, @animals[id])
 
-  Parents { sire: @sire_of(@animals[id]).id(), dam: @dam_of(@animals[id]).id() }
+  Parents { sire: @parent_of(id, :male), dam: @parent_of(id, :female) }
 }
 
 pub fn Herd.pedigree(self) -> Pedigree {
   claim result.parents.size == @animals.size
   claim every id, pair in result.parents {
-    pair.sire == @sire_of(@animals[id]).id() and pair.dam == @dam_of(@animals[id]).id()
+    pair.sire == @parent_of(id, :male) and pair.dam == @parent_of(id, :female)
   }
 
   claim every id, pair in result.parents { @are_plausible_parents(pair, @animals[id]) }
-  claim every id, pair in result.parents { @were_together(pair, @animals[id]) }
+  claim every id, pair in result.parents {
+    @stated.has((id, :male)) or @were_together(pair, @animals[id])
+  }
 
   var built = Pedigree()
   for id in 0..@animals.size {

@@ -1,13 +1,19 @@
 // The lines that hold the sire and dam of the calf tagged 1, counted from 1, with 0 for unknown.
-fn parents_in(lines: [Str]) -> (Int, Int) {
-  herd = Herd(records.parse("date,event,tag,sex,sire,dam,service,new_tag\n" + lines.join("\n")))
+// The animals on the lines in `stated` are stated to be its parents.
+fn parents_in(lines: [Str], stated: [Int] = []) -> (Int, Int) {
+  var herd = Herd(records.parse("date,event,tag,sex,sire,dam,service,new_tag\n" + lines.join("\n")))
   calf = herd.animals.find_where(it => it.tag == "1") else panic("each test has that calf")
+  for position in stated { herd.state_parent(calf, herd.animal_at(position)) }
   pair = herd.pedigree().parents[calf]
   (herd.position(pair.sire), herd.position(pair.dam))
 }
 
 fn Herd.position(self, parent: Id?) -> Int {
   if parent is some(id) { @animals[id].line - 1 } else { 0 }
+}
+
+fn Herd.animal_at(self, position: Int) -> Id {
+  @animals.find_where(it => it.line == position + 1) else panic("a test points to an animal")
 }
 
 test "sex tells apart a bull and a cow with one tag, wherever their lines are" {
@@ -190,4 +196,89 @@ test "a difference that nobody can see doesn't hide a second bull with the tag" 
     "1990-01-01,purchase,{pasted},M",
     "1995-01-01,birth,1,F,{tag}",
   ]) == (0, 0)
+}
+
+test "a stated parent is used whatever the birth line says" {
+  tag = each("", "7", "8", "9", "99")
+  expect parents_in(
+    [
+      "1990-01-01,purchase,7,M",
+      "1990-01-01,purchase,7,F",
+      "1990-01-01,purchase,8,M",
+      "1990-01-01,purchase,8,F",
+      "1990-01-01,purchase,9,M",
+      "1990-01-01,purchase,9,M",
+      "1990-01-01,purchase,9,F",
+      "1991-12-01,purchase,9,F",
+      "1990-01-02,sale,7,M",
+      "1992-01-01,birth,1,F,{tag},{tag},{each("", "natural")}",
+    ],
+    stated: [1, 8],
+  ) == (1, 8)
+}
+
+// Why the animal on the first line can't be a parent of a calf born that day, if it can't.
+fn objection_to_first(lines: Str, born: Str) -> Objection? {
+  _ = parents_in([lines, "{born},birth,1,F"], stated: [1]) catch e {
+    return match e {
+      Objection(objection) => objection
+      else => panic("a test's records can be read")
+    }
+  }
+
+  none
+}
+
+test "a stated dam had arrived, and was 420 days old unless she was bought" {
+  expect objection_to_first("1990-01-01,purchase,7,F", "1989-12-31") == :arrived_after
+  expect objection_to_first("1990-01-01,purchase,7,F", "1990-01-01") is none
+  expect objection_to_first("1991-01-01,birth,7,F", "1992-02-24") == :too_young_to_calve
+  expect objection_to_first("1991-01-01,birth,7,F", "1992-02-25") is none
+}
+
+test "a stated dam hadn't gone, under any tag" {
+  (later, last_day, next_day) = each(
+    ("1995-01-01,sale,7", "1995-01-01", "1995-01-02"),
+    ("1991-01-01,retag,7,,,,,8\n1995-01-01,death,8", "1995-01-01", "1995-01-02"),
+    ("1991-01-01,birth,7,M\n1993-01-01,sale,7\n1995-01-01,sale,7", "1995-01-01", "1995-01-02"),
+    ("", "2015-01-01", "2015-01-02"),
+  )
+  expect objection_to_first("1990-01-01,purchase,7,F\n{later}", last_day) is none
+  expect objection_to_first("1990-01-01,purchase,7,F\n{later}", next_day) == :gone
+}
+
+test "a stated sire had arrived and was grown 240 days before the birth" {
+  (bull, objection) = each(
+    ("1990-01-01,birth,7,M", Objection.too_young_to_serve),
+    ("1990-09-28,purchase,7,M", Objection.arrived_too_late),
+  )
+  expect objection_to_first(bull, "1991-05-25") == objection
+  expect objection_to_first(bull, "1991-05-26") is none
+}
+
+test "a stated sire may be long gone, unless he left under 270 days old" {
+  retagged = "1970-01-01,birth,7,M\n1970-02-01,retag,7,,,,,8"
+  expect objection_to_first("{retagged}\n1970-09-27,sale,8", "2020-01-01") == :left_too_young
+  expect objection_to_first("{retagged}\n1970-09-28,sale,8", "2020-01-01") is none
+  expect objection_to_first("1970-01-01,purchase,7,M\n1970-01-01,sale,7", "2020-01-01") is none
+}
+
+test "a parent can be stated again, but not replaced" {
+  sex = each("M", "F")
+  lines = ["1990-01-01,purchase,7,{sex}", "1990-01-01,purchase,8,{sex}", "1992-01-01,birth,1,F"]
+  expect parents_in([lines.join("\n")], stated: [2, 2]) == if sex == "M" { (2, 0) } else { (0, 2) }
+  expect parents_in([lines.join("\n")], stated: [2, 1]) fails Objection.has_rival
+}
+
+test "a stated dam alone decides whether the sire may be another herd's" {
+  (dam, sire) = each((2, 1), (3, 0))
+  expect parents_in(
+    [
+      "1990-01-01,purchase,7,M",
+      "1991-02-14,purchase,8,F",
+      "1991-02-15,purchase,9,F",
+      "1992-01-01,birth,1,F,7,{each("", "8", "9", "99")}",
+    ],
+    stated: [dam],
+  ) == (sire, dam)
 }

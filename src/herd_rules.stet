@@ -47,9 +47,13 @@ spec fn Herd.is_only_possible_sire(self, id: Id, calf: Animal) -> Bool {
 }
 
 // Whether any possible dam arrived so lately that she may have been in calf already.
-spec fn Herd.has_newcomer_as_dam(self, calf: Animal) -> Bool {
+spec fn Herd.has_newcomer_as_dam(self, calf: Animal, stated_dam: Id?) -> Bool {
   :birth(birth) = calf.origin else return false
   born = calf.date.day_number()
+  if stated_dam is some(id) {
+    return @animals.get(id) is some(cow) and born - cow.date.day_number() <= 320
+  }
+
   tag = birth.dam else return any it in @animals {
     is_bought_cow(it) and 0 <= born - it.date.day_number() <= 320
   }
@@ -79,7 +83,7 @@ spec fn Herd.were_together(self, pair: Parents, calf: Animal) -> Bool {
   @animals.get(dam) is some(cow) and cow.date.day_number() + 283 < calf.date.day_number()
 }
 
-spec fn Herd.is_plausible_parent(self, id: Id?, sex: records.Sex, calf: Animal) -> Bool {
+spec fn Herd.is_plausible_parent(self, id: Id?, sex: Sex, calf: Animal) -> Bool {
   known = id else return true
   parent = @animals.get(known) else return false
   parent.sex == sex
@@ -97,7 +101,7 @@ pub proof fn no_wrong_dam(lines: Records, meant: [Id], calf: Animal, tag: Tag, d
   require herd.animals.get(dam) is some(cow) and cow.sex == :female and grown_on(cow, 420) <= born
   require truth.wore(dam, tag, born, meant, herd.animals, changes)
 
-  claim if herd.dam_of(calf) returns verdict { (verdict.id() else dam) == dam }
+  claim if herd.dam_by_tag(calf) returns verdict { (verdict.id() else dam) == dam }
 
   tags.no_wearer_is_missed(herd.register, dam, tag, born, meant, herd.animals, changes)
 }
@@ -124,7 +128,7 @@ pub proof fn no_wrong_sire(
     and grown_on(bull, 270) <= min(worn, born - 240)
   require truth.wore(sire, tag, worn, meant, herd.animals, changes)
 
-  claim if herd.sire_of(calf) returns verdict { (verdict.id() else sire) == sire }
+  claim if herd.sire_by_tag(calf, none) returns verdict { (verdict.id() else sire) == sire }
 
   tags.no_wearer_is_missed(herd.register, sire, tag, worn, meant, herd.animals, changes)
 }
@@ -149,7 +153,7 @@ pub proof fn no_sire_if_bought_in_calf(
     and 0 <= born - cow.date.day_number() <= 320
   require truth.wore(dam, tag, born, meant, herd.animals, changes)
 
-  claim if herd.sire_of(calf) returns verdict { verdict.id() is none }
+  claim if herd.sire_by_tag(calf, none) returns verdict { verdict.id() is none }
 
   tags.no_wearer_is_missed(herd.register, dam, tag, born, meant, herd.animals, changes)
 }
@@ -159,7 +163,7 @@ pub proof fn no_sire_if_dam_is_missing(herd: Herd, calf: Animal, tag: Tag) {
   require calf.origin is :birth(birth) and birth.dam == tag
   require not herd.register.wearings(tag).any(it => herd.fits_dam(it, calf.date.day_number()))
 
-  claim if herd.sire_of(calf) returns verdict { verdict.id() is none }
+  claim if herd.sire_by_tag(calf, none) returns verdict { verdict.id() is none }
 }
 
 // Whether or not the records are true, a cow is never the dam of a calf born after the first
@@ -171,7 +175,7 @@ pub proof fn no_dam_once_gone(lines: Records, calf: Animal, cow: Id, count: Int)
   require 0 < count <= sales.size and departures.show_gone(sales[..count], :recorded(cow))
   require sales[count - 1].day < calf.date.day_number()
 
-  claim if herd.dam_of(calf) returns verdict { verdict.id() != cow }
+  claim if herd.dam_by_tag(calf) returns verdict { verdict.id() != cow }
 
   if calf.origin is :birth(birth) and birth.dam is some(tag) {
     tags.no_tag_is_worn_once_gone(

@@ -33,7 +33,7 @@ pub fn of_pedigree(herd: Herd) -> Report {
   ancestry = herd.pedigree()
   for id, parents in ancestry.parents {
     animal = herd.animals[id]
-    notes = notes_on_parents(herd, animal)
+    notes = notes_on_parents(herd, id)
     warnings.append(notes.map(message => Remark { line: animal.line, message }))
     file.add(pedigree_row(herd, id, parents, notes))
   }
@@ -61,11 +61,11 @@ fn pedigree_row(herd: Herd, id: Id, parents: Parents, notes: [Text]) -> List<Tex
   ]
 }
 
-fn notes_on_parents(herd: Herd, animal: Animal) -> List<Text> {
-  :birth(birth) = animal.origin else return []
+fn notes_on_parents(herd: Herd, id: Id) -> List<Text> {
+  :birth(birth) = herd.animals[id].origin else return []
   [
-    why_unknown(herd, :male, birth.sire, herd.sire_of(animal)),
-    why_unknown(herd, :female, birth.dam, herd.dam_of(animal)),
+    why_unknown(herd, :male, birth.sire, herd.parent_by_tag(id, :male)),
+    why_unknown(herd, :female, birth.dam, herd.parent_by_tag(id, :female)),
   ].filter_map(note => note)
 }
 
@@ -120,7 +120,7 @@ fn latest_gaps(herd: Herd) -> List<Id?> {
   var gaps = List<Id?>()
   for id, parents in herd.pedigree().parents {
     inherited = [parents.sire, parents.dam].filter_map(parent => gaps[try parent]).max()
-    gaps.push(if notes_on_parents(herd, herd.animals[id]).is_empty() { inherited } else { id })
+    gaps.push(if notes_on_parents(herd, id).is_empty() { inherited } else { id })
   }
 
   gaps

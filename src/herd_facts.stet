@@ -1,0 +1,47 @@
+// Takes in what the owner knows and the records can't settle, unless the records rule it out.
+part of herd
+
+pub table Objection  | reason: Str {
+  arrived_after      | "hadn't arrived by the birth"
+  too_young_to_calve | "was under 420 days old at the birth"
+  gone               | "was gone before the birth"
+  arrived_too_late   | "hadn't arrived 240 days before the birth"
+  too_young_to_serve | "was under 270 days old 240 days before the birth"
+  left_too_young     | "left under 270 days old"
+  has_rival          | "another is stated on an earlier line"
+}
+
+// Makes a bull the calf's sire, or a cow its dam, or fails with an Objection.
+pub fn Herd.state_parent(edit self, calf: Id, parent: Id) {
+  require calf < @animals.size and parent < @animals.size and @animals[calf].origin is :birth(_)
+
+  (sex, born) = (@animals[parent].sex, @animals[calf].date.day_number())
+  match sex {
+    :male => @check_sire(parent, born)
+    :female => @check_dam(parent, born)
+  }
+
+  if @stated.get((calf, sex)) is some(earlier) and earlier != parent { fail Objection.has_rival }
+  @stated[(calf, sex)] = parent
+}
+
+fn Herd.check_dam(self, cow: Id, born: Day) {
+  if @animals[cow].date.day_number() > born { fail Objection.arrived_after }
+  if not @has_reached_age(:recorded(cow), youngest_calving_days, born) {
+    fail Objection.too_young_to_calve
+  }
+
+  if not (@last_days[cow] is some(last_day) and born <= last_day) { fail Objection.gone }
+}
+
+fn Herd.check_sire(self, bull: Id, born: Day) {
+  latest_conception = born - shortest_gestation_days
+  if @animals[bull].date.day_number() > latest_conception { fail Objection.arrived_too_late }
+  if not @has_reached_age(:recorded(bull), youngest_service_days, latest_conception) {
+    fail Objection.too_young_to_serve
+  }
+
+  was_grown = @last_days[bull] is some(last_day)
+    and @has_reached_age(:recorded(bull), youngest_service_days, last_day)
+  if not was_grown { fail Objection.left_too_young }
+}
