@@ -34,8 +34,13 @@ pub fn of_pedigree(herd: Herd) -> Report {
   for id, parents in ancestry.parents {
     animal = herd.animals[id]
     notes = notes_on_parents(herd, id)
-    warnings.append(notes.map(message => Remark { line: animal.line, message }))
-    file.add(pedigree_row(herd, id, parents, notes))
+    for note in notes {
+      if note.kind.is_warning {
+        warnings.push(Remark { line: animal.line, message: note.message })
+      }
+    }
+
+    file.add(pedigree_row(herd, id, parents, notes.map(it => it.message)))
   }
 
   warnings.sort_by(it => it.line)
@@ -61,12 +66,33 @@ fn pedigree_row(herd: Herd, id: Id, parents: Parents, notes: [Text]) -> List<Tex
   ]
 }
 
-fn notes_on_parents(herd: Herd, id: Id) -> List<Text> {
+// What the pedigree says about one of a calf's parents.
+data Note { kind: NoteKind, message: Text }
+
+table NoteKind | is_warning: Bool {
+  unresolved   | true
+  stated       | false
+  replaced     | true
+}
+
+fn notes_on_parents(herd: Herd, id: Id) -> List<Note> {
   :birth(birth) = herd.animals[id].origin else return []
   [
-    why_unknown(herd, :male, birth.sire, herd.parent_by_tag(id, :male)),
-    why_unknown(herd, :female, birth.dam, herd.parent_by_tag(id, :female)),
+    note_on_parent(herd, id, :male, birth.sire),
+    note_on_parent(herd, id, :female, birth.dam),
   ].filter_map(note => note)
+}
+
+fn note_on_parent(herd: Herd, calf: Id, sex: Sex, tag: Str?) -> Note? {
+  verdict = herd.parent_by_tag(calf, sex)
+  stated = herd.stated.get((calf, sex))
+    else return Note { kind: :unresolved, message: try why_unknown(herd, sex, tag, verdict) }
+  if verdict is :known(other) and other != stated {
+    message = "{sex.parent_role} stated in place of animal {number(other)}"
+    return Note { kind: :replaced, message }
+  }
+
+  Note { kind: :stated, message: "{sex.parent_role} stated" }
 }
 
 pub fn of_matings(herd: Herd, assessments: [Assessment]) -> Report {
@@ -120,7 +146,8 @@ fn latest_gaps(herd: Herd) -> List<Id?> {
   var gaps = List<Id?>()
   for id, parents in herd.pedigree().parents {
     inherited = [parents.sire, parents.dam].filter_map(parent => gaps[try parent]).max()
-    gaps.push(if notes_on_parents(herd, id).is_empty() { inherited } else { id })
+    is_gap = notes_on_parents(herd, id).any(it => it.kind == :unresolved)
+    gaps.push(if is_gap { id } else { inherited })
   }
 
   gaps
