@@ -2,12 +2,12 @@
 part of herd
 
 pub table Objection  | reason: Str {
-  arrived_after      | "hadn't arrived by the birth"
-  too_young_to_calve | "was under 420 days old at the birth"
-  gone               | "was gone before the birth"
-  arrived_too_late   | "hadn't arrived 240 days before the birth"
-  too_young_to_serve | "was under 270 days old 240 days before the birth"
-  left_too_young     | "left under 270 days old"
+  arrived_after      | "she hadn't arrived by the birth"
+  too_young_to_calve | "she was under 420 days old at the birth"
+  gone               | "she was gone before the birth"
+  arrived_too_late   | "he hadn't arrived 240 days before the birth"
+  too_young_to_serve | "he was under 270 days old 240 days before the birth"
+  left_too_young     | "he left under 270 days old"
   has_rival          | "another is stated on an earlier line"
 }
 

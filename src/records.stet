@@ -64,7 +64,13 @@ fn Records.add(edit self, row: Row) {
 
 fn read_animal(row: Row, take origin: Origin) -> Animal {
   sex = read_sex(row) else fail BadRow { message: "sex is missing" }
-  Animal { line: row.line, date: read_date(row), tag: required_tag(row, "tag"), sex, origin }
+  Animal {
+    line: row.line,
+    date: read_date(row, "date"),
+    tag: required_tag(row, "tag"),
+    sex,
+    origin,
+  }
 }
 
 fn read_birth(row: Row) -> Birth {
@@ -74,11 +80,17 @@ fn read_birth(row: Row) -> Birth {
 
 fn read_change(row: Row, take new_tag: Tag?) -> Change {
   sex = read_sex(row)
-  Change { line: row.line, date: read_date(row), tag: required_tag(row, "tag"), sex, new_tag }
+  Change {
+    line: row.line,
+    date: read_date(row, "date"),
+    tag: required_tag(row, "tag"),
+    sex,
+    new_tag,
+  }
 }
 
-fn read_date(row: Row) -> Date {
-  Date.parse(row.required_cell("date")) else fail row.bad_cell("date", "a real day as YYYY-MM-DD")
+pub fn read_date(row: Row, column: Str) -> Date {
+  Date.parse(row.required_cell(column)) else fail row.bad_cell(column, "a real day as YYYY-MM-DD")
 }
 
 pub fn read_parent(row: Row, column: Str) -> ParentTag? {
@@ -102,7 +114,7 @@ fn as_printed(tag: Str) -> Tag {
   unicode.nfc(unicode.upper(unicode.words(visible).join(" ")))
 }
 
-fn required_tag(row: Row, column: Str) -> Tag {
+pub fn required_tag(row: Row, column: Str) -> Tag {
   read_tag(row, column) else fail BadRow { message: "{column} is missing" }
 }
 

@@ -1,0 +1,112 @@
+// Reads the facts file, and finds the animals that it names.
+import time { Date }
+import ./herd { Herd }
+import ./pedigree { Id }
+import ./records { Animal, Sex, Tag }
+import ./sheet { BadRow, BadSheet, Remark, Row }
+import ./tags { Wearer }
+
+// The tag and date of a birth or purchase line. Unlike a pedigree number, it never shifts.
+pub data Name { tag: Tag, date: Date }
+
+pub type Statement = parent(calf: Name, sex: Sex, parent: Name)
+pub data Fact { line: Int, statement: Statement }
+
+// Fails with every bad line, whether it can't be read or the records rule it out.
+pub fn add_file(edit herd: Herd, text: Str) {
+  var facts = List<Fact>(), remarks = List<Remark>()
+  sheet.each_row(text, ["fact", "tag", "date"], ["parent_tag", "parent_date"], row => {
+    facts.push(Fact { line: row.line, statement: read_statement(row) })
+  }) catch bad {
+    remarks = bad.remarks
+  }
+
+  remarks.append(add_all(edit herd, facts))
+  if not remarks.is_empty() { fail BadSheet { remarks: remarks.sorted_by(it => it.line) } }
+}
+
+type Kind = sire | dam
+
+fn read_statement(row: Row) -> Statement {
+  row.check_for_hidden_rows(pieces => {
+    pieces.any(it => Date.parse(it) is not none)
+      and pieces.any(it => Kind.from_name(it.lower_ascii()) is not none)
+  })
+
+  kind = Kind.from_name(row.required_cell("fact").lower_ascii())
+    else fail row.bad_cell("fact", "sire or dam")
+  match kind {
+    :sire => read_parent(row, :male)
+    :dam => read_parent(row, :female)
+  }
+}
+
+fn read_parent(row: Row, sex: Sex) -> Statement {
+  :parent(read_name(row, "tag", "date"), sex, read_name(row, "parent_tag", "parent_date"))
+}
+
+fn read_name(row: Row, tag_column: Str, date_column: Str) -> Name {
+  Name { tag: records.required_tag(row, tag_column), date: records.read_date(row, date_column) }
+}
+
+// Returns a remark for each fact that's refused.
+fn add_all(edit herd: Herd, facts: [Fact]) -> List<Remark> {
+  directory = Directory(herd.animals)
+  var refusals = List<Remark>()
+  for fact in facts {
+    add(edit herd, fact.statement, directory) catch bad {
+      refusals.push(Remark { line: fact.line, message: bad.message })
+    }
+  }
+
+  refusals
+}
+
+fn add(edit herd: Herd, statement: Statement, directory: Directory) {
+  match statement {
+    :parent(calf_name, sex, parent_name) => {
+      calf = directory.find(calf_name, :calf, herd.animals)
+      parent = directory.find(parent_name, :parent(sex), herd.animals)
+      herd.state_parent(calf, parent) catch objection {
+        who = Wearer.recorded(parent).describe(herd.animals)
+        fail BadRow { message: "{who} can't be the {sex.parent_role}: {objection.reason}" }
+      }
+    }
+  }
+}
+
+// Which animals a name is looked for among.
+type Role = calf | parent(Sex)
+
+fn Role.admits(self, animal: Animal) -> Bool {
+  match self {
+    :calf => animal.origin is :birth(_)
+    :parent(sex) => animal.sex == sex
+  }
+}
+
+type Directory { by_name: Map<Name, List<Id>> }
+
+fn Directory.new(animals: [Animal]) -> Directory {
+  var by_name = Map<Name, List<Id>>()
+  for id, animal in animals {
+    by_name.get_or_insert(Name { tag: animal.tag, date: animal.date }, []).push(id)
+  }
+
+  Directory { by_name }
+}
+
+fn Directory.find(self, name: Name, role: Role, animals: [Animal]) -> Id {
+  fitting = (@by_name.get(name) else []).filter(id => role.admits(animals[id]))
+  if fitting is [id] { return id }
+
+  fault: Text = if not fitting.is_empty() {
+    "could mean {tags.describe_choice(fitting.map(id => Wearer.recorded(id)), animals)}"
+  } else if role is :parent(sex) {
+    "fits no {sex.name}'s birth or purchase"
+  } else {
+    "fits no birth"
+  }
+
+  fail BadRow { message: "tag {name.tag} on {name.date} {fault}" }
+}

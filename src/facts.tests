@@ -1,0 +1,99 @@
+const herd_lines = """
+  date,event,tag,sex,sire,dam
+  1990-01-01,purchase,5,M
+  1990-01-01,purchase,5,F
+  1990-01-01,purchase,6,M
+  1990-01-01,purchase,7,M
+  1990-01-01,purchase,7,M
+  1992-03-01,purchase,20,F
+  1992-03-01,birth,20,F
+  1992-03-01,birth,21,M
+  1992-03-01,birth,21,F
+  """
+
+const header = "fact,tag,date,parent_tag,parent_date\n"
+
+fn herd_with(file: Str) -> Herd {
+  var herd = Herd(records.parse(herd_lines))
+  add_file(edit herd, file)
+  herd
+}
+
+// The pedigree numbers of the sire and dam of the calf tagged 20.
+fn parents_given(file: Str) -> (Int, Int) {
+  pair = herd_with(file).pedigree().parents[6]
+  (pedigree.number(pair.sire), pedigree.number(pair.dam))
+}
+
+fn faults_in(file: Str) -> List<Text> {
+  _ = herd_with(file) catch bad { return bad.remarks.map(it => "{it.line}: {it.message}") }
+  []
+}
+
+test "a calf is looked for among births, a sire among males and a dam among females" {
+  expect parents_given(header + "sire,20,1992-03-01,5,1990-01-01\ndam,20,1992-03-01,5,1990-01-01")
+    == (1, 2)
+}
+
+test "the file is read like the other inputs" {
+  expect parents_given(
+    "Parent_Date,notes,FACT,date,parent_tag,tag\r\n,,\r\n"
+      + "1990-01-01,\"DNA,\n2020-01-01\", SIRE ,1992-03-01,6\u{200b}, 20\r\n"
+  ) == (3, 0)
+  expect parents_given("fact,tag,date") == (0, 0)
+  expect faults_in("fact,tag") == ["1: the header lacks date"]
+}
+
+test "each kind of bad line has its reason" {
+  (line, reason) = each(
+    (",20,1992-03-01,5,1990-01-01", "fact is missing"),
+    ("aunt,20,1992-03-01,5,1990-01-01", `fact should be sire or dam, not "aunt"`),
+    ("sire,,1992-03-01,5,1990-01-01", "tag is missing"),
+    ("sire,20,,5,1990-01-01", "date is missing"),
+    ("dam,20,1992-03-01,,1990-01-01", "parent_tag is missing"),
+    ("dam,20,1992-03-01,5", "parent_date is missing"),
+    ("dam,20,1992-03-01,5,1990", `parent_date should be a real day as YYYY-MM-DD, not "1990"`),
+    ("sire,5,1990-01-01,6,1990-01-01", "tag 5 on 1990-01-01 fits no birth"),
+    ("sire,20,1992-03-02,6,1990-01-01", "tag 20 on 1992-03-02 fits no birth"),
+    ("dam,20,1992-03-01,6,1990-01-01", "tag 6 on 1990-01-01 fits no female's birth or purchase"),
+    (
+      "sire,21,1992-03-01,6,1990-01-01",
+      "tag 21 on 1992-03-01 could mean animal 8 (line 9) or animal 9 (line 10)",
+    ),
+    (
+      "sire,20,1992-03-01,7,1990-01-01",
+      "tag 7 on 1990-01-01 could mean animal 4 (line 5) or animal 5 (line 6)",
+    ),
+    (
+      "dam,20,1992-03-01,21,1992-03-01",
+      "animal 9 (line 10) can't be the dam: she was under 420 days old at the birth",
+    ),
+  )
+  expect faults_in(header + line) == ["2: {reason}"]
+}
+
+test "lines that can't be read and lines that can't be true are listed together, in order" {
+  expect faults_in(
+    header + """
+      sire,20,1992-03-01,5,1990-01-01
+      sire,20,1992-03-01,6,1990-01-01
+      sire,20
+      sire,20,1992-03-01,5,1990-01-01
+      sire,99,1992-03-01,5,1990-01-01
+      """
+  )
+    == [
+      "3: animal 3 (line 4) can't be the sire: another is stated on an earlier line",
+      "4: date is missing",
+      "6: tag 99 on 1992-03-01 fits no birth",
+    ]
+}
+
+test "two ditto marks can't hide a fact" {
+  (sire, dam) = ("sire,20,1992-03-01,5,1990-01-01", "dam,20,1992-03-01,5,1990-01-01")
+  file = each(
+    "fact,tag,date,parent_tag,parent_date,notes\n{sire},\"\n{dam},\"",
+    "notes,{header}\",{sire}\n\",{dam}",
+  )
+  expect faults_in(file) == ["2: a quote mark seems to join this line to the rows below"]
+}
