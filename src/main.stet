@@ -2,6 +2,7 @@
 import cli
 import io
 import system
+import ./facts
 import ./herd { Herd }
 import ./matings
 import ./records
@@ -10,7 +11,8 @@ import ./sheet { BadSheet, Remark }
 
 // Resolves reused ear tags in a cattle herd's records.
 data Options {
-  out: cli.File?,  // write to this file, and not to standard output
+  facts: cli.File?,  // read what the records can't settle from this file
+  out: cli.File?,    // write to this file, and not to standard output
   command: Command,
 }
 
@@ -18,7 +20,9 @@ type Command =
   | pedigree(records: cli.File)  // write a numbered pedigree, with parents before offspring
   | matings(records: cli.File, matings: cli.File)  // give each proposed calf's inbreeding
 
-Options is cli.Cli { out as "-o --out FILE", command as "COMMAND" }
+Options is cli.Cli {
+  facts as "--facts FILE", out as "-o --out FILE", command as "COMMAND"
+}
 
 // A run that fails has already said why on standard error.
 table Failure  | exit_code: u8 {
@@ -46,25 +50,34 @@ fn main() -> u8 {
 
 fn run(options: Options) {
   match options.command {
-    :pedigree(records_file) => write_pedigree(records_file, options.out)
-    :matings(records_file, matings_file) => write_matings(records_file, matings_file, options.out)
+    :pedigree(records_file) => write_pedigree(records_file, options)
+    :matings(records_file, matings_file) => write_matings(records_file, matings_file, options)
   }
 }
 
-fn write_pedigree(records_file: cli.File, out: cli.File?) {
-  herd = Herd(read_input(records_file, out, text => records.parse(text)))
-  pedigree = report.of_pedigree(herd)
+fn write_pedigree(records_file: cli.File, options: Options) {
+  pedigree = report.of_pedigree(read_herd(records_file, options))
   print_remarks(records_file, "warning", pedigree.warnings)
-  write_output(out, pedigree.csv)
+  write_output(options.out, pedigree.csv)
 }
 
-fn write_matings(records_file: cli.File, matings_file: cli.File, out: cli.File?) {
-  herd = Herd(read_input(records_file, out, text => records.parse(text)))
-  assessments = matings.assess(herd, read_input(matings_file, out, text => matings.parse(text)))
+fn write_matings(records_file: cli.File, matings_file: cli.File, options: Options) {
+  herd = read_herd(records_file, options)
+  proposals = read_input(matings_file, options.out, text => matings.parse(text))
+  assessments = matings.assess(herd, proposals)
   results = report.of_matings(herd, assessments)
   print_remarks(matings_file, "warning", results.warnings)
-  write_output(out, results.csv)
+  write_output(options.out, results.csv)
   if assessments.any(it => it.coefficient is none) { fail Failure.unanswered }
+}
+
+fn read_herd(records_file: cli.File, options: Options) -> Herd {
+  var herd = Herd(read_input(records_file, options.out, text => records.parse(text)))
+  if options.facts is some(facts_file) {
+    read_input(facts_file, options.out, text => facts.add_file(edit herd, text))
+  }
+
+  herd
 }
 
 fn read_input<T: Owned>(file: cli.File, out: cli.File?, parse: fn(Str) -> T fails BadSheet) -> T {

@@ -36,6 +36,10 @@ diff expected out
 expect_exit 0 "$PROGRAM" pedigree records.csv -o pedigree.csv
 diff expected pedigree.csv
 
+printf 'fact,tag,date,parent_tag,parent_date\ndam,3,1992-03-01,2,1990-01-01\n' > facts.csv
+expect_exit 0 "$PROGRAM" pedigree records.csv --facts facts.csv
+expect_text out '3,1,2,F,3,3,birth,1992-03-01,2,dam stated'
+
 ln -s records.csv link.csv
 expect_exit 2 "$PROGRAM" pedigree records.csv --out link.csv
 expect_text err 'would overwrite the input'
