@@ -9,7 +9,7 @@ import ./tags { Wearer }
 // The tag and date of a birth or purchase line. Unlike a pedigree number, it never shifts.
 pub data Name { tag: Tag, date: Date }
 
-pub type Statement = parent(calf: Name, sex: Sex, parent: Name)
+pub type Statement = parent(calf: Name, sex: Sex, parent: Name) | semen(bull: Name?)
 pub data Fact { line: Int, statement: Statement }
 
 // Fails with every bad line, whether it can't be read or the records rule it out.
@@ -25,24 +25,34 @@ pub fn add_file(edit herd: Herd, text: Str) {
   if not remarks.is_empty() { fail BadSheet { remarks: remarks.sorted_by(it => it.line) } }
 }
 
-type Kind = sire | dam
+type Kind = sire | dam | semen
 
 fn read_statement(row: Row) -> Statement {
   row.check_for_hidden_rows(pieces => {
-    pieces.any(it => Date.parse(it) is not none)
-      and pieces.any(it => Kind.from_name(it.lower_ascii()) is not none)
+    kinds = pieces.filter_map(it => Kind.from_name(it.lower_ascii()))
+    kinds.has(:semen) or (not kinds.is_empty() and pieces.any(it => Date.parse(it) is not none))
   })
 
   kind = Kind.from_name(row.required_cell("fact").lower_ascii())
-    else fail row.bad_cell("fact", "sire or dam")
+    else fail row.bad_cell("fact", "sire, dam or semen")
   match kind {
     :sire => read_parent(row, :male)
     :dam => read_parent(row, :female)
+    :semen => read_semen(row)
   }
 }
 
 fn read_parent(row: Row, sex: Sex) -> Statement {
   :parent(read_name(row, "tag", "date"), sex, read_name(row, "parent_tag", "parent_date"))
+}
+
+fn read_semen(row: Row) -> Statement {
+  if row.cell("parent_tag") is not none or row.cell("parent_date") is not none {
+    fail BadRow { message: "a semen line can't have a parent" }
+  }
+
+  if row.cell("tag") is none and row.cell("date") is none { return :semen(none) }
+  :semen(read_name(row, "tag", "date"))
 }
 
 fn read_name(row: Row, tag_column: Str, date_column: Str) -> Name {
@@ -72,6 +82,8 @@ fn add(edit herd: Herd, statement: Statement, directory: Directory) {
         fail BadRow { message: "{who} can't be the {sex.parent_role}: {objection.reason}" }
       }
     }
+    :semen(none) => herd.list_semen(none)
+    :semen(some(bull)) => herd.list_semen(directory.find(bull, :parent(:male), herd.animals))
   }
 }
 

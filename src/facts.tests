@@ -47,12 +47,17 @@ test "the file is read like the other inputs" {
 test "each kind of bad line has its reason" {
   (line, reason) = each(
     (",20,1992-03-01,5,1990-01-01", "fact is missing"),
-    ("aunt,20,1992-03-01,5,1990-01-01", `fact should be sire or dam, not "aunt"`),
+    ("aunt,20,1992-03-01,5,1990-01-01", `fact should be sire, dam or semen, not "aunt"`),
     ("sire,,1992-03-01,5,1990-01-01", "tag is missing"),
     ("sire,20,,5,1990-01-01", "date is missing"),
     ("dam,20,1992-03-01,,1990-01-01", "parent_tag is missing"),
     ("dam,20,1992-03-01,5", "parent_date is missing"),
     ("dam,20,1992-03-01,5,1990", `parent_date should be a real day as YYYY-MM-DD, not "1990"`),
+    ("semen,6", "date is missing"),
+    ("semen,,1990-01-01", "tag is missing"),
+    ("semen,6,1990-01-01,5", "a semen line can't have a parent"),
+    ("semen,,,,1990-01-01", "a semen line can't have a parent"),
+    ("semen,20,1992-03-01", "tag 20 on 1992-03-01 fits no male's birth or purchase"),
     ("sire,5,1990-01-01,6,1990-01-01", "tag 5 on 1990-01-01 fits no birth"),
     ("sire,20,1992-03-02,6,1990-01-01", "tag 20 on 1992-03-02 fits no birth"),
     ("dam,20,1992-03-01,6,1990-01-01", "tag 6 on 1990-01-01 fits no female's birth or purchase"),
@@ -89,11 +94,22 @@ test "lines that can't be read and lines that can't be true are listed together,
     ]
 }
 
+test "the semen lines make one list, in any order" {
+  expect herd_with("fact,tag,date").semen_list is none
+  expect herd_with("fact,tag,date\nSemen").semen_list == Set<Id>()
+
+  lines = ["semen", "semen,5,1990-01-01", "semen,21,1992-03-01", "semen,5,1990-01-01"]
+  first = each(0..4)
+  expect herd_with(header + (lines[first..] + lines[..first]).join("\n")).semen_list
+    == Set<Id>.of([0, 7])
+}
+
 test "two ditto marks can't hide a fact" {
   (sire, dam) = ("sire,20,1992-03-01,5,1990-01-01", "dam,20,1992-03-01,5,1990-01-01")
   file = each(
     "fact,tag,date,parent_tag,parent_date,notes\n{sire},\"\n{dam},\"",
     "notes,{header}\",{sire}\n\",{dam}",
+    "fact,notes,tag,date\nsemen,\"\nsemen,\",6,1990-01-01",
   )
   expect faults_in(file) == ["2: a quote mark seems to join this line to the rows below"]
 }

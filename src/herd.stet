@@ -19,6 +19,7 @@ pub type Herd {
   pub readonly animals: List<Animal>,
   pub readonly register: Register,
   pub readonly stated: Map<(Id, Sex), Id> = Map(),  // By the calf, and the parent's sex.
+  pub readonly semen_list: Set<Id>? = none,         // With no list, any bull's semen may be stored.
   cow_purchase_days: Set<Day>,
   last_days: List<Day?>,
 }
@@ -103,6 +104,12 @@ pub fn Herd.is_grown_bull(self, wearing: Wearing) -> Bool {
     and @has_reached_age(wearing.wearer, youngest_service_days, wearing.until)
 }
 
+// Whether a mating with this service could be by the bull's stored semen.
+pub fn Herd.may_use_semen_of(self, bull: Wearer, service: Service) -> Bool {
+  if service == :natural { return false }
+  if (bull, @semen_list) is (:recorded(id), some(listed)) { listed.has(id) } else { true }
+}
+
 // A bull who was retagged during the pregnancy may be written down by either tag.
 fn Herd.could_be_sire(self, wearing: Wearing, born: Day, service: Service) -> Bool {
   claim result == @fits_sire(wearing, born, service)
@@ -110,7 +117,8 @@ fn Herd.could_be_sire(self, wearing: Wearing, born: Day, service: Service) -> Bo
   @is_grown_bull(wearing)
     and @has_reached_age(wearing.wearer, youngest_service_days, born - shortest_gestation_days)
     and wearing.first_day_as(:male) <= born
-    and (service != :natural or wearing.until >= born - longest_gestation_days)
+    and (wearing.until >= born - longest_gestation_days
+      or @may_use_semen_of(wearing.wearer, service))
 }
 
 fn Herd.possible_dams(self, calf: Animal) -> List<Wearing> {

@@ -1,9 +1,14 @@
 // The lines that hold the sire and dam of the calf tagged 1, counted from 1, with 0 for unknown.
-// The animals on the lines in `stated` are stated to be its parents.
-fn parents_in(lines: [Str], stated: [Int] = []) -> (Int, Int) {
+// The animals on the lines in `stated` are stated to be its parents, and each item of `semen` is a
+// semen fact.
+fn parents_in(lines: [Str], stated: [Int] = [], semen: [Int?] = []) -> (Int, Int) {
   var herd = Herd(records.parse("date,event,tag,sex,sire,dam,service,new_tag\n" + lines.join("\n")))
   calf = herd.animals.find_where(it => it.tag == "1") else panic("each test has that calf")
   for position in stated { herd.state_parent(calf, herd.animal_at(position)) }
+  for bull in semen {
+    herd.list_semen(bull.map(position => herd.animal_at(position)))
+  }
+
   pair = herd.pedigree().parents[calf]
   (herd.position(pair.sire), herd.position(pair.dam))
 }
@@ -281,4 +286,25 @@ test "a stated dam alone decides whether the sire may be another herd's" {
     ],
     stated: [dam],
   ) == (sire, dam)
+}
+
+test "a bull who isn't on the semen list is judged as if the service were natural" {
+  (born, sire) = each(("1971-11-17", 1), ("1971-11-18", 0))
+  expect parents_in(
+    [
+      "1970-01-01,purchase,7,M",
+      "1970-01-01,purchase,8,M",
+      each("1971-01-01,sale,7", "1971-01-01,retag,7,,,,,9"),
+      "{born},birth,1,F,7,,{each("", "ai", "natural")}",
+    ],
+    semen: [each(none, 2)],
+  ) == (sire, 0)
+}
+
+test "a listed bull and an unrecorded one are judged as they are with no list" {
+  (service, sire) = each(("", 0), ("ai", 0), ("natural", 1))
+  (bull, birth) = ("1990-01-01,purchase,7,M", "1992-01-01,birth,1,F,7,,{service}")
+  expect parents_in([bull, birth, "1975-01-01,sale,7"], semen: [none]) == (sire, 0)
+  expect parents_in([bull, birth, "1970-01-01,purchase,7,M", "1975-01-01,sale,7"], semen: [3])
+    == (sire, 0)
 }

@@ -45,3 +45,10 @@ fn Herd.check_sire(self, bull: Id, born: Day) {
     and @has_reached_age(:recorded(bull), youngest_service_days, last_day)
   if not was_grown { fail Objection.left_too_young }
 }
+
+// Starts the semen list if there's none, and adds any bull that's given.
+pub fn Herd.list_semen(edit self, bull: Id?) {
+  var listed = @semen_list.take() else Set()
+  if bull is some(id) { listed.add(id) }
+  @semen_list = listed
+}

@@ -21,7 +21,12 @@ spec fn Herd.fits_sire(self, wearing: Wearing, born: Day, service: Service) -> B
       and bull.sex == :male
       and wearing.from <= born
       and grown_on(bull, 270) <= min(wearing.until, born - 240)
+      and not (@is_unlisted(id) and wearing.until < born - 320)
   }
+}
+
+pub spec fn Herd.is_unlisted(self, bull: Id) -> Bool {
+  @semen_list is some(listed) and not listed.has(bull)
 }
 
 spec fn grown_on(animal: Animal, age_days: Int) -> Day {

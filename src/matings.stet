@@ -77,5 +77,7 @@ fn identify(herd: Herd, mate: Mate, sex: Sex, service: Service) -> Verdict {
 // A calf counts, since a mating can be planned before it's grown.
 fn is_available(herd: Herd, wearing: Wearing, sex: Sex, service: Service) -> Bool {
   herd.register.is_still_worn(wearing)
-    or (sex == :male and service != :natural and herd.is_grown_bull(wearing))
+    or (sex == :male
+      and herd.may_use_semen_of(wearing.wearer, service)
+      and herd.is_grown_bull(wearing))
 }

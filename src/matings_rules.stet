@@ -23,7 +23,7 @@ spec fn Mate.fits(self, wearing: Wearing, sex: Sex, service: Service, herd: Herd
         and if @id is some(chosen) {
           id == chosen
         } else {
-          is_here or (can_use_semen and was_grown)
+          is_here or (can_use_semen and was_grown and not herd.is_unlisted(id))
         }
     }
   }
