@@ -2,6 +2,7 @@
 import csv
 import random
 import time { Date }
+import ./facts
 import ./herd { Herd }
 import ./matings
 import ./pedigree { Parents }
@@ -22,6 +23,7 @@ data Beast {
   tags_as_bull: Map<Int, Int> = Map(),  // With the last day on which he wore each.
   parents: Parents = Parents {},
   is_sire_in_doubt: Bool = false,  // Even full records can't show who he was.
+  is_by_stored_semen: Bool = false,
 }
 
 // No farm is both careless and forgetful. The sale of an unrecorded animal would then pass for that
@@ -42,6 +44,7 @@ data Farm {
   lines: List<Text> = [],
   tags_used_today: Set<Int> = Set(),
   retaggings_today: Set<(Int, Int)> = Set(),
+  facts: List<Text> = [],  // The lines of its facts file.
 }
 
 fn Farm.write(edit self, cells: Str) { @lines.push("{Date.from_day_number(@today)},{cells}") }
@@ -112,10 +115,11 @@ fn Farm.calve(edit self, tag: Int, sex: Str) {
   dam_tag = @beasts[dam].tag else panic("she was chosen for having one")
 
   // A cow that was bought in calf comes with the tag of the seller's bull.
-  var sire: Size? = none, sire_tag = @pick_tag()
+  var sire: Size? = none, sire_tag = @pick_tag(), is_by_stored_semen = false
   if @beasts[dam].grown <= conceived {
     (bull, bull_tag) = @pick_sire(conceived, service) else return
     (sire, sire_tag) = (bull, bull_tag)
+    is_by_stored_semen = @beasts[bull].tags_as_bull[bull_tag] < conceived
   }
 
   @tags_used_today.add(sire_tag)
@@ -131,6 +135,7 @@ fn Farm.calve(edit self, tag: Int, sex: Str) {
     last_tag: tag,
     parents,
     is_sire_in_doubt,
+    is_by_stored_semen,
   })
 }
 
@@ -226,7 +231,8 @@ fn number_in(cell: Str) -> Int { cell.to_int() else panic("the cell should be a 
 fn Farm.write_pedigree(edit self) -> Written {
   order = @shuffled_lines()
   text = "date,event,tag,sex,sire,dam,service,new_tag\n" + order.map(at => @lines[at]).join("\n")
-  herd = Herd(records.parse(text))
+  var herd = Herd(records.parse(text))
+  facts.add_file(edit herd, "fact,tag,date,parent_tag,parent_date\n" + @facts.join("\n"))
   rows = copy csv.rows(report.of_pedigree(herd).csv, ',')[1..]
   beasts: List<Size> = rows.map(row => {
     @beasts.find_where(it => it.arrival == order[number_in(row[8]) - 2]) else panic("it has a line")
@@ -367,4 +373,85 @@ test "a forgetful farm has unrecorded sires and dams" {
   farm = run_farm(1, :forgetful)
   expect farm.beasts.any(it => it.parents.sire is some(id) and farm.beasts[id].arrival is none)
   expect farm.beasts.any(it => it.parents.dam is some(id) and farm.beasts[id].arrival is none)
+}
+
+// The tag and date of its arrival, unless that's unrecorded or another line has them too.
+fn Farm.name_of(self, id: Size) -> Text? {
+  cells = @lines[try @beasts[id].arrival].split(',').list()
+  starts = ["birth", "purchase"].map(event => "{cells[0]},{event},{cells[2]},")
+  if @lines.count(line => starts.any(start => line.starts_with(start))) > 1 { return none }
+  "{cells[2]},{cells[0]}"
+}
+
+// States about one parent in `odds`, and returns those that it stated.
+fn Farm.state_true_parents(edit self, odds: Int) -> List<Parents> {
+  var stated = List<Parents>()
+  for calf in 0..@beasts.size {
+    parents = copy @beasts[calf].parents
+    sire = if @rng.below(odds) == 0 { @state("sire", calf, parents.sire) } else { none }
+    dam = if @rng.below(odds) == 0 { @state("dam", calf, parents.dam) } else { none }
+    stated.push(Parents { sire, dam })
+  }
+
+  stated
+}
+
+fn Farm.state(edit self, fact: Str, calf: Size, parent: Size?) -> Size? {
+  @facts.push("{fact},{try @name_of(calf)},{try @name_of(try parent)}")
+  parent
+}
+
+// Lists just the recorded bulls whose stored semen was used, or gives up if one can't be named.
+fn Farm.list_semen(edit self) {
+  var lines: List<Text> = ["semen"]
+  for calf in @beasts {
+    if calf.is_by_stored_semen
+        and calf.parents.sire is some(bull)
+        and @beasts[bull].arrival is not none {
+      name = @name_of(bull) else return
+      lines.push("semen,{name}")
+    }
+  }
+
+  @facts.append(lines)
+}
+
+test "true facts are accepted and used, and lead to no wrong parent" (seed: u64) {
+  var farm = run_farm(seed, each(Habit.all))
+  stated = farm.state_true_parents(odds: 3)
+  if each(false, true) { farm.list_semen() }
+  found = farm.resolve_shuffled()
+  for id, beast in farm.beasts {
+    expect found[id].sire == stated[id].sire
+      or (stated[id].sire is none and found[id].sire == beast.parents.sire)
+    expect found[id].dam == stated[id].dam
+      or (stated[id].dam is none and found[id].dam == beast.parents.dam)
+  }
+}
+
+test "the order of the facts changes nothing" (seed: u64) {
+  var farm = run_farm(seed, :hasty)
+  _ = farm.state_true_parents(odds: 2)
+  farm.list_semen()
+
+  var reordered = copy farm, rng = random.new(seed)
+  rng.shuffle(edit reordered.facts)
+  expect reordered.write_pedigree().rows == farm.write_pedigree().rows
+}
+
+test "a stated sire changes no other parent" (seed: u64) {
+  var farm = run_farm(seed, :hasty)
+  before = farm.resolve_shuffled()
+  stated = farm.state_true_parents(odds: 3)
+  farm.facts.retain(line => line.starts_with("sire"))
+  for id, pair in farm.resolve_shuffled() {
+    expect pair == Parents { sire: stated[id].sire else before[id].sire, dam: before[id].dam }
+  }
+}
+
+test "on the simulated farms, the semen list and the stated parents each settle some doubts" {
+  var farm = run_farm(1, :careful)
+  unknown = farm.resolve_shuffled().count(it => it.sire is none)
+  if each(false, true) { farm.list_semen() } else { _ = farm.state_true_parents(odds: 3) }
+  expect farm.resolve_shuffled().count(it => it.sire is none) < unknown
 }
