@@ -12,11 +12,16 @@ from fractions import Fraction
 HEADER = "date,event,tag,sex,sire,dam,service"
 
 
-def run(command, *files):
-    names = [f"{position}.csv" for position in range(len(files))]
-    for name, lines in zip(names, files):
-        with open(name, "w") as file:
-            file.write("\n".join(lines))
+def save(name, lines):
+    with open(name, "w") as file:
+        file.write("\n".join(lines))
+    return name
+
+
+def run(command, *files, facts=None):
+    names = [save(f"{position}.csv", lines) for position, lines in enumerate(files)]
+    if facts:
+        names += ["--facts", save("facts.csv", ["fact,tag,date,parent_tag,parent_date"] + facts)]
     result = subprocess.run([os.environ["PROGRAM"], command, *names], capture_output=True, text=True)
     assert (result.returncode, result.stderr) == (0, ""), (result.returncode, result.stderr[:500])
     return list(csv.DictReader(result.stdout.splitlines()))
@@ -27,10 +32,12 @@ class Farm:
 
     def __init__(self):
         self.lines, self.free_tags, self.tags, self.parents = [HEADER], list(range(1, 601)), {}, {}
+        self.names = {}
 
     def add(self, date, event, sex, sire=0, dam=0):
         animal = len(self.parents) + 1
         self.tags[animal], self.parents[animal] = self.free_tags.pop(0), (sire, dam)
+        self.names[animal] = f"{self.tags[animal]},{date}"
         breeding = f",{self.tags[sire]},{self.tags[dam]},natural" if sire else ""
         self.lines.append(f"{date},{event},{self.tags[animal]},{sex}{breeding}")
         return animal
@@ -38,6 +45,14 @@ class Farm:
     def sell(self, date, animal):
         self.lines.append(f"{date},sale,{self.tags[animal]}")
         self.free_tags.append(self.tags[animal])
+
+    def parents_as_facts(self):
+        return [
+            f"{fact},{self.names[calf]},{self.names[parent]}"
+            for calf, pair in self.parents.items()
+            for fact, parent in zip(["sire", "dam"], pair)
+            if parent
+        ]
 
     @functools.cache
     def kinship(self, one, other):
@@ -67,13 +82,17 @@ def check_200_cows_for_70_years():
         for animal in sorted(set(before) - set(cows + bulls + heifers + young_bulls)):
             farm.sell(f"{year}-04-01", animal)
 
-    rows = run("pedigree", farm.lines)
-    assert {int(row["id"]): (int(row["sire_id"]), int(row["dam_id"])) for row in rows} == farm.parents
-
     pairs = [(bull, cow) for bull in bulls for cow in cows]
     proposals = [f"{farm.tags[bull]},{farm.tags[cow]},natural" for bull, cow in pairs]
-    rows = run("matings", farm.lines, ["sire,dam,service"] + proposals)
-    assert [row["inbreeding"] for row in rows] == [str(farm.kinship(*pair)) for pair in pairs]
+
+    # The answers are the same if the birth lines name no parents, and the facts state them all.
+    without_parents = [HEADER] + [",".join(line.split(",")[:4]) for line in farm.lines[1:]]
+    for lines, facts in [(farm.lines, None), (without_parents, farm.parents_as_facts())]:
+        rows = run("pedigree", lines, facts=facts)
+        assert {int(row["id"]): (int(row["sire_id"]), int(row["dam_id"])) for row in rows} == farm.parents
+
+        rows = run("matings", lines, ["sire,dam,service"] + proposals, facts=facts)
+        assert [row["inbreeding"] for row in rows] == [str(farm.kinship(*pair)) for pair in pairs]
 
 
 def check_as_many_generations_as_dates_allow():
