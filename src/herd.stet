@@ -1,7 +1,7 @@
 // Decides who each calf's parents are: the ones stated, or else the animals that its tags meant.
 import ./departures
 import ./pedigree { Id, Parents, Pedigree }
-import ./records { Animal, Records, Service, Sex, Tag }
+import ./records { Animal, Change, Records, Service, Sex, Tag }
 import ./tags { Day, Register, Wearer, Wearing }
 import ./truth
 
@@ -38,6 +38,18 @@ pub type Herd {
     @animals.any(it => is_bought_cow(it) and it.date.day_number() == day)
   }
 
+  // `last_days` is an index of `register`.
+  claim @last_days.size == @animals.size and @register.has_last_days(@last_days)
+
+  // No fact makes a parent of an animal that's the wrong sex or too young, or of a cow who's gone.
+  claim every calf: Id {
+    every sex: Sex {
+      if @stated.get((calf, sex)) is some(parent) {
+        is_possible_parent(parent, sex, calf, @animals, @register)
+      }
+    }
+  }
+
 // A day's purchases come before its births, since a cow can calve on the day she arrives.
 fn arrival_rank(animal: Animal) -> Int {
   2 * animal.date.day_number() + if animal.origin is :purchase { 0 } else { 1 }
@@ -45,8 +57,9 @@ fn arrival_rank(animal: Animal) -> Int {
 
 pub fn Herd.new(lines: Records) -> Herd {
   claim is_permutation(result.animals, lines.animals)
-  claim result.register.is_made_from(result.animals, tags.in_order(lines.changes))
+  claim result.comes_from(tags.in_order(lines.changes))
   claim tags.is_last_day(result.register.last_day, result.animals, lines.changes)
+  claim result.has_no_facts()
 
   animals = lines.animals.sorted_by(animal => arrival_rank(animal))
   bought_cows = animals.filter(it => it.sex == :female and it.origin is :purchase)
@@ -179,6 +192,9 @@ pub fn Herd.parent_by_tag(self, calf: Id, sex: Sex) -> Verdict {
 }
 
 pub fn Herd.parent_of(self, calf: Id, sex: Sex) -> Id? {
+  require calf < @animals.size
+  claim every id: Id { (result == id) == @is_parent(id, sex, calf) }
+
   @stated.get((calf, sex)) else @parent_by_tag(calf, sex).id()
 }
 

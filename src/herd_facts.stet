@@ -14,6 +14,15 @@ pub table Objection  | reason: Str {
 // Makes a bull the calf's sire, or a cow its dam, or fails with an Objection.
 pub fn Herd.state_parent(edit self, calf: Id, parent: Id) {
   require calf < @animals.size and parent < @animals.size and @animals[calf].origin is :birth(_)
+  spec key = (calf, (old @animals)[parent].sex)
+  claim succeeds
+    == (is_possible_parent(parent, key.1, calf, @animals, @register)
+      and ((old @stated).get(key) else parent) == parent)
+  claim every other: (Id, Sex) {
+    @stated.get(other) == if succeeds and other == key { parent } else { (old @stated).get(other) }
+  }
+
+  claim identical(self, Herd { ..old self, stated: @stated })
 
   (sex, born) = (@animals[parent].sex, @animals[calf].date.day_number())
   match sex {
@@ -48,6 +57,12 @@ fn Herd.check_sire(self, bull: Id, born: Day) {
 
 // Starts the semen list if there's none, and adds any bull that's given.
 pub fn Herd.list_semen(edit self, bull: Id?) {
+  claim @semen_list is some(now) and every id: Id {
+    now.has(id) == (id == bull or (old @semen_list is some(was) and was.has(id)))
+  }
+
+  claim identical(self, Herd { ..old self, semen_list: @semen_list })
+
   var listed = @semen_list.take() else Set()
   if bull is some(id) { listed.add(id) }
   @semen_list = listed

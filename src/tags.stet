@@ -166,14 +166,31 @@ pub fn Register.is_still_worn(self, wearing: Wearing) -> Bool {
 
 // For each of the `count` recorded animals, the last day on which it may have worn any tag.
 pub fn Register.last_days(self, count: Size) -> List<Day?> {
+  claim result.size == count and @has_last_days(result)
+
   var days = List<Day?>.filled(count, none)
   for _, wearings in @ledger.by_tag {
-    for it in wearings {
-      if it.wearer is :recorded(id) { days[id] = max(days[id] else it.until, it.until) }
+    invariant days.size == count and every id, last in days {
+      every day: Day {
+        is_by(day, last)
+          == any tag: Tag { not _rest.has(tag) and lasts_until(@wearings(tag), id, day) }
+      }
     }
+
+    extend_stays(edit days, wearings)
   }
 
   days
+}
+
+fn extend_stays(edit last_days: List<Day?>, wearings: [Wearing]) {
+  claim are_extended(last_days, old last_days, wearings)
+
+  for at, it in wearings {
+    invariant are_extended(last_days, old last_days, wearings[..at])
+
+    if it.wearer is :recorded(id) { last_days[id] = max(last_days[id] else it.until, it.until) }
+  }
 }
 
 // Its tag as of the last retag, sale or death line that was certainly about this animal.

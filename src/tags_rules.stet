@@ -50,6 +50,31 @@ pub proof fn no_tag_is_worn_once_gone(
   gone_stays_gone(register.ledger, id, count, animals, changes, register.tally.lines)
 }
 
+// Whether the animal may wear some tag on that day or a later one.
+pub spec fn Register.may_stay_until(self, id: Id, day: Day) -> Bool {
+  any tag: Tag { lasts_until(@wearings(tag), id, day) }
+}
+
+spec fn lasts_until(wearings: [Wearing], id: Id, day: Day) -> Bool {
+  any it in wearings { it.wearer == :recorded(id) and day <= it.until }
+}
+
+pub spec fn Register.has_last_days(self, last_days: [Day?]) -> Bool {
+  every id, last in last_days {
+    every day: Day { is_by(day, last) == @may_stay_until(id, day) }
+  }
+}
+
+spec fn are_extended(now: [Day?], was: [Day?], wearings: [Wearing]) -> Bool {
+  now.size == was.size and every id, last in now {
+    every day: Day {
+      is_by(day, last) == (is_by(day, was[id]) or lasts_until(wearings, id, day))
+    }
+  }
+}
+
+spec fn is_by(day: Day, last: Day?) -> Bool { last is some(limit) and day <= limit }
+
 pub spec fn show_wearer(wearings: [Wearing], id: Id, day: Day) -> Bool {
   any it in wearings { it.shows(id, day) }
 }
