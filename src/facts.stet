@@ -6,6 +6,8 @@ import ./records { Animal, Sex, Tag }
 import ./sheet { BadRow, BadSheet, Remark, Row }
 import ./tags { Wearer }
 
+part facts_rules
+
 // The tag and date of a birth or purchase line. Unlike a pedigree number, it never shifts.
 pub data Name { tag: Tag, date: Date }
 
@@ -61,10 +63,24 @@ fn read_name(row: Row, tag_column: Str, date_column: Str) -> Name {
 
 // Returns a remark for each fact that's refused.
 fn add_all(edit herd: Herd, facts: [Fact]) -> List<Remark> {
+  claim herd.has_records_of(old herd)
+  claim result.is_empty() == can_all_be_added(facts, old herd)
+  claim if result.is_empty() { has_gained_just(facts, herd, old herd) }
+
   directory = Directory(herd.animals)
   var refusals = List<Remark>()
-  for fact in facts {
-    add(edit herd, fact.statement, directory) catch bad {
+  for at, fact in facts {
+    invariant herd.has_records_of(old herd)
+    invariant refusals.is_empty() == can_all_be_added(facts[..at], old herd)
+    invariant if refusals.is_empty() { has_gained_just(facts[..at], herd, old herd) }
+
+    prove if refusals.is_empty() and can_all_be_added(facts[..at + 1], old herd) {
+      fact.statement.can_be_added(herd)
+    } by {
+      a_refusal_has_a_cause(facts, at, herd, old herd)
+    }
+
+    add(edit herd, fact, directory) catch bad {
       refusals.push(Remark { line: fact.line, message: bad.message })
     }
   }
@@ -72,8 +88,13 @@ fn add_all(edit herd: Herd, facts: [Fact]) -> List<Remark> {
   refusals
 }
 
-fn add(edit herd: Herd, statement: Statement, directory: Directory) {
-  match statement {
+fn add(edit herd: Herd, fact: Fact, directory: Directory) {
+  proved require directory.is_index_of(herd.animals, herd.animals.size)
+  claim herd.has_records_of(old herd)
+  claim succeeds == fact.statement.can_be_added(old herd)
+  claim if succeeds { has_gained_just([fact], herd, old herd) }
+
+  match fact.statement {
     :parent(calf_name, sex, parent_name) => {
       calf = directory.find(calf_name, :calf, herd.animals)
       parent = directory.find(parent_name, :parent(sex), herd.animals)
@@ -100,15 +121,22 @@ fn Role.admits(self, animal: Animal) -> Bool {
 type Directory { by_name: Map<Name, List<Id>> }
 
 fn Directory.new(animals: [Animal]) -> Directory {
-  var by_name = Map<Name, List<Id>>()
+  claim result.is_index_of(animals, animals.size)
+
+  var directory = Directory { by_name: Map() }
   for id, animal in animals {
-    by_name.get_or_insert(Name { tag: animal.tag, date: animal.date }, []).push(id)
+    invariant directory.is_index_of(animals, id)
+
+    directory.by_name.get_or_insert(Name { tag: animal.tag, date: animal.date }, []).push(id)
   }
 
-  Directory { by_name }
+  directory
 }
 
 fn Directory.find(self, name: Name, role: Role, animals: [Animal]) -> Id {
+  proved require @is_index_of(animals, animals.size)
+  claim every id: Id { (succeeds and result == id) == name.means(id, role, animals) }
+
   fitting = (@by_name.get(name) else []).filter(id => role.admits(animals[id]))
   if fitting is [id] { return id }
 

@@ -57,10 +57,8 @@ fn Herd.check_sire(self, bull: Id, born: Day) {
 
 // Starts the semen list if there's none, and adds any bull that's given.
 pub fn Herd.list_semen(edit self, bull: Id?) {
-  claim @semen_list is some(now) and every id: Id {
-    now.has(id) == (id == bull or (old @semen_list is some(was) and was.has(id)))
-  }
-
+  claim @semen_list is not none
+  claim every id: Id { @is_listed(id) == (id == bull or (old self).is_listed(id)) }
   claim identical(self, Herd { ..old self, semen_list: @semen_list })
 
   var listed = @semen_list.take() else Set()

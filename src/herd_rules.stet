@@ -25,8 +25,13 @@ spec fn Herd.fits_sire(self, wearing: Wearing, born: Day, service: Service) -> B
   }
 }
 
+pub spec fn Herd.is_listed(self, bull: Id) -> Bool {
+  @semen_list is some(bulls) and bulls.has(bull)
+}
+
+// Whether there's a semen list, and he isn't on it.
 pub spec fn Herd.is_unlisted(self, bull: Id) -> Bool {
-  @semen_list is some(listed) and not listed.has(bull)
+  @semen_list is not none and not @is_listed(bull)
 }
 
 spec fn grown_on(animal: Animal, age_days: Int) -> Day {
@@ -105,6 +110,10 @@ spec fn Herd.is_parent(self, id: Id, sex: Sex, calf_id: Id) -> Bool {
 }
 
 pub spec fn Herd.has_no_facts(self) -> Bool { @stated.size == 0 and @semen_list is none }
+
+pub spec fn Herd.has_records_of(self, other: Herd) -> Bool {
+  identical(@animals, other.animals) and identical(@register, other.register)
+}
 
 // Whether these are its retag, sale and death lines. Facts don't change that.
 spec fn Herd.comes_from(self, changes: [Change]) -> Bool {
