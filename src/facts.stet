@@ -70,7 +70,6 @@ fn add_all(edit herd: Herd, facts: [Fact]) -> List<Remark> {
   directory = Directory(herd.animals)
   var refusals = List<Remark>()
   for at, fact in facts {
-    invariant herd.has_records_of(old herd)
     invariant refusals.is_empty() == can_all_be_added(facts[..at], old herd)
     invariant if refusals.is_empty() { has_gained_just(facts[..at], herd, old herd) }
 

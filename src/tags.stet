@@ -186,9 +186,7 @@ pub fn Register.last_days(self, count: Size) -> List<Day?> {
 fn extend_stays(edit last_days: List<Day?>, wearings: [Wearing]) {
   claim are_extended(last_days, old last_days, wearings)
 
-  for at, it in wearings {
-    invariant are_extended(last_days, old last_days, wearings[..at])
-
+  for it in wearings {
     if it.wearer is :recorded(id) { last_days[id] = max(last_days[id] else it.until, it.until) }
   }
 }
