@@ -9,10 +9,10 @@ import ./tags { Wearer }
 part facts_rules
 
 // The tag and date of a birth or purchase line. Unlike a pedigree number, it never shifts.
-pub data Name { tag: Tag, date: Date }
+data Name { tag: Tag, date: Date }
 
-pub type Statement = parent(calf: Name, sex: Sex, parent: Name) | semen(bull: Name?)
-pub data Fact { line: Int, statement: Statement }
+type Statement = parent(calf: Name, sex: Sex, parent: Name) | semen(bull: Name?)
+data Fact { line: Int, statement: Statement }
 
 // Fails with every bad line, whether it can't be read or the records rule it out.
 pub fn add_file(edit herd: Herd, text: Str) {

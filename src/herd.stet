@@ -160,7 +160,7 @@ fn Herd.may_be_conceived_elsewhere(self, calf: Animal, stated_dam: Id?) -> Bool 
   dams.is_empty() or dams.any(it => it.wearer.first_seen(@animals) >= earliest_conception)
 }
 
-pub fn Herd.dam_by_tag(self, calf: Animal) -> Verdict {
+fn Herd.dam_by_tag(self, calf: Animal) -> Verdict {
   claim every id: Id { (result.id() == id) == @is_only_possible_dam(id, calf) }
 
   if calf.origin is :birth(birth) and birth.dam is not none {
@@ -170,7 +170,7 @@ pub fn Herd.dam_by_tag(self, calf: Animal) -> Verdict {
   }
 }
 
-pub fn Herd.sire_by_tag(self, calf: Animal, stated_dam: Id?) -> Verdict {
+fn Herd.sire_by_tag(self, calf: Animal, stated_dam: Id?) -> Verdict {
   claim every id: Id {
     (result.id() == id)
       == (@is_only_possible_sire(id, calf) and not @has_newcomer_as_dam(calf, stated_dam))
