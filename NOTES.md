@@ -1,12 +1,12 @@
 # Notes
 
 ## Open questions for the owner
-- **Do birth lines ever give a bull's old tag when his semen wasn't stored?** A bull who isn't on the
-  semen list is judged as if the service were `natural`, as the ticket says, so a tag that he gave up
-  over 320 days before the birth no longer means him, even if he's still in the herd. If people go on
-  calling him by it, his calves go to its next wearer, where without the list their sire was unknown.
-  I took a true list to mean that the others are written down as for a natural service. Listing such
-  a bull, or stating the sire, avoids it.
+- **Do birth lines ever give a bull's old tag when his semen wasn't stored?** A bull who isn't on
+  the semen list is judged as if the service were `natural`, as the ticket says. So a tag that he
+  gave up over 320 days before the birth no longer means him, even if he's still in the herd. If
+  people go on calling him by it, his calves go to its next wearer, where without the list their
+  sire was unknown. Rule 7 therefore takes a true list to mean that an unlisted bull is written down
+  as for a natural service. Listing such a bull, or stating the sire, avoids it.
 
 ## Rules that must always hold
 1. Every parent comes before its offspring in the pedigree.

@@ -35,20 +35,21 @@ needn't be sorted by date.
 
 As a `sire` or `dam`, in either file, `?`, `0`, `-`, `NA` and `unknown` are the same as a blank, in
 any case of letters. `00` and `N/A` are tags. An untagged calf can be entered, retagged and sold
-under one of those five words, but can't be named as a parent by it. Each line that gives an animal
-such a tag gets a warning.
+under one of those five words, but only a [fact](#stating-what-the-records-cant-settle) can name it
+as a parent by that word. Each line that gives an animal such a tag gets a warning.
 
 Enter the founding animals as purchases. A cow who calves within 320 days of her purchase may have
 been bought in calf, so that calf's sire is unknown. So is the sire of a calf whose dam's tag fits
 nobody, or is blank within 320 days of any cow's purchase. For an outside bull whose semen was
 bought, enter a purchase and a sale on the day it arrived.
 
-A parent is filled in only when exactly one animal fits:
+Unless it's stated, a parent is filled in only when exactly one animal fits:
 
 - **A dam** is a female who wore the tag in the herd on the day of the birth, aged 420 days or more.
 - **A sire** is a male who, at least 240 days before the birth, had arrived and was 270 days old. He
   had worn the tag by the birth, and at that age or later. He may be long gone, since semen can be
-  stored. If the service is `natural`, he must have worn it in the herd in the last 320 days.
+  stored. If the service is `natural`, or there's a semen list and he isn't on it, he must have worn
+  it in the herd in the last 320 days.
 
 A bought animal counts as old enough from the day it arrives.
 
@@ -69,12 +70,52 @@ share a tag, two identical sale lines remove neither.
 
 The [matings file](example/matings.csv) has tags in `sire` and `dam`, and neither can be blank. A
 tag means the animal that wears it when the records end. Unless `service` is `natural`, a sire's tag
-can also mean any grown bull who ever wore it. To pick one of a tag's wearers, give its pedigree
-number in `sire_id` or `dam_id`. In a spreadsheet, import `inbreeding` as text, or 3/8 may become a
-date.
+can also mean any grown bull who ever wore it, except one who's left off a semen list. To pick one
+of a tag's wearers, give its pedigree number in `sire_id` or `dam_id`. In a spreadsheet, import
+`inbreeding` as text, or 3/8 may become a date.
 
 A coefficient counts only known ancestry. Its note says "could be higher" if either animal, or an
-ancestor, has a parent tag that wasn't resolved.
+ancestor, has a parent tag that wasn't resolved, and that parent isn't stated.
+
+## Stating what the records can't settle
+
+Both commands take `--facts FILE`, for what you know from herd books, DNA tests and semen lists.
+
+    $ cat example/facts.csv
+    fact,tag,date,parent_tag,parent_date
+    semen,7,1988-04-02,,
+    sire,22,1997-03-30,7,1996-04-11
+    $ tmp/herd pedigree example/records.csv --facts example/facts.csv | grep stated
+    6,5,3,F,22,22,birth,1997-03-30,10,sire stated
+
+The file is read like the other inputs, and its lines can be in any order or repeated. A fact names
+an animal by the tag and date of its birth or purchase line, and the five words for unknown are
+ordinary tags here. A calf is looked for among births, a bull among males and a dam among females,
+and exactly one has to fit.
+
+| `fact` | `tag` and `date` | `parent_tag` and `parent_date`, which are optional columns |
+|-|-|-|
+| `sire`, `dam` | The calf | Its parent |
+| `semen` | A bull whose semen was stored, or blank | Blank |
+
+A stated parent is used whatever the birth line says, but has to be possible:
+
+- **A dam** was in the herd on the day of the birth, under any tag, aged 420 days or more. She alone
+  then decides whether the sire may be another herd's.
+- **A sire** had arrived and was 270 days old at least 240 days before the birth, and didn't leave
+  younger than that. He may be long gone, whatever the service or the semen list says.
+
+Its note is `sire stated` or `dam stated`. If the birth line would have given another animal, the
+note is like `sire stated in place of animal 4`, and is also a warning.
+
+If there's any `semen` line, those lines are the whole list, and `semen` alone says that none was
+stored. A recorded bull who isn't listed is judged as if the service were `natural`, in births and
+in matings, even where it says `ai`.
+
+A line is bad if it can't be read, a name fits no animal or several, the parent is impossible, or
+the calf already has another stated.
+
+## Exit codes
 
 | Exit code | Meaning |
 |-|-|
@@ -92,6 +133,10 @@ ancestor, has a parent tag that wasn't resolved.
   as another wearer's.
 - A bull who left under 270 days old is taken to have left no semen. If his was used later, his
   calves can go to another wearer of his tag.
+- With a semen list, an unlisted bull is only known by the tags that he wore in the 320 days before
+  a birth. If a birth line gives an older one, his calf can go to another wearer of that tag.
+- Two calves born on one day under one tag can't be named in a fact, and nor can two parents of one
+  sex that arrived so. Give one of them another tag in the records.
 - A retagging that's undone on the same day reads as a swap. If another animal had the new tag, the
   two get each other's calves, so remove both lines.
 - An animal that's bought back is a new, unrelated animal, unless its sale and purchase lines are
@@ -106,19 +151,26 @@ The proofs start from the lines once they've been read, and end at the CSV text.
   line could have given it. A retag, sale or death line ends an animal's tags exactly when it can
   mean that animal and no other, by the rules in [NOTES.md](NOTES.md), or when it completes the
   count of a group that the animal is in, within the animal's 25 years.
-- A cow is never the dam of a calf born after the sale and death lines, so counted, show her gone.
-- Of a tag's wearers, one is made the parent exactly when it alone fits the rules above. There are
-  two exceptions: an animal with no birth or purchase line is never a parent, and the sire is
-  unknown if the dam's tag fits nobody or a possible dam may have been bought in the 320 days before
-  the birth.
-- A sire is male, a dam is female, and a parent born in the herd is over a year older than its calf.
+- The facts are accepted exactly when each name fits one animal, each parent is possible by the
+  rules above, and no calf is given two sires or two dams. Each stated parent is then used, no other
+  counts as stated, and the semen list has just the bulls given, whatever the order of the lines.
+- Whatever the facts say, a cow is never the dam of a calf born after the sale and death lines, so
+  counted, show her gone.
+- Where a parent isn't stated, one of its tag's wearers is made the parent exactly when it alone
+  fits the rules above. There are two exceptions: an animal with no birth or purchase line is never
+  a parent, and the sire is unknown if a possible dam may have been bought in the 320 days before
+  the birth, or the dam's tag fits nobody. A stated dam is the only possible one, whatever the tag.
+- Stated or not, a sire is male, a dam is female, and a parent born in the herd is over a year older
+  than its calf.
 - If a calf's true parent is in the records, wore the tag given and is within the limits above, no
   other animal is put in its place, however tags were reused or shared, or sales left out. This
-  assumes that every retag, sale and death line is true of an animal that was born or bought on
-  another line in the 25 years before, that one day's lines about an animal are in order, and that
-  retag lines which read as a swap of two tags aren't about an animal retagged twice that day.
+  assumes that the facts are true, that every retag, sale and death line is true of an animal that
+  was born or bought on another line in the 25 years before, that one day's lines about an animal
+  are in order, and that retag lines which read as a swap of two tags aren't about an animal
+  retagged twice that day.
 - On the same assumptions, a cow who calves within 320 days of her purchase line never has a sire
-  given to that calf, whether the birth line has her tag or leaves it blank.
+  given to that calf unless one is stated, whether she's stated, or the birth line has her tag or
+  leaves it blank. And a true parent who was old enough is never refused as impossible.
 - Of a tag's wearers, one is taken for a proposed mating exactly when it alone fits the rules above.
   It's of the right sex, and has the id if one was given.
 - Each mating of two identified animals gets the textbook coefficient, exact and in lowest terms.
@@ -133,7 +185,7 @@ The proofs cover runs that finish, and don't rule out a crash. Only tested:
 
 - Reading the files, including that the five words for an unknown parent are read as blanks.
 - Handing the text to the output, and that a crash never leaves half a file.
-- The other columns, the warnings and the exit codes.
+- The other columns, the warnings and the exit codes, and that a refused fact stops the run.
 - That no wrong parent is given when birth or purchase lines are missing. The tests assume that such
   an animal's leaving is written down, that no tag is shared within a sex or reused within a day,
   and that lines give the sex if bulls and cows share tags. Otherwise it can be taken for another
@@ -141,5 +193,6 @@ The proofs cover runs that finish, and don't rule out a crash. Only tested:
 
 The tests include Wright's path method, 70 years of a 200-cow herd, which takes well under a second,
 and simulated farms that know each calf's true parents. Those have busy days, stored semen, cows
-bought in calf, shared tags and missing lines, and their CSV is read back and checked. The count of
-sales and deaths is also compared with a plain model, and run on 3,000 cows with one tag.
+bought in calf, shared tags, missing lines and true facts, and their CSV is read back and checked.
+The count of sales and deaths is also compared with a plain model, and run on 3,000 cows with one
+tag.

@@ -7,6 +7,7 @@ import server/scenarios {
 
 const example_records: [u8] = embed "../example/records.csv"
 const example_matings: [u8] = embed "../example/matings.csv"
+const example_facts: [u8] = embed "../example/facts.csv"
 
 const example_pedigree = """
   id,sire_id,dam_id,sex,first_tag,last_tag,origin,date,line,note
@@ -51,6 +52,17 @@ test "the example's matings" with scenarios {
         + "7,12,5,3,0,0.00,\n"
         + "7,23,1,7,1/8,12.50,\n",
     }
+  })
+}
+
+test "the example's facts settle its one unknown sire" with scenarios {
+  with_example(() => {
+    write_file("facts.csv", example_facts)
+    stdout = example_pedigree.replace(
+      example_pedigree.lines()[6],
+      "6,5,3,F,22,22,birth,1997-03-30,10,sire stated",
+    )
+    expect run_command("pedigree records.csv --facts facts.csv") == CommandResult { stdout }
   })
 }
 
