@@ -1,32 +1,41 @@
 # Notes
 
 ## Open questions for the owner
-- **Do birth lines ever give a bull's old tag when his semen wasn't stored?** A bull who isn't on
-  the semen list is judged as if the service were `natural`, as the ticket says. So a tag that he
-  gave up over 320 days before the birth no longer means him, even if he's still in the herd. If
-  people go on calling him by it, his calves go to its next wearer, where without the list their
-  sire was unknown. Rule 7 therefore takes a true list to mean that an unlisted bull is written down
-  as for a natural service. Listing such a bull, or stating the sire, avoids it.
+- **May a parent that was bought after its offspring change the pedigree's numbers?** The ticket
+  allows such a parent, and rule 1 puts it first, but the ticket doesn't say how. For now it moves
+  up, as the first of the other rules says, so the ids in a matings file have to come from a
+  pedigree that was made with the same facts.
+- **Should a bought animal's grandparents be checked too?** The ticket checks only the parent. So by
+  way of a parent that was bought later, an animal can be given a grandparent that was born in the
+  herd after its own purchase. That can't be true, but it's accepted unless it makes a loop.
 
 ## Rules that must always hold
 1. Every parent comes before its offspring in the pedigree.
 2. No animal is its own ancestor.
 3. A tag that could mean two animals leaves the parent unknown, unless that parent is stated.
-4. A parent, stated or not, is of the right sex and was old enough. A bull who is long gone can
-   still be a sire, but a cow is never the dam of a calf born after the sale and death lines,
-   counted as README.md says, show her gone. Unless it's stated, a parent wore the tag that the
-   birth line gives.
+4. A parent, stated or not, is of the right sex and was old enough, which for a bought animal's
+   parent is judged on the day of that purchase. A bull who is long gone can still be a sire, but a
+   cow is never the dam of a calf born in the herd after the sale and death lines, counted as
+   README.md says, show her gone. Unless it's stated, a parent wore the tag that the birth line
+   gives.
 5. An unknown parent, left blank or written as `?`, `0`, `-`, `NA` or `unknown`, never makes two
    animals related.
 6. Inbreeding coefficients are exact fractions.
-7. If the facts are true, no wrong parent is given wherever README.md promises that.
+7. If the facts are true, no wrong parent is given wherever README.md promises that. A bull who
+   isn't on the semen list is taken to be written down by a recent tag, as for a natural service.
 8. A run never damages an input, and never leaves half a pedigree file.
 9. A stated parent is used exactly as stated, or the run is refused.
 10. The order of the facts changes no answer, and a file with no facts changes none.
+11. Facts that are all about births and semen give the answers that they gave before a bought
+    animal's parents could be stated. So a calf's name that fits a birth never means a purchase.
 
 ## Other rules
 - Animals are numbered by date of birth or purchase. Within a day, purchases come first, and then
-  the order of the lines. Adding an earlier animal renumbers the later ones.
+  the order of the lines. Adding an earlier animal renumbers the later ones. A parent that would
+  come after its offspring moves up to just before the first of them, a sire before a dam, and its
+  own ancestors move up before it if they have to.
+- Notes, warnings and a mating's ids all use those numbers. A bad facts file gives no pedigree, so
+  its errors number the animals as if there were no facts.
 - Tags ignore case, invisible characters, how an accent was typed and the spaces around them, and
   any run of spaces inside counts as one. They're printed in capitals. 007 and 7 are different.
 - Columns can be in any order and case. Other columns and blank rows are ignored, and a row may
@@ -73,6 +82,9 @@
 - A line of `semen` alone takes nobody off the list. Any male can be listed, even one who left too
   young to be a sire.
 - Of two different sires or dams for one calf, the lower line is the bad one.
+- If the facts would make an animal its own ancestor, even by way of birth lines, every `sire` and
+  `dam` line in that loop is bad. Loops are judged with all the facts that aren't otherwise bad.
+- A bought animal's parent that isn't stated is unknown, with no note and no "could be higher".
 - The inputs are read in the order records, facts, matings, and a run stops at the first bad one.
 - A message names at most five of the animals that a tag could mean.
 - Only `pedigree` prints the warnings about the records.
