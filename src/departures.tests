@@ -102,7 +102,7 @@ test "an animal is in the herd until the count shows it gone, and not a day long
   }
 
   expect register.last_days(model.beasts.size) == model.beasts.map(it => some(it.last_day))
-  expect register.warnings.filter(it => it.message.contains("could mean")).map(it => it.line)
+  expect register.warnings.filter(it => it.fault is :could_mean(_)).map(it => it.line)
     == model.doubted_lines
 }
 

@@ -4,7 +4,7 @@ import ./herd { Herd }
 import ./pedigree { Id }
 import ./records { Animal, Sex, Tag }
 import ./sheet { BadRow, BadSheet, Remark, Row }
-import ./tags { Wearer }
+import ./tags { Choice, Wearer }
 
 part facts_rules
 
@@ -98,7 +98,7 @@ fn add(edit herd: Herd, fact: Fact, directory: Directory) {
       calf = directory.find(calf_name, :calf, herd.animals)
       parent = directory.find(parent_name, :parent(sex), herd.animals)
       herd.state_parent(calf, parent) catch objection {
-        who = Wearer.recorded(parent).describe(herd.animals)
+        who = Wearer.recorded(parent).describe(herd.animals, arrival_number)
         fail BadRow { message: "{who} can't be the {sex.parent_role}: {objection.reason}" }
       }
     }
@@ -106,6 +106,9 @@ fn add(edit herd: Herd, fact: Fact, directory: Directory) {
     :semen(some(bull)) => herd.list_semen(directory.find(bull, :parent(:male), herd.animals))
   }
 }
+
+// A bad file gives no pedigree, so its errors use the numbers of a run with no facts.
+fn arrival_number(id: Id) -> Int { id + 1 }
 
 // Which animals a name is looked for among.
 type Role = calf | parent(Sex)
@@ -140,7 +143,8 @@ fn Directory.find(self, name: Name, role: Role, animals: [Animal]) -> Id {
   if fitting is [id] { return id }
 
   fault: Text = if not fitting.is_empty() {
-    "could mean {tags.describe_choice(fitting.map(id => Wearer.recorded(id)), animals)}"
+    choice = Choice(fitting.map(id => Wearer.recorded(id)))
+    "could mean {choice.describe(animals, arrival_number)}"
   } else if role is :parent(sex) {
     "fits no {sex.name}'s birth or purchase"
   } else {

@@ -5,7 +5,7 @@ import ./output { Output }
 import ./pedigree { Id, Parents, number }
 import ./records { Animal, Sex }
 import ./sheet { Remark }
-import ./tags
+import ./tags { Choice }
 
 part report_rules
 
@@ -26,7 +26,8 @@ fn Report.new(take file: Output, take warnings: List<Remark>) -> Report {
 pub fn of_pedigree(herd: Herd) -> Report {
   claim is_pedigree_table(result.rows, herd.animals, herd.pedigree().parents)
 
-  var file = Output(), warnings = copy herd.register.warnings
+  var file = Output()
+  var warnings = herd.register.warnings.map(it => it.remark(herd.animals, id => number(id)))
   file.add([
     "id", "sire_id", "dam_id", "sex", "first_tag", "last_tag", "origin", "date", "line", "note",
   ])
@@ -164,7 +165,7 @@ fn why_unknown(herd: Herd, sex: Sex, tag: Str?, verdict: Verdict) -> Text? {
   reason: Text = match verdict {
     :known(_) | :not_given => return none
     :nobody => "fits no {sex.name} at the time"
-    :uncertain(wearers) => "could mean {tags.describe_choice(wearers, herd.animals)}"
+    :uncertain(wearers) => "could mean {Choice(wearers).describe(herd.animals, id => number(id))}"
     :conceived_elsewhere => "may be another herd's, as the dam may have been bought in calf"
   }
 

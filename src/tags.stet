@@ -1,12 +1,13 @@
 // Works out who may have worn each tag, and when. Where the records leave that open, every
 // possibility is kept, so that nothing later rests on a guess.
+import time { Date }
 import ./departures { Departure, Tally }
 import ./pedigree { Id }
 import ./records { Animal, Change, Sex, Tag }
 import ./sheet { Remark }
 import ./truth { Tagging }
 
-part ledger, tags_rules, proofs/tags, proofs/tags_gone, proofs/tags_truth
+part ledger, tags_rules, tags_warnings, proofs/tags, proofs/tags_gone, proofs/tags_truth
 
 // A day number, as `Date.day_number` gives.
 pub type Day = Int
@@ -58,13 +59,6 @@ fn Wearer.suits(self, given: Sex?, animals: [Animal]) -> Bool {
   if given is some(sex) { @may_be(sex, animals) } else { true }
 }
 
-pub fn Wearer.describe(self, animals: [Animal]) -> Text {
-  match self {
-    :recorded(id) => "animal {pedigree.number(id)} (line {animals[id].line})"
-    :stranger(line, _, _) => "an unrecorded animal (line {line})"
-  }
-}
-
 // The first day on which the records show it in the herd.
 pub fn Wearer.first_seen(self, animals: [Animal]) -> Day {
   match self {
@@ -77,20 +71,12 @@ fn Wearer.last_possible_day(self, animals: [Animal]) -> Day {
   @first_seen(animals) + longest_stay_days
 }
 
-const most_named = 5
-
-// As in "animal 1 (line 2) or animal 7 (line 12)". A long list keeps only its last few.
-pub fn describe_choice(wearers: [Wearer], animals: [Animal]) -> Text {
-  named = wearers.last_items(most_named).map(wearer => wearer.describe(animals)).join(" or ")
-  if wearers.size > most_named { "{named} or {wearers.size - most_named} more" } else { named }
-}
-
 pub type Register {
   ledger: Ledger = Ledger {},
   tally: Tally = Tally(),
   latest_tags: Map<Wearer, Tag> = Map(),
   pub readonly last_day: Day?,  // The latest date in the records.
-  pub readonly warnings: List<Remark> = [],
+  pub readonly warnings: List<Warning> = [],
 }
 
 // An animal's Id is its position in `animals`.
@@ -212,8 +198,7 @@ fn Register.apply(edit self, change: Change, animals: [Animal]) {
     losing_tags.push(wearer)
     @latest_tags[wearer] = change.new_tag else change.tag
   } else if losing_tags.is_empty() {
-    choice = describe_choice(wearers, animals)
-    @warn(change, "could mean {choice}, so any of them may still be wearing it")
+    @warn(change, :could_mean(Choice(wearers)))
   }
 
   prove every wearer: Wearer {
@@ -307,7 +292,7 @@ fn Register.add_stranger(edit self, change: Change, animals: [Animal]) -> Wearer
   }
 
   @ledger.put_on(change.tag, wearing)
-  @warn(change, "fits no animal in the herd on {change.date}")
+  @warn(change, :fits_nobody_on(change.date))
   stranger
 }
 
@@ -324,27 +309,26 @@ fn Register.last_free_day(self, change: Change, sex: Sex?, animals: [Animal]) ->
   day
 }
 
-fn Register.warn(edit self, change: Change, fault: Str) {
-  @warnings.push(Remark { line: change.line, message: "tag {change.tag} {fault}" })
+fn Register.warn(edit self, change: Change, take fault: Fault) {
+  @warnings.push(Warning { line: change.line, tag: change.tag, fault })
 }
 
-fn note_if_unusable(tag: Str, line: Int) -> Remark? {
+fn note_if_unusable(tag: Str, line: Int) -> Warning? {
   if not records.means_unknown(tag) { return none }
-  Remark { line, message: "tag {tag} can't name a parent" }
+  Warning { line, tag, fault: :cannot_name_parent }
 }
 
 // Warns where two animals of one sex wear a tag together, which usually means a line is missing.
-fn clashes(tag: Str, wearings: [Wearing], animals: [Animal]) -> List<Remark> {
+fn clashes(tag: Str, wearings: [Wearing], animals: [Animal]) -> List<Warning> {
   in_order = wearings.sorted_by(it => it.from)
-  var warnings = List<Remark>()
+  var warnings = List<Warning>()
   for at, later in in_order {
     rival = in_order[..at].last_where(it => {
       later.from < min(it.until, later.until)
         and Sex.all.any(sex => it.wearer.may_be(sex, animals) and later.wearer.may_be(sex, animals))
     }) else continue
 
-    message = "tag {tag} may still be worn by {rival.wearer.describe(animals)}"
-    warnings.push(Remark { line: later.line, message })
+    warnings.push(Warning { line: later.line, tag, fault: :may_be_worn_by(rival.wearer) })
   }
 
   warnings

@@ -1,9 +1,13 @@
 import time { Date }
 
-fn register_of(lines: [Str]) -> Register {
+fn register_and_messages(lines: [Str]) -> (Register, List<Text>) {
   parsed = records.parse("date,event,tag,sex,new_tag,sire,dam\n" + lines.join("\n"))
-  Register(parsed.animals, parsed.changes)
+  register = Register(parsed.animals, parsed.changes)
+  remarks = register.warnings.map(it => it.remark(parsed.animals, id => id + 1))
+  (register, remarks.map(it => "{it.line}: {it.message}"))
 }
+
+fn register_of(lines: [Str]) -> Register { register_and_messages(lines).0 }
 
 // The numbers of the animals that may wear the tag on that day, with 0 for a stranger.
 fn Register.on(self, date: Str, tag: Str) -> List<Int> {
@@ -14,14 +18,13 @@ fn Register.on(self, date: Str, tag: Str) -> List<Int> {
     .sorted()
 }
 
-fn Register.messages(self) -> List<Text> { @warnings.map(it => "{it.line}: {it.message}") }
-
 test "a tag can be reused on the day of a sale" {
-  register = register_of(["1990-01-01,birth,7,F", "1995-01-01,sale,7", "1995-01-01,birth,7,F"])
+  (register, messages) =
+    register_and_messages(["1990-01-01,birth,7,F", "1995-01-01,sale,7", "1995-01-01,birth,7,F"])
   expect register.on("1994-12-31", "7") == [1]
   expect register.on("1995-01-01", "7") == [1, 2]
   expect register.on("1995-01-02", "7") == [2]
-  expect register.messages() == []
+  expect messages == []
 }
 
 test "a line below a newcomer's could mean either animal with that tag" {
@@ -39,14 +42,15 @@ test "a sale could mean an animal that a line above retagged that day, but not a
 }
 
 test "a calf can be born, retagged and sold on one day, in any order of lines" {
-  register = register_of(["1990-01-01,sale,8", "1990-01-01,retag,7,,8", "1990-01-01,birth,7,F"])
+  (register, messages) =
+    register_and_messages(["1990-01-01,sale,8", "1990-01-01,retag,7,,8", "1990-01-01,birth,7,F"])
   expect register.on("1990-01-01", "8") == [1]
   expect register.on("1990-01-02", each("7", "8")) == []
-  expect register.messages() == []
+  expect messages == []
 }
 
 test "two animals can swap tags" {
-  register = register_of([
+  (register, messages) = register_and_messages([
     "1990-01-01,birth,1,F",
     "1990-01-01,birth,2,F",
     "1991-01-01,retag,1,,2",
@@ -54,11 +58,11 @@ test "two animals can swap tags" {
   ])
   expect register.on("1991-01-02", "1") == [2] and register.on("1991-01-02", "2") == [1]
   expect register.latest_tag(0) == "2"
-  expect register.messages() == []
+  expect messages == []
 }
 
 test "tags can move along, or round by a spare one, if each is freed above its reuse" {
-  register = register_of([
+  (register, messages) = register_and_messages([
     "1990-01-01,birth,1,F",
     "1990-01-01,birth,2,F",
     "1990-01-01,birth,3,F",
@@ -68,19 +72,21 @@ test "tags can move along, or round by a spare one, if each is freed above its r
     "1991-01-01,retag,spare,,1",
   ])
   expect ["1", "2", "3"].map(tag => register.on("1991-01-02", tag)) == [[3], [1], [2]]
-  expect register.messages() == []
+  expect messages == []
 }
 
 test "sex says which animal was sold" {
-  register = register_of(["1990-01-01,birth,7,F", "1990-01-01,birth,7,M", "1991-01-01,sale,7,M"])
+  (register, messages) =
+    register_and_messages(["1990-01-01,birth,7,F", "1990-01-01,birth,7,M", "1991-01-01,sale,7,M"])
   expect register.on("1991-01-02", "7") == [1]
-  expect register.messages() == []
+  expect messages == []
 }
 
 test "a sale that could mean two animals removes neither" {
-  register = register_of(["1990-01-01,birth,7,F", "1992-01-01,birth,7,F", "1995-01-01,sale,7"])
+  (register, messages) =
+    register_and_messages(["1990-01-01,birth,7,F", "1992-01-01,birth,7,F", "1995-01-01,sale,7"])
   expect register.on("1996-01-01", "7") == [1, 2]
-  expect register.messages() == [
+  expect messages == [
     "4: tag 7 could mean animal 1 (line 2) or animal 2 (line 3), "
       + "so any of them may still be wearing it",
     "3: tag 7 may still be worn by animal 1 (line 2)",
@@ -156,10 +162,11 @@ test "after a retagging that could mean two animals, each may wear either tag un
 }
 
 test "a line about no known animal reveals a stranger" {
-  register = register_of(["1990-01-01,birth,7,F", "1991-01-01,sale,7", "1995-01-01,retag,7,,8"])
+  (register, messages) =
+    register_and_messages(["1990-01-01,birth,7,F", "1991-01-01,sale,7", "1995-01-01,retag,7,,8"])
   expect register.on("1990-12-31", "7") == [1] and register.on("1991-01-02", "7") == [0]
   expect register.on("1996-01-01", "7") == [] and register.on("1996-01-01", "8") == [0]
-  expect register.messages() == ["4: tag 7 fits no animal in the herd on 1995-01-01"]
+  expect messages == ["4: tag 7 fits no animal in the herd on 1995-01-01"]
 }
 
 test "an animal that never leaves is gone after 25 years" {
@@ -169,12 +176,12 @@ test "an animal that never leaves is gone after 25 years" {
 
 test "each line that gives an animal a word for unknown is warned about, and no other" {
   (typed, tag) = each(("?", "?"), ("0", "0"), ("-", "-"), ("na", "NA"), ("Unknown", "UNKNOWN"))
-  register = register_of([
+  (register, messages) = register_and_messages([
     "1990-01-01,{each("birth", "purchase")},{typed},F",
     "1991-01-01,retag,{typed},,00",
     "1992-01-01,retag,00,,{typed}",
     "1993-01-01,sale,{typed}",
   ])
-  expect register.messages() == [2, 4].map(line => "{line}: tag {tag} can't name a parent")
+  expect messages == [2, 4].map(line => "{line}: tag {tag} can't name a parent")
   expect register.on("1993-01-01", tag) == [1] and register.on("1993-01-02", tag) == []
 }
