@@ -21,8 +21,9 @@ fn herd_with(file: Str) -> Herd {
 
 // The pedigree numbers of the sire and dam of the calf tagged 20.
 fn parents_given(file: Str) -> (Int, Int) {
-  pair = herd_with(file).pedigree().parents[6]
-  (pedigree.number(pair.sire), pedigree.number(pair.dam))
+  ancestry = herd_with(file).pedigree()
+  pair = ancestry.parents[6]
+  (ancestry.number(pair.sire), ancestry.number(pair.dam))
 }
 
 fn faults_in(file: Str) -> List<Text> {

@@ -218,12 +218,6 @@ pub fn Herd.pedigree(self) -> Pedigree {
     @stated.has((id, :male)) or @were_together(pair, @animals[id])
   }
 
-  var built = Pedigree()
-  for id in 0..@animals.size {
-    invariant built.parents.size == id
-
-    built.add(@parents_of(id))
-  }
-
-  built
+  parents = List.filled_by(@animals.size, id => @parents_of(id))
+  Pedigree.of(parents) else panic("every parent arrived before its calf")
 }

@@ -1,17 +1,17 @@
 // Wright's coefficient of inbreeding. A calf's coefficient is the kinship of its parents.
 import ./fraction { Fraction, Ratio, whole }
-import ./pedigree { Id, Pedigree }
+import ./pedigree { Id, Pedigree, number_in }
 
 part proofs/inbreeding
 
 // The textbook definition of kinship: the chance that a gene drawn from each of two animals is a
 // copy of the same ancestor's gene. An unknown animal is kin to nobody, even another unknown one.
 pub spec fn kinship(pedigree: Pedigree, one: Id?, other: Id?) -> Ratio {
-  decreases rank(one) + rank(other)
+  decreases rank(pedigree, one) + rank(pedigree, other)
   claim result.bottom > 0 and 0 <= result.top <= result.bottom
 
   (some(a), some(b)) = (one, other) else return whole(0)
-  (earlier, later) = (min(a, b), max(a, b))
+  (earlier, later) = by_rank(pedigree, a, b)
   parents = pedigree.parents.get(later) else return whole(0)
   if a == b {
     return whole(1).mean(kinship(pedigree, parents.sire, parents.dam))
@@ -37,7 +37,7 @@ pub fn Calculator.coefficient(edit self, one: Id?, other: Id?) -> Fraction {
   claim @pedigree == old @pedigree
 
   (some(a), some(b)) = (one, other) else return Fraction.zero()
-  (earlier, later) = (min(a, b), max(a, b))
+  (earlier, later) = if @pedigree.number(a) <= @pedigree.number(b) { (a, b) } else { (b, a) }
   if @known.get((earlier, later)) is some(value) { return value }
 
   // The later animal can't be an ancestor of the earlier, so all they share comes by its parents.
@@ -56,8 +56,8 @@ pub fn Calculator.coefficient(edit self, one: Id?, other: Id?) -> Fraction {
 
 // Whether `ancestor` is the animal itself, or is reached from it by known parents.
 pub spec fn descends_from(pedigree: Pedigree, animal: Id?, ancestor: Id) -> Bool {
-  decreases rank(animal)
-  claim if result { ancestor < rank(animal) }
+  decreases rank(pedigree, animal)
+  claim if result { 0 < rank(pedigree, ancestor) <= rank(pedigree, animal) }
 
   id = animal else return false
   parents = pedigree.parents.get(id) else return false
@@ -72,29 +72,33 @@ pub proof fn unknown_parents_are_not_shared(pedigree: Pedigree, one: Id?, other:
     not (descends_from(pedigree, one, id) and descends_from(pedigree, other, id))
   }
 
-  decreases rank(one) + rank(other)
+  decreases rank(pedigree, one) + rank(pedigree, other)
   claim kinship(pedigree, one, other).top == 0
 
-  if (one, other) is (some(a), some(b)) and pedigree.parents.get(max(a, b)) is some(parents) {
-    unknown_parents_are_not_shared(pedigree, parents.sire, min(a, b))
-    unknown_parents_are_not_shared(pedigree, parents.dam, min(a, b))
+  if (one, other) is (some(a), some(b)) {
+    (earlier, later) = by_rank(pedigree, a, b)
+    if pedigree.parents.get(later) is some(parents) {
+      unknown_parents_are_not_shared(pedigree, parents.sire, earlier)
+      unknown_parents_are_not_shared(pedigree, parents.dam, earlier)
+    }
   }
 }
 
 // However far back a shared ancestor is, the mating doesn't pass for unrelated.
 pub proof fn no_shared_ancestor_is_missed(pedigree: Pedigree, one: Id?, other: Id?, ancestor: Id) {
   require descends_from(pedigree, one, ancestor), descends_from(pedigree, other, ancestor)
-  decreases rank(one) + rank(other)
+  decreases rank(pedigree, one) + rank(pedigree, other)
   claim kinship(pedigree, one, other).top > 0
 
   if (one, other) is (some(a), some(b)) and a != b {
-    parents = pedigree.parents[max(a, b)]
+    (earlier, later) = by_rank(pedigree, a, b)
+    parents = pedigree.parents[later]
     parent = if descends_from(pedigree, parents.sire, ancestor) {
       parents.sire
     } else {
       parents.dam
     }
 
-    no_shared_ancestor_is_missed(pedigree, parent, min(a, b), ancestor)
+    no_shared_ancestor_is_missed(pedigree, parent, earlier, ancestor)
   }
 }

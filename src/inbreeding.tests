@@ -5,16 +5,7 @@ const founder = Parents {}
 fn calf(sire: Id, dam: Id) -> Parents { Parents { sire, dam } }
 
 fn calculator_for(animals: [Parents]) -> Calculator {
-  var built = Pedigree()
-  for pair in animals {
-    if (pair.sire else -1) >= built.parents.size or (pair.dam else -1) >= built.parents.size {
-      panic("a test lists parents first")
-    }
-
-    built.add(pair)
-  }
-
-  Calculator(built)
+  Calculator(Pedigree.of(animals) else panic("a test's animals make no loop"))
 }
 
 fn coefficient_of(animals: [Parents], sire: Id, dam: Id) -> Text {
@@ -79,13 +70,21 @@ test "every pair agrees with Wright's path method" (picks: [(u8, u8); 9]) {
     animals.push(Parents { sire: Id.of(sire % (id + 1) - 1), dam: Id.of(dam % (id + 1) - 1) })
   }
 
+  // The coefficients are the same if each animal arrived before its parents.
+  last = animals.size - 1
   var calculator = calculator_for(animals)
+  var backward = calculator_for(animals.reversed().map(it => Parents {
+    sire: it.sire.map(id => Id(last - id)),
+    dam: it.dam.map(id => Id(last - id)),
+  }))
+
   for sire in 0..animals.size {
     for dam in 0..animals.size {
       parts = by_paths(animals, calf(sire, dam))
       divisor = parts.gcd(model_unit)
       expected = if parts == 0 { "0" } else { "{parts / divisor}/{model_unit / divisor}" }
       expect "{calculator.coefficient(sire, dam)}" == expected
+      expect "{backward.coefficient(last - sire, last - dam)}" == expected
     }
   }
 }

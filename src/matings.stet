@@ -2,15 +2,15 @@
 import ./fraction { Fraction }
 import ./herd { Herd, Verdict, verdict_on }
 import ./inbreeding { Calculator, kinship }
-import ./pedigree { Id, Pedigree }
+import ./pedigree { Id, Pedigree, number_in }
 import ./records { ParentTag, Service, Sex }
 import ./sheet { BadRow, Row }
 import ./tags { Wearing }
 
 part matings_rules
 
-// `id` picks one of the animals that have worn the tag.
-pub data Mate { tag: ParentTag, id: Id? }
+// `place` picks one of the animals that have worn the tag, by its row in the pedigree, from 0.
+pub data Mate { tag: ParentTag, place: Size? }
 pub data Proposal { line: Int, sire: Mate, dam: Mate, service: Service }
 
 pub fn parse(text: Str) -> List<Proposal> {
@@ -27,9 +27,9 @@ pub fn parse(text: Str) -> List<Proposal> {
 
 fn read_mate(row: Row, tag_column: Str, id_column: Str) -> Mate {
   tag = records.read_parent(row, tag_column) else fail BadRow { message: "{tag_column} is missing" }
-  digits = row.cell(id_column) else return Mate { tag, id: none }
-  if digits.to_int() is some(number) and pedigree.id_of(number) is some(id) {
-    return Mate { tag, id }
+  digits = row.cell(id_column) else return Mate { tag, place: none }
+  if digits.to_int() is some(number) and number >= 1 and Size.of(number - 1) is some(place) {
+    return Mate { tag, place }
   }
 
   fail row.bad_cell(id_column, "an id from the pedigree")
@@ -40,14 +40,14 @@ pub data Assessment { proposal: Proposal, sire: Verdict, dam: Verdict, coefficie
 pub fn assess(herd: Herd, proposals: [Proposal]) -> List<Assessment> {
   claim result.size == proposals.size
   claim every at, assessment in result { assessment.proposal == proposals[at] }
-  claim every assessment in result { assessment.names_only_fits(herd) }
-  claim every assessment in result { assessment.is_as_asked(herd) }
+  claim every assessment in result { assessment.names_only_fits(herd, herd.pedigree()) }
+  claim every assessment in result { assessment.is_as_asked(herd, herd.pedigree()) }
   claim every assessment in result { assessment.is_exact(herd.pedigree()) }
 
   var calculator = Calculator(herd.pedigree()), assessments = List<Assessment>()
   for proposal in proposals {
-    sire = identify(herd, proposal.sire, :male, proposal.service)
-    dam = identify(herd, proposal.dam, :female, proposal.service)
+    sire = identify(herd, calculator.pedigree, proposal.sire, :male, proposal.service)
+    dam = identify(herd, calculator.pedigree, proposal.dam, :female, proposal.service)
     coefficient = if (sire, dam) is (:known(bull), :known(cow)) {
       some(calculator.coefficient(bull, cow))
     } else {
@@ -60,14 +60,14 @@ pub fn assess(herd: Herd, proposals: [Proposal]) -> List<Assessment> {
   assessments
 }
 
-fn identify(herd: Herd, mate: Mate, sex: Sex, service: Service) -> Verdict {
-  claim mate.is_settled_by(result, sex, service, herd)
-  claim mate.describes(result, sex, herd)
+fn identify(herd: Herd, ancestry: Pedigree, mate: Mate, sex: Sex, service: Service) -> Verdict {
+  claim mate.is_settled_by(result, sex, service, herd, ancestry)
+  claim mate.describes(result, sex, herd, ancestry)
 
   verdict_on(herd.register.wearings(mate.tag).filter(it => {
     it.wearer.may_be(sex, herd.animals)
-      and if mate.id is some(id) {
-        it.wearer == :recorded(id)
+      and if mate.place is some(place) {
+        ancestry.order.get(place) is some(id) and it.wearer == :recorded(id)
       } else {
         is_available(herd, it, sex, service)
       }

@@ -14,8 +14,9 @@ const herd_lines = """
 // The pedigree numbers of the sire and the dam.
 fn animals_in(proposal: Str) -> (Int, Int) {
   proposals = parse("sire,dam,service,sire_id,dam_id\n" + proposal)
-  assessment = assess(Herd(records.parse(herd_lines)), proposals)[0]
-  (pedigree.number(assessment.sire.id()), pedigree.number(assessment.dam.id()))
+  herd = Herd(records.parse(herd_lines))
+  (assessment, ancestry) = (assess(herd, proposals)[0], herd.pedigree())
+  (ancestry.number(assessment.sire.id()), ancestry.number(assessment.dam.id()))
 }
 
 test "a tag means the animal that wears it when the records end, however young" {
@@ -42,8 +43,9 @@ test "an id is a number from 1" {
 test "a tag that two cows wear, or that an unrecorded one does, means neither without an id" {
   rival = each("1991-03-01,purchase,2,F,,,", "1991-03-01,retag,9,,,,2")
   text = herd_lines.replace("sire,dam", "sire,dam,new_tag") + "\n" + rival
-  assessments = assess(Herd(records.parse(text)), parse("sire,dam,dam_id\n3,2\n3,2,3"))
-  expect assessments.map(it => pedigree.number(it.dam.id())) == [0, 3]
+  herd = Herd(records.parse(text))
+  assessments = assess(herd, parse("sire,dam,dam_id\n3,2\n3,2,3"))
+  expect assessments.map(it => herd.pedigree().number(it.dam.id())) == [0, 3]
 }
 
 test "a note can have a line break, but can't swallow a mating" {

@@ -9,19 +9,26 @@ spec fn Assessment.is_exact(self, ancestry: Pedigree) -> Bool {
   are_known and coefficient.ratio().equals(kinship(ancestry, @sire.id(), @dam.id()))
 }
 
-spec fn Mate.fits(self, wearing: Wearing, sex: Sex, service: Service, herd: Herd) -> Bool {
+spec fn Mate.fits(
+  self,
+  wearing: Wearing,
+  sex: Sex,
+  service: Service,
+  herd: Herd,
+  ancestry: Pedigree,
+) -> Bool {
   is_here = not wearing.is_ended and herd.register.last_day is some(day) and day <= wearing.until
   can_use_semen = sex == :male and service != :natural
   match wearing.wearer {
     :stranger(_, _, stated) =>
-      (stated else sex) == sex and @id is none and (is_here or can_use_semen)
+      (stated else sex) == sex and @place is none and (is_here or can_use_semen)
     :recorded(id) => {
       animal = herd.animals.get(id) else return false
       was_grown = animal.date.day_number() + (if animal.origin is :birth(_) { 270 } else { 0 })
         <= wearing.until
       animal.sex == sex
-        and if @id is some(chosen) {
-          id == chosen
+        and if @place is some(place) {
+          number_in(ancestry.numbers, id) == place + 1
         } else {
           is_here or (can_use_semen and was_grown and not herd.is_unlisted(id))
         }
@@ -30,30 +37,38 @@ spec fn Mate.fits(self, wearing: Wearing, sex: Sex, service: Service, herd: Herd
 }
 
 // The verdict names an animal just when it fits, and no other wearer of the tag does.
-spec fn Mate.is_settled_by(self, verdict: Verdict, sex: Sex, service: Service, herd: Herd) -> Bool {
+spec fn Mate.is_settled_by(
+  self,
+  verdict: Verdict,
+  sex: Sex,
+  service: Service,
+  herd: Herd,
+  ancestry: Pedigree,
+) -> Bool {
   wearings = herd.register.wearings(@tag)
   every id: Id {
     (verdict == :known(id))
-      == (wearings.any(it => @fits(it, sex, service, herd)) and every it in wearings {
-        if @fits(it, sex, service, herd) { it.wearer == :recorded(id) }
+      == (wearings.any(it => @fits(it, sex, service, herd, ancestry)) and every it in wearings {
+        if @fits(it, sex, service, herd, ancestry) { it.wearer == :recorded(id) }
       })
   }
 }
 
-spec fn Assessment.names_only_fits(self, herd: Herd) -> Bool {
-  @proposal.sire.is_settled_by(@sire, :male, @proposal.service, herd)
-    and @proposal.dam.is_settled_by(@dam, :female, @proposal.service, herd)
+spec fn Assessment.names_only_fits(self, herd: Herd, ancestry: Pedigree) -> Bool {
+  @proposal.sire.is_settled_by(@sire, :male, @proposal.service, herd, ancestry)
+    and @proposal.dam.is_settled_by(@dam, :female, @proposal.service, herd, ancestry)
 }
 
 // Whatever the dates say, a breeder is never told about an animal that they didn't ask about.
-spec fn Assessment.is_as_asked(self, herd: Herd) -> Bool {
-  @proposal.sire.describes(@sire, :male, herd) and @proposal.dam.describes(@dam, :female, herd)
+spec fn Assessment.is_as_asked(self, herd: Herd, ancestry: Pedigree) -> Bool {
+  @proposal.sire.describes(@sire, :male, herd, ancestry)
+    and @proposal.dam.describes(@dam, :female, herd, ancestry)
 }
 
-spec fn Mate.describes(self, verdict: Verdict, sex: Sex, herd: Herd) -> Bool {
+spec fn Mate.describes(self, verdict: Verdict, sex: Sex, herd: Herd, ancestry: Pedigree) -> Bool {
   :known(id) = verdict else return true
   herd.animals.get(id) is some(animal)
     and animal.sex == sex
-    and (@id else id) == id
+    and (if @place is some(place) { number_in(ancestry.numbers, id) == place + 1 } else { true })
     and herd.register.wearings(@tag).any(it => it.wearer == :recorded(id))
 }

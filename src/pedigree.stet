@@ -1,61 +1,58 @@
-// Who descends from whom. This module knows nothing of tags or dates.
+// Who descends from whom, and how they're numbered. This module knows nothing of tags or dates.
 
-// An animal's position in the pedigree, from 0.
+part pedigree_rules
+
+// An animal's position in the order of arrival, from 0. Users only see its `Pedigree.number`.
 pub type Id = Size
-
-// The number that users see. They start at 1, because a pedigree file has 0 for an unknown parent.
-pub fn number(animal: Id?) -> Int {
-  if animal is some(id) { id + 1 } else { 0 }
-}
-
-pub fn id_of(number: Int) -> Id? {
-  if number >= 1 { Id.of(number - 1) } else { none }
-}
 
 // An unknown parent is none, so it has no Id that two animals could share.
 pub data Parents { sire: Id? = none, dam: Id? = none }
 
-pub spec fn Parents.come_before(self, offspring: Int) -> Bool {
-  (if @sire is some(sire) { sire < offspring } else { true })
-    and (if @dam is some(dam) { dam < offspring } else { true })
+pub type Pedigree {
+  pub readonly parents: List<Parents>,  // By Id.
+  pub readonly order: List<Id>,         // As the pedigree file lists them.
+  pub readonly numbers: List<Int>,      // By Id.
 }
+  // Each animal is listed once, and its number is its place in the list.
+  claim @parents.size == @numbers.size == @order.size and is_numbering(@numbers, @order)
+  claim every number in @numbers { number > 0 }
 
-pub type Pedigree { pub readonly parents: List<Parents> }
   // Every parent comes before its offspring.
-  claim every id, pair in @parents { pair.come_before(id) }
+  claim has_parents_first(@numbers, @parents)
 
-pub fn Pedigree.new() -> Pedigree {
-  claim result.parents.size == 0
+// The animals keep their order, except that a parent moves up to just before its first offspring.
+// Returns none if an animal is its own ancestor.
+pub fn Pedigree.of(parents: [Parents]) -> Pedigree? {
+  claim if result is some(made) { made.parents == parents }
 
-  Pedigree { parents: [] }
-}
-
-// Adds the next animal.
-pub fn Pedigree.add(edit self, pair: Parents) {
-  proved require pair.come_before(@parents.size)
-  claim @parents == old @parents + [pair]
-
-  @parents.push(pair)
-}
-
-spec fn Pedigree.is_parent(self, parent: Id, offspring: Id) -> Bool {
-  @parents.get(offspring) is some(pair) and (pair.sire == parent or pair.dam == parent)
-}
-
-// Going from an animal to a parent, and on to a parent of that one, never leads back to the start.
-pub proof fn nobody_is_their_own_ancestor(pedigree: Pedigree, line: [Id]) {
-  require line.size >= 2
-  require every step in 1..line.size { pedigree.is_parent(line[step], line[step - 1]) }
-  claim line[line.size - 1] < line[0]
-
-  if line.size > 2 {
-    nobody_is_their_own_ancestor(pedigree, line[..line.size - 1])
+  var order = List<Id>(), numbers = List.filled(parents.size, 0), moved_up = Set<Id>()
+  var line = List<Id>()  // Each of these waits for the next, who is its parent.
+  for next in 0..parents.size {
+    line.push(next)
+    while line.last() is some(id) {
+      if numbers[id] > 0 {
+        _ = line.pop()
+      } else if parents[id].first_without_number(numbers) is some(parent) {
+        if not moved_up.add(parent) { return none }
+        line.push(parent)
+      } else {
+        order.push(id)
+        numbers[id] = order.size
+      }
+    }
   }
+
+  Pedigree { parents, order, numbers }
 }
 
-test "animals keep the order in which they were added" {
-  var pedigree = Pedigree()
-  pedigree.add(Parents {})
-  pedigree.add(Parents { dam: 0 })
-  expect pedigree.parents == [Parents {}, Parents { dam: 0 }]
+fn Parents.first_without_number(self, numbers: [Int]) -> Id? {
+  if @sire is some(sire) and numbers[sire] == 0 { return sire }
+  if @dam is some(dam) and numbers[dam] == 0 { dam } else { none }
+}
+
+// The number that users see. They start at 1, because a pedigree file has 0 for an unknown parent.
+pub fn Pedigree.number(self, animal: Id?) -> Int {
+  claim result == number_in(@numbers, animal)
+
+  if animal is some(id) { @numbers[id] } else { 0 }
 }

@@ -1,5 +1,4 @@
 import csv
-import ./pedigree { id_of }
 import ./records
 
 // Animal 6 is a calf with these parent tags, and the animals numbered in `stated` are its parents.
@@ -14,9 +13,7 @@ fn herd_with(parent_tags: Str, stated: [Int]) -> Herd {
     1992-01-01,birth,5,M,99,4
     1995-01-01,birth,6,F,{parent_tags}
     """))
-  for parent in stated {
-    herd.state_parent(5, id_of(parent) else panic("numbers start at 1"))
-  }
+  for parent in stated { herd.state_parent(5, parent - 1) }
 
   herd
 }

@@ -1,8 +1,10 @@
 part of inbreeding
 
 // This gets smaller from an animal to its parent, whether that parent is known or not.
-spec fn rank(animal: Id?) -> Int {
-  if animal is some(id) { id + 1 } else { 0 }
+spec fn rank(pedigree: Pedigree, animal: Id?) -> Int { number_in(pedigree.numbers, animal) }
+
+spec fn by_rank(pedigree: Pedigree, a: Id, b: Id) -> (Id, Id) {
+  if rank(pedigree, a) <= rank(pedigree, b) { (a, b) } else { (b, a) }
 }
 
 // One step of `kinship` gives the same value if its fractions are reduced along the way.
@@ -14,7 +16,7 @@ proof fn mean_is_kinship(
   second: Ratio,
   mean: Ratio,
 ) {
-  require earlier <= later < pedigree.parents.size
+  require 0 < rank(pedigree, earlier) <= rank(pedigree, later)
 
   spec parents = pedigree.parents[later]
   spec exact_first = if earlier == later {
