@@ -41,7 +41,8 @@ pub type Herd {
   // `last_days` is an index of `register`.
   claim @last_days.size == @animals.size and @register.has_last_days(@last_days)
 
-  // No fact makes a parent of an animal that's the wrong sex or too young, or of a cow who's gone.
+  // No fact makes a parent of an animal that's the wrong sex or too young, or gives a birth to a
+  // cow who's gone.
   claim every calf: Id {
     every sex: Sex {
       if @stated.get((calf, sex)) is some(parent) {
@@ -200,11 +201,15 @@ pub fn Herd.parent_of(self, calf: Id, sex: Sex) -> Id? {
 
 fn Herd.parents_of(self, id: Id) -> Parents {
   require id < @animals.size
-  claim result.come_before(id)
+  claim if @animals[id].origin is :birth(_) { result.come_before(id) }
   claim @are_plausible_parents(result, @animals[id])
   claim @stated.has((id, :male)) or @were_together(result, @animals[id])
 
   Parents { sire: @parent_of(id, :male), dam: @parent_of(id, :female) }
+}
+
+pub fn Herd.all_parents(self) -> List<Parents> {
+  List.filled_by(@animals.size, id => @parents_of(id))
 }
 
 pub fn Herd.pedigree(self) -> Pedigree {
@@ -218,6 +223,5 @@ pub fn Herd.pedigree(self) -> Pedigree {
     @stated.has((id, :male)) or @were_together(pair, @animals[id])
   }
 
-  parents = List.filled_by(@animals.size, id => @parents_of(id))
-  Pedigree.of(parents) else panic("every parent arrived before its calf")
+  Pedigree.of(@all_parents()) else panic("facts that make a loop are refused")
 }

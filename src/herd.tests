@@ -222,9 +222,9 @@ test "a stated parent is used whatever the birth line says" {
   ) == (1, 8)
 }
 
-// Why the animal on the first line can't be a parent of a calf born that day, if it can't.
-fn objection_to_first(lines: Str, born: Str) -> Objection? {
-  _ = parents_in([lines, "{born},birth,1,F"], stated: [1]) catch e {
+// Why the animal on the first line can't be a parent of a calf that came that day, if it can't.
+fn objection_to_first(lines: Str, date: Str, event: Str = "birth") -> Objection? {
+  _ = parents_in([lines, "{date},{event},1,F"], stated: [1]) catch e {
     return match e {
       Objection(objection) => objection
       else => panic("a test's records can be read")
@@ -270,7 +270,8 @@ test "a stated sire may be long gone, unless he left under 270 days old" {
 
 test "a parent can be stated again, but not replaced" {
   sex = each("M", "F")
-  lines = ["1990-01-01,purchase,7,{sex}", "1990-01-01,purchase,8,{sex}", "1992-01-01,birth,1,F"]
+  calf = "1992-01-01,{each("birth", "purchase")},1,F"
+  lines = ["1990-01-01,purchase,7,{sex}", "1990-01-01,purchase,8,{sex}", calf]
   expect parents_in([lines.join("\n")], stated: [2, 2]) == if sex == "M" { (2, 0) } else { (0, 2) }
   expect parents_in([lines.join("\n")], stated: [2, 1]) fails Objection.has_rival
 }
@@ -307,4 +308,32 @@ test "a listed bull and an unrecorded one are judged as they are with no list" {
   expect parents_in([bull, birth, "1975-01-01,sale,7"], semen: [none]) == (sire, 0)
   expect parents_in([bull, birth, "1970-01-01,purchase,7,M", "1975-01-01,sale,7"], semen: [3])
     == (sire, 0)
+}
+
+test "a bought animal's parents are the stated ones, and never those on its line" {
+  lines = ["1990-01-01,purchase,7,M", "1990-01-01,purchase,8,F", "1992-01-01,purchase,1,F,7,8"]
+  expect parents_in([lines.join("\n")]) == (0, 0)
+  expect parents_in([lines.join("\n")], stated: [1]) == (1, 0)
+  expect parents_in([lines.join("\n")], stated: [2]) == (0, 2)
+}
+
+test "a parent born in the herd was old enough on the day that its calf was bought" {
+  (sex, last_refused, first_allowed, objection) = each(
+    ("F", "1994-02-24", "1994-02-25", Objection.dam_too_young),
+    ("M", "1994-05-25", "1994-05-26", Objection.sire_too_young),
+  )
+  parent = "1993-01-01,birth,7,{sex}"
+  expect objection_to_first(parent, each("1980-01-01", last_refused), "purchase") == objection
+  expect objection_to_first(parent, first_allowed, "purchase") is none
+}
+
+test "a bought animal's parent may have left at any age, or been bought on any day" {
+  parent = each(
+    "1990-01-01,birth,7,#\n1990-01-02,sale,7",
+    "1990-01-01,purchase,7,#\n1990-01-01,death,7",
+    "1900-01-01,birth,7,#",
+    "2000-01-01,purchase,7,#",
+    "2030-01-01,purchase,7,#",
+  )
+  expect objection_to_first(parent.replace("#", each("M", "F")), "2000-01-01", "purchase") is none
 }

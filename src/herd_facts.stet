@@ -8,12 +8,14 @@ pub table Objection  | reason: Str {
   arrived_too_late   | "he hadn't arrived 240 days before the birth"
   too_young_to_serve | "he was under 270 days old 240 days before the birth"
   left_too_young     | "he left under 270 days old"
+  dam_too_young      | "she was under 420 days old when her calf was bought"
+  sire_too_young     | "he was under 510 days old when his calf was bought"
   has_rival          | "another is stated on an earlier line"
 }
 
 // Makes a bull the calf's sire, or a cow its dam, or fails with an Objection.
 pub fn Herd.state_parent(edit self, calf: Id, parent: Id) {
-  require calf < @animals.size and parent < @animals.size and @animals[calf].origin is :birth(_)
+  require calf < @animals.size and parent < @animals.size
   spec key = (calf, (old @animals)[parent].sex)
   claim succeeds
     == (is_possible_parent(parent, key.1, calf, @animals, @register)
@@ -24,10 +26,11 @@ pub fn Herd.state_parent(edit self, calf: Id, parent: Id) {
 
   claim identical(self, Herd { ..old self, stated: @stated })
 
-  (sex, born) = (@animals[parent].sex, @animals[calf].date.day_number())
-  match sex {
-    :male => @check_sire(parent, born)
-    :female => @check_dam(parent, born)
+  (sex, arrived) = (@animals[parent].sex, @animals[calf].date.day_number())
+  match (@animals[calf].origin, sex) {
+    (:birth(_), :male) => @check_sire(parent, arrived)
+    (:birth(_), :female) => @check_dam(parent, arrived)
+    (:purchase, _) => @check_parent_of_bought(parent, arrived)
   }
 
   if @stated.get((calf, sex)) is some(earlier) and earlier != parent { fail Objection.has_rival }
@@ -53,6 +56,20 @@ fn Herd.check_sire(self, bull: Id, born: Day) {
   was_grown = @last_days[bull] is some(last_day)
     and @has_reached_age(:recorded(bull), youngest_service_days, last_day)
   if not was_grown { fail Objection.left_too_young }
+}
+
+// The calf was born elsewhere, by the day it was bought, so it doesn't matter when the parent was
+// in this herd. A bought parent's age isn't recorded.
+fn Herd.check_parent_of_bought(self, parent: Id, bought: Day) {
+  animal = @animals[parent]
+  if animal.origin is :purchase { return }
+  age_days = bought - animal.date.day_number()
+  match animal.sex {
+    :female => if age_days < youngest_calving_days { fail Objection.dam_too_young }
+    :male => if age_days < youngest_service_days + shortest_gestation_days {
+      fail Objection.sire_too_young
+    }
+  }
 }
 
 // Starts the semen list if there's none, and adds any bull that's given.

@@ -90,8 +90,14 @@ pub spec fn is_possible_parent(
   register: Register,
 ) -> Bool {
   (some(parent), some(calf)) = (animals.get(id), animals.get(calf_id)) else return false
+  if calf.origin is :purchase {
+    age_days = calf.date.day_number() - parent.date.day_number()
+    return parent.sex == sex
+      and (parent.origin is :purchase or age_days >= if sex == :female { 420 } else { 510 })
+  }
+
   born = calf.date.day_number()
-  calf.origin is :birth(_) and parent.sex == sex and match sex {
+  parent.sex == sex and match sex {
     :female => grown_on(parent, 420) <= born and register.may_stay_until(id, born)
     :male =>
       grown_on(parent, 270) <= born - 240 and register.may_stay_until(id, grown_on(parent, 270))
@@ -121,7 +127,7 @@ spec fn Herd.comes_from(self, changes: [Change]) -> Bool {
 }
 
 // Whatever the tags say, a sire is male and a dam is female, and a parent that was born in the
-// herd is more than a year older than its calf.
+// herd was over a year old when its calf was born or bought.
 spec fn Herd.are_plausible_parents(self, pair: Parents, calf: Animal) -> Bool {
   @is_plausible_parent(pair.sire, :male, calf) and @is_plausible_parent(pair.dam, :female, calf)
 }
@@ -234,12 +240,12 @@ pub proof fn no_sire_if_dam_is_missing(herd: Herd, calf: Id, tag: Tag) {
   claim if herd.parent_of(calf, :male) returns found { found is none }
 }
 
-// Whether or not the records and the facts are true, a cow is never the dam of a calf born after
-// the first `count` sale and death lines show her gone.
+// Whether or not the records and the facts are true, a cow is never the dam of a calf born in the
+// herd after the first `count` sale and death lines show her gone.
 pub proof fn no_dam_once_gone(herd: Herd, changes: [Change], calf: Id, cow: Id, count: Int) {
   spec sales = herd.register.departure_lines()
 
-  require herd.comes_from(changes), calf < herd.animals.size
+  require herd.comes_from(changes), calf < herd.animals.size, herd.animals[calf].origin is :birth(_)
   require 0 < count <= sales.size and departures.show_gone(sales[..count], :recorded(cow))
   require sales[count - 1].day < herd.animals[calf].date.day_number()
 

@@ -78,10 +78,14 @@ table NoteKind | is_warning: Bool {
 }
 
 fn notes_on_parents(herd: Herd, ancestry: Pedigree, id: Id) -> List<Note> {
-  :birth(birth) = herd.animals[id].origin else return []
+  (sire_tag, dam_tag): (Str?, Str?) = match herd.animals[id].origin {
+    :birth(birth) => (birth.sire, birth.dam)
+    :purchase => (none, none)
+  }
+
   [
-    note_on_parent(herd, ancestry, id, :male, birth.sire),
-    note_on_parent(herd, ancestry, id, :female, birth.dam),
+    note_on_parent(herd, ancestry, id, :male, sire_tag),
+    note_on_parent(herd, ancestry, id, :female, dam_tag),
   ].filter_map(note => note)
 }
 

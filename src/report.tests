@@ -54,3 +54,13 @@ test "a stated parent is no gap in the ancestry, but passes on its own" {
   results = of_matings(herd, matings.assess(herd, matings.parse("sire,dam\n1,6")))
   expect results.csv.lines()[1] == "1,6,1,6,{ending}"
 }
+
+test "a bought animal's stated parents are noted, with no warning" {
+  var herd = herd_with(",", [])
+  herd.state_parent(3, 0)
+  herd.state_parent(3, 2)
+  report = of_pedigree(herd)
+  expect csv.rows(report.csv, ',')[4].join(",")
+    == "4,1,3,F,4,4,purchase,1990-01-01,5,sire stated; dam stated"
+  expect report.warnings.map(it => it.line) == [6]
+}
