@@ -1,4 +1,5 @@
 // Reads the facts file, and finds the animals that it names.
+import graph { Graph }
 import time { Date }
 import ./herd { Herd }
 import ./pedigree { Id }
@@ -84,6 +85,37 @@ fn add_all(edit herd: Herd, facts: [Fact]) -> List<Remark> {
     }
   }
 
+  // Any fact can make or break a loop, by changing what a birth line gives, so this comes last.
+  if herd.has_loop() { refusals.append(refuse_loops(herd, facts, directory)) }
+  refusals
+}
+
+// Nothing says which parent in a loop is the wrong one, so each that's stated gets a remark.
+fn refuse_loops(herd: Herd, facts: [Fact], directory: Directory) -> List<Remark> {
+  proved require directory.is_index_of(herd.animals, herd.animals.size)
+  claim not result.is_empty()
+
+  loops = Graph
+    .of(herd.all_parents(), (edges, pair) => {
+      edges.add_all([pair.sire, pair.dam].filter_map(parent => parent))
+    })
+    .cycles()
+  var refusals = List<Remark>()
+  for fact in facts {
+    :parent(calf_name, sex, parent_name) = fact.statement else continue
+
+    // A fact that wasn't added has its remark already.
+    calf = directory.find(calf_name, :calf, herd.animals) catch _ { continue }
+    parent = directory.find(parent_name, :parent(sex), herd.animals) catch _ { continue }
+    if herd.stated.get((calf, sex)) != parent { continue }
+
+    if loops[calf] is not none and loops[calf] == loops[parent] {
+      reason = "{describe(calf, herd)} would be its own ancestor"
+      refusals.push(Remark { line: fact.line, message: why_not(parent, reason, herd) })
+    }
+  }
+
+  if refusals.is_empty() { panic("birth lines alone make no loop") }
   refusals
 }
 
@@ -98,13 +130,20 @@ fn add(edit herd: Herd, fact: Fact, directory: Directory) {
       calf = directory.find(calf_name, :calf, herd.animals)
       parent = directory.find(parent_name, :parent(sex), herd.animals)
       herd.state_parent(calf, parent) catch objection {
-        who = Wearer.recorded(parent).describe(herd.animals, arrival_number)
-        fail BadRow { message: "{who} can't be the {sex.parent_role}: {objection.reason}" }
+        fail BadRow { message: why_not(parent, objection.reason, herd) }
       }
     }
     :semen(none) => herd.list_semen(none)
     :semen(some(bull)) => herd.list_semen(directory.find(bull, :parent(:male), herd.animals))
   }
+}
+
+fn why_not(parent: Id, reason: Str, herd: Herd) -> Text {
+  "{describe(parent, herd)} can't be the {herd.animals[parent].sex.parent_role}: {reason}"
+}
+
+fn describe(id: Id, herd: Herd) -> Text {
+  Wearer.recorded(id).describe(herd.animals, arrival_number)
 }
 
 // A bad file gives no pedigree, so its errors use the numbers of a run with no facts.
@@ -113,10 +152,15 @@ fn arrival_number(id: Id) -> Int { id + 1 }
 // Which animals a name is looked for among.
 type Role = calf | parent(Sex)
 
-fn Role.admits(self, animal: Animal) -> Bool {
+// Of the animals that have a name, the ones that it fits. A calf is only a purchase if no birth
+// fits.
+fn Role.narrow(self, named: [Id], animals: [Animal]) -> List<Id> {
   match self {
-    :calf => animal.origin is :birth(_)
-    :parent(sex) => animal.sex == sex
+    :calf => {
+      births = named.filter(id => animals[id].origin is :birth(_))
+      if births.is_empty() { named } else { births }
+    }
+    :parent(sex) => named.filter(id => animals[id].sex == sex)
   }
 }
 
@@ -139,7 +183,7 @@ fn Directory.find(self, name: Name, role: Role, animals: [Animal]) -> Id {
   proved require @is_index_of(animals, animals.size)
   claim every id: Id { (succeeds and result == id) == name.means(id, role, animals) }
 
-  fitting = (@by_name.get(name) else []).filter(id => role.admits(animals[id]))
+  fitting = role.narrow(@by_name.get(name) else [], animals)
   if fitting is [id] { return id }
 
   fault: Text = if not fitting.is_empty() {
@@ -148,7 +192,7 @@ fn Directory.find(self, name: Name, role: Role, animals: [Animal]) -> Id {
   } else if role is :parent(sex) {
     "fits no {sex.name}'s birth or purchase"
   } else {
-    "fits no birth"
+    "fits no birth or purchase"
   }
 
   fail BadRow { message: "tag {name.tag} on {name.date} {fault}" }

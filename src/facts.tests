@@ -13,8 +13,8 @@ const herd_lines = """
 
 const header = "fact,tag,date,parent_tag,parent_date\n"
 
-fn herd_with(file: Str) -> Herd {
-  var herd = Herd(records.parse(herd_lines))
+fn herd_with(file: Str, lines: Str = herd_lines) -> Herd {
+  var herd = Herd(records.parse(lines))
   add_file(edit herd, file)
   herd
 }
@@ -26,8 +26,8 @@ fn parents_given(file: Str) -> (Int, Int) {
   (ancestry.number(pair.sire), ancestry.number(pair.dam))
 }
 
-fn faults_in(file: Str) -> List<Text> {
-  _ = herd_with(file) catch bad { return bad.remarks.map(it => "{it.line}: {it.message}") }
+fn faults_in(file: Str, lines: Str = herd_lines) -> List<Text> {
+  _ = herd_with(file, lines) catch bad { return bad.remarks.map(it => "{it.line}: {it.message}") }
   []
 }
 
@@ -59,8 +59,23 @@ test "each kind of bad line has its reason" {
     ("semen,6,1990-01-01,5", "a semen line can't have a parent"),
     ("semen,,,,1990-01-01", "a semen line can't have a parent"),
     ("semen,20,1992-03-01", "tag 20 on 1992-03-01 fits no male's birth or purchase"),
-    ("sire,5,1990-01-01,6,1990-01-01", "tag 5 on 1990-01-01 fits no birth"),
-    ("sire,20,1992-03-02,6,1990-01-01", "tag 20 on 1992-03-02 fits no birth"),
+    (
+      "sire,5,1990-01-01,6,1990-01-01",
+      "tag 5 on 1990-01-01 could mean animal 1 (line 2) or animal 2 (line 3)",
+    ),
+    (
+      "sire,6,1990-01-01,21,1992-03-01",
+      "animal 8 (line 9) can't be the sire: he was under 510 days old when his calf was bought",
+    ),
+    (
+      "dam,6,1990-01-01,21,1992-03-01",
+      "animal 9 (line 10) can't be the dam: she was under 420 days old when her calf was bought",
+    ),
+    (
+      "sire,6,1990-01-01,6,1990-01-01",
+      "animal 3 (line 4) can't be the sire: animal 3 (line 4) would be its own ancestor",
+    ),
+    ("sire,20,1992-03-02,6,1990-01-01", "tag 20 on 1992-03-02 fits no birth or purchase"),
     ("dam,20,1992-03-01,6,1990-01-01", "tag 6 on 1990-01-01 fits no female's birth or purchase"),
     (
       "sire,21,1992-03-01,6,1990-01-01",
@@ -91,7 +106,7 @@ test "lines that can't be read and lines that can't be true are listed together,
     == [
       "3: animal 3 (line 4) can't be the sire: another is stated on an earlier line",
       "4: date is missing",
-      "6: tag 99 on 1992-03-01 fits no birth",
+      "6: tag 99 on 1992-03-01 fits no birth or purchase",
     ]
 }
 
@@ -113,4 +128,57 @@ test "two ditto marks can't hide a fact" {
     "fact,notes,tag,date\nsemen,\"\nsemen,\",6,1990-01-01",
   )
   expect faults_in(file) == ["2: a quote mark seems to join this line to the rows below"]
+}
+
+test "a calf is looked for among purchases only if no birth fits" {
+  expect herd_with(header + "dam,6,1990-01-01,5,1990-01-01").stated.keys() == [(2, :female)]
+  expect herd_with(header + "dam,20,1992-03-01,5,1990-01-01").stated.keys() == [(6, :female)]
+
+  twins = herd_lines + "\n1992-03-01,birth,20,M"
+  expect faults_in(header + "dam,20,1992-03-01,5,1990-01-01", twins)
+    == ["2: tag 20 on 1992-03-01 could mean animal 7 (line 8) or animal 10 (line 11)"]
+}
+
+// By his birth line, bull 4 is a calf of cow 2, and of bull 1 if his semen was stored.
+const loop_lines = """
+  date,event,tag,sex,sire,dam
+  1990-01-01,purchase,1,M
+  1990-01-01,purchase,2,F
+  1990-01-01,purchase,3,F
+  1990-06-01,sale,1
+  1992-01-01,birth,4,M,1,2
+  1995-01-01,purchase,5,F
+  1995-01-01,purchase,6,F
+  1995-01-01,purchase,7,F
+  """
+
+test "every fact in a loop is bad, and no fact that only leads to or from one" {
+  stated = """
+    dam,5,1995-01-01,6,1995-01-01
+    dam,3,1990-01-01,5,1995-01-01
+    dam,6,1995-01-01,5,1995-01-01
+    sire,5,1995-01-01,1,1990-01-01
+    dam,5,1995-01-01,7,1995-01-01
+    dam,7,1995-01-01,7,1995-01-01
+    dam,8,1995-01-01,7,1995-01-01
+    """
+  expect faults_in(header + stated, loop_lines) == [
+    "2: animal 6 (line 8) can't be the dam: animal 5 (line 7) would be its own ancestor",
+    "4: animal 5 (line 7) can't be the dam: animal 6 (line 8) would be its own ancestor",
+    "6: animal 7 (line 9) can't be the dam: another is stated on an earlier line",
+    "7: animal 7 (line 9) can't be the dam: animal 7 (line 9) would be its own ancestor",
+    "8: tag 8 on 1995-01-01 fits no birth or purchase",
+  ]
+}
+
+test "a loop through a birth line is judged with all the facts, in any order" {
+  (bought_calf, third, faults) = each(
+    ("1", "semen,1,1990-01-01", 2),
+    ("1", "semen", 0),
+    ("2", "semen", 2),
+    ("2", "dam,4,1992-01-01,3,1990-01-01", 0),
+  )
+  lines = ["dam,{bought_calf},1990-01-01,5,1995-01-01", "sire,5,1995-01-01,4,1992-01-01", third]
+  first = each(0..3)
+  expect faults_in(header + (lines[first..] + lines[..first]).join("\n"), loop_lines).size == faults
 }

@@ -8,7 +8,9 @@ spec fn Name.is_on_line_of(self, id: Id, animals: [Animal]) -> Bool {
 
 spec fn Name.fits(self, id: Id, role: Role, animals: [Animal]) -> Bool {
   @is_on_line_of(id, animals) and match role {
-    :calf => animals[id].origin is not :purchase
+    :calf => animals[id].origin is not :purchase or every other: Id {
+      if @is_on_line_of(other, animals) { animals[other].origin is :purchase }
+    }
     :parent(sex) => animals[id].sex == sex
   }
 }

@@ -72,6 +72,12 @@ fn Herd.check_parent_of_bought(self, parent: Id, bought: Day) {
   }
 }
 
+// Whether the facts make an animal its own ancestor, which takes a parent that isn't an earlier
+// arrival. There's then no pedigree.
+pub fn Herd.has_loop(self) -> Bool {
+  @stated.any(((calf, _), parent) => parent >= calf) and Pedigree.of(@all_parents()) is none
+}
+
 // Starts the semen list if there's none, and adds any bull that's given.
 pub fn Herd.list_semen(edit self, bull: Id?) {
   claim @semen_list is not none
