@@ -1,5 +1,6 @@
 // Simulates a farm that knows every calf's true parents, and compares the written files with them.
 import csv
+import graph
 import random
 import time { Date }
 import ./facts
@@ -223,6 +224,7 @@ data Written {
   herd: Herd,
   rows: List<List<Text>>,
   beasts: List<Size>,
+  numbers: List<Int>,  // By the herd's Id.
   doubted: Set<Size>,  // The positions in `lines` that got a warning.
 }
 
@@ -239,7 +241,8 @@ fn Farm.write_pedigree(edit self) -> Written {
   })
 
   doubted = Set.of(herd.register.warnings.map(it => order[it.line - 2]))
-  Written { herd, rows, beasts, doubted }
+  numbers = herd.pedigree().numbers
+  Written { herd, rows, beasts, numbers, doubted }
 }
 
 fn Written.beast_in(self, cell: Str) -> Size? {
@@ -288,13 +291,14 @@ fn Farm.may_complete_count(self, sale: Size, written: Written) -> Bool {
   written.herd.register.wearings(cells[2]).any(it => {
     it.until == day
       and it.wearer is :recorded(id)
-      and @beasts[written.beasts[id]].sale is some(earlier)
+      and @beasts[written.beasts[written.numbers[id] - 1]].sale is some(earlier)
       and earlier < sale
   })
 }
 
 test "the file has each recorded animal once, below its parents" (seed: u64) {
   var farm = run_farm(seed, each(Habit.all))
+  if each(false, true) { _ = farm.state_papers() }
   written = farm.write_pedigree()
   expect written.beasts.sorted() == farm.ids_where(it => it.arrival is not none)
   for at, row in written.rows {
@@ -315,6 +319,7 @@ test "the file has each recorded animal once, below its parents" (seed: u64) {
 
 test "each mating gets the two animals that wear its tags, and their exact kinship" (seed: u64) {
   var farm = run_farm(seed, :careful)
+  if each(false, true) { _ = farm.state_papers() }
   written = farm.write_pedigree()
   var proposals = "sire,dam,service\n", pairs = List<(Size, Size)>()
   for bull in farm.ids_where(it => it.sex == "M" and it.tag is not none) {
@@ -432,6 +437,7 @@ test "true facts are accepted and used, and lead to no wrong parent" (seed: u64)
 test "the order of the facts changes nothing" (seed: u64) {
   var farm = run_farm(seed, :hasty)
   _ = farm.state_true_parents(odds: 2)
+  if each(false, true) { _ = farm.state_papers() }
   farm.list_semen()
 
   var reordered = copy farm, rng = random.new(seed)
@@ -454,4 +460,52 @@ test "on the simulated farms, the semen list and the stated parents each settle 
   unknown = farm.resolve_shuffled().count(it => it.sire is none)
   if each(false, true) { farm.list_semen() } else { _ = farm.state_true_parents(odds: 3) }
   expect farm.resolve_shuffled().count(it => it.sire is none) < unknown
+}
+
+// Gives some bought beasts a true sire or dam, states those, and returns them. A parent may have
+// been bought on any day, or born here and grown in time.
+fn Farm.state_papers(edit self) -> List<Parents> {
+  var stated = List.filled(@beasts.size, Parents {})
+  for calf in @ids_where(it => it.is_bought) {
+    bought = @beasts[calf].grown
+    parent = @pick(@ids_where(it => it.is_bought or it.grown + 240 <= bought)) else continue
+    if @line_above(parent).has(calf) { continue }
+    stated[calf] = if @beasts[parent].sex == "M" {
+      Parents { sire: @state("sire", calf, parent) }
+    } else {
+      Parents { dam: @state("dam", calf, parent) }
+    }
+
+    @beasts[calf].parents = stated[calf]
+  }
+
+  stated
+}
+
+// The beast and its true ancestors.
+fn Farm.line_above(self, beast: Size) -> Set<Size> {
+  graph.reachable([beast], id => {
+    [@beasts[id].parents.sire, @beasts[id].parents.dam].filter_map(parent => parent)
+  })
+}
+
+test "a bought animal's papers are used as stated, and change no other parent" (seed: u64) {
+  var farm = run_farm(seed, each(Habit.all))
+  before = farm.resolve_shuffled()
+  stated = farm.state_papers()
+  for id, pair in farm.resolve_shuffled() {
+    expect pair == if farm.beasts[id].is_bought { stated[id] } else { before[id] }
+  }
+}
+
+test "the simulated papers give parents that were born here, and ones that came after their calf" {
+  var farm = run_farm(1, each(Habit.all))
+  var has_homebred = false, has_later = false
+  for calf, pair in farm.state_papers() {
+    parent = (pair.sire else pair.dam) else continue
+    if not farm.beasts[parent].is_bought { has_homebred = true }
+    if parent > calf { has_later = true }
+  }
+
+  expect has_homebred and has_later
 }

@@ -94,6 +94,36 @@ def check_200_cows_for_70_years():
         rows = run("matings", lines, ["sire,dam,service"] + proposals, facts=facts)
         assert [row["inbreeding"] for row in rows] == [str(farm.kinship(*pair)) for pair in pairs]
 
+    # And if every animal was bought, each one before its parents.
+    last = len(farm.parents)
+    farm.names = {animal: f"A{animal},2020-01-01" for animal in farm.parents}
+    sexes = [line.split(",")[3] for line in farm.lines[1:] if ",sale," not in line]
+    lines = [HEADER] + [f"2020-01-01,purchase,A{animal},{sexes[animal - 1]}" for animal in range(last, 0, -1)]
+    rows = run("pedigree", lines, facts=farm.parents_as_facts())
+    listed, found = [0], {}
+    for row in rows:
+        assert int(row["id"]) == len(listed)
+        animal = int(row["first_tag"][1:])
+        found[animal] = (listed[int(row["sire_id"])], listed[int(row["dam_id"])])
+        listed.append(animal)
+    assert found == farm.parents
+
+    proposals = [f"A{bull},A{cow}" for bull, cow in pairs]
+    rows = run("matings", lines, ["sire,dam"] + proposals, facts=farm.parents_as_facts())
+    assert [row["inbreeding"] for row in rows] == [str(farm.kinship(*pair)) for pair in pairs]
+
+
+def check_long_line_of_bought_cows():
+    """Dates don't limit these generations. Each cow's dam is on the next line."""
+    cows = 50_000
+    lines = [HEADER, "2000-01-01,purchase,C0,M"] + [f"2000-01-01,purchase,C{cow},F" for cow in range(1, cows + 1)]
+    facts = [f"dam,C{calf},2000-01-01,C{calf + 1},2000-01-01" for calf in range(cows)]
+    rows = run("pedigree", lines, facts=facts)
+    assert [(row["first_tag"], int(row["dam_id"])) for row in rows] == [(f"C{cows - at}", at) for at in range(cows + 1)]
+
+    [row] = run("matings", lines, ["sire,dam", f"C0,C{cows}"], facts=facts)
+    assert row["inbreeding"] == f"1/{Decimal(2 ** (cows + 1))}"
+
 
 def check_as_many_generations_as_dates_allow():
     """Two cow families are bred back to one bull's semen until the year 9998."""
@@ -126,3 +156,4 @@ def check_thousands_of_cows_with_one_tag():
 check_200_cows_for_70_years()
 check_thousands_of_cows_with_one_tag()
 check_as_many_generations_as_dates_allow()
+check_long_line_of_bought_cows()
