@@ -65,8 +65,9 @@ fn read_name(row: Row, tag_column: Str, date_column: Str) -> Name {
 // Returns a remark for each fact that's refused.
 fn add_all(edit herd: Herd, facts: [Fact]) -> List<Remark> {
   claim herd.has_records_of(old herd)
-  claim result.is_empty() == can_all_be_added(facts, old herd)
-  claim if result.is_empty() { has_gained_just(facts, herd, old herd) }
+  claim if can_all_be_added(facts, old herd) { has_gained_just(facts, herd, old herd) }
+  claim result.is_empty()
+    == (can_all_be_added(facts, old herd) and not pedigree.has_loop(herd.all_parents()))
 
   directory = Directory(herd.animals)
   var refusals = List<Remark>()
@@ -184,7 +185,14 @@ fn Directory.find(self, name: Name, role: Role, animals: [Animal]) -> Id {
   claim every id: Id { (succeeds and result == id) == name.means(id, role, animals) }
 
   fitting = role.narrow(@by_name.get(name) else [], animals)
+  prove every id: Id { fitting.has(id) == name.fits(id, role, animals) }
+  prove fitting.all_distinct(id => id)
   if fitting is [id] { return id }
+  prove if fitting.size > 1 {
+    fitting[0] != fitting[1]
+      and name.fits(fitting[0], role, animals)
+      and name.fits(fitting[1], role, animals)
+  }
 
   fault: Text = if not fitting.is_empty() {
     choice = Choice(fitting.map(id => Wearer.recorded(id)))

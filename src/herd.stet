@@ -201,7 +201,7 @@ pub fn Herd.parent_of(self, calf: Id, sex: Sex) -> Id? {
 
 fn Herd.parents_of(self, id: Id) -> Parents {
   require id < @animals.size
-  claim if @animals[id].origin is :birth(_) { result.come_before(id) }
+  claim if @animals[id].origin is :birth(_) or not @has_late_parent() { result.come_before(id) }
   claim @are_plausible_parents(result, @animals[id])
   claim @stated.has((id, :male)) or @were_together(result, @animals[id])
 
@@ -209,6 +209,13 @@ fn Herd.parents_of(self, id: Id) -> Parents {
 }
 
 pub fn Herd.all_parents(self) -> List<Parents> {
+  claim result.size == @animals.size
+  claim every id, pair in result {
+    pair.sire == @parent_of(id, :male) and pair.dam == @parent_of(id, :female)
+  }
+
+  claim if not @has_late_parent() { pedigree.are_in_order(result) }
+
   List.filled_by(@animals.size, id => @parents_of(id))
 }
 
@@ -222,6 +229,9 @@ pub fn Herd.pedigree(self) -> Pedigree {
   claim every id, pair in result.parents {
     @stated.has((id, :male)) or @were_together(pair, @animals[id])
   }
+
+  claim result.parents == @all_parents()
+  claim if not @has_late_parent() { result.moves_nobody() }
 
   Pedigree.of(@all_parents()) else panic("facts that make a loop are refused")
 }

@@ -75,7 +75,14 @@ fn Herd.check_parent_of_bought(self, parent: Id, bought: Day) {
 // Whether the facts make an animal its own ancestor, which takes a parent that isn't an earlier
 // arrival. There's then no pedigree.
 pub fn Herd.has_loop(self) -> Bool {
-  @stated.any(((calf, _), parent) => parent >= calf) and Pedigree.of(@all_parents()) is none
+  claim result == pedigree.has_loop(@all_parents())
+
+  if not @stated.any(((calf, _), parent) => parent >= calf) {
+    proof pedigree.parents_in_order_make_no_loop(@all_parents())
+    return false
+  }
+
+  Pedigree.of(@all_parents()) is none
 }
 
 // Starts the semen list if there's none, and adds any bull that's given.

@@ -115,6 +115,16 @@ spec fn Herd.is_parent(self, id: Id, sex: Sex, calf_id: Id) -> Bool {
   }
 }
 
+// Whether a bought animal has a stated parent that didn't arrive before it.
+spec fn Herd.has_late_parent(self) -> Bool {
+  any calf: Id, sex: Sex {
+    @animals.get(calf) is some(animal)
+      and animal.origin is :purchase
+      and @stated.get((calf, sex)) is some(parent)
+      and parent >= calf
+  }
+}
+
 pub spec fn Herd.has_no_facts(self) -> Bool { @stated.size == 0 and @semen_list is none }
 
 pub spec fn Herd.has_records_of(self, other: Herd) -> Bool {

@@ -23,17 +23,35 @@ pub type Pedigree {
 // The animals keep their order, except that a parent moves up to just before its first offspring.
 // Returns none if an animal is its own ancestor.
 pub fn Pedigree.of(parents: [Parents]) -> Pedigree? {
+  claim (result is none) == has_loop(parents)
   claim if result is some(made) { made.parents == parents }
+  claim if are_in_order(parents) { result is some(made) and made.moves_nobody() }
 
   var order = List<Id>(), numbers = List.filled(parents.size, 0), moved_up = Set<Id>()
   var line = List<Id>()  // Each of these waits for the next, who is its parent.
   for next in 0..parents.size {
+    invariant line.is_empty() and is_part_way(order, numbers, next, parents)
+    invariant every id in moved_up { number_in(numbers, id) > 0 }
+    invariant if are_in_order(parents) { order.size == next }
+
     line.push(next)
     while line.last() is some(id) {
+      invariant is_part_way(order, numbers, next, parents)
+      invariant is_line_of_parents(line, parents)
+      invariant numbers[next] > 0 or line.has(next)
+      invariant every it in moved_up { number_in(numbers, it) > 0 or line.has(it) }
+      invariant if are_in_order(parents) {
+        line.all(it => it == next) and order.size == if numbers[next] > 0 { next + 1 } else { next }
+      }
+
       if numbers[id] > 0 {
         _ = line.pop()
       } else if parents[id].first_without_number(numbers) is some(parent) {
-        if not moved_up.add(parent) { return none }
+        if not moved_up.add(parent) {
+          proof a_repeat_is_a_loop(line, parent, parents)
+          return none
+        }
+
         line.push(parent)
       } else {
         order.push(id)
@@ -42,7 +60,9 @@ pub fn Pedigree.of(parents: [Parents]) -> Pedigree? {
     }
   }
 
-  Pedigree { parents, order, numbers }
+  made = Pedigree { parents, order, numbers }
+  proof a_pedigree_has_no_loop(made)
+  made
 }
 
 fn Parents.first_without_number(self, numbers: [Int]) -> Id? {
