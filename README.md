@@ -20,8 +20,9 @@ Build it with `stet build -o tmp/herd`.
     6,0,3,F,22,22,birth,1997-03-30,10,sire tag 7 could mean animal 1 (line 2) or animal 5 (line 9)
     7,5,3,F,23,23,birth,1998-04-04,11,
 
-A parent of 0 is unknown. The [records](example/records.csv) are UTF-8 CSV with a header, and
-needn't be sorted by date.
+A parent of 0 is unknown. Animals are numbered as they arrived, except that a parent who came after
+its offspring moves up to just before it. The [records](example/records.csv) are UTF-8 CSV with a
+header, and needn't be sorted by date.
 
 | Column | Holds |
 |-|-|
@@ -90,30 +91,38 @@ Both commands take `--facts FILE`, for what you know from herd books, DNA tests 
 
 The file is read like the other inputs, and its lines can be in any order or repeated. A fact names
 an animal by the tag and date of its birth or purchase line, and the five words for unknown are
-ordinary tags here. A calf is looked for among births, a bull among males and a dam among females,
-and exactly one has to fit.
+ordinary tags here. A calf is looked for among births, and among purchases only if no birth fits. A
+bull is looked for among males and a dam among females. Exactly one has to fit.
 
 | `fact` | `tag` and `date` | `parent_tag` and `parent_date`, which are optional columns |
 |-|-|-|
 | `sire`, `dam` | The calf | Its parent |
 | `semen` | A bull whose semen was stored, or blank | Blank |
 
-A stated parent is used whatever the birth line says, but has to be possible:
+A stated parent is used whatever the birth line says, but has to be possible. For a calf born here:
 
 - **A dam** was in the herd on the day of the birth, under any tag, aged 420 days or more. She alone
   then decides whether the sire may be another herd's.
 - **A sire** had arrived and was 270 days old at least 240 days before the birth, and didn't leave
   younger than that. He may be long gone, whatever the service or the semen list says.
 
-Its note is `sire stated` or `dam stated`. If the birth line would have given another animal, the
-note is like `sire stated in place of animal 4`, and is also a warning.
+A bought animal's parents come only from facts, and never from its purchase line. It still counts as
+grown from its arrival, and may have been bought in calf. Its birth date isn't recorded, so:
+
+- **A parent born in the herd** was 420 days old by that purchase if a dam, or 510 if a sire.
+- **A bought parent** is never too young, and may have been bought later than its offspring. Putting
+  it first then changes the numbers, so take a mating's ids from a pedigree with the same facts.
+
+A stated parent's note is `sire stated` or `dam stated`. If the birth line would have given another
+animal, the note is like `sire stated in place of animal 4`, and is also a warning.
 
 If there's any `semen` line, those lines are the whole list, and `semen` alone says that none was
 stored. A recorded bull who isn't listed is judged as if the service were `natural`, in births and
 in matings, even where it says `ai`.
 
 A line is bad if it can't be read, a name fits no animal or several, the parent is impossible, or
-the calf already has another stated.
+the calf already has another stated. If the facts would make an animal its own ancestor, every
+`sire` and `dam` line in that loop is bad.
 
 ## Exit codes
 
@@ -135,33 +144,42 @@ the calf already has another stated.
   calves can go to another wearer of his tag.
 - With a semen list, an unlisted bull is only known by the tags that he wore in the 320 days before
   a birth. If a birth line gives an older one, his calf can go to another wearer of that tag.
+- A bought animal's parent needn't be in the herd on any given day, and its sale, death and 25 years
+  don't count against it. So a parent that died too soon to have had that calf is accepted. So is a
+  grandparent that was born too late, if the parent between them was bought.
 - Two calves born on one day under one tag can't be named in a fact, and nor can two parents of one
-  sex that arrived so. Give one of them another tag in the records.
+  sex that arrived so. A bought animal can't be named as a calf if any other animal was born or
+  bought that day under its tag. Give one of them another tag in the records.
+- Facts can link bought animals for any number of generations. Beyond some 200,000 in one line,
+  `matings` runs out of stack, and stops with exit code 101 and no output.
 - A retagging that's undone on the same day reads as a swap. If another animal had the new tag, the
   two get each other's calves, so remove both lines.
 - An animal that's bought back is a new, unrelated animal, unless its sale and purchase lines are
-  removed. Until then, a mating with its own parent gets 0, with no note.
+  removed. Until then, a mating with its own parent gets 0, with no note, unless that parent is
+  stated. Even so, it isn't the parent of the calves that it had before it left.
 
 ## What's proved, and what's only tested
 
 The proofs start from the lines once they've been read, and end at the CSV text. They prove that:
 
-- Every parent comes before its offspring, and no animal is its own ancestor.
+- Every parent comes before its offspring, and no animal is its own ancestor. Each animal is listed
+  once, and in the order of arrival unless a bought animal has a stated parent that came after it.
 - Every animal is found under the tag that it was born or bought with, and under any that a retag
   line could have given it. A retag, sale or death line ends an animal's tags exactly when it can
   mean that animal and no other, by the rules in [NOTES.md](NOTES.md), or when it completes the
   count of a group that the animal is in, within the animal's 25 years.
 - The facts are accepted exactly when each name fits one animal, each parent is possible by the
-  rules above, and no calf is given two sires or two dams. Each stated parent is then used, no other
-  counts as stated, and the semen list has just the bulls given, whatever the order of the lines.
-- Whatever the facts say, a cow is never the dam of a calf born after the sale and death lines, so
-  counted, show her gone.
+  rules above, no calf is given two sires or two dams, and no animal would be its own ancestor. Each
+  stated parent is then used, no other counts as stated, and the semen list has just the bulls
+  given, whatever the order of the lines.
+- Whatever the facts say, a cow is never the dam of a calf born in the herd after the sale and death
+  lines, so counted, show her gone.
 - Where a parent isn't stated, one of its tag's wearers is made the parent exactly when it alone
   fits the rules above. There are two exceptions: an animal with no birth or purchase line is never
   a parent, and the sire is unknown if a possible dam may have been bought in the 320 days before
   the birth, or the dam's tag fits nobody. A stated dam is the only possible one, whatever the tag.
-- Stated or not, a sire is male, a dam is female, and a parent born in the herd is over a year older
-  than its calf.
+- Stated or not, a sire is male, a dam is female, and a parent born in the herd was over a year old
+  when its calf was born or bought.
 - If a calf's true parent is in the records, wore the tag given and is within the limits above, no
   other animal is put in its place, however tags were reused or shared, or sales left out. This
   assumes that the facts are true, that every retag, sale and death line is true of an animal that
@@ -186,6 +204,7 @@ The proofs cover runs that finish, and don't rule out a crash. Only tested:
 - Reading the files, including that the five words for an unknown parent are read as blanks.
 - Handing the text to the output, and that a crash never leaves half a file.
 - The other columns, the warnings and the exit codes, and that a refused fact stops the run.
+- Just where a parent moves up to, and which lines of a loop are listed.
 - That no wrong parent is given when birth or purchase lines are missing. The tests assume that such
   an animal's leaving is written down, that no tag is shared within a sex or reused within a day,
   and that lines give the sex if bulls and cows share tags. Otherwise it can be taken for another
@@ -193,6 +212,6 @@ The proofs cover runs that finish, and don't rule out a crash. Only tested:
 
 The tests include Wright's path method, 70 years of a 200-cow herd, which takes well under a second,
 and simulated farms that know each calf's true parents. Those have busy days, stored semen, cows
-bought in calf, shared tags, missing lines and true facts, and their CSV is read back and checked.
-The count of sales and deaths is also compared with a plain model, and run on 3,000 cows with one
-tag.
+bought in calf, shared tags, missing lines and true facts, including bought animals' parents, and
+their CSV is read back and checked. The count of sales and deaths is also compared with a plain
+model, and run on 3,000 cows with one tag.
