@@ -24,7 +24,7 @@ fn Report.new(take file: Output, take warnings: List<Remark>) -> Report {
 }
 
 pub fn of_pedigree(herd: Herd) -> Report {
-  claim is_pedigree_table(result.rows, herd.animals, herd.pedigree())
+  claim is_pedigree_table(result.rows, herd.animals.size, herd.animals, herd.pedigree())
 
   ancestry = herd.pedigree()
   var file = Output()
@@ -33,7 +33,10 @@ pub fn of_pedigree(herd: Herd) -> Report {
   file.add([
     "id", "sire_id", "dam_id", "sex", "first_tag", "last_tag", "origin", "date", "line", "note",
   ])
-  for id in ancestry.order {
+  for at, id in ancestry.order {
+    // The header is followed by a row for each animal so far.
+    invariant is_pedigree_table(file.rows, at, herd.animals, ancestry)
+
     animal = herd.animals[id]
     notes = notes_on_parents(herd, ancestry, id)
     for note in notes {

@@ -1,13 +1,20 @@
 // What the cells that users compute with have to say, as the claims on the reports state it.
 part of report
 
-spec fn is_pedigree_table(rows: [List<Text>], animals: [Animal], ancestry: Pedigree) -> Bool {
-  rows.size == animals.size + 1
+// The table's first `count` animals.
+spec fn is_pedigree_table(
+  rows: [List<Text>],
+  count: Int,
+  animals: [Animal],
+  ancestry: Pedigree,
+) -> Bool {
+  0 <= count <= animals.size
+    and rows.size == count + 1
     and ancestry.order.size == animals.size
     and rows[0].size == 10
     and rows[0][..5] == ["id", "sire_id", "dam_id", "sex", "first_tag"]
     and rows[0][8] == "line"
-    and every at, id in ancestry.order {
+    and every at, id in ancestry.order[..count] {
       animals.get(id) is some(animal) and is_pedigree_row(rows[at + 1], id, animal, ancestry)
     }
 }
