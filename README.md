@@ -160,35 +160,28 @@ the calf already has another stated. If the facts would make an animal its own a
 
 ## What's proved, and what's only tested
 
-The proofs start from the lines once they've been read, and end at the CSV text. They prove that:
+The proofs start from the lines once they've been read, and end at the CSV text. Whatever the lines
+say, they prove that:
 
 - Every parent comes before its offspring, and no animal is its own ancestor. Each animal is listed
   once, and in the order of arrival unless a bought animal has a stated parent that came after it.
 - Every animal is found under the tag that it was born or bought with, and under any that a retag
-  line could have given it. A retag, sale or death line ends an animal's tags exactly when it can
-  mean that animal and no other, by the rules in [NOTES.md](NOTES.md), or when it completes the
-  count of a group that the animal is in, within the animal's 25 years.
+  line could have given it.
+- A retag, sale or death line ends an animal's tags in just two cases: it can mean only that animal,
+  by the rules in [NOTES.md](NOTES.md), or it completes the count of a group that the animal is in.
+  Without such a line, an animal is taken to be gone 25 years after its birth or purchase.
 - The facts are accepted exactly when each name fits one animal, each parent is possible by the
-  rules above, no calf is given two sires or two dams, and no animal would be its own ancestor. Each
-  stated parent is then used, no other counts as stated, and the semen list has just the bulls
-  given, whatever the order of the lines.
-- Whatever the facts say, a cow is never the dam of a calf born in the herd after the sale and death
-  lines, so counted, show her gone.
+  rules above, no calf is given two sires or two dams, and no animal would be its own ancestor. The
+  stated parents and the semen list are then just those given, in whatever order, and each stated
+  parent is used.
+- A cow is never the dam of a calf born in the herd after the sale and death lines show her gone,
+  even if a fact says so.
 - Where a parent isn't stated, one of its tag's wearers is made the parent exactly when it alone
   fits the rules above. There are two exceptions: an animal with no birth or purchase line is never
   a parent, and the sire is unknown if a possible dam may have been bought in the 320 days before
   the birth, or the dam's tag fits nobody. A stated dam is the only possible one, whatever the tag.
 - Stated or not, a sire is male, a dam is female, and a parent born in the herd was over a year old
   when its calf was born or bought.
-- If a calf's true parent is in the records, wore the tag given and is within the limits above, no
-  other animal is put in its place, however tags were reused or shared, or sales left out. This
-  assumes that the facts are true, that every retag, sale and death line is true of an animal that
-  was born or bought on another line in the 25 years before, that one day's lines about an animal
-  are in order, and that retag lines which read as a swap of two tags aren't about an animal
-  retagged twice that day.
-- On the same assumptions, a cow who calves within 320 days of her purchase line never has a sire
-  given to that calf unless one is stated, whether she's stated, or the birth line has her tag or
-  leaves it blank. And a true parent who was old enough is never refused as impossible.
 - Of a tag's wearers, one is taken for a proposed mating exactly when it alone fits the rules above.
   It's of the right sex, and has the id if one was given.
 - Each mating of two identified animals gets the textbook coefficient, exact and in lowest terms.
@@ -197,13 +190,37 @@ The proofs start from the lines once they've been read, and end at the CSV text.
 - The CSV text has one row for each animal or mating, in order. Read back, it gives those results in
   `id`, `sire_id`, `dam_id` and `inbreeding`, and the right `sex`, `first_tag`, `line`, `sire` and
   `dam`.
-- Nothing is saved until the system has said that `--out` isn't the same file as an input.
+- Nothing is saved until the system has said that `--out` isn't a file that the run has read.
 
-The proofs cover runs that finish, and don't rule out a crash. Only tested:
+If `--facts` is given twice, only the last file is read. The first is then ignored with no warning,
+and `--out` can overwrite it.
 
-- Reading the files, including that the five words for an unknown parent are read as blanks.
+Three more things are proved if the records are true, however tags were reused or shared, or sales
+left out:
+
+- If a calf's true parent is in the records, wore the tag given and meets the rules above for a dam
+  or a sire, no other animal is put in its place.
+- If a cow calves within 320 days of her purchase line, that calf gets no sire unless one is stated.
+  That holds whether she's stated, or the birth line has her tag or leaves it blank.
+- A true parent that meets the rules above for a stated parent is never refused as impossible. Other
+  true parents are refused, such as a bull who was bought less than 240 days before the birth, or
+  who left under 270 days old.
+
+Those three assume that:
+
+- The facts are true, and the parent's retaggings were all written down.
+- Every retag, sale and death line is true of an animal that has a birth or purchase line.
+- No animal stayed more than 25 years.
+- One day's lines about an animal are in the order that things happened.
+- Two retag lines that read as a swap of tags aren't about an animal retagged twice that day.
+
+The proofs cover runs that finish, and don't rule out a crash or a slow run. Only tested:
+
+- Reading the command line and the files, including that the five words for an unknown parent are
+  read as blanks.
 - Handing the text to the output, and that a crash never leaves half a file.
-- The other columns, the warnings and the exit codes, and that a refused fact stops the run.
+- The other columns, including `percent` and the note "could be higher".
+- The warnings and the exit codes, and that a refused fact stops the run.
 - Just where a parent moves up to, and which lines of a loop are listed.
 - That no wrong parent is given when birth or purchase lines are missing. The tests assume that such
   an animal's leaving is written down, that no tag is shared within a sex or reused within a day,
