@@ -107,3 +107,113 @@ And `matings` runs out of stack on 300,000 generations of bought animals, which 
   missing folder, and standard output on a full disk.
 - 200 cows for 70 years, with calf tags reused yearly and up to all of the sales missing (0.2 s), and
   40,000 matings in a 1,000-cow herd (1 s).
+
+## 2027-01-09, a second review, at 067913c
+
+The code is as it was for the review above, so bugs 1 and 2 are still open. These two are new.
+
+### Bug 3: a sale that's typed twice also removes the animal that takes over the tag that day
+
+Bull 7 is sold, and his tag goes to a calf born that day. The sale is above the birth, as NOTES.md
+asks, but it was typed twice.
+
+    $ cat records.csv
+    date,event,tag,sex,sire,dam
+    1990-01-01,purchase,7,M
+    1990-01-01,purchase,12,F
+    1995-04-01,sale,7,M
+    1995-04-01,sale,7,M
+    1995-04-01,birth,7,M,,12
+    1998-03-01,birth,21,F,7,12
+    $ cat matings.csv
+    sire,dam
+    7,12
+    $ herd pedigree records.csv | tail -1
+    4,1,2,F,21,21,birth,1998-03-01,7,
+    $ herd matings records.csv matings.csv | tail -1
+    7,12,1,2,0,0.00,
+
+**Right answer:** what it gives with one sale line. Calf 21's sire is unknown, because "sire tag 7
+could mean animal 1 or animal 3", and the mating has no coefficient and exit code 4. That's rule 3
+in NOTES.md. README.md says that lines with the same date and tag count as one, and that "two
+identical sale lines remove neither" of two animals with one tag. The owner asked for that "since a
+line may have been typed twice" (the ticket in 92fc243).
+
+**What it did:** took the two lines for two sales, of the old bull and of the newborn. Calf 21 went
+to the old bull. The mating got 0, though the only bull 7 in the herd is cow 12's son, and would get
+1/4. Neither command gave a note or a warning, and both exited 0.
+
+It's the same with the birth between the two sales. A heifer who is retagged to a sold cow's tag is
+removed too, and her calves get "fits no female". With the birth above both sales, or with no reuse
+that day, the repeat does get a warning.
+
+NOTES.md's "If there's none, it means any that got the tag that day" describes what happened, so the
+two pages disagree here, and a fix has to settle that.
+
+### Bug 4: two untagged calves sold on one day make the run take minutes
+
+This prints 30 years of 200 untagged calves a year, in 12,003 lines. Each is sold at a day old, and
+the first has a twin. Unlike bug 2, it has no retag lines.
+
+    from datetime import date, timedelta as days
+    print("date,event,tag,sex,sire,dam")
+    for n in [0, *range(30 * 200)]:
+        born = date(1995, 1, 1) + days(n * 365 // 200)
+        print(f"{born},birth,?,M\n{born + days(1)},sale,?,M")
+
+**Right answer:** a pedigree within seconds. README.md lets a calf be entered and sold under `?`,
+and has 70 years of such a herd taking "well under a second".
+
+**What it did**, with up to three runs at once on four cores:
+
+| Run | Time | Memory |
+|-|-|-|
+| `pedigree`, without the twin | 0.09 s | 6 MB |
+| `pedigree` | 129 s | 538 MB |
+| `matings`, with no matings | 128 s | 538 MB |
+| `pedigree`, the first 15 years | 29 s | 144 MB |
+| `pedigree`, 100 calves a year | 17 s | 138 MB |
+
+With random birthdays and no added twin it took 72 s, and with the calves collected weekly, 33 s. An
+ordinary tag such as `CALF` is as slow as `?`.
+
+### More gaps for the owner to decide
+
+I saw each of these, and each follows from a rule in README.md or NOTES.md.
+
+A wrong parent or coefficient, with no warning:
+
+- **A parent written down by an earlier tag.** Cow 12 becomes 13 a month or two before she calves,
+  and another cow takes 12. A birth line that still says 12 gives the calf to that other cow. A bull
+  who was retagged under 270 days old, and is written down by his calf tag, loses his calves to an
+  earlier bull with that tag. README.md's limits give neither.
+- **A misspelt optional column is ignored.** Under `sire,dam,Dam ID`, the mating `7,20,3` is
+  answered for the present wearer of tag 20, and gets 0. Under `dam_id` it gets 1/4.
+- **Records with the newest line first.** An outside bull's sale is then above his purchase. If a
+  herd bull has the same tag, he's the one removed, and his natural calves go to the outside bull.
+  README.md says that records needn't be sorted, and only mentions a day's order under its proofs.
+- One cow is accepted as the dam of two calves born 61 days apart, so a mistyped dam passes.
+
+No answer, though the records are nearly or wholly right:
+
+- **Calves that wear their dam's number** until they're sold or retagged. With every line there, 96%
+  of the calves in a 200-cow, 70-year herd had no dam, since no line can say "the calf".
+- With calf tags reused yearly and heifers retagged, leaving out 2% of the sales cost 24% of the
+  calves their dam.
+- One birth dated 2092 for 1992 is accepted with no warning. Every other cow is then past her 25
+  years, and a mating gets "fits no available female", with nothing that points to that line.
+- A tag with a pasted direction mark (U+200E or U+202A) is refused as having "a control character",
+  though NOTES.md says that tags ignore invisible characters.
+
+### What else I tried, and found right
+
+- The time taken by 30 simulated 200-cow, 70-year herds, with ten ways of reusing tags and up to 10%
+  of the sales missing. The slowest took 2 s.
+- The time taken to mate every calf's parents by id: 68,899 matings in a 1,000-cow herd took 0.9 s.
+- Pipes as all three inputs and as `--out`, one pipe given twice, the files in the wrong order, an
+  empty `--facts`, and standard output or standard error closed.
+- `--out` as standard error appended to an input, as an input's name with `/` or `/.` after it, and
+  as a private file, which stays private.
+- Line numbers after a note with a line break, an inch mark in a note, and a CR inside a row.
+- A row whose note has two parts has every cell in quotes, even its ids. That's valid CSV, but it
+  trips `awk` and `cut`.
