@@ -838,3 +838,44 @@ test "facts that make an animal its own ancestor stop either command" with scena
     expect read_file("p.csv") == "old"
   })
 }
+
+const bull_and_his_dam = "2000-01-01,purchase,1,M\n2000-01-01,purchase,2,F"
+const papers = facts_header + "dam,1,2000-01-01,2,2000-01-01"
+
+fn write_papers_and_semen_list() {
+  write_file("r", full_header + bull_and_his_dam)
+  write_file("m", "sire,dam\n1,2")
+  write_file("papers", papers)
+  write_file("semen", "fact,tag,date\nsemen")
+}
+
+test "a second --facts can't drop the first file, or let --out overwrite it" with scenarios {
+  with_example(() => {
+    write_papers_and_semen_list()
+
+    // The dam moves up, so she's animal 1.
+    expect run_command("matings r m --facts papers").stdout.lines()[1] == "1,2,2,1,1/4,25.00,"
+
+    run = run_command("matings r m --facts papers --facts semen{each("", " --out papers")}")
+    expect run.exit_code == 2
+      and run.stdout == ""
+      and run.stderr.contains("--facts was given twice")
+    expect read_file("papers") == papers
+  })
+}
+
+test "no option can be given twice, however it's spelled or placed" with scenarios {
+  (option, spellings) = each(
+    ("facts", ["--facts papers", "--facts=papers", "--facts semen", "--facts=semen"]),
+    ("out", ["--out a", "--out=b", "-o a", "-ob"]),
+  )
+  (first, second) = (spellings[each(0..4)], spellings[each(0..4)])
+  layout = each("1 2 pedigree r", "1 pedigree r 2", "pedigree 1 r 2", "matings r 1 m 2")
+  with_example(() => {
+    write_papers_and_semen_list()
+    run = run_command(layout.replace("1", first).replace("2", second))
+    expect run.exit_code == 2 and run.stdout == ""
+    expect run.stderr.contains("--{option} was given twice")
+    expect read_file("a") is none and read_file("b") is none
+  })
+}
