@@ -80,7 +80,8 @@ ancestor, has a parent tag that wasn't resolved, and that parent isn't stated.
 
 ## Stating what the records can't settle
 
-Both commands take `--facts FILE`, for what you know from herd books, DNA tests and semen lists.
+Both commands take `--facts FILE`, for what you know from herd books, DNA tests and semen lists. Put
+it all in one file, since giving `--facts` or `--out` twice is a wrong command line.
 
     $ cat example/facts.csv
     fact,tag,date,parent_tag,parent_date
@@ -191,9 +192,6 @@ say, they prove that:
   `id`, `sire_id`, `dam_id` and `inbreeding`, and the right `sex`, `first_tag`, `line`, `sire` and
   `dam`.
 - Nothing is saved until the system has said that `--out` isn't a file that the run has read.
-
-If `--facts` is given twice, only the last file is read. The first is then ignored with no warning,
-and `--out` can overwrite it.
 
 Three more things are proved if the records are true, however tags were reused or shared, or sales
 left out:

@@ -43,7 +43,7 @@ claim before io.save_or_print(out, _) {
 }
 
 fn main() -> u8 {
-  options = cli.read<Options>("herd") catch e { return cli.report(e) }
+  options = cli.read<Options>("herd", reject_repeats: true) catch e { return cli.report(e) }
   run(options) catch failure { return failure.exit_code }
   0
 }
