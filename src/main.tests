@@ -879,3 +879,32 @@ test "no option can be given twice, however it's spelled or placed" with scenari
     expect read_file("a") is none and read_file("b") is none
   })
 }
+
+test "a column headed Dam ID picks the dam, and one headed dam_no doesn't" with scenarios {
+  with_example(() => {
+    write_file(
+      "r",
+      full_header.replace("new_tag", each("new_tag", "New-Tag")) + """
+        1990-01-01,purchase,7,M
+        1990-01-01,purchase,12,F
+        1992-03-01,birth,20,F,7,12
+        1994-01-01,retag,20,F,,,,30
+        1995-01-01,purchase,20,F
+        """,
+    )
+    write_file("m", "sire,dam,Dam ID,SireID,dam_no\n7,20,3,,\n7,20,,1,3")
+    expect run_command("matings r m") == CommandResult {
+      stdout: "sire,dam,sire_id,dam_id,inbreeding,percent,note\n"
+        + "7,20,1,3,1/4,25.00,\n"
+        + "7,20,1,4,0,0.00,\n",
+    }
+  })
+}
+
+test "the facts' columns can be spelled with spaces and hyphens too" with scenarios {
+  with_example(() => {
+    write_papers_and_semen_list()
+    write_file("f", papers.replace("parent_tag,parent_date", "Parent Tag,parent-date"))
+    expect run_command("pedigree r --facts f") == run_command("pedigree r --facts papers")
+  })
+}
