@@ -38,8 +38,8 @@
   its errors number the animals as if there were no facts.
 - Tags ignore case, invisible characters, how an accent was typed and the spaces around them, and
   any run of spaces inside counts as one. They're printed in capitals. 007 and 7 are different.
-- Columns can be in any order and case. Other columns and blank rows are ignored, and a row may
-  leave off its last cells. Sex may also be written `male` or `female`.
+- Columns can be in any order, and in their names any dash counts as a hyphen. Blank rows are
+  ignored, and a row may leave off its last cells. Sex may also be written `male` or `female`.
 - A mating with a word for unknown is a bad line, even if it gives an id or has nothing else in it.
 - A quoted note may have line breaks, unless it looks like rows caught between two stray quotes. In
   the records, that's a date and an event, each alone between commas or breaks. In the matings, it's

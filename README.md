@@ -34,6 +34,9 @@ header, and needn't be sorted by date.
 | `service` | Optional column. On a birth, `natural`, `ai` (artificial insemination) or blank |
 | `new_tag` | Optional column. On a retag line, the new tag |
 
+In every input, column names ignore case, spaces, hyphens and underscores, so `New Tag` is
+`new_tag`. A header that has one of its file's columns twice is bad. Other columns are ignored.
+
 As a `sire` or `dam`, in either file, `?`, `0`, `-`, `NA` and `unknown` are the same as a blank, in
 any case of letters. `00` and `N/A` are tags. An untagged calf can be entered, retagged and sold
 under one of those five words, but only a [fact](#stating-what-the-records-cant-settle) can name it

@@ -72,23 +72,35 @@ fn next_filled_row(edit reader: csv.Reader) -> Bool {
   false
 }
 
+// Returns the name that the code has for each column, or a blank for one that isn't read.
 fn read_header(
   edit reader: csv.Reader,
   required_columns: [Str],
   optional_columns: [Str],
 ) -> List<Text> {
   if not next_filled_row(edit reader) { fail bad_header(1, "is missing") }
-  columns = reader.row.map(name => unicode.name_key(name))
+  known = required_columns + optional_columns
+  columns = reader.row.map(typed => {
+    Text(known.first_where(name => column_key(name) == column_key(typed)) else "")
+  })
+
   missing = required_columns.filter(wanted => not columns.any(name => name == wanted))
   if not missing.is_empty() { fail bad_header(reader.line, "lacks {missing.join(", ")}") }
 
-  for wanted in required_columns + optional_columns {
+  for wanted in known {
     if columns.count(name => name == wanted) > 1 {
       fail bad_header(reader.line, "has {wanted} twice")
     }
   }
 
   columns
+}
+
+// So that "Dam ID", "dam-id" and "DamID" are all dam_id. A pasted hyphen may be any kind of dash.
+fn column_key(name: Str) -> Text {
+  unicode.name_key(Text.from_chars(name.char_list().filter(c => {
+    not (c.is_space() or c == '_' or unicode.category(c) is :dash_punctuation)
+  })))
 }
 
 fn bad_header(line: Int, fault: Str) -> BadSheet {
