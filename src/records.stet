@@ -27,22 +27,32 @@ pub data Birth { sire: ParentTag?, dam: ParentTag?, service: Service }
 pub data Animal { line: Int, date: Date, tag: Tag, sex: Sex, origin: Origin }
 
 // A line on which an animal stops wearing a tag. With no new tag, it has left the herd.
-pub data Change { line: Int, date: Date, tag: Tag, sex: Sex?, new_tag: Tag? }
+pub data Change {
+  line: Int,
+  date: Date,
+  tag: Tag,
+  sex: Sex?,
+  new_tag: Tag?,
+  repeats: Int? = none,  // The first line that says just the same, if that's one above.
+}
 
 pub data Records { animals: List<Animal> = [], changes: List<Change> = [] }
 
 // Any bad line fails the whole file. Skipping it could hide one of the animals that wore a tag,
 // and so make another look certain.
 pub fn parse(text: Str) -> Records {
-  var records = Records {}
+  var records = Records {}, first_lines = Map<Wording, Int>()
   required = ["date", "event", "tag", "sex", "sire", "dam"]
-  sheet.each_row(text, required, ["service", "new_tag"], row => records.add(row))
+  sheet.each_row(text, required, ["service", "new_tag"], row => records.add(row, edit first_lines))
   records
 }
 
 type Event = birth | purchase | retag | sale | death
 
-fn Records.add(edit self, row: Row) {
+// All that a retag, sale or death line says.
+data Wording { date: Date, event: Event, tag: Tag, sex: Sex?, new_tag: Tag? }
+
+fn Records.add(edit self, row: Row, edit first_lines: Map<Wording, Int>) {
   row.check_for_hidden_rows(pieces => {
     pieces.any(it => Date.parse(it) is not none)
       and pieces.any(it => Event.from_name(it.lower_ascii()) is not none)
@@ -57,8 +67,7 @@ fn Records.add(edit self, row: Row) {
   match event {
     :birth => @animals.push(read_animal(row, :birth(read_birth(row))))
     :purchase => @animals.push(read_animal(row, :purchase))
-    :retag => @changes.push(read_change(row, required_tag(row, "new_tag")))
-    :sale | :death => @changes.push(read_change(row, none))
+    :retag | :sale | :death => @changes.push(read_change(row, event, edit first_lines))
   }
 }
 
@@ -78,15 +87,12 @@ fn read_birth(row: Row) -> Birth {
   Birth { sire, dam, service: read_service(row) }
 }
 
-fn read_change(row: Row, take new_tag: Tag?) -> Change {
-  sex = read_sex(row)
-  Change {
-    line: row.line,
-    date: read_date(row, "date"),
-    tag: required_tag(row, "tag"),
-    sex,
-    new_tag,
-  }
+fn read_change(row: Row, event: Event, edit first_lines: Map<Wording, Int>) -> Change {
+  new_tag = if event == :retag { some(required_tag(row, "new_tag")) } else { none }
+  (sex, date, tag) = (read_sex(row), read_date(row, "date"), required_tag(row, "tag"))
+  first = first_lines.get_or_insert(Wording { date, event, tag, sex, new_tag }, row.line)
+  repeats = if first < row.line { some(first) } else { none }
+  Change { line: row.line, date, tag, sex, new_tag, repeats }
 }
 
 pub fn read_date(row: Row, column: Str) -> Date {

@@ -131,3 +131,33 @@ test "a tag that's only like a word for unknown still names a parent" {
   expect parse(header + "1990-03-01,birth,7,F,{tag},{tag}").animals[0].origin
     == :birth(Birth { sire: tag, dam: tag, service: :not_stated })
 }
+
+test "a line repeats the first one above it with its date, event, tag, sex and new tag" (
+  picks: List<(u8, Bool)>,
+) {
+  // Each differs from the first or the last in one cell, and has a second way to be typed.
+  lines = [
+    ("1990-03-01,sale,A7,F", "1990-03-01,Sale, a7,female,1,2,ai"),
+    ("1990-03-02,sale,A7,F", " 1990-03-02,sale,A7,f"),
+    ("1990-03-01,death,A7,F", "1990-03-01,DEATH,A7,F"),
+    ("1990-03-01,sale,A8,F", "1990-03-01,sale,a8,F"),
+    ("1990-03-01,sale,A7,M", "1990-03-01,sale,A7,male"),
+    ("1990-03-01,sale,A7", "1990-03-01,sale,A7, ,"),
+    ("1990-03-01,retag,A7,F,,,,B2", "1990-03-01,retag,A7,F,,,,b2"),
+    ("1990-03-01,retag,A7,F,,,,B1", "1990-03-01,retag,a7,F,,,,b1"),
+  ]
+  kinds = picks.map(it => it.0 % lines.size)
+  typed = picks.map(((pick, is_plain)) => {
+    (plain, other) = lines[pick % lines.size]
+    if is_plain { plain } else { other }
+  })
+
+  for at, change in parse(header + typed.join("\n")).changes {
+    expect change.repeats == kinds[..at].find(kinds[at]).map(first => first + 2)
+  }
+}
+
+test "birth and purchase lines are never repeats" {
+  line = "1990-03-01,{each("birth", "purchase")},7,F\n"
+  expect parse(header + line.repeat(2)).animals.size == 2
+}
