@@ -25,6 +25,8 @@ data Model {
 
 fn Model.write(edit self, cells: Str) { @lines.push("{Date.from_day_number(@today)},{cells}") }
 
+fn Model.is_repeat(self) -> Bool { @lines.count(line => line == @lines.last()) > 1 }
+
 fn Model.buy(edit self, tag: Int, sex: Str) {
   @write("purchase,{tag},{sex}")
   @beasts.push(Beast { sex, last_day: @today + 9131, tags: Set.of([tag]) })
@@ -53,6 +55,7 @@ fn Model.retag(edit self, tag: Int, sex: Str, new_tag: Int) {
 fn Model.sell(edit self, event: Str, tag: Int, sex: Str) {
   meant = @wearers(tag, sex)
   @write("{event},{tag},{sex}")
+  if @is_repeat() { return }
   @sales.push(Sale { day: @today, tag, meant })
   if meant is [id] { @beasts[id].last_tag = tag }
   for group in @sales {
@@ -67,8 +70,8 @@ fn Model.sell(edit self, event: Str, tag: Int, sex: Str) {
   if not meant.all(id => @beasts[id].has_left) { @doubted_lines.push(@lines.size) }
 }
 
-// Every line fits some animal, and only a sale or death shares its day with the line above. Some
-// herds last long enough for animals to outstay their 25 years.
+// Every line but a repeat fits some animal, and only a repeat, sale or death shares its day with
+// the line above. Some herds last long enough for animals to outstay their 25 years.
 fn run_model(seed: u64) -> Model {
   var model = Model {}, rng = random.new(seed)
   longest_wait = [30, 3000][rng.below(2)]
@@ -84,6 +87,9 @@ fn run_model(seed: u64) -> Model {
     } else {
       model.sell(["sale", "death"][step % 2], tag, sex)
     }
+
+    // Any animal that a repeated retag line could mean has the new tag from the line above.
+    if step >= 2 and rng.below(5) == 0 { model.lines.push(model.lines[model.lines.size - 1]) }
   }
 
   model

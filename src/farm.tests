@@ -190,14 +190,22 @@ fn Farm.do_something(edit self) {
   }
 }
 
+// Copies one of today's retag or sale lines, though nothing has happened.
+fn Farm.type_a_line_again(edit self) {
+  starts = ["retag", "sale"].map(event => "{Date.from_day_number(@today)},{event},")
+  todays = @lines.filter(line => starts.any(start => line.starts_with(start)))
+  if @rng.choice(todays) is some(line) { @lines.push(line) }
+}
+
 // About 40 years of a small farm. On most days when something happens, several things do.
-fn run_farm(seed: u64, habit: Habit) -> Farm {
+fn run_farm(seed: u64, habit: Habit, types_lines_twice: Bool = false) -> Farm {
   var farm = Farm { habit, has_tags_for_each_sex: seed % 2 == 0, rng: random.new(seed) }
   farm.buy(1, "M")
   farm.buy(2, "F")
   for _ in 0..300 {
     farm.pass_days(if farm.rng.below(3) == 0 { 1 + farm.rng.below(300) } else { 0 })
     farm.do_something()
+    if types_lines_twice and farm.rng.below(3) == 0 { farm.type_a_line_again() }
   }
 
   // No program could know of an animal that's on no line at all.
@@ -345,14 +353,15 @@ test "each mating gets the two animals that wear its tags, and their exact kinsh
 }
 
 test "full records give every parent, except a sire who could be another bull" (seed: u64) {
-  var farm = run_farm(seed, :careful)
+  var farm = run_farm(seed, :careful, types_lines_twice: each(false, true))
   expect farm.resolve_shuffled() == farm.beasts.map(it => {
     if it.is_sire_in_doubt { Parents { dam: it.parents.dam } } else { it.parents }
   })
 }
 
 test "poor records may leave a parent unknown, but never give a wrong one" (seed: u64) {
-  var farm = run_farm(seed, each(Habit.careless, Habit.hasty, Habit.forgetful))
+  habit = each(Habit.careless, Habit.hasty, Habit.forgetful)
+  var farm = run_farm(seed, habit, types_lines_twice: each(false, true))
   found = farm.resolve_shuffled()
   for id, beast in farm.beasts {
     expect found[id].sire is none or found[id].sire == beast.parents.sire

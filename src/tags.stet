@@ -184,6 +184,7 @@ fn Register.apply(edit self, change: Change, animals: [Animal]) {
   proved require @ledger.fits_nobody_gone(change, animals, @tally.lines)
   claim @ledger.follows(old @ledger, change, animals, @tally.lines)
   claim sales_before(change, @tally.lines) == old @tally.lines
+  claim if change.repeats is not none { @has_lost_nothing_since(old self) }
 
   day = change.date.day_number()
   var wearers = @wearers_meant_by(change, animals)

@@ -50,6 +50,15 @@ pub proof fn no_tag_is_worn_once_gone(
   gone_stays_gone(register.ledger, id, count, animals, changes, register.tally.lines)
 }
 
+// Every animal wears each tag for as long as it did, and the count and the last tags are the same.
+spec fn Register.has_lost_nothing_since(self, before: Register) -> Bool {
+  @tally.lines == before.tally.lines
+    and identical(@latest_tags, before.latest_tags)
+    and every tag: Tag {
+      every at, it in before.wearings(tag) { @wearings(tag).get(at) == it }
+    }
+}
+
 // Whether the animal may wear some tag on that day or a later one.
 pub spec fn Register.may_stay_until(self, id: Id, day: Day) -> Bool {
   any tag: Tag { lasts_until(@wearings(tag), id, day) }

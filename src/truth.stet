@@ -26,13 +26,18 @@ pub spec fn tagging(id: Id, meant: [Id], animals: [Animal], changes: [Change]) -
 }
 
 // Whether each line is true of the animal that it's about. Tags may be reused or worn by several
-// animals at once, and sales and deaths may have gone unwritten.
+// animals at once, and sales and deaths may have gone unwritten. A repeat may be true as well, or
+// just typed twice, and then it's about an Id that no animal has.
 pub spec fn is_possible(meant: [Id], animals: [Animal], changes: [Change]) -> Bool {
   decreases changes.size
 
   change = changes.last() else return true
   earlier = changes[..changes.size - 1]
   id = meant.get(earlier.size) else return false
+  if change.repeats is not none and id >= animals.size {
+    return is_possible(meant, animals, earlier)
+  }
+
   (some(animal), some(worn)) =
     (animals.get(id), tagging(id, meant, animals, earlier)) else return false
   day = change.date.day_number()

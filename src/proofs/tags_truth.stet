@@ -139,8 +139,11 @@ proof fn leavers_grow(
     meant.get(changes.size - 1) == about
   decreases group.size
   claim count_leavers(group, meant, animals, changes)
-    >= count_leavers(group, meant, animals, changes[..changes.size - 1])
-      + Int(changes[changes.size - 1].new_tag is none and group.has(:recorded(about)))
+    >= count_leavers(group, meant, animals, changes[..changes.size - 1]) + Int(
+      about < animals.size
+        and changes[changes.size - 1].new_tag is none
+        and group.has(:recorded(about))
+    )
 
   if group.size > 0 {
     leavers_grow(group[..group.size - 1], about, meant, animals, changes)
