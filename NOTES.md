@@ -28,6 +28,7 @@
 10. The order of the facts changes no answer, and a file with no facts changes none.
 11. Facts that are all about births and semen give the answers that they gave before a bought
     animal's parents could be stated. So a calf's name that fits a birth never means a purchase.
+12. A repeat never takes a tag from an animal, or an animal from the herd.
 
 ## Other rules
 - Animals are numbered by date of birth or purchase. Within a day, purchases come first, and then
@@ -73,6 +74,9 @@
   that may have had the tag since one of its own sex last gave it up. If the line gives no sex, it
   may be either. That animal isn't in the pedigree, and a parent tag that could mean it stays
   unknown. A group gives its tags up on the day that its count is complete.
+- README.md's rule for a repeat overrides the ones above. What a repeated retag line could mean is
+  found as for any other, and it can still get a warning about its new tag. A repeated sale or death
+  makes no group for later lines to complete.
 - `last_tag` comes from the last line that was certainly about the animal.
 - A stated parent is taken to have stayed until the last day on which it may have worn any tag. It
   doesn't settle which animal a retag or sale was about, and doesn't put a bull on the semen list.

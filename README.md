@@ -57,6 +57,12 @@ Unless it's stated, a parent is filled in only when exactly one animal fits:
 
 A bought animal counts as old enough from the day it arrives.
 
+A retag, sale or death line is a repeat if a line above it has the same date, event, tag, sex and
+new tag. A blank sex matches only a blank. A repeat gets a warning like `repeats line 4`. It ends
+nobody's tag, changes no `last_tag`, adds to no count, and shows no unrecorded animal. But it may be
+true, so any animal that a repeated retag line could mean may also wear the new tag. Birth and
+purchase lines are never repeats.
+
 A sale or death line that could mean several animals doesn't say which one left. Call those animals
 a group, and count the sale and death lines, earlier or later, that could mean only its members.
 Lines with the same date and tag count as one. Once the count reaches the group's size, all of its
@@ -174,6 +180,8 @@ say, they prove that:
 - A retag, sale or death line ends an animal's tags in just two cases: it can mean only that animal,
   by the rules in [NOTES.md](NOTES.md), or it completes the count of a group that the animal is in.
   Without such a line, an animal is taken to be gone 25 years after its birth or purchase.
+- A repeat does neither. It takes no tag from an animal and no animal from the herd, and changes no
+  count and no animal's last tag. Finding which lines are repeats is only tested.
 - The facts are accepted exactly when each name fits one animal, each parent is possible by the
   rules above, no calf is given two sires or two dams, and no animal would be its own ancestor. The
   stated parents and the semen list are then just those given, in whatever order, and each stated
@@ -210,7 +218,8 @@ left out:
 Those three assume that:
 
 - The facts are true, and the parent's retaggings were all written down.
-- Every retag, sale and death line is true of an animal that has a birth or purchase line.
+- Every retag, sale and death line is true of an animal that has a birth or purchase line, except
+  that a repeat may have been typed by mistake.
 - No animal stayed more than 25 years.
 - One day's lines about an animal are in the order that things happened.
 - Two retag lines that read as a swap of tags aren't about an animal retagged twice that day.
@@ -230,6 +239,6 @@ The proofs cover runs that finish, and don't rule out a crash or a slow run. Onl
 
 The tests include Wright's path method, 70 years of a 200-cow herd, which takes well under a second,
 and simulated farms that know each calf's true parents. Those have busy days, stored semen, cows
-bought in calf, shared tags, missing lines and true facts, including bought animals' parents, and
-their CSV is read back and checked. The count of sales and deaths is also compared with a plain
-model, and run on 3,000 cows with one tag.
+bought in calf, shared tags, missing lines, lines typed twice and true facts, including bought
+animals' parents, and their CSV is read back and checked. The count of sales and deaths is also
+compared with a plain model, and run on 3,000 cows with one tag.

@@ -186,31 +186,17 @@ fn Register.apply(edit self, change: Change, animals: [Animal]) {
   claim sales_before(change, @tally.lines) == old @tally.lines
   claim if change.repeats is not none { @has_lost_nothing_since(old self) }
 
-  day = change.date.day_number()
   var wearers = @wearers_meant_by(change, animals)
-  if wearers.is_empty() { wearers.push(@add_stranger(change, animals)) }
-
-  spec seen = @ledger
-  prove lists_meant(wearers, change, (old @ledger).wearings(change.tag), animals)
-  proof none_has_certainly_left(old @ledger, change, wearers, animals, @tally.lines)
-
-  var losing_tags = @count_out(change, wearers, animals)
-  if wearers is [wearer] {
-    losing_tags.push(wearer)
-    @latest_tags[wearer] = change.new_tag else change.tag
-  } else if losing_tags.is_empty() {
-    @warn(change, :could_mean(Choice(wearers)))
+  if change.repeats is some(first_line) {
+    // It may be true of another animal or only typed twice, so it takes nothing away.
+    @warn(change, :repeats(first_line))
+  } else {
+    @take_off_whats_certain(change, edit wearers, animals)
   }
 
-  prove every wearer: Wearer {
-    means_only(change, wearer, (old @ledger).wearings(change.tag), animals) == (wearers == [wearer])
-  } by {
-    meaning_one(wearers, wearer, change, (old @ledger).wearings(change.tag), animals)
-  }
+  prove @ledger.is_part_way(old @ledger, change, animals, @tally.lines)
 
-  @ledger.take_off_all_tags(losing_tags, day)
-  proof ending(@ledger, seen, old @ledger, change, losing_tags, animals, @tally.lines)
-
+  day = change.date.day_number()
   new_tag = change.new_tag else return
   for at, wearer in wearers {
     invariant @ledger.is_part_way(old @ledger, change, animals, @tally.lines)
@@ -223,6 +209,44 @@ fn Register.apply(edit self, change: Change, animals: [Animal]) {
   }
 }
 
+// If the line fits nobody, the stranger that it shows is added to `wearers`.
+fn Register.take_off_whats_certain(
+  edit self,
+  change: Change,
+  edit wearers: List<Wearer>,
+  animals: [Animal],
+) {
+  spec rivals = (old @ledger).wearings(change.tag)
+  proved require change.repeats is none and @ledger.fits_nobody_gone(change, animals, @tally.lines)
+  proved require lists_fitting(wearers, change, @ledger.wearings(change.tag), animals)
+  claim lists_meant(wearers, change, rivals, animals)
+  claim @ledger.is_part_way(old @ledger, change, animals, @tally.lines)
+  claim sales_before(change, @tally.lines) == old @tally.lines
+
+  if wearers.is_empty() { wearers.push(@add_stranger(change, animals)) }
+
+  spec seen = @ledger
+  prove lists_meant(wearers, change, rivals, animals)
+  proof none_has_certainly_left(old @ledger, change, wearers, animals, @tally.lines)
+
+  var losing_tags = @count_out(change, wearers, animals)
+  if wearers is [wearer] {
+    losing_tags.push(wearer)
+    @latest_tags[wearer] = change.new_tag else change.tag
+  } else if losing_tags.is_empty() {
+    @warn(change, :could_mean(Choice(wearers)))
+  }
+
+  prove every wearer: Wearer {
+    means_only(change, wearer, rivals, animals) == (wearers == [wearer])
+  } by {
+    meaning_one(wearers, wearer, change, rivals, animals)
+  }
+
+  @ledger.take_off_all_tags(losing_tags, change.date.day_number())
+  proof ending(@ledger, seen, old @ledger, change, losing_tags, animals, @tally.lines)
+}
+
 // Counts a sale or death line, and returns the animals that it shows to be gone. One that has
 // outstayed its 25 years is left out, as it was gone already.
 fn Register.count_out(
@@ -231,7 +255,8 @@ fn Register.count_out(
   wearers: [Wearer],
   animals: [Animal],
 ) -> List<Wearer> {
-  proved require wearers.size > 0
+  proved require change.repeats is none
+    and wearers.size > 0
     and not any it in @tally.lines { departures.is_certain_of_any(it, wearers) }
   claim if change.new_tag is none {
     departures.adds_line(@tally.lines, old @tally.lines, day_of(change), change.tag)
@@ -251,12 +276,7 @@ fn Register.count_out(
 
 fn Register.wearers_meant_by(self, change: Change, animals: [Animal]) -> List<Wearer> {
   spec rivals = @wearings(change.tag)
-  claim result.is_empty() == not fits_any(change, rivals, animals)
-  claim every wearer: Wearer {
-    result.is_empty() or result.has(wearer) == could_mean(change, wearer, rivals, animals)
-  }
-
-  claim result.all_distinct(wearer => wearer)
+  claim lists_fitting(result, change, rivals, animals)
 
   day = change.date.day_number()
   current = @wearings(change.tag).filter(it => {

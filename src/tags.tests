@@ -185,3 +185,37 @@ test "each line that gives an animal a word for unknown is warned about, and no 
   expect messages == [2, 4].map(line => "{line}: tag {tag} can't name a parent")
   expect register.on("1993-01-01", tag) == [1] and register.on("1993-01-02", tag) == []
 }
+
+test "a repeat's warning names the first such line, in place of any other about what it means" {
+  sale = "1995-01-01,sale,7"
+  (_, messages) = register_and_messages([sale, sale, "1996-01-01,sale,8", sale])
+  expect messages.filter(it => not it.contains("fits no animal"))
+    == ["3: repeats line 2", "5: repeats line 2"]
+  expect messages.size == 4
+
+  (_, doubts) = register_and_messages(["1990-01-01,birth,7,F", "1990-01-01,birth,7,M", sale, sale])
+  expect doubts[1..] == ["5: repeats line 4"]
+}
+
+test "a repeat makes no group for later lines to complete" {
+  register = register_of([
+    "1990-01-01,birth,7,M",
+    "1990-01-01,birth,7,F",
+    "1995-01-01,sale,7",
+    "1995-01-01,birth,7,F",
+    "1995-01-01,sale,7",
+    "1996-01-01,sale,7,F",
+    "1997-01-01,sale,7,F",
+  ])
+  expect register.on("1997-01-02", "7") == [1]
+}
+
+test "a death isn't a repeat of a sale, and nor is a line that leaves out the sex" {
+  register = register_of([
+    "1990-01-01,birth,7,F",
+    "1995-01-01,sale,7,F",
+    "1995-01-01,birth,7,F",
+    each("1995-01-01,death,7,F", "1995-01-01,sale,7"),
+  ])
+  expect register.on("1995-01-02", "7") == []
+}

@@ -26,7 +26,7 @@ pub proof fn no_wearer_is_missed(
   ledger_shows_wearer(register.ledger, id, tag, day, meant, animals, changes, register.tally.lines)
 }
 
-// The sale and death lines in order, each with the animals that it could mean.
+// The sale and death lines in order, without repeats, each with the animals that it could mean.
 pub spec fn Register.departure_lines(self) -> [Departure] { @tally.lines }
 
 // Once the first `count` of those show an animal gone, it wears no tag on any later day.
@@ -117,7 +117,8 @@ pub spec fn are_in_order(changes: [Change]) -> Bool {
 
 spec fn day_of(change: Change) -> Day { change.date.day_number() }
 
-// `sales` are the sale and death lines among `changes`, each with the animals that it could mean.
+// `sales` are the sale and death lines among `changes` that aren't repeats, each with the animals
+// that it could mean.
 spec fn Ledger.results_from(
   self,
   animals: [Animal],
@@ -179,6 +180,8 @@ spec fn Ledger.follows(
     and @adds_nothing_else(before, change, animals)
 }
 
+spec fn adds_to_count(change: Change) -> Bool { change.new_tag is none and change.repeats is none }
+
 // A sale or death line goes into the count, with just the animals that it could mean.
 spec fn is_counted(
   change: Change,
@@ -186,7 +189,7 @@ spec fn is_counted(
   animals: [Animal],
   sales: [Departure],
 ) -> Bool {
-  if change.new_tag is not none { return true }
+  if not adds_to_count(change) { return true }
   sales.last() is some(it)
     and it.day == day_of(change)
     and it.tag == change.tag
@@ -194,7 +197,7 @@ spec fn is_counted(
 }
 
 spec fn sales_before(change: Change, sales: [Departure]) -> [Departure] {
-  if change.new_tag is none and sales.size > 0 { sales[..sales.size - 1] } else { sales }
+  if adds_to_count(change) and sales.size > 0 { sales[..sales.size - 1] } else { sales }
 }
 
 spec fn lists_meant(
@@ -208,8 +211,22 @@ spec fn lists_meant(
   }
 }
 
-// No wearing is lost. One is ended just when the line means its wearer and can mean no other, or
-// completes the count of a group that its wearer is in.
+// The same, but with no stranger for a line that fits nobody.
+spec fn lists_fitting(
+  wearers: [Wearer],
+  change: Change,
+  rivals: [Wearing],
+  animals: [Animal],
+) -> Bool {
+  if fits_any(change, rivals, animals) {
+    wearers.size > 0 and lists_meant(wearers, change, rivals, animals)
+  } else {
+    wearers.size == 0
+  }
+}
+
+// No wearing is lost. One is ended just when a line that isn't a repeat means its wearer and can
+// mean no other, or completes the count of a group that its wearer is in.
 spec fn Ledger.ends_only_whats_certain(
   self,
   before: Ledger,
@@ -222,6 +239,7 @@ spec fn Ledger.ends_only_whats_certain(
     (was, now) = (before.wearings(tag), @wearings(tag))
     now.size >= was.size and every at, it in was {
       is_over = not it.is_ended
+        and change.repeats is none
         and (means_only(change, it.wearer, rivals, animals)
           or counts_out(change, it.wearer, animals, sales))
       now[at] == if is_over { it.ended_on(day_of(change)) } else { it }
@@ -231,7 +249,7 @@ spec fn Ledger.ends_only_whats_certain(
 
 // An animal that has outstayed its 25 years is gone already.
 spec fn counts_out(change: Change, wearer: Wearer, animals: [Animal], sales: [Departure]) -> Bool {
-  change.new_tag is none and departures.last_shows_gone(sales, wearer) and match wearer {
+  adds_to_count(change) and departures.last_shows_gone(sales, wearer) and match wearer {
     :recorded(id) =>
       animals.get(id) is some(animal) and day_of(change) <= animal.date.day_number() + 9131
     :stranger(_, first_line_day, _) => day_of(change) <= first_line_day + 9131
@@ -248,8 +266,9 @@ spec fn Ledger.gives_new_tag(self, before: Ledger, change: Change, animals: [Ani
   }
 }
 
-// A line that fits nobody shows that a stranger had the tag.
+// A line that fits nobody shows that a stranger had the tag, unless it's a repeat.
 spec fn Ledger.shows_any_stranger(self, before: Ledger, change: Change, animals: [Animal]) -> Bool {
+  if change.repeats is not none { return true }
   fits_any(change, before.wearings(change.tag), animals) or any it in @wearings(change.tag) {
     it.wearer == stranger_on(change) and it.until == day_of(change)
   }
@@ -272,7 +291,10 @@ spec fn Ledger.adds_nothing_else(self, before: Ledger, change: Change, animals: 
 
 // `rivals` are the wearings of the line's tag, as they were before the line.
 spec fn could_mean(change: Change, wearer: Wearer, rivals: [Wearing], animals: [Animal]) -> Bool {
-  if not fits_any(change, rivals, animals) { return wearer == stranger_on(change) }
+  if not fits_any(change, rivals, animals) {
+    return change.repeats is none and wearer == stranger_on(change)
+  }
+
   has_earlier = rivals.any(it => fits(change, it, animals) and comes_after(change, it))
   rivals.any(it => {
     it.wearer == wearer

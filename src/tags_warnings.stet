@@ -7,6 +7,7 @@ pub data Warning { line: Int, tag: Tag, fault: Fault }
 pub type Fault =
   | could_mean(Choice)
   | fits_nobody_on(Date)
+  | repeats(line: Int)
   | cannot_name_parent
   | may_be_worn_by(Wearer)
 
@@ -15,6 +16,7 @@ pub fn Warning.remark(self, animals: [Animal], number: fn(Id) -> Int) -> Remark 
     :could_mean(choice) =>
       "could mean {choice.describe(animals, number)}, so any of them may still be wearing it"
     :fits_nobody_on(date) => "fits no animal in the herd on {date}"
+    :repeats(first) => return Remark { line: @line, message: "repeats line {first}" }
     :cannot_name_parent => "can't name a parent"
     :may_be_worn_by(rival) => "may still be worn by {rival.describe(animals, number)}"
   }

@@ -1,6 +1,7 @@
 part of tags
 
-// The three stages of `Register.apply` follow. In the first, a stranger may be added.
+// The three stages of `Register.apply` follow. In the first, a stranger may be added. A repeat
+// skips this one and the next.
 spec fn Ledger.adds_stranger_to(self, before: Ledger, change: Change, animals: [Animal]) -> Bool {
   (was, now) = (before.wearings(change.tag), @wearings(change.tag))
   (every tag: Tag { tag == change.tag or @wearings(tag) == before.wearings(tag) })
@@ -50,7 +51,7 @@ proof fn ending(
 ) {
   spec rivals = before.wearings(change.tag)
 
-  require is_counted(change, before.wearings(change.tag), animals, sales)
+  require change.repeats is none, is_counted(change, before.wearings(change.tag), animals, sales)
   require every wearer: Wearer {
     losing_tags.has(wearer)
       == (means_only(change, wearer, rivals, animals) or counts_out(change, wearer, animals, sales))

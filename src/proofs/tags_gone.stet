@@ -59,7 +59,7 @@ proof fn line_leaves_it_gone(
   require (before.has_gone(id, day) and day <= day_of(change))
     or (day == day_of(change)
       and before.is_as_of(day, sales_before(change, sales))
-      and change.new_tag is none
+      and adds_to_count(change)
       and departures.last_shows_gone(sales, :recorded(id)))
   claim ledger.has_gone(id, day)
 }

@@ -113,7 +113,8 @@ proof fn other_animal_is_tracked(
   sales: [Departure],
 ) {
   require ledger.ends_only_whats_certain(before, change, animals, sales), id != about
-  require could_mean(change, :recorded(about), before.wearings(change.tag), animals)
+  require change.repeats is not none
+    or could_mean(change, :recorded(about), before.wearings(change.tag), animals)
   require not counts_out(change, :recorded(id), animals, sales)
   require any it in before.wearings(worn.tag) { it.stands_for(id, worn, animals) }
   claim any it in ledger.wearings(worn.tag) { it.stands_for(id, worn, animals) }
@@ -176,7 +177,9 @@ proof fn count_is_of_leavers(
       count_is_of_leavers(before, group, meant, animals, earlier, sales_before(change, sales))
       wearings_are_explained(before, animals, earlier, sales_before(change, sales))
       every_animal_is_tracked(before, about, meant, animals, earlier, sales_before(change, sales))
-      prove could_mean(change, :recorded(about), before.wearings(change.tag), animals)
+      if change.repeats is none {
+        prove could_mean(change, :recorded(about), before.wearings(change.tag), animals)
+      }
     }
   }
 }
@@ -231,9 +234,12 @@ proof fn every_animal_is_tracked(
       every_animal_is_tracked(before, about, meant, animals, earlier, sales_before(change, sales))
 
       // The line can always mean the animal that it's really about, so it ends no other's wearing.
-      prove could_mean(change, :recorded(about), before.wearings(change.tag), animals)
+      if about < animals.size {
+        prove could_mean(change, :recorded(about), before.wearings(change.tag), animals)
+      }
+
       if id == about {
-        if change.new_tag is some(new_tag) {
+        if about < animals.size and change.new_tag is some(new_tag) {
           retagged_animal_is_tracked(ledger, id, new_tag, meant, animals, changes)
         }
       } else if truth.tagging(id, meant, animals, earlier) is some(worn) {
