@@ -1,0 +1,44 @@
+#!/usr/bin/env python3
+"""Runs 70 years of 200 untagged calves a year. Each run has ten seconds to answer or refuse."""
+import os
+import resource
+import subprocess
+from datetime import date, timedelta as days
+
+CALVES = 70 * 200
+
+
+def run(lines):
+    """The limit is on the processor's time, so that a busy machine doesn't fail the test."""
+    with open("records.csv", "w") as file:
+        file.write("\n".join(["date,event,tag,sex,sire,dam,new_tag", *lines]))
+    result = subprocess.run(
+        [os.environ["PROGRAM"], "pedigree", "records.csv"],
+        capture_output=True,
+        text=True,
+        preexec_fn=lambda: resource.setrlimit(resource.RLIMIT_CPU, (10, 10)),
+    )
+    assert result.returncode >= 0, "it ran out of time"
+    return result
+
+
+def spring_calves():
+    """A bull and a heifer are born on each of a year's 100 days."""
+    for year in range(1955, 2025):
+        for n in range(200):
+            yield year, n, date(year, 2, 1) + days(n // 2), "MF"[n % 2]
+
+
+def check_calves_tagged_at_two_days_old():
+    lines = []
+    for year, n, born, sex in spring_calves():
+        tag, sold = f"{year % 10}-{n}", born + days(2500 if n % 5 == 0 else 240)
+        lines += [f"{born},birth,?,{sex}", f"{born + days(2)},retag,?,{sex},,,{tag}", f"{sold},sale,{tag},{sex}"]
+
+    result = run(lines)
+    assert (result.returncode, result.stdout) == (1, ""), result.returncode
+    [error] = result.stderr.splitlines()
+    assert error.startswith("records.csv:3003: error: tag ? could mean 502 animals"), error
+
+
+check_calves_tagged_at_two_days_old()
