@@ -219,3 +219,18 @@ test "a death isn't a repeat of a sale, and nor is a line that leaves out the se
   ])
   expect register.on("1995-01-02", "7") == []
 }
+
+test "no line gets a second warning that a tag may still be worn" (picks: List<(u8, u8, u8)>) {
+  lines = picks.map(((event, tag, day)) => {
+    (start, sex) = ("1990-01-0{1 + day % 9}", ["F", "M", ""][day % 3])
+    match event % 4 {
+      0 => "{start},birth,{tag % 3},{["F", "M"][day % 2]}"
+      1 => "{start},sale,{tag % 3},{sex}"
+      else => "{start},retag,{tag % 3},{sex},{tag / 3 % 3}"
+    }
+  })
+
+  warnings = register_of(lines.map(it => it[..])).warnings
+  warned = warnings.filter(it => it.fault is :may_be_worn_by(_)).map(it => it.line)
+  expect Set.of(warned).size == warned.size
+}

@@ -173,11 +173,22 @@ spec fn Ledger.follows(
   animals: [Animal],
   sales: [Departure],
 ) -> Bool {
-  is_counted(change, before.wearings(change.tag), animals, sales)
+  not is_too_vague(change, before.wearings(change.tag), animals)
+    and is_counted(change, before.wearings(change.tag), animals, sales)
     and @ends_only_whats_certain(before, change, animals, sales)
     and @gives_new_tag(before, change, animals)
     and @shows_any_stranger(before, change, animals)
     and @adds_nothing_else(before, change, animals)
+}
+
+// Whether it's a retag line that could mean more than 500 animals. No two open wearings of a tag
+// are by one animal.
+spec fn is_too_vague(change: Change, rivals: [Wearing], animals: [Animal]) -> Bool {
+  has_earlier = rivals.any(it => fits(change, it, animals) and comes_after(change, it))
+  change.new_tag is not none
+    and rivals.count(
+      it => fits(change, it, animals) and (comes_after(change, it) or not has_earlier)
+    ) > 500
 }
 
 spec fn adds_to_count(change: Change) -> Bool { change.new_tag is none and change.repeats is none }
