@@ -89,6 +89,8 @@
 - If the facts would make an animal its own ancestor, even by way of birth lines, every `sire` and
   `dam` line in that loop is bad. Loops are judged with all the facts that aren't otherwise bad.
 - A bought animal's parent that isn't stated is unknown, with no note and no "could be higher".
+- The 500 animals that a retag line may mean include unrecorded ones, and a repeat has that limit
+  too. The earliest line over it goes by date, and is only looked for if every line can be read.
 - The inputs are read in the order records, facts, matings, and a run stops at the first bad one.
 - A message names at most five of the animals that a tag could mean.
 - Only `pedigree` prints the warnings about the records.

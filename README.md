@@ -157,6 +157,9 @@ the calf already has another stated. If the facts would make an animal its own a
 - A bought animal's parent needn't be in the herd on any given day, and its sale, death and 25 years
   don't count against it. So a parent that died too soon to have had that calf is accepted. So is a
   grandparent that was born too late, if the parent between them was bought.
+- A retag line that could mean more than 500 animals is a bad line, under any tag, and either
+  command stops at the earliest. That happens when calves are born as `?` and retagged later, so put
+  each calf's own tag on its birth line. Sale and death lines have no such limit.
 - Two calves born on one day under one tag can't be named in a fact, and nor can two parents of one
   sex that arrived so. A bought animal can't be named as a calf if any other animal was born or
   bought that day under its tag. Give one of them another tag in the records.
@@ -177,6 +180,8 @@ say, they prove that:
   once, and in the order of arrival unless a bought animal has a stated parent that came after it.
 - Every animal is found under the tag that it was born or bought with, and under any that a retag
   line could have given it.
+- Records are refused exactly when a retag line could mean more than 500 animals. Which line is
+  reported is only tested.
 - A retag, sale or death line ends an animal's tags in just two cases: it can mean only that animal,
   by the rules in [NOTES.md](NOTES.md), or it completes the count of a group that the animal is in.
   Without such a line, an animal is taken to be gone 25 years after its birth or purchase.

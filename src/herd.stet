@@ -57,10 +57,19 @@ fn arrival_rank(animal: Animal) -> Int {
 }
 
 pub fn Herd.new(lines: Records) -> Herd {
-  claim is_permutation(result.animals, lines.animals)
-  claim result.comes_from(tags.in_order(lines.changes))
-  claim tags.is_last_day(result.register.last_day, result.animals, lines.changes)
-  claim result.has_no_facts()
+  claim if succeeds { is_permutation(result.animals, lines.animals) }
+  claim if succeeds { result.comes_from(tags.in_order(lines.changes)) }
+  claim if succeeds {
+    tags.is_last_day(result.register.last_day, result.animals, lines.changes)
+  }
+
+  claim if succeeds { result.has_no_facts() }
+  claim if fails {
+    any animals: [Animal] {
+      is_permutation(animals, lines.animals)
+        and tags.has_too_vague_line(animals, tags.in_order(lines.changes))
+    }
+  }
 
   animals = lines.animals.sorted_by(animal => arrival_rank(animal))
   bought_cows = animals.filter(it => it.sex == :female and it.origin is :purchase)

@@ -72,7 +72,7 @@ fn write_matings(records_file: cli.File, matings_file: cli.File, options: Option
 }
 
 fn read_herd(records_file: cli.File, options: Options) -> Herd {
-  var herd = Herd(read_input(records_file, options.out, text => records.parse(text)))
+  var herd = read_input(records_file, options.out, text => Herd(records.parse(text)))
   if options.facts is some(facts_file) {
     read_input(facts_file, options.out, text => facts.add_file(edit herd, text))
   }

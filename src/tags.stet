@@ -4,7 +4,7 @@ import time { Date }
 import ./departures { Departure, Tally }
 import ./pedigree { Id }
 import ./records { Animal, Change, Sex, Tag }
-import ./sheet { Remark }
+import ./sheet { BadSheet, Remark }
 import ./truth { Tagging }
 
 part ledger, tags_rules, tags_warnings, proofs/tags, proofs/tags_gone, proofs/tags_truth
@@ -14,6 +14,9 @@ pub type Day = Int
 
 // An animal with no line for its leaving is taken to be gone after 25 years in the herd.
 const longest_stay_days = 9131
+
+// Each animal that a retag line could mean may wear the new tag, so the doubt spreads from there.
+const most_meant_by_retag = 500
 
 // A stranger was retagged or left the herd, but has no birth or purchase line. It isn't in the
 // pedigree, but a parent tag could still mean it.
@@ -79,10 +82,12 @@ pub type Register {
   pub readonly warnings: List<Warning> = [],
 }
 
-// An animal's Id is its position in `animals`.
+// An animal's Id is its position in `animals`. Fails at the earliest retag line that could mean too
+// many animals.
 pub fn Register.new(animals: [Animal], changes: [Change]) -> Register {
-  claim result.is_made_from(animals, in_order(changes))
-  claim is_last_day(result.last_day, animals, changes)
+  claim if succeeds { result.is_made_from(animals, in_order(changes)) }
+  claim if succeeds { is_last_day(result.last_day, animals, changes) }
+  claim if fails { has_too_vague_line(animals, in_order(changes)) }
 
   var register = Register {
     ledger: Ledger.of_arrivals(animals),
@@ -101,6 +106,7 @@ pub fn Register.new(animals: [Animal], changes: [Change]) -> Register {
       ordered[..at],
       register.tally.lines,
     )
+    proof one_vague_line_is_enough(register, at, animals, ordered)
     register.apply(change, animals)
   }
 
@@ -182,11 +188,16 @@ pub fn Register.latest_tag(self, id: Id) -> Tag? { @latest_tags.get(:recorded(id
 
 fn Register.apply(edit self, change: Change, animals: [Animal]) {
   proved require @ledger.fits_nobody_gone(change, animals, @tally.lines)
-  claim @ledger.follows(old @ledger, change, animals, @tally.lines)
+  claim fails == is_too_vague(change, (old @ledger).wearings(change.tag), animals)
+  claim if succeeds { @ledger.follows(old @ledger, change, animals, @tally.lines) }
   claim sales_before(change, @tally.lines) == old @tally.lines
   claim if change.repeats is not none { @has_lost_nothing_since(old self) }
 
   var wearers = @wearers_meant_by(change, animals)
+  if change.new_tag is not none and wearers.size > most_meant_by_retag {
+    fail refusal_of(change, wearers.size)
+  }
+
   if change.repeats is some(first_line) {
     // It may be true of another animal or only typed twice, so it takes nothing away.
     @warn(change, :repeats(first_line))
@@ -207,6 +218,12 @@ fn Register.apply(edit self, change: Change, animals: [Animal]) {
     @ledger.put_on(new_tag, wearing)
     proof retagging_one(@ledger, was, old @ledger, change, new_tag, wearing, animals, @tally.lines)
   }
+}
+
+fn refusal_of(retag: Change, count: Size) -> BadSheet {
+  message = "tag {retag.tag} could mean {count} animals, and a retag line may mean at most "
+    + "{most_meant_by_retag}: put each calf's own tag on its birth line"
+  BadSheet { remarks: [Remark { line: retag.line, message }] }
 }
 
 // If the line fits nobody, the stranger that it shows is added to `wearers`.
@@ -277,21 +294,39 @@ fn Register.count_out(
 fn Register.wearers_meant_by(self, change: Change, animals: [Animal]) -> List<Wearer> {
   spec rivals = @wearings(change.tag)
   claim lists_fitting(result, change, rivals, animals)
-
-  day = change.date.day_number()
-  current = @wearings(change.tag).filter(it => {
-    it.wearer.suits(change.sex, animals) and not it.is_ended and it.from <= day <= it.until
-  })
+  claim result.size == count_meant(change, rivals, animals)
 
   // When a tag passes to another animal within a day, the line is about the one that gave it up.
-  earlier = current.filter(it => it.from < day or it.began_above(change))
-  prove current.all_distinct(it => it.wearer)
-  prove every it in current { fits(change, it, animals) }
-  prove every it in rivals {
-    if fits(change, it, animals) { current.has(it) }
+  earlier = @wearers_fitting(change, animals, must_be_earlier: true)
+  if earlier.is_empty() {
+    @wearers_fitting(change, animals, must_be_earlier: false)
+  } else {
+    earlier
+  }
+}
+
+fn Register.wearers_fitting(
+  self,
+  change: Change,
+  animals: [Animal],
+  must_be_earlier: Bool,
+) -> List<Wearer> {
+  claim lists_wearers(result, change, must_be_earlier, @wearings(change.tag), animals)
+
+  (day, rivals) = (change.date.day_number(), @wearings(change.tag))
+  var wearers = List<Wearer>()
+  for at, it in rivals {
+    invariant lists_wearers(wearers, change, must_be_earlier, rivals[..at], animals)
+
+    if not it.is_ended
+        and it.from <= day <= it.until
+        and it.wearer.suits(change.sex, animals)
+        and (not must_be_earlier or it.from < day or it.began_above(change)) {
+      wearers.push(it.wearer)
+    }
   }
 
-  (if earlier.is_empty() { current } else { earlier }).map(it => it.wearer)
+  wearers
 }
 
 // An animal may be given a tag that's in use, and be retagged or die that same day. So a line below

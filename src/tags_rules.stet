@@ -8,6 +8,16 @@ pub spec fn Register.is_made_from(self, animals: [Animal], changes: [Change]) ->
   @ledger.results_from(animals, changes, @tally.lines)
 }
 
+// Whether a retag line could mean too many animals, once the lines before it have been followed.
+pub spec fn has_too_vague_line(animals: [Animal], changes: [Change]) -> Bool {
+  any at, change in changes {
+    any before: Register {
+      before.is_made_from(animals, changes[..at])
+        and is_too_vague(change, before.wearings(change.tag), animals)
+    }
+  }
+}
+
 // Whichever animals the lines were really about, an animal that wore a tag on a day is found.
 pub proof fn no_wearer_is_missed(
   register: Register,
@@ -181,14 +191,14 @@ spec fn Ledger.follows(
     and @adds_nothing_else(before, change, animals)
 }
 
-// Whether it's a retag line that could mean more than 500 animals. No two open wearings of a tag
-// are by one animal.
 spec fn is_too_vague(change: Change, rivals: [Wearing], animals: [Animal]) -> Bool {
-  has_earlier = rivals.any(it => fits(change, it, animals) and comes_after(change, it))
-  change.new_tag is not none
-    and rivals.count(
-      it => fits(change, it, animals) and (comes_after(change, it) or not has_earlier)
-    ) > 500
+  change.new_tag is not none and count_meant(change, rivals, animals) > 500
+}
+
+// No two open wearings of a tag are by one animal.
+spec fn count_meant(change: Change, rivals: [Wearing], animals: [Animal]) -> Int {
+  earlier = rivals.count(it => fits(change, it, animals) and comes_after(change, it))
+  if earlier > 0 { earlier } else { rivals.count(it => fits(change, it, animals)) }
 }
 
 spec fn adds_to_count(change: Change) -> Bool { change.new_tag is none and change.repeats is none }

@@ -95,3 +95,31 @@ proof fn retagging_one(
 
   claim now.is_part_way(before, change, animals, sales)
 }
+
+proof fn one_vague_line_is_enough(before: Register, at: Int, animals: [Animal], changes: [Change]) {
+  require 0 <= at < changes.size and before.is_made_from(animals, changes[..at])
+  claim if is_too_vague(changes[at], before.wearings(changes[at].tag), animals) {
+    has_too_vague_line(animals, changes)
+  }
+}
+
+// Whether these are the wearers of the wearings that fit the line, once each.
+spec fn lists_wearers(
+  wearers: [Wearer],
+  change: Change,
+  must_be_earlier: Bool,
+  rivals: [Wearing],
+  animals: [Animal],
+) -> Bool {
+  wearers.all_distinct(it => it)
+    and wearers.size == rivals.count(
+      it => fits(change, it, animals) and (comes_after(change, it) or not must_be_earlier)
+    )
+    and every wearer: Wearer {
+      wearers.has(wearer) == any it in rivals {
+        it.wearer == wearer
+          and fits(change, it, animals)
+          and (comes_after(change, it) or not must_be_earlier)
+      }
+    }
+}
