@@ -66,7 +66,8 @@
   frees it above the birth, purchase or retagging.
 - A retag, sale or death line that could mean several animals ends nobody's tag, unless it completes
   a group's count, and any of them may also wear the new one. It gets a warning, unless it completes
-  a count. Two animals of one sex with the same tag get one too.
+  a count. Two animals of one sex with the same tag get one too, but no line gets a second such
+  "may still be worn".
 - A line with no sex counts for a group of bulls and cows.
 - A member of a group that had left, or outstayed its 25 years, before the count was complete keeps
   that earlier day. An unrecorded animal that a retag line showed can be a member.

@@ -112,8 +112,9 @@ pub fn Register.new(animals: [Animal], changes: [Change]) -> Register {
 
   register.warnings.append(animals.filter_map(it => note_if_unusable(it.tag, it.line)))
   register.warnings.append(changes.filter_map(it => note_if_unusable(try it.new_tag, it.line)))
+  var warned_lines = Set<Int>()
   for tag, wearings in register.ledger.by_tag {
-    register.warnings.append(clashes(tag, wearings, animals))
+    register.warnings.append(clashes(tag, wearings, animals, edit warned_lines))
   }
 
   register
@@ -375,15 +376,23 @@ fn note_if_unusable(tag: Str, line: Int) -> Warning? {
 }
 
 // Warns where two animals of one sex wear a tag together, which usually means a line is missing.
-fn clashes(tag: Str, wearings: [Wearing], animals: [Animal]) -> List<Warning> {
+// A retag line can begin many wearings, but is only warned once.
+fn clashes(
+  tag: Str,
+  wearings: [Wearing],
+  animals: [Animal],
+  edit warned_lines: Set<Int>,
+) -> List<Warning> {
   in_order = wearings.sorted_by(it => it.from)
   var warnings = List<Warning>()
   for at, later in in_order {
+    if warned_lines.has(later.line) { continue }
     rival = in_order[..at].last_where(it => {
       later.from < min(it.until, later.until)
         and Sex.all.any(sex => it.wearer.may_be(sex, animals) and later.wearer.may_be(sex, animals))
     }) else continue
 
+    warned_lines.add(later.line)
     warnings.push(Warning { line: later.line, tag, fault: :may_be_worn_by(rival.wearer) })
   }
 
