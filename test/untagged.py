@@ -41,4 +41,23 @@ def check_calves_tagged_at_two_days_old():
     assert error.startswith("records.csv:3003: error: tag ? could mean 502 animals"), error
 
 
+def check_all_are_listed(lines):
+    result = run(lines)
+    assert result.returncode == 0, result.stderr[:500]
+    assert len(result.stdout.splitlines()) == 1 + sum(",birth," in line for line in lines)
+
+
+def check_twins_among_calves_sold_young():
+    """The twins' two lines count as one, so no count is ever complete."""
+    for twin_leaves_by, age in [("sale", 1), ("death", 1), ("sale", 200)]:
+        first = date(1955, 1, 1)
+        lines = [f"{first},birth,?,M", f"{first + days(age)},{twin_leaves_by},?,M"]
+        for n in range(CALVES):
+            born = first + days(n * 365 // 200)
+            lines += [f"{born},birth,?,M", f"{born + days(age)},sale,?,M"]
+
+        check_all_are_listed(lines)
+
+
 check_calves_tagged_at_two_days_old()
+check_twins_among_calves_sold_young()
