@@ -1,6 +1,7 @@
 #!/usr/bin/env python3
 """Runs 70 years of 200 untagged calves a year. Each run has ten seconds to answer or refuse."""
 import os
+import random
 import resource
 import subprocess
 from datetime import date, timedelta as days
@@ -59,5 +60,21 @@ def check_twins_among_calves_sold_young():
         check_all_are_listed(lines)
 
 
+def check_drawn_ways_of_selling():
+    """Calves leave young or old, alone or in lots, on lines that give the sex or leave it out."""
+    rng = random.Random(1)
+    for oldest, days_between_lots, odds_of_sex in [(1, 1, 0.5), (300, 7, 0), (300, 365, 1), (9000, 1, 0.5)]:
+        lines = []
+        for n in range(CALVES):
+            born, sex = date(1955 + n // 200, 1, 1) + days(rng.randrange(365)), rng.choice("MF")
+            left = born + days(rng.randint(1, oldest))
+            left += days(-left.toordinal() % days_between_lots)
+            event, given = rng.choice(["sale", "sale", "death"]), sex if rng.random() < odds_of_sex else ""
+            lines += [f"{born},birth,?,{sex}", f"{left},{event},?,{given}"]
+
+        check_all_are_listed(lines)
+
+
 check_calves_tagged_at_two_days_old()
 check_twins_among_calves_sold_young()
+check_drawn_ways_of_selling()
