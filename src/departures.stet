@@ -1,28 +1,36 @@
 // Counts sale and death lines, to find when all of the animals that one could mean must be gone.
+import ./groups { Groups }
 import ./records { Tag }
 import ./tags { Day, Wearer }
 
 part departures_rules, proofs/departures
 
-// The animals that a line could mean. There's at least one.
-pub type Group = Frozen<List<Wearer>>
+// A sale or death line, with the animals that it could mean. There's at least one.
+pub data Departure { day: Day, tag: Tag, group: List<Wearer> }
 
-// A sale or death line.
-pub data Departure { day: Day, tag: Tag, group: Group }
+// Lines with the same date and tag count as one.
+type Occasion = (Day, Tag)
 
+// A line that's kept, and the count so far for its group.
+data Entry { occasion: Occasion, group_size: Size, count: Int }
+
+// An entry has the same position as its group.
 pub type Tally {
-  groups: Groups = Groups {},
-  lines_by_first_member: Map<Wearer, List<Departure>> = Map(),
+  groups: Groups = Groups(),
+  entries: List<Entry> = [],
+  by_occasion: Map<Occasion, List<Size>> = Map(),
   pub readonly lines: ProofOnly<List<Departure>> = proof_only([]),
 }
-  // The other two fields are indexes of `lines`.
-  claim every line in @lines { is_filed(line, @groups, @lines_by_first_member) }
-  claim every member: Wearer {
-    every group in @groups.with_member(member) { @lines.any(it => it.group == group) }
+  // The other fields are indexes of `lines`.
+  claim are_filed(@lines, @entries, @groups.lists)
+  claim every at, entry in @entries {
+    @groups.lists.get(at) is some(group) and entry.count == counted(@lines, group).size
   }
-
-  claim every member: Wearer {
-    every line in @lines_by_first_member.get(member) else [] { @lines.has(line) }
+  claim every occasion: Occasion {
+    every at: Size {
+      (@by_occasion.get(occasion) else []).has(at)
+        == (at < @entries.size and @entries[at].occasion == occasion)
+    }
   }
 
 pub fn Tally.new() -> Tally {
@@ -34,159 +42,99 @@ pub fn Tally.new() -> Tally {
 // Returns the members of each group whose count this line completes.
 pub fn Tally.add(edit self, day: Day, tag: Tag, wearers: [Wearer]) -> List<Wearer> {
   proved require wearers.size > 0 and not any it in @lines { is_certain_of_any(it, wearers) }
-  claim adds_line(@lines, old @lines, day, tag) and @lines[@lines.size - 1].group.value == wearers
+  claim adds_line(@lines, old @lines, day, tag) and @lines[@lines.size - 1].group == wearers
   claim every wearer: Wearer { result.has(wearer) == last_shows_gone(@lines, wearer) }
 
   // Most lines are certain, and about an animal that's in no group. Once it's gone it can't join
   // one, so the line will never be counted, and needn't be kept.
-  if wearers is [:recorded(_)] and @groups.with_member(wearers[0]).is_empty() {
-    @lines = proof_only(@lines + [Departure { day, tag, group: Frozen.of(copy wearers) }])
-    prove every it in @lines {
-      if it.group.has(wearers[0]) { it.group.value == wearers }
-    }
-
+  if wearers is [:recorded(_)] and not @groups.has_member(wearers[0]) {
+    @lines = proof_only(@lines + [Departure { day, tag, group: copy wearers }])
+    proof a_lone_line_is_left_out(@lines, old @lines, @entries, @groups.lists)
     return copy wearers
   }
 
-  @file(day, tag, wearers)
-  @members_completed_by(wearers)
+  around = @file(day, tag, wearers)
+  @members_of_complete(around, wearers)
 }
 
-fn Tally.file(edit self, day: Day, tag: Tag, wearers: [Wearer]) {
+// Keeps the line, and returns the groups that have every animal that it could mean.
+fn Tally.file(edit self, day: Day, tag: Tag, wearers: [Wearer]) -> List<Size> {
   proved require wearers.size > 0 and not any it in @lines { is_certain_of_any(it, wearers) }
-  claim adds_line(@lines, old @lines, day, tag) and @lines[@lines.size - 1].group.value == wearers
-  claim every member in wearers { @groups.with_member(member).size > 0 }
+  claim adds_line(@lines, old @lines, day, tag) and @lines[@lines.size - 1].group == wearers
+  claim are_all_around(result, wearers, @groups.lists)
+  claim @groups.lists.has(wearers)
 
-  line = Departure { day, tag, group: @groups.add(wearers) }
-  prove every member: Wearer {
-    if not wearers.has(member) and @groups.with_member(member).first() is some(group) {
-      (old @groups).with_member(member).has(group)
-    }
+  occasion: Occasion = (day, tag)
+  @lines = proof_only(@lines + [Departure { day, tag, group: copy wearers }])
+  added = @groups.add(wearers)
+  @entries.push(Entry { occasion, group_size: wearers.size, count: 0 })
+  proof filing(@lines, old @lines, @entries, old @entries, @groups.lists, (old @groups).lists)
+
+  around = @groups.around(added)
+  alike: [Size] = @by_occasion.get(occasion) else []
+  gaining = holding_none(around, alike, @groups)
+  proof counting(@lines, old @lines, old @entries, @groups.lists, (old @groups).lists, alike)
+  add_to_counts(edit @entries, gaining)
+
+  occasions = occasions_within(added, @groups, @entries)
+  proof count_is_of_occasions(@lines, @entries, @groups.lists, added, occasions)
+  @entries[added].count = occasions.size
+  @by_occasion.get_or_insert(occasion, []).push(added)
+  around
+}
+
+// Of the `outer` groups, those that hold none of the `inner` ones.
+fn holding_none(outer: [Size], inner: [Size], groups: Groups) -> List<Size> {
+  proved require outer.all_distinct(it => it) and every it in outer { it < groups.lists.size }
+  proved require every it in inner { it < groups.lists.size }
+  claim result.all_distinct(it => it)
+  claim every at: Size {
+    result.has(at) == (outer.has(at) and not holds_any(groups.lists, at, inner))
   }
 
-  @lines = proof_only(@lines + [line])
-  @lines_by_first_member.get_or_insert(wearers[0], []).push(line)
+  outer.filter(group => not inner.any(it => groups.holds(group, it)))
 }
 
-fn Tally.members_completed_by(self, wearers: [Wearer]) -> List<Wearer> {
+fn occasions_within(group: Size, groups: Groups, entries: [Entry]) -> Set<Occasion> {
+  proved require group < entries.size == groups.lists.size
+  claim every occasion: Occasion {
+    result.has(occasion) == has_entry_within(occasion, groups.lists[group], entries, groups.lists)
+  }
+
+  Set.of(groups.within(group).map(it => entries[it].occasion))
+}
+
+fn add_to_counts(edit entries: List<Entry>, positions: [Size]) {
+  proved require positions.all_distinct(it => it) and every it in positions { it < entries.size }
+  claim have_gained(entries, old entries, positions)
+
+  for at, position in positions {
+    invariant have_gained(entries, old entries, positions[..at])
+
+    entries[position].count += 1
+  }
+}
+
+fn Tally.members_of_complete(self, positions: [Size], wearers: [Wearer]) -> List<Wearer> {
   proved require wearers.size > 0
-    and every member in wearers { @groups.with_member(member).size > 0 }
+    and @groups.lists.has(wearers)
+    and are_all_around(positions, wearers, @groups.lists)
   claim every wearer: Wearer {
     result.has(wearer) == any it in @lines {
       completes(wearers, it.group, @lines) and it.group.has(wearer)
     }
   }
 
-  groups = @groups.with_member(wearers[wearers.size - 1])
-  prove every it in @lines {
-    if is_within(wearers, it.group.value) { groups.has(it.group) }
-  }
-
-  var gone = List<Wearer>()
-  for at, group in groups {
+  var gone = Set<Wearer>()
+  for at, it in positions {
     invariant every wearer: Wearer {
-      gone.has(wearer)
-        == any it in groups[..at] { completes(wearers, it, @lines) and it.has(wearer) }
-    }
-
-    if @is_completed_by(wearers, group) { gone.extend(group.value) }
-  }
-
-  gone
-}
-
-fn Tally.is_completed_by(self, wearers: [Wearer], group: Group) -> Bool {
-  proved require every member in group.value { @groups.with_member(member).size > 0 }
-  claim result == completes(wearers, group, @lines)
-
-  members = Set.of(group.value)
-  if not wearers.all(it => members.has(it)) { return false }
-
-  // Untagged calves make groups of thousands, so a line's two ends are tried before the rest.
-  likely = @lines_with_both_ends_in(members)
-  prove every line in @lines {
-    if is_within(line.group.value, group.value) { likely.has(line) }
-  }
-
-  proof count_is_at_most(@lines, group.value, likely)
-  if likely.size < group.size { return false }
-
-  within = likely.filter(line => line.group.all(it => members.has(it)))
-  prove every line in within {
-    @lines.has(line) and is_within(line.group.value, group.value)
-  }
-
-  prove every line in @lines {
-    if is_within(line.group.value, group.value) { within.has(line) }
-  }
-
-  occasions = Set.of(within.map(line => (line.day, line.tag)))
-  proof count_is_of_occasions(@lines, group.value, within, occasions)
-  occasions.size >= group.size
-}
-
-fn Tally.lines_with_both_ends_in(self, members: Set<Wearer>) -> List<Departure> {
-  claim every line in result { @lines.has(line) }
-  claim every member in members {
-    every line in @lines_led_by(member) {
-      if ends_in(line, members) { result.has(line) }
-    }
-  }
-
-  var found = List<Departure>()
-  for member in members {
-    found.append(@lines_led_by(member).filter(line => ends_in(line, members)))
-  }
-
-  found
-}
-
-fn ends_in(line: Departure, members: Set<Wearer>) -> Bool {
-  line.group.last() is some(last) and members.has(last)
-}
-
-fn Tally.lines_led_by(self, member: Wearer) -> [Departure] {
-  @lines_by_first_member.get(member) else []
-}
-
-// Each group, under each of its members.
-type Groups { by_member: Map<Wearer, List<Group>> = Map() }
-  claim every member: Wearer {
-    every group in @by_member.get(member) else [] {
-      group.has(member)
-        and every other in group.value { (@by_member.get(other) else []).has(group) }
-    }
-  }
-
-fn Groups.with_member(self, member: Wearer) -> [Group] { @by_member.get(member) else [] }
-
-// Lines that could mean the same animals share one group.
-fn Groups.add(edit self, wearers: [Wearer]) -> Group {
-  proved require wearers.size > 0
-  claim result.value == wearers
-  claim every member: Wearer {
-    every group: Group {
-      @with_member(member).has(group)
-        == ((old self).with_member(member).has(group) or (group == result and wearers.has(member)))
-    }
-  }
-
-  if @with_member(wearers[wearers.size - 1]).first_where(it => it.value == wearers) is some(known) {
-    return known
-  }
-
-  added = Frozen.of(copy wearers)
-  for at, member in wearers {
-    invariant every other: Wearer {
-      every group: Group {
-        (@by_member.get(other) else []).has(group)
-          == ((old self).with_member(other).has(group)
-            or (group == added and wearers[..at].has(other)))
+      gone.has(wearer) == any done in positions[..at] {
+        is_complete(@lines, @groups.lists[done]) and @groups.lists[done].has(wearer)
       }
     }
 
-    @by_member.get_or_insert(member, []).push(added)
+    if @entries[it].count >= @entries[it].group_size { gone.extend(@groups.members_of(it)) }
   }
 
-  added
+  gone.keys()
 }

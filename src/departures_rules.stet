@@ -12,7 +12,7 @@ pub spec fn counted(lines: [Departure], group: [Wearer]) -> [Departure] {
   last = lines.last() else return []
   earlier = counted(lines[..lines.size - 1], group)
   is_repeat = earlier.any(it => it.day == last.day and it.tag == last.tag)
-  if is_within(last.group.value, group) and not is_repeat { earlier + [last] } else { earlier }
+  if is_within(last.group, group) and not is_repeat { earlier + [last] } else { earlier }
 }
 
 pub spec fn is_complete(lines: [Departure], group: [Wearer]) -> Bool {
@@ -21,19 +21,19 @@ pub spec fn is_complete(lines: [Departure], group: [Wearer]) -> Bool {
 
 // Whether the animal is in a group whose count is complete. A certain line is a group of one.
 pub spec fn show_gone(lines: [Departure], wearer: Wearer) -> Bool {
-  any it in lines { it.group.has(wearer) and is_complete(lines, it.group.value) }
+  any it in lines { it.group.has(wearer) and is_complete(lines, it.group) }
 }
 
 // Whether that's so of a group that the last line counts for.
 pub spec fn last_shows_gone(lines: [Departure], wearer: Wearer) -> Bool {
   last = lines.last() else return false
   any it in lines {
-    completes(last.group.value, it.group, lines) and it.group.has(wearer)
+    completes(last.group, it.group, lines) and it.group.has(wearer)
   }
 }
 
-pub spec fn completes(wearers: [Wearer], group: Group, lines: [Departure]) -> Bool {
-  is_within(wearers, group.value) and is_complete(lines, group.value)
+pub spec fn completes(wearers: [Wearer], group: [Wearer], lines: [Departure]) -> Bool {
+  is_within(wearers, group) and is_complete(lines, group)
 }
 
 pub spec fn adds_line(now: [Departure], was: [Departure], day: Day, tag: Tag) -> Bool {
@@ -45,10 +45,10 @@ pub spec fn adds_line(now: [Departure], was: [Departure], day: Day, tag: Tag) ->
 
 // Whether the line can only mean one recorded animal, which is among these.
 pub spec fn is_certain_of_any(line: Departure, wearers: [Wearer]) -> Bool {
-  line.group.value is [:recorded(_)] and wearers.has(line.group.value[0])
+  line.group is [:recorded(_)] and wearers.has(line.group[0])
 }
 
 pub proof fn a_certain_line_is_complete(lines: [Departure], line: Departure) {
   require lines.has(line) and line.group.size == 1
-  claim is_complete(lines, line.group.value)
+  claim is_complete(lines, line.group)
 }

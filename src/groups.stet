@@ -177,7 +177,22 @@ fn Shelf.add(edit self, take members: Members) {
 }
 
 fn file_under_each(edit index: Map<Size, List<Size>>, numbers: [Size], position: Size) {
-  for number in Set.of(numbers) { index.get_or_insert(number, []).push(position) }
+  claim every number: Size {
+    was: [Size] = (old index).get(number) else []
+    now: [Size] = index.get(number) else []
+    now == if numbers.has(number) { was + [position] } else { was }
+  }
+
+  distinct = Set.of(numbers)
+  for number in distinct {
+    invariant every other: Size {
+      was: [Size] = (old index).get(other) else []
+      now: [Size] = index.get(other) else []
+      now == if distinct.has(other) and not _rest.has(other) { was + [position] } else { was }
+    }
+
+    index.get_or_insert(number, []).push(position)
+  }
 }
 
 // Each group that has this member, and the other large ones.
@@ -193,6 +208,12 @@ fn Shelf.led_by_any(self, numbers: [Size]) -> List<Size> {
   claim every at, members in @sets { result.has(at) or not numbers.has(members.first) }
 
   var found = List<Size>()
-  for number in numbers { found.extend(@by_first.get(number) else []) }
+  for done, number in numbers {
+    invariant every it in found { it < @sets.size }
+    invariant every at, members in @sets { found.has(at) or not numbers[..done].has(members.first) }
+
+    found.extend(@by_first.get(number) else [])
+  }
+
   found
 }

@@ -278,7 +278,7 @@ fn Register.count_out(
     and not any it in @tally.lines { departures.is_certain_of_any(it, wearers) }
   claim if change.new_tag is none {
     departures.adds_line(@tally.lines, old @tally.lines, day_of(change), change.tag)
-      and @tally.lines[@tally.lines.size - 1].group.value == wearers
+      and @tally.lines[@tally.lines.size - 1].group == wearers
   } else {
     @tally.lines == old @tally.lines
   }

@@ -214,7 +214,7 @@ spec fn is_counted(
   sales.last() is some(it)
     and it.day == day_of(change)
     and it.tag == change.tag
-    and lists_meant(it.group.value, change, rivals, animals)
+    and lists_meant(it.group, change, rivals, animals)
 }
 
 spec fn sales_before(change: Change, sales: [Departure]) -> [Departure] {

@@ -145,7 +145,7 @@ proof fn none_has_certainly_left(
   claim every it in sales { not departures.is_certain_of_any(it, wearers) }
 
   prove every it in sales {
-    if it.group.size == 1 { departures.show_gone(sales, it.group.value[0]) }
+    if it.group.size == 1 { departures.show_gone(sales, it.group[0]) }
   } by {
     departures.a_certain_line_is_complete(sales, it)
   }

@@ -201,11 +201,11 @@ proof fn only_leavers_are_counted_out(
   }
 
   prove every it in sales {
-    if it.group.has(:recorded(id)) and departures.is_complete(sales, it.group.value) {
+    if it.group.has(:recorded(id)) and departures.is_complete(sales, it.group) {
       has_left(:recorded(id), meant, animals, changes)
     }
   } by {
-    count_is_of_leavers(ledger, it.group.value, meant, animals, changes, sales)
+    count_is_of_leavers(ledger, it.group, meant, animals, changes, sales)
   }
 }
 
