@@ -48,6 +48,18 @@ def check_all_are_listed(lines):
     assert len(result.stdout.splitlines()) == 1 + sum(",birth," in line for line in lines)
 
 
+def check_retaggings_at_the_limit():
+    """All are sold within five years, so each retag line could mean up to 500, and none more. Then
+    their tags are reused, and birth lines name parents by them."""
+    lines = []
+    for year, n, born, sex in spring_calves():
+        tag, sold = f"{year % 5}-{n}", date(year + 4, 7, 1) + days((199 - n) // 2)
+        parents = f"{(year - 2) % 5}-{n // 2 * 2},{(year - 2) % 5}-{n // 2 * 2 + 1}"
+        lines += [f"{born},birth,?,{sex},{parents}", f"{born + days(2)},retag,?,{sex},,,{tag}", f"{sold},sale,{tag},{sex}"]
+
+    check_all_are_listed(lines)
+
+
 def check_twins_among_calves_sold_young():
     """The twins' two lines count as one, so no count is ever complete."""
     for twin_leaves_by, age in [("sale", 1), ("death", 1), ("sale", 200)]:
@@ -76,5 +88,6 @@ def check_drawn_ways_of_selling():
 
 
 check_calves_tagged_at_two_days_old()
+check_retaggings_at_the_limit()
 check_twins_among_calves_sold_young()
 check_drawn_ways_of_selling()
