@@ -5,7 +5,7 @@ part of herd
 spec fn Herd.fits_dam(self, wearing: Wearing, born: Day) -> Bool {
   if born > wearing.until { return false }
   match wearing.wearer {
-    :stranger(_, _, sex) => sex != :male and wearing.from_if_female <= born
+    :stranger(_, _, sex) => sex != :male and wearing.start.from_if_female <= born
     :recorded(id) => @animals.get(id) is some(cow)
       and cow.sex == :female
       and wearing.from <= born
@@ -16,7 +16,7 @@ spec fn Herd.fits_dam(self, wearing: Wearing, born: Day) -> Bool {
 spec fn Herd.fits_sire(self, wearing: Wearing, born: Day, service: Service) -> Bool {
   if service == :natural and wearing.until < born - 320 { return false }
   match wearing.wearer {
-    :stranger(_, _, sex) => sex != :female and wearing.from_if_male <= born
+    :stranger(_, _, sex) => sex != :female and wearing.start.from_if_male <= born
     :recorded(id) => @animals.get(id) is some(bull)
       and bull.sex == :male
       and wearing.from <= born

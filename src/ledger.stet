@@ -1,12 +1,23 @@
 // The wearings of each tag. They can be added and ended, but never removed.
 part of tags
 
-type Ledger { by_tag: Map<Tag, List<Wearing>> = Map(), tags_worn: Map<Wearer, Set<Tag>> = Map() }
-  // `tags_worn` is an index of the wearings that haven't ended.
+type Ledger {
+  by_tag: Map<Tag, List<Wearing>> = Map(),
+  tags_worn: Map<Wearer, Map<Tag, Size>> = Map(),
+}
+  // `tags_worn` is an index of the wearings that haven't ended, and has the position of each.
   claim every tag: Tag {
     every wearer: Wearer {
       (@tags_worn.get(wearer) is some(worn) and worn.has(tag))
         == is_open_for(@by_tag.get(tag) else [], wearer)
+    }
+  }
+
+  claim every tag: Tag {
+    every wearer: Wearer {
+      if @tags_worn.get(wearer) is some(worn) and worn.get(tag) is some(at) {
+        (@by_tag.get(tag) else []).get(at) is some(it) and it.wearer == wearer and not it.is_ended
+      }
     }
   }
 
@@ -36,9 +47,11 @@ fn Ledger.put_on(edit self, tag: Tag, wearing: Wearing) {
     other == tag or @wearings(other) == (old self).wearings(other)
   }
 
-  if @tags_worn.get_or_insert(wearing.wearer, Set()).add(tag) {
-    @by_tag.get_or_insert(tag, []).push(wearing)
-  }
+  edit worn = @tags_worn.get_or_insert(wearing.wearer, Map())
+  if worn.has(tag) { return }
+  edit wearings = @by_tag.get_or_insert(tag, [])
+  worn[tag] = wearings.size
+  wearings.push(wearing)
 }
 
 // Whether `now` is `was`, with this animal's wearing ended on that day and no other changed.
@@ -80,7 +93,7 @@ fn Ledger.take_off_tags(edit self, wearer: Wearer, day: Day) {
   }
 
   worn = @tags_worn.swap_remove(wearer) else panic("the wearer was found by its tag")
-  for tag in worn {
+  for tag, at in worn {
     invariant every other: Tag {
       was = (old self).wearings(other)
       now: [Wearing] = @by_tag.get(other) else []
@@ -92,8 +105,7 @@ fn Ledger.take_off_tags(edit self, wearer: Wearer, day: Day) {
     }
 
     edit wearings = @by_tag.get(tag) else panic("put_on fills both maps")
-    edit wearing =
-      wearings.last_where(it => it.wearer == wearer) else panic("put_on fills both maps")
+    edit wearing = wearings[at]
     (wearing.until, wearing.is_ended) = (day, true)
   }
 }

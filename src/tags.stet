@@ -25,27 +25,35 @@ pub type Wearer = recorded(Id) | stranger(line: Int, day: Day, sex: Sex?)
 // A stretch of days, with both ends included, in which an animal may have worn a tag in the herd.
 pub data Wearing {
   wearer: Wearer,
-  line: Int,                  // The line that shows it wearing the tag.
-  replaced_tag: Tag? = none,  // The old tag, if that's a retag line.
+  start: Frozen<Start>,
   from: Day,
   until: Day,
   is_ended: Bool = false,  // Until a line ends it, `until` is only the latest day possible.
+}
+
+// How a wearing began. Untagged calves can make millions, so those of one line share this.
+pub data Start {
+  line: Int,                  // The line that shows the animal wearing the tag.
+  replaced_tag: Tag? = none,  // The old tag, if that's a retag line.
 
   // A stranger of no stated sex may have had the tag before `from`, alongside one of the other sex.
   from_if_male: Day,
   from_if_female: Day,
 }
 
-fn Wearing.new(wearer: Wearer, line: Int, from: Day, animals: [Animal]) -> Wearing {
-  until = wearer.last_possible_day(animals)
-  Wearing { wearer, line, from, until, from_if_male: from, from_if_female: from }
+fn Start.on(line: Int, day: Day, take replaced_tag: Tag? = none) -> Frozen<Start> {
+  Frozen.of(Start { line, replaced_tag, from_if_male: day, from_if_female: day })
+}
+
+fn Wearing.new(wearer: Wearer, take start: Frozen<Start>, from: Day, animals: [Animal]) -> Wearing {
+  Wearing { wearer, start, from, until: wearer.last_possible_day(animals) }
 }
 
 pub fn Wearing.first_day_as(self, sex: Sex) -> Day {
   match (@wearer, sex) {
     (:recorded(_), _) => @from
-    (_, :male) => @from_if_male
-    (_, :female) => @from_if_female
+    (_, :male) => @start.from_if_male
+    (_, :female) => @start.from_if_female
   }
 }
 
@@ -141,10 +149,8 @@ fn Ledger.of_arrivals(animals: [Animal]) -> Ledger {
   for id, animal in animals {
     invariant ledger.has_just_arrivals(animals, id)
 
-    ledger.put_on(
-      animal.tag,
-      Wearing(:recorded(id), animal.line, animal.date.day_number(), animals),
-    )
+    day = animal.date.day_number()
+    ledger.put_on(animal.tag, Wearing(:recorded(id), Start.on(animal.line, day), day, animals))
   }
 
   ledger
@@ -208,14 +214,15 @@ fn Register.apply(edit self, change: Change, animals: [Animal]) {
 
   prove @ledger.is_part_way(old @ledger, change, animals, @tally.lines)
 
-  day = change.date.day_number()
   new_tag = change.new_tag else return
+  day = change.date.day_number()
+  start = Start.on(change.line, day, replaced_tag: change.tag)
   for at, wearer in wearers {
     invariant @ledger.is_part_way(old @ledger, change, animals, @tally.lines)
     invariant every done in wearers[..at] { is_open_for(@wearings(new_tag), done) }
 
     spec was = @ledger
-    wearing = Wearing { ..Wearing(wearer, change.line, day, animals), replaced_tag: change.tag }
+    wearing = Wearing(wearer, start, day, animals)
     @ledger.put_on(new_tag, wearing)
     proof retagging_one(@ledger, was, old @ledger, change, new_tag, wearing, animals, @tally.lines)
   }
@@ -334,7 +341,8 @@ fn Register.wearers_fitting(
 // the one that gave it could be about that animal, just as well as about the older wearer. The
 // exception is a line that would just undo that retagging, so that two animals can swap tags.
 fn Wearing.began_above(self, change: Change) -> Bool {
-  @line < change.line and (@replaced_tag is none or @replaced_tag != change.new_tag)
+  @start.line < change.line
+    and (@start.replaced_tag is none or @start.replaced_tag != change.new_tag)
 }
 
 // The stranger may have had the tag ever since it was last free.
@@ -342,13 +350,14 @@ fn Register.add_stranger(edit self, change: Change, animals: [Animal]) -> Wearer
   claim result == stranger_on(change) and @ledger.adds_stranger_to(old @ledger, change, animals)
 
   stranger = Wearer.stranger(change.line, change.date.day_number(), change.sex)
-  wearing = Wearing {
-    ..Wearing(stranger, change.line, @last_free_day(change, change.sex, animals), animals),
+  start = Start {
+    line: change.line,
     from_if_male: @last_free_day(change, :male, animals),
     from_if_female: @last_free_day(change, :female, animals),
   }
 
-  @ledger.put_on(change.tag, wearing)
+  from = @last_free_day(change, change.sex, animals)
+  @ledger.put_on(change.tag, Wearing(stranger, Frozen.of(start), from, animals))
   @warn(change, :fits_nobody_on(change.date))
   stranger
 }
@@ -386,14 +395,14 @@ fn clashes(
   in_order = wearings.sorted_by(it => it.from)
   var warnings = List<Warning>()
   for at, later in in_order {
-    if warned_lines.has(later.line) { continue }
+    if warned_lines.has(later.start.line) { continue }
     rival = in_order[..at].last_where(it => {
       later.from < min(it.until, later.until)
         and Sex.all.any(sex => it.wearer.may_be(sex, animals) and later.wearer.may_be(sex, animals))
     }) else continue
 
-    warned_lines.add(later.line)
-    warnings.push(Warning { line: later.line, tag, fault: :may_be_worn_by(rival.wearer) })
+    warned_lines.add(later.start.line)
+    warnings.push(Warning { line: later.start.line, tag, fault: :may_be_worn_by(rival.wearer) })
   }
 
   warnings

@@ -155,15 +155,15 @@ spec fn Ledger.has_just_arrivals(self, animals: [Animal], count: Int) -> Bool {
           and id < count
           and animals.get(id) is some(animal)
           and animal.tag == tag
-          and it.replaced_tag is none
+          and it.start.replaced_tag is none
           and it.begins(animal.line, animal.date.day_number(), animals)
       }
     }
 }
 
 spec fn Wearing.begins(self, line: Int, day: Day, animals: [Animal]) -> Bool {
-  @line == line
-    and @from == @from_if_male == @from_if_female == day
+  @start.line == line
+    and @from == @start.from_if_male == @start.from_if_female == day
     and not @is_ended
     and @wearer.must_leave_by(@until, animals)
 }
@@ -302,7 +302,7 @@ spec fn Ledger.adds_nothing_else(self, before: Ledger, change: Change, animals: 
     now = @wearings(tag)
     every at in before.wearings(tag).size..now.size {
       is_new_tag = tag == change.new_tag
-        and now[at].replaced_tag == change.tag
+        and now[at].start.replaced_tag == change.tag
         and now[at].begins(change.line, day_of(change), animals)
       is_old_tag = tag == change.tag and reveals(change, now[at], rivals, animals)
       could_mean(change, now[at].wearer, rivals, animals) and (is_new_tag or is_old_tag)
@@ -350,8 +350,8 @@ spec fn allows_sex_of(given: Sex?, wearer: Wearer, animals: [Animal]) -> Bool {
 
 // The animal had the tag overnight, or got it on a line above, unless the two lines are a swap.
 spec fn comes_after(change: Change, wearing: Wearing) -> Bool {
-  is_swap = change.new_tag is not none and wearing.replaced_tag == change.new_tag
-  wearing.from < day_of(change) or (wearing.line < change.line and not is_swap)
+  is_swap = change.new_tag is not none and wearing.start.replaced_tag == change.new_tag
+  wearing.from < day_of(change) or (wearing.start.line < change.line and not is_swap)
 }
 
 spec fn stranger_on(change: Change) -> Wearer {
@@ -373,8 +373,8 @@ spec fn began_when_free(
   animals: [Animal],
 ) -> Bool {
   is_last_free_day(change, change.sex, wearing.from, rivals, animals)
-    and is_last_free_day(change, :male, wearing.from_if_male, rivals, animals)
-    and is_last_free_day(change, :female, wearing.from_if_female, rivals, animals)
+    and is_last_free_day(change, :male, wearing.start.from_if_male, rivals, animals)
+    and is_last_free_day(change, :female, wearing.start.from_if_female, rivals, animals)
 }
 
 spec fn is_last_free_day(

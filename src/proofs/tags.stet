@@ -86,7 +86,8 @@ proof fn retagging_one(
 ) {
   require was.is_part_way(before, change, animals, sales), change.new_tag == new_tag
   require could_mean(change, wearing.wearer, before.wearings(change.tag), animals)
-  require wearing.begins(change.line, day_of(change), animals), wearing.replaced_tag == change.tag
+  require wearing.begins(change.line, day_of(change), animals),
+    wearing.start.replaced_tag == change.tag
   require now.wearings(new_tag) == was.wearings(new_tag)
     or now.wearings(new_tag) == was.wearings(new_tag) + [wearing]
   require every other: Tag {

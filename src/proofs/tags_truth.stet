@@ -13,13 +13,13 @@ spec fn is_explained(wearing: Wearing, tag: Tag, animals: [Animal], changes: [Ch
   animal = animals.get(id) else return false
   (wearing.is_ended or wearing.until == animal.date.day_number() + 9131)
     and ((wearing.from == animal.date.day_number()
-        and wearing.line == animal.line
-        and wearing.replaced_tag is none)
+        and wearing.start.line == animal.line
+        and wearing.start.replaced_tag is none)
       or any it in changes {
         it.new_tag == tag
-          and wearing.replaced_tag == it.tag
+          and wearing.start.replaced_tag == it.tag
           and wearing.from == day_of(it)
-          and wearing.line == it.line
+          and wearing.start.line == it.line
       })
 }
 
@@ -74,9 +74,9 @@ spec fn Wearing.stands_for(self, id: Id, worn: Tagging, animals: [Animal]) -> Bo
     and not @is_ended
     and @until == animal.date.day_number() + 9131
     and if worn.is_retagging {
-      @from < worn.day or (@from == worn.day and @line <= worn.line)
+      @from < worn.day or (@from == worn.day and @start.line <= worn.line)
     } else {
-      @from == worn.day and @line == worn.line and @replaced_tag is none
+      @from == worn.day and @start.line == worn.line and @start.replaced_tag is none
     }
 }
 
