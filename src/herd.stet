@@ -91,19 +91,21 @@ pub fn Verdict.id(self) -> Id? {
   if self is :known(id) { id } else { none }
 }
 
-// `candidates` are the wearings that fit. An animal that had the tag twice can be in two of them.
-pub fn verdict_on(candidates: [Wearing]) -> Verdict {
+// A tag can have thousands of wearings, so those that fit aren't copied.
+pub inline fn wearers_where(wearings: [Wearing], fits: fn(Wearing) -> Bool) -> List<Wearer> {
+  wearings.filter_map(it => if fits(it) { some(it.wearer) } else { none })
+}
+
+// `candidates` are of the wearings that fit. An animal that had the tag twice can be there twice.
+pub fn verdict_on(candidates: [Wearer]) -> Verdict {
   claim every id: Id {
-    (result.id() == id)
-      == (candidates.size > 0 and candidates.all(it => it.wearer == :recorded(id)))
+    (result.id() == id) == (candidates.size > 0 and candidates.all(it => it == :recorded(id)))
   }
 
   first = candidates.first() else return :nobody
-  if first.wearer is :recorded(id) and candidates.all(it => it.wearer == first.wearer) {
-    return :known(id)
-  }
+  if first is :recorded(id) and candidates.all(it => it == first) { return :known(id) }
 
-  :uncertain(Set.of(candidates.map(it => it.wearer)).keys())
+  :uncertain(Set.of(candidates).keys())
 }
 
 // A bought animal's age isn't recorded, so it counts as grown from the day it arrives.
@@ -116,8 +118,8 @@ fn Herd.has_reached_age(self, wearer: Wearer, age_days: Int, day: Day) -> Bool {
 fn Herd.could_be_dam(self, wearing: Wearing, born: Day) -> Bool {
   claim result == @fits_dam(wearing, born)
 
-  wearing.wearer.may_be(:female, @animals)
-    and wearing.first_day_as(:female) <= born <= wearing.until
+  wearing.first_day_as(:female) <= born <= wearing.until
+    and wearing.wearer.may_be(:female, @animals)
     and @has_reached_age(wearing.wearer, youngest_calving_days, born)
 }
 
@@ -137,17 +139,18 @@ pub fn Herd.may_use_semen_of(self, bull: Wearer, service: Service) -> Bool {
 fn Herd.could_be_sire(self, wearing: Wearing, born: Day, service: Service) -> Bool {
   claim result == @fits_sire(wearing, born, service)
 
-  @is_grown_bull(wearing)
+  wearing.first_day_as(:male) <= born
+    and @is_grown_bull(wearing)
     and @has_reached_age(wearing.wearer, youngest_service_days, born - shortest_gestation_days)
-    and wearing.first_day_as(:male) <= born
     and (wearing.until >= born - longest_gestation_days
       or @may_use_semen_of(wearing.wearer, service))
 }
 
-fn Herd.possible_dams(self, calf: Animal) -> List<Wearing> {
+fn Herd.possible_dams(self, calf: Animal) -> List<Wearer> {
   :birth(birth) = calf.origin else return []
   tag = birth.dam else return []
-  @register.wearings(tag).filter(it => @could_be_dam(it, calf.date.day_number()))
+  born = calf.date.day_number()
+  wearers_where(@register.wearings(tag), it => @could_be_dam(it, born))
 }
 
 // If the dam was bought in calf, the sire's tag is the seller's, whoever wears that number here.
@@ -167,7 +170,7 @@ fn Herd.may_be_conceived_elsewhere(self, calf: Animal, stated_dam: Id?) -> Bool 
   }
 
   dams = @possible_dams(calf)
-  dams.is_empty() or dams.any(it => it.wearer.first_seen(@animals) >= earliest_conception)
+  dams.is_empty() or dams.any(it => it.first_seen(@animals) >= earliest_conception)
 }
 
 fn Herd.dam_by_tag(self, calf: Animal) -> Verdict {
@@ -190,7 +193,7 @@ fn Herd.sire_by_tag(self, calf: Animal, stated_dam: Id?) -> Verdict {
   tag = birth.sire else return :not_given
   if @may_be_conceived_elsewhere(calf, stated_dam) { return :conceived_elsewhere }
   born = calf.date.day_number()
-  verdict_on(@register.wearings(tag).filter(it => @could_be_sire(it, born, birth.service)))
+  verdict_on(wearers_where(@register.wearings(tag), it => @could_be_sire(it, born, birth.service)))
 }
 
 // What the birth line gives for this parent, whether or not another is stated.

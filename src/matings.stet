@@ -1,6 +1,6 @@
 // Finds the animals of each proposed mating, and how inbred their calf would be.
 import ./fraction { Fraction }
-import ./herd { Herd, Verdict, verdict_on }
+import ./herd { Herd, Verdict, verdict_on, wearers_where }
 import ./inbreeding { Calculator, kinship }
 import ./pedigree { Id, Pedigree, number_in }
 import ./records { ParentTag, Service, Sex }
@@ -64,7 +64,7 @@ fn identify(herd: Herd, ancestry: Pedigree, mate: Mate, sex: Sex, service: Servi
   claim mate.is_settled_by(result, sex, service, herd, ancestry)
   claim mate.describes(result, sex, herd, ancestry)
 
-  verdict_on(herd.register.wearings(mate.tag).filter(it => {
+  verdict_on(wearers_where(herd.register.wearings(mate.tag), it => {
     it.wearer.may_be(sex, herd.animals)
       and if mate.place is some(place) {
         ancestry.order.get(place) is some(id) and it.wearer == :recorded(id)
