@@ -49,7 +49,6 @@ pub fn Tally.add(edit self, day: Day, tag: Tag, wearers: [Wearer]) -> List<Weare
   // one, so the line will never be counted, and needn't be kept.
   if wearers is [:recorded(_)] and not @groups.has_member(wearers[0]) {
     @lines = proof_only(@lines + [Departure { day, tag, group: copy wearers }])
-    proof a_lone_line_is_left_out(@lines, old @lines, @entries, @groups.lists)
     return copy wearers
   }
 
@@ -108,11 +107,7 @@ fn add_to_counts(edit entries: List<Entry>, positions: [Size]) {
   proved require positions.all_distinct(it => it) and every it in positions { it < entries.size }
   claim have_gained(entries, old entries, positions)
 
-  for at, position in positions {
-    invariant have_gained(entries, old entries, positions[..at])
-
-    entries[position].count += 1
-  }
+  for position in positions { entries[position].count += 1 }
 }
 
 fn Tally.members_of_complete(self, positions: [Size], wearers: [Wearer]) -> List<Wearer> {

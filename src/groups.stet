@@ -86,12 +86,7 @@ fn Roll.enter(edit self, wearers: [Wearer]) -> List<Size> {
   claim @has_entered(wearers, result, old self)
 
   var numbers = List<Size>()
-  for at, wearer in wearers {
-    invariant @has_entered(wearers[..at], numbers, old self)
-
-    numbers.push(@number(wearer))
-  }
-
+  for wearer in wearers { numbers.push(@number(wearer)) }
   numbers
 }
 
@@ -209,7 +204,6 @@ fn Shelf.led_by_any(self, numbers: [Size]) -> List<Size> {
 
   var found = List<Size>()
   for done, number in numbers {
-    invariant every it in found { it < @sets.size }
     invariant every at, members in @sets { found.has(at) or not numbers[..done].has(members.first) }
 
     found.extend(@by_first.get(number) else [])

@@ -114,7 +114,6 @@ pub fn Register.new(animals: [Animal], changes: [Change]) -> Register {
       ordered[..at],
       register.tally.lines,
     )
-    proof one_vague_line_is_enough(register, at, animals, ordered)
     register.apply(change, animals)
   }
 
@@ -212,19 +211,14 @@ fn Register.apply(edit self, change: Change, animals: [Animal]) {
     @take_off_whats_certain(change, edit wearers, animals)
   }
 
-  prove @ledger.is_part_way(old @ledger, change, animals, @tally.lines)
-
   new_tag = change.new_tag else return
   day = change.date.day_number()
   start = Start.on(change.line, day, replaced_tag: change.tag)
-  for at, wearer in wearers {
+  for wearer in wearers {
     invariant @ledger.is_part_way(old @ledger, change, animals, @tally.lines)
-    invariant every done in wearers[..at] { is_open_for(@wearings(new_tag), done) }
 
-    spec was = @ledger
     wearing = Wearing(wearer, start, day, animals)
     @ledger.put_on(new_tag, wearing)
-    proof retagging_one(@ledger, was, old @ledger, change, new_tag, wearing, animals, @tally.lines)
   }
 }
 
@@ -251,7 +245,6 @@ fn Register.take_off_whats_certain(
   if wearers.is_empty() { wearers.push(@add_stranger(change, animals)) }
 
   spec seen = @ledger
-  prove lists_meant(wearers, change, rivals, animals)
   proof none_has_certainly_left(old @ledger, change, wearers, animals, @tally.lines)
 
   var losing_tags = @count_out(change, wearers, animals)

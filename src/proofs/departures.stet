@@ -86,7 +86,6 @@ proof fn count_is_of_occasions(
   claim counted(lines, groups[at]).size == occasions.size
 
   counted_lines(lines, groups[at])
-  entries_have_what_is_counted(lines, entries, groups, at)
   pigeonhole(counted(lines, groups[at]), it => (it.day, it.tag), occasions.keys())
   pigeonhole(occasions.keys(), it => it, counted(lines, groups[at]).map(it => (it.day, it.tag)))
 }
@@ -157,26 +156,4 @@ proof fn filing(
     and entries[old_entries.size].group_size == line.group.size
 
   claim are_filed(now, entries, groups)
-}
-
-proof fn a_lone_line_is_left_out(
-  now: [Departure],
-  was: [Departure],
-  entries: [Entry],
-  groups: [List<Wearer>],
-) {
-  require now.size == was.size + 1 and now[..was.size] == was, are_filed(was, entries, groups)
-
-  spec line = now[was.size]
-
-  require line.group is [:recorded(_)] and not groups.any(it => it.has(line.group[0]))
-
-  claim are_filed(now, entries, groups)
-  claim every group in groups { counted(now, group) == counted(was, group) }
-  claim every wearer: Wearer { last_shows_gone(now, wearer) == line.group.has(wearer) }
-
-  a_certain_line_is_complete(now, line)
-  prove every it in now {
-    if it.group.has(line.group[0]) { it.group == line.group }
-  }
 }

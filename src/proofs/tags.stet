@@ -1,7 +1,7 @@
 part of tags
 
-// The three stages of `Register.apply` follow. In the first, a stranger may be added. A repeat
-// skips this one and the next.
+// The two stages of `Register.take_off_whats_certain` follow. In the first, a stranger may be
+// added.
 spec fn Ledger.adds_stranger_to(self, before: Ledger, change: Change, animals: [Animal]) -> Bool {
   (was, now) = (before.wearings(change.tag), @wearings(change.tag))
   (every tag: Tag { tag == change.tag or @wearings(tag) == before.wearings(tag) })
@@ -71,37 +71,6 @@ proof fn ending(
 
   prove now.ends_only_whats_certain(before, change, animals, sales)
   if not fits_any(change, rivals, animals) { prove losing_tags.has(stranger_on(change)) }
-}
-
-// In the third, each animal that the line could mean gets the new tag.
-proof fn retagging_one(
-  now: Ledger,
-  was: Ledger,
-  before: Ledger,
-  change: Change,
-  new_tag: Tag,
-  wearing: Wearing,
-  animals: [Animal],
-  sales: [Departure],
-) {
-  require was.is_part_way(before, change, animals, sales), change.new_tag == new_tag
-  require could_mean(change, wearing.wearer, before.wearings(change.tag), animals)
-  require wearing.begins(change.line, day_of(change), animals),
-    wearing.start.replaced_tag == change.tag
-  require now.wearings(new_tag) == was.wearings(new_tag)
-    or now.wearings(new_tag) == was.wearings(new_tag) + [wearing]
-  require every other: Tag {
-    other == new_tag or now.wearings(other) == was.wearings(other)
-  }
-
-  claim now.is_part_way(before, change, animals, sales)
-}
-
-proof fn one_vague_line_is_enough(before: Register, at: Int, animals: [Animal], changes: [Change]) {
-  require 0 <= at < changes.size and before.is_made_from(animals, changes[..at])
-  claim if is_too_vague(changes[at], before.wearings(changes[at].tag), animals) {
-    has_too_vague_line(animals, changes)
-  }
 }
 
 // Whether these are the wearers of the wearings that fit the line, once each.

@@ -175,7 +175,6 @@ proof fn count_is_of_leavers(
       }
     } by {
       count_is_of_leavers(before, group, meant, animals, earlier, sales_before(change, sales))
-      wearings_are_explained(before, animals, earlier, sales_before(change, sales))
       every_animal_is_tracked(before, about, meant, animals, earlier, sales_before(change, sales))
       if change.repeats is none {
         prove could_mean(change, :recorded(about), before.wearings(change.tag), animals)
