@@ -1,13 +1,9 @@
 # Notes
 
 ## Open questions for the owner
-- **May a parent that was bought after its offspring change the pedigree's numbers?** The ticket
-  allows such a parent, and rule 1 puts it first, but the ticket doesn't say how. For now it moves
-  up, as the first of the other rules says, so the ids in a matings file have to come from a
-  pedigree that was made with the same facts.
-- **Should a bought animal's grandparents be checked too?** The ticket checks only the parent. So by
-  way of a parent that was bought later, an animal can be given a grandparent that was born in the
-  herd after its own purchase. That can't be true, but it's accepted unless it makes a loop.
+- **Are the ids in the ticket's second case a slip?** A bull is bought on the line above his stated
+  dam, and their mating is given as `1,2,1,2,1/4`. The program gives `1,2,2,1,1/4`, as it did, since
+  rule 1 puts her first, and the ticket itself says that such a parent moves up.
 
 ## Rules that must always hold
 1. Every parent comes before its offspring in the pedigree.

@@ -155,11 +155,23 @@ the calf already has another stated. If the facts would make an animal its own a
 - With a semen list, an unlisted bull is only known by the tags that he wore in the 320 days before
   a birth. If a birth line gives an older one, his calf can go to another wearer of that tag.
 - A bought animal's parent needn't be in the herd on any given day, and its sale, death and 25 years
-  don't count against it. So a parent that died too soon to have had that calf is accepted. So is a
-  grandparent that was born too late, if the parent between them was bought.
+  don't count against it. So a parent that died too soon to have had that calf is accepted.
+- A bought animal's grandparents aren't checked. One that was born too late is accepted, if the
+  parent between them was bought.
+- A parent that was bought after its offspring moves up, which changes the pedigree's numbers.
+- A bull who arrived under 240 days before a birth can't be stated as its sire, even if he was
+  bought along with the cows that he served.
 - A retag line that could mean more than 500 animals is a bad line, under any tag, and either
   command stops at the earliest. That happens when calves are born as `?` and retagged later, so put
   each calf's own tag on its birth line. Sale and death lines have no such limit.
+- 70 years of 200 calves a year are answered or refused within ten seconds and 1 GB, however many
+  are untagged or sold together. Two extremes reach those bounds. Retagging every calf twice, on
+  lines that could each mean nearly 500, takes just over 1 GB. Naming every sire and dam by one tag
+  that all the calves share takes about ten seconds.
+- Two animals that really were sold, or really died, on one day under one tag look like a line typed
+  twice, and the second may be taken to stay for its 25 years. So give each its own tag.
+- A line gets at most one "may still be worn" warning, which names just one of the other wearers.
+- A column under any other name, such as `dam_no`, is ignored with no warning.
 - Two calves born on one day under one tag can't be named in a fact, and nor can two parents of one
   sex that arrived so. A bought animal can't be named as a calf if any other animal was born or
   bought that day under its tag. Give one of them another tag in the records.
@@ -180,8 +192,8 @@ say, they prove that:
   once, and in the order of arrival unless a bought animal has a stated parent that came after it.
 - Every animal is found under the tag that it was born or bought with, and under any that a retag
   line could have given it.
-- Records are refused exactly when a retag line could mean more than 500 animals. Which line is
-  reported is only tested.
+- Records whose lines can all be read are refused exactly when a retag line could mean more than 500
+  animals. Which line is reported is only tested.
 - A retag, sale or death line ends an animal's tags in just two cases: it can mean only that animal,
   by the rules in [NOTES.md](NOTES.md), or it completes the count of a group that the animal is in.
   Without such a line, an animal is taken to be gone 25 years after its birth or purchase.
@@ -224,15 +236,15 @@ Those three assume that:
 
 - The facts are true, and the parent's retaggings were all written down.
 - Every retag, sale and death line is true of an animal that has a birth or purchase line, except
-  that a repeat may have been typed by mistake.
+  that a repeat may be a mistake. The line that it repeats has to be true where it stands.
 - No animal stayed more than 25 years.
 - One day's lines about an animal are in the order that things happened.
 - Two retag lines that read as a swap of tags aren't about an animal retagged twice that day.
 
 The proofs cover runs that finish, and don't rule out a crash or a slow run. Only tested:
 
-- Reading the command line and the files, including that the five words for an unknown parent are
-  read as blanks.
+- Reading the command line and the files, including that an option can't be given twice, how column
+  names are matched, and that the five words for an unknown parent are read as blanks.
 - Handing the text to the output, and that a crash never leaves half a file.
 - The other columns, including `percent` and the note "could be higher".
 - The warnings and the exit codes, and that a refused fact stops the run.
@@ -246,4 +258,5 @@ The tests include Wright's path method, 70 years of a 200-cow herd, which takes 
 and simulated farms that know each calf's true parents. Those have busy days, stored semen, cows
 bought in calf, shared tags, missing lines, lines typed twice and true facts, including bought
 animals' parents, and their CSV is read back and checked. The count of sales and deaths is also
-compared with a plain model, and run on 3,000 cows with one tag.
+compared with a plain model, and run on 3,000 cows with one tag. The ten seconds are tested on 70
+years of untagged calves, retagged or sold in several ways. The 1 GB was only measured by hand.
