@@ -1,6 +1,7 @@
 // Compares who is taken to be gone with a plain model of the count, on herds that share few tags.
 import random
 import time { Date }
+import ./helpers { records_header }
 import ./herd { Herd }
 import ./matings
 import ./records
@@ -17,7 +18,7 @@ data Sale { day: Int, tag: Int, meant: List<Size> }
 
 data Model {
   today: Int = 0,
-  lines: List<Text> = ["date,event,tag,sex,new_tag,sire,dam"],
+  lines: List<Text> = [records_header.trim()],
   beasts: List<Beast> = [],
   sales: List<Sale> = [],
   doubted_lines: List<Int> = [],
@@ -41,7 +42,7 @@ fn Model.wearers(self, tag: Int, sex: Str) -> List<Size> {
 
 fn Model.retag(edit self, tag: Int, sex: Str, new_tag: Int) {
   meant = @wearers(tag, sex)
-  @write("retag,{tag},{sex},{new_tag}")
+  @write("retag,{tag},{sex},,,,{new_tag}")
   if meant is [id] {
     @beasts[id].tags = Set()
     @beasts[id].last_tag = new_tag
@@ -116,7 +117,7 @@ test "a cow is never the dam of a calf born after the count shows her gone" (see
   var model = run_model(seed)
   for day in model.beasts.map(it => it.last_day + 1) {
     model.today = day
-    for tag in 1..=3 { model.write("birth,calf,M,,,{tag}") }
+    for tag in 1..=3 { model.write("birth,calf,M,,{tag}") }
   }
 
   herd = model.herd()

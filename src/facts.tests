@@ -1,5 +1,6 @@
+import ./helpers { facts_header, faults_in, records_header }
+
 const herd_lines = """
-  date,event,tag,sex,sire,dam
   1990-01-01,purchase,5,M
   1990-01-01,purchase,5,F
   1990-01-01,purchase,6,M
@@ -11,10 +12,8 @@ const herd_lines = """
   1992-03-01,birth,21,F
   """
 
-const header = "fact,tag,date,parent_tag,parent_date\n"
-
 fn herd_with(file: Str, lines: Str = herd_lines) -> Herd {
-  var herd = Herd(records.parse(lines))
+  var herd = Herd(records.parse(records_header + lines))
   add_file(edit herd, file)
   herd
 }
@@ -26,14 +25,10 @@ fn parents_given(file: Str) -> (Int, Int) {
   (ancestry.number(pair.sire), ancestry.number(pair.dam))
 }
 
-fn faults_in(file: Str, lines: Str = herd_lines) -> List<Text> {
-  _ = herd_with(file, lines) catch bad { return bad.remarks.map(it => "{it.line}: {it.message}") }
-  []
-}
-
 test "a calf is looked for among births, a sire among males and a dam among females" {
-  expect parents_given(header + "sire,20,1992-03-01,5,1990-01-01\ndam,20,1992-03-01,5,1990-01-01")
-    == (1, 2)
+  expect parents_given(
+    facts_header + "sire,20,1992-03-01,5,1990-01-01\ndam,20,1992-03-01,5,1990-01-01"
+  ) == (1, 2)
 }
 
 test "the file is read like the other inputs" {
@@ -42,7 +37,7 @@ test "the file is read like the other inputs" {
       + "1990-01-01,\"DNA,\n2020-01-01\", SIRE ,1992-03-01,6\u{200b}, 20\r\n"
   ) == (3, 0)
   expect parents_given("fact,tag,date") == (0, 0)
-  expect faults_in("fact,tag") == ["1: the header lacks date"]
+  expect faults_in("fact,tag", text => herd_with(text)) == ["1: the header lacks date"]
 }
 
 test "each kind of bad line has its reason" {
@@ -90,18 +85,19 @@ test "each kind of bad line has its reason" {
       "animal 9 (line 10) can't be the dam: she was under 420 days old at the birth",
     ),
   )
-  expect faults_in(header + line) == ["2: {reason}"]
+  expect faults_in(facts_header + line, text => herd_with(text)) == ["2: {reason}"]
 }
 
 test "lines that can't be read and lines that can't be true are listed together, in order" {
   expect faults_in(
-    header + """
+    facts_header + """
       sire,20,1992-03-01,5,1990-01-01
       sire,20,1992-03-01,6,1990-01-01
       sire,20
       sire,20,1992-03-01,5,1990-01-01
       sire,99,1992-03-01,5,1990-01-01
-      """
+      """,
+    text => herd_with(text),
   )
     == [
       "3: animal 3 (line 4) can't be the sire: another is stated on an earlier line",
@@ -116,7 +112,7 @@ test "the semen lines make one list, in any order" {
 
   lines = ["semen", "semen,5,1990-01-01", "semen,21,1992-03-01", "semen,5,1990-01-01"]
   first = each(0..4)
-  expect herd_with(header + (lines[first..] + lines[..first]).join("\n")).semen_list
+  expect herd_with(facts_header + (lines[first..] + lines[..first]).join("\n")).semen_list
     == Set<Id>.of([0, 7])
 }
 
@@ -124,24 +120,24 @@ test "two ditto marks can't hide a fact" {
   (sire, dam) = ("sire,20,1992-03-01,5,1990-01-01", "dam,20,1992-03-01,5,1990-01-01")
   file = each(
     "fact,tag,date,parent_tag,parent_date,notes\n{sire},\"\n{dam},\"",
-    "notes,{header}\",{sire}\n\",{dam}",
+    "notes,{facts_header}\",{sire}\n\",{dam}",
     "fact,notes,tag,date\nsemen,\"\nsemen,\",6,1990-01-01",
   )
-  expect faults_in(file) == ["2: a quote mark seems to join this line to the rows below"]
+  expect faults_in(file, text => herd_with(text))
+    == ["2: a quote mark seems to join this line to the rows below"]
 }
 
 test "a calf is looked for among purchases only if no birth fits" {
-  expect herd_with(header + "dam,6,1990-01-01,5,1990-01-01").stated.keys() == [(2, :female)]
-  expect herd_with(header + "dam,20,1992-03-01,5,1990-01-01").stated.keys() == [(6, :female)]
+  expect herd_with(facts_header + "dam,6,1990-01-01,5,1990-01-01").stated.keys() == [(2, :female)]
+  expect herd_with(facts_header + "dam,20,1992-03-01,5,1990-01-01").stated.keys() == [(6, :female)]
 
   twins = herd_lines + "\n1992-03-01,birth,20,M"
-  expect faults_in(header + "dam,20,1992-03-01,5,1990-01-01", twins)
+  expect faults_in(facts_header + "dam,20,1992-03-01,5,1990-01-01", text => herd_with(text, twins))
     == ["2: tag 20 on 1992-03-01 could mean animal 7 (line 8) or animal 10 (line 11)"]
 }
 
 // By his birth line, bull 4 is a calf of cow 2, and of bull 1 if his semen was stored.
 const loop_lines = """
-  date,event,tag,sex,sire,dam
   1990-01-01,purchase,1,M
   1990-01-01,purchase,2,F
   1990-01-01,purchase,3,F
@@ -162,7 +158,7 @@ test "every fact in a loop is bad, and no fact that only leads to or from one" {
     dam,7,1995-01-01,7,1995-01-01
     dam,8,1995-01-01,7,1995-01-01
     """
-  expect faults_in(header + stated, loop_lines) == [
+  expect faults_in(facts_header + stated, text => herd_with(text, loop_lines)) == [
     "2: animal 6 (line 8) can't be the dam: animal 5 (line 7) would be its own ancestor",
     "4: animal 5 (line 7) can't be the dam: animal 6 (line 8) would be its own ancestor",
     "6: animal 7 (line 9) can't be the dam: another is stated on an earlier line",
@@ -180,5 +176,8 @@ test "a loop through a birth line is judged with all the facts, in any order" {
   )
   lines = ["dam,{bought_calf},1990-01-01,5,1995-01-01", "sire,5,1995-01-01,4,1992-01-01", third]
   first = each(0..3)
-  expect faults_in(header + (lines[first..] + lines[..first]).join("\n"), loop_lines).size == faults
+  expect faults_in(
+    facts_header + (lines[first..] + lines[..first]).join("\n"),
+    text => herd_with(text, loop_lines),
+  ).size == faults
 }

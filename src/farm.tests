@@ -4,6 +4,7 @@ import graph
 import random
 import time { Date }
 import ./facts
+import ./helpers { facts_header, records_header }
 import ./herd { Herd }
 import ./matings
 import ./pedigree { Parents }
@@ -240,9 +241,9 @@ fn number_in(cell: Str) -> Int { cell.to_int() else panic("the cell should be a 
 
 fn Farm.write_pedigree(edit self) -> Written {
   order = @shuffled_lines()
-  text = "date,event,tag,sex,sire,dam,service,new_tag\n" + order.map(at => @lines[at]).join("\n")
+  text = records_header + order.map(at => @lines[at]).join("\n")
   var herd = Herd(records.parse(text))
-  facts.add_file(edit herd, "fact,tag,date,parent_tag,parent_date\n" + @facts.join("\n"))
+  facts.add_file(edit herd, facts_header + @facts.join("\n"))
   rows = copy csv.rows(report.of_pedigree(herd).csv, ',')[1..]
   beasts: List<Size> = rows.map(row => {
     @beasts.find_where(it => it.arrival == order[number_in(row[8]) - 2]) else panic("it has a line")

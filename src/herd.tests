@@ -1,8 +1,10 @@
+import ./helpers { records_header }
+
 // The lines that hold the sire and dam of the calf tagged 1, counted from 1, with 0 for unknown.
 // The animals on the lines in `stated` are stated to be its parents, and each item of `semen` is a
 // semen fact.
 fn parents_in(lines: [Str], stated: [Int] = [], semen: [Int?] = []) -> (Int, Int) {
-  var herd = Herd(records.parse("date,event,tag,sex,sire,dam,service,new_tag\n" + lines.join("\n")))
+  var herd = Herd(records.parse(records_header + lines.join("\n")))
   calf = herd.animals.find_where(it => it.tag == "1") else panic("each test has that calf")
   for position in stated { herd.state_parent(calf, herd.animal_at(position)) }
   for bull in semen {

@@ -4,6 +4,7 @@ import server/scenarios {
   CommandResult, check_all_or_nothing, check_concurrent, read_file, run_command, start_command,
   write_file,
 }
+import ./helpers { facts_header, records_header }
 
 const example_records: [u8] = embed "../example/records.csv"
 const example_matings: [u8] = embed "../example/matings.csv"
@@ -23,8 +24,6 @@ const example_pedigree = """
 
 const example_warning =
   "records.csv:10: warning: sire tag 7 could mean animal 1 (line 2) or animal 5 (line 9)\n"
-
-const header = "date,event,tag,sex,sire,dam\n"
 
 fn with_example(scene: fn()) {
   scenarios.run(main, autostart: false, () => {
@@ -107,7 +106,7 @@ test "each reason for an unknown parent is given, in the order of the lines" wit
   with_example(() => {
     write_file(
       "r",
-      header
+      records_header
         + "1990-01-01,birth,1,F,8,9\n1990-01-01,birth,2,F,8,3\n1989-12-01,purchase,3,F\n"
         + "1991-01-01,sale,8\n1991-01-01,birth,4,F,8,3",
     )
@@ -124,7 +123,10 @@ test "each reason for an unknown parent is given, in the order of the lines" wit
 test "a tag can't break out of its cell, or be run as a formula" with scenarios {
   (tag, cell) = each((`A,1`, `A,1`), (`A""1`, `A"1`), ("=1+1", "'=1+1"))
   with_example(() => {
-    write_file("r", header + "1990-01-01,purchase,\"{tag}\",F\n1992-01-01,birth,2,F,,\"{tag}\"")
+    write_file(
+      "r",
+      records_header + "1990-01-01,purchase,\"{tag}\",F\n1992-01-01,birth,2,F,,\"{tag}\"",
+    )
     expect run_command("pedigree r --out p.csv") == CommandResult {}
     rows = csv.rows(read_file("p.csv") else "", ',')
     expect rows[1..].map(row => copy row[..6])
@@ -135,7 +137,7 @@ test "a tag can't break out of its cell, or be run as a formula" with scenarios 
 test "bad lines are all listed, and the old pedigree is kept" with scenarios {
   with_example(() => {
     write_file("p.csv", "old")
-    write_file("r", header + "1990-01-01,birth,1\n1990-01-01,birth,2,F\n,sale,2")
+    write_file("r", records_header + "1990-01-01,birth,1\n1990-01-01,birth,2,F\n,sale,2")
     expect run_command("pedigree r --out p.csv") == CommandResult {
       exit_code: 1,
       stderr: "r:2: error: sex is missing\nr:4: error: date is missing\n",
@@ -167,7 +169,7 @@ test "whatever fails, the pedigree file is the old one or the new one" with scen
 
 test "two runs that write one file act as if one ran after the other" with scenarios {
   with_example(() => {
-    write_file("empty.csv", header)
+    write_file("empty.csv", records_header)
     check_concurrent("pedigree records.csv --out p.csv", "pedigree empty.csv --out p.csv")
   })
 }
@@ -196,7 +198,7 @@ test "two ditto marks in a notes column can't hide the line between them" with s
   with_example(() => {
     write_file(
       "r",
-      "date,event,tag,sex,sire,dam,notes\n"
+      records_header.replace("service,new_tag", "notes")
         + "1970-01-01,purchase,7,M,,,at market\n"
         + "1975-01-01,sale,7,,,,\"\n"
         + "1990-01-01,purchase,7,M,,,\"\n"
@@ -213,15 +215,14 @@ test "an animal's last tag is the one that it was certainly sold with" with scen
   with_example(() => {
     write_file(
       "r",
-      "date,event,tag,sex,new_tag,sire,dam\n1990-01-01,birth,7,F\n1990-01-01,birth,7,M\n"
-        + "1991-01-01,retag,7,,8\n1993-01-01,sale,8,F",
+      records_header
+        + "1990-01-01,birth,7,F\n1990-01-01,birth,7,M\n"
+        + "1991-01-01,retag,7,,,,,8\n1993-01-01,sale,8,F",
     )
     expect run_command("pedigree r").stdout.lines()[1..]
       == ["1,0,0,F,7,8,birth,1990-01-01,2,", "2,0,0,M,7,7,birth,1990-01-01,3,"]
   })
 }
-
-const full_header = "date,event,tag,sex,sire,dam,service,new_tag\n"
 
 const untagged_bull_calf = """
   1990-01-01,purchase,1,M
@@ -235,7 +236,7 @@ const untagged_bull_calf = """
 
 test "a calf entered as unknown isn't the sire of those whose sire is unknown" with scenarios {
   with_example(() => {
-    write_file("r", full_header + untagged_bull_calf)
+    write_file("r", records_header + untagged_bull_calf)
     write_file("m", "sire,dam\n20,21")
     expect run_command("matings r m") == CommandResult {
       stdout: "sire,dam,sire_id,dam_id,inbreeding,percent,note\n20,21,6,7,0,0.00,\n",
@@ -245,7 +246,7 @@ test "a calf entered as unknown isn't the sire of those whose sire is unknown" w
 
 test "a word for unknown is a bad line in the matings" with scenarios {
   with_example(() => {
-    write_file("r", full_header + untagged_bull_calf)
+    write_file("r", records_header + untagged_bull_calf)
     write_file("m", "sire,dam\n1,10\nunknown,10")
     expect run_command("matings r m")
       == CommandResult { exit_code: 1, stderr: "m:3: error: sire is missing\n" }
@@ -256,7 +257,7 @@ test "an animal tagged 0 stays in the pedigree, and is a parent once it's retagg
   with_example(() => {
     write_file(
       "r",
-      full_header + """
+      records_header + """
         1990-01-01,purchase,00,M
         1990-01-01,purchase,10,F
         1991-03-01,birth,0,F,00,10
@@ -283,7 +284,7 @@ test "an animal tagged 0 stays in the pedigree, and is a parent once it's retagg
 
 // The pedigree's rows for these records, without the header.
 fn pedigree_rows(lines: Str) -> List<Text> {
-  write_file("r", full_header + lines)
+  write_file("r", records_header + lines)
   run = run_command("pedigree r")
   expect run.exit_code == 0
   run.stdout.lines()[1..].map(row => Text(row))
@@ -359,7 +360,7 @@ test "a group is gone under every tag that it may wear, for matings too" with sc
   with_example(() => {
     write_file(
       "r",
-      full_header + """
+      records_header + """
         1990-01-01,purchase,1,M
         1990-01-01,purchase,9,F
         1990-01-01,purchase,5,F
@@ -405,11 +406,9 @@ test "a group that has grown counts the earlier lines too" with scenarios {
   })
 }
 
-const facts_header = "fact,tag,date,parent_tag,parent_date\n"
-
 // Runs a command, such as "pedigree r", with these records in r and these facts in f.
 fn run_with_facts(command: Str, lines: Str, facts_lines: Str) -> CommandResult {
-  write_file("r", full_header + lines)
+  write_file("r", records_header + lines)
   write_file("f", facts_header + facts_lines)
   run_command("{command} --facts f")
 }
@@ -843,7 +842,7 @@ const bull_and_his_dam = "2000-01-01,purchase,1,M\n2000-01-01,purchase,2,F"
 const papers = facts_header + "dam,1,2000-01-01,2,2000-01-01"
 
 fn write_papers_and_semen_list() {
-  write_file("r", full_header + bull_and_his_dam)
+  write_file("r", records_header + bull_and_his_dam)
   write_file("m", "sire,dam\n1,2")
   write_file("papers", papers)
   write_file("semen", "fact,tag,date\nsemen")
@@ -884,7 +883,7 @@ test "a column headed Dam ID picks the dam, and one headed dam_no doesn't" with 
   with_example(() => {
     write_file(
       "r",
-      full_header.replace("new_tag", each("new_tag", "New-Tag")) + """
+      records_header.replace("new_tag", each("new_tag", "New-Tag")) + """
         1990-01-01,purchase,7,M
         1990-01-01,purchase,12,F
         1992-03-01,birth,20,F,7,12
@@ -913,7 +912,7 @@ test "a sale that's typed twice doesn't remove the calf who takes the tag" with 
   with_example(() => {
     write_file(
       "r",
-      full_header + """
+      records_header + """
         1990-01-01,purchase,7,M
         1990-01-01,purchase,12,F
         1995-04-01,sale,7,M
@@ -999,7 +998,7 @@ test "after a retagging that's typed twice, a calf who took the tag may wear eit
 fn write_501_untagged_calves(lines: Str) {
   founders = "1990-01-01,purchase,7,M\n1990-01-01,purchase,12,F\n"
   calves = "1992-03-01,birth,?,M\n" + "1992-03-01,birth,?,F\n".repeat(500)
-  write_file("r", full_header + founders + calves + lines)
+  write_file("r", records_header + founders + calves + lines)
   write_file("m", "sire,dam\n7,12")
 }
 

@@ -1,5 +1,6 @@
+import ./helpers { faults_in, records_header }
+
 const herd_lines = """
-  date,event,tag,sex,sire,dam
   1960-01-01,purchase,2,F
   1990-01-01,purchase,1,M
   1990-01-01,purchase,2,F
@@ -14,7 +15,7 @@ const herd_lines = """
 // The pedigree numbers of the sire and the dam.
 fn animals_in(proposal: Str) -> (Int, Int) {
   proposals = parse("sire,dam,service,sire_id,dam_id\n" + proposal)
-  herd = Herd(records.parse(herd_lines))
+  herd = Herd(records.parse(records_header + herd_lines))
   (assessment, ancestry) = (assess(herd, proposals)[0], herd.pedigree())
   (ancestry.number(assessment.sire.id()), ancestry.number(assessment.dam.id()))
 }
@@ -41,9 +42,8 @@ test "an id is a number from 1" {
 }
 
 test "a tag that two cows wear, or that an unrecorded one does, means neither without an id" {
-  rival = each("1991-03-01,purchase,2,F,,,", "1991-03-01,retag,9,,,,2")
-  text = herd_lines.replace("sire,dam", "sire,dam,new_tag") + "\n" + rival
-  herd = Herd(records.parse(text))
+  rival = each("1991-03-01,purchase,2,F,,,", "1991-03-01,retag,9,,,,,2")
+  herd = Herd(records.parse(records_header + "{herd_lines}\n{rival}"))
   assessments = assess(herd, parse("sire,dam,dam_id\n3,2\n3,2,3"))
   expect assessments.map(it => herd.pedigree().number(it.dam.id())) == [0, 3]
 }
@@ -62,13 +62,8 @@ test "only the columns that are read have to have different names" {
 }
 
 test "a word for unknown is refused as a blank is, even with an id" {
-  line = each("#,2", "1,#", "#,2,2", "1,#,,3")
-  expect faults_in(line.replace("#", each("?", "0", "-", "na", "Unknown")))
-    == faults_in(line.replace("#", ""))
-  expect faults_in(line.replace("#", "")).size == 1
-}
-
-fn faults_in(line: Str) -> List<sheet.Remark> {
-  _ = parse("sire,dam,sire_id,dam_id\n" + line) catch bad { return bad.remarks }
-  []
+  text = "sire,dam,sire_id,dam_id\n" + each("#,2", "1,#", "#,2,2", "1,#,,3")
+  expect faults_in(text.replace("#", each("?", "0", "-", "na", "Unknown")), parse)
+    == faults_in(text.replace("#", ""), parse)
+  expect faults_in(text.replace("#", ""), parse).size == 1
 }

@@ -1,18 +1,22 @@
 import csv
+import ./helpers { records_header }
 import ./records
 
 // Animal 6 is a calf with these parent tags, and the animals numbered in `stated` are its parents.
 // Bull 5's own sire tag is unresolved.
 fn herd_with(parent_tags: Str, stated: [Int]) -> Herd {
-  var herd = Herd(records.parse("""
-    date,event,tag,sex,sire,dam
-    1990-01-01,purchase,1,M
-    1990-01-01,purchase,2,M
-    1990-01-01,purchase,3,F
-    1990-01-01,purchase,4,F
-    1992-01-01,birth,5,M,99,4
-    1995-01-01,birth,6,F,{parent_tags}
-    """))
+  var herd = Herd(
+    records.parse(
+      records_header + """
+        1990-01-01,purchase,1,M
+        1990-01-01,purchase,2,M
+        1990-01-01,purchase,3,F
+        1990-01-01,purchase,4,F
+        1992-01-01,birth,5,M,99,4
+        1995-01-01,birth,6,F,{parent_tags}
+        """
+    )
+  )
   for parent in stated { herd.state_parent(5, parent - 1) }
 
   herd

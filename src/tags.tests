@@ -1,7 +1,8 @@
 import time { Date }
+import ./helpers { records_header }
 
 fn register_and_messages(lines: [Str]) -> (Register, List<Text>) {
-  parsed = records.parse("date,event,tag,sex,new_tag,sire,dam\n" + lines.join("\n"))
+  parsed = records.parse(records_header + lines.join("\n"))
   register = Register(parsed.animals, parsed.changes)
   remarks = register.warnings.map(it => it.remark(parsed.animals, id => id + 1))
   (register, remarks.map(it => "{it.line}: {it.message}"))
@@ -28,14 +29,14 @@ test "a tag can be reused on the day of a sale" {
 }
 
 test "a line below a newcomer's could mean either animal with that tag" {
-  change = each("1995-01-01,retag,7,,8", "1995-01-01,sale,7")
+  change = each("1995-01-01,retag,7,,,,,8", "1995-01-01,sale,7")
   register =
     register_of(["1990-01-01,birth,7,F", "1995-01-01,{each("birth", "purchase")},7,F", change])
   expect register.on("1995-01-02", "7") == [1, 2]
 }
 
 test "a sale could mean an animal that a line above retagged that day, but not a line below" {
-  (retag, sale) = ("1995-01-01,retag,8,,7", "1995-01-01,sale,7")
+  (retag, sale) = ("1995-01-01,retag,8,,,,,7", "1995-01-01,sale,7")
   cows = ["1990-01-01,birth,7,F", "1990-01-01,birth,8,F"]
   expect register_of([cows[0], cows[1], retag, sale]).on("1995-01-02", "7") == [1, 2]
   expect register_of([cows[0], cows[1], sale, retag]).on("1995-01-02", "7") == [2]
@@ -43,7 +44,7 @@ test "a sale could mean an animal that a line above retagged that day, but not a
 
 test "a calf can be born, retagged and sold on one day, in any order of lines" {
   (register, messages) =
-    register_and_messages(["1990-01-01,sale,8", "1990-01-01,retag,7,,8", "1990-01-01,birth,7,F"])
+    register_and_messages(["1990-01-01,sale,8", "1990-01-01,retag,7,,,,,8", "1990-01-01,birth,7,F"])
   expect register.on("1990-01-01", "8") == [1]
   expect register.on("1990-01-02", each("7", "8")) == []
   expect messages == []
@@ -53,8 +54,8 @@ test "two animals can swap tags" {
   (register, messages) = register_and_messages([
     "1990-01-01,birth,1,F",
     "1990-01-01,birth,2,F",
-    "1991-01-01,retag,1,,2",
-    "1991-01-01,retag,2,,1",
+    "1991-01-01,retag,1,,,,,2",
+    "1991-01-01,retag,2,,,,,1",
   ])
   expect register.on("1991-01-02", "1") == [2] and register.on("1991-01-02", "2") == [1]
   expect register.latest_tag(0) == "2"
@@ -66,10 +67,10 @@ test "tags can move along, or round by a spare one, if each is freed above its r
     "1990-01-01,birth,1,F",
     "1990-01-01,birth,2,F",
     "1990-01-01,birth,3,F",
-    "1991-01-01,retag,3,,spare",
-    "1991-01-01,retag,2,,3",
-    "1991-01-01,retag,1,,2",
-    "1991-01-01,retag,spare,,1",
+    "1991-01-01,retag,3,,,,,spare",
+    "1991-01-01,retag,2,,,,,3",
+    "1991-01-01,retag,1,,,,,2",
+    "1991-01-01,retag,spare,,,,,1",
   ])
   expect ["1", "2", "3"].map(tag => register.on("1991-01-02", tag)) == [[3], [1], [2]]
   expect messages == []
@@ -119,7 +120,7 @@ test "a member of a group that had outstayed its 25 years keeps that day" {
 test "an unrecorded animal can be in a group" {
   register = register_of([
     "1990-01-01,birth,7,F",
-    "1991-01-01,retag,9,,7",
+    "1991-01-01,retag,9,,,,,7",
     "1992-01-01,sale,7",
     "1993-01-01,sale,7",
   ])
@@ -132,7 +133,7 @@ test "a line that could mean an outsider isn't counted, even once it has another
     "1990-01-01,birth,7,F",
     "1990-01-01,birth,7,M",
     "1991-01-01,sale,7",
-    "1992-01-01,retag,7,M,8",
+    "1992-01-01,retag,7,M,,,,8",
     "1993-01-01,sale,7",
   ])
   expect register.on("1994-01-01", "7") == [1, 2]
@@ -153,7 +154,7 @@ test "after a retagging that could mean two animals, each may wear either tag un
   register = register_of([
     "1990-01-01,birth,7,F",
     "1990-01-01,birth,7,M",
-    "1991-01-01,retag,7,,8",
+    "1991-01-01,retag,7,,,,,8",
     "1993-01-01,sale,8,F",
   ])
   tag = each("7", "8")
@@ -163,7 +164,7 @@ test "after a retagging that could mean two animals, each may wear either tag un
 
 test "a line about no known animal reveals a stranger" {
   (register, messages) =
-    register_and_messages(["1990-01-01,birth,7,F", "1991-01-01,sale,7", "1995-01-01,retag,7,,8"])
+    register_and_messages(["1990-01-01,birth,7,F", "1991-01-01,sale,7", "1995-01-01,retag,7,,,,,8"])
   expect register.on("1990-12-31", "7") == [1] and register.on("1991-01-02", "7") == [0]
   expect register.on("1996-01-01", "7") == [] and register.on("1996-01-01", "8") == [0]
   expect messages == ["4: tag 7 fits no animal in the herd on 1995-01-01"]
@@ -178,8 +179,8 @@ test "each line that gives an animal a word for unknown is warned about, and no 
   (typed, tag) = each(("?", "?"), ("0", "0"), ("-", "-"), ("na", "NA"), ("Unknown", "UNKNOWN"))
   (register, messages) = register_and_messages([
     "1990-01-01,{each("birth", "purchase")},{typed},F",
-    "1991-01-01,retag,{typed},,00",
-    "1992-01-01,retag,00,,{typed}",
+    "1991-01-01,retag,{typed},,,,,00",
+    "1992-01-01,retag,00,,,,,{typed}",
     "1993-01-01,sale,{typed}",
   ])
   expect messages == [2, 4].map(line => "{line}: tag {tag} can't name a parent")
@@ -226,7 +227,7 @@ test "no line gets a second warning that a tag may still be worn" (picks: List<(
     match event % 4 {
       0 => "{start},birth,{tag % 3},{["F", "M"][day % 2]}"
       1 => "{start},sale,{tag % 3},{sex}"
-      else => "{start},retag,{tag % 3},{sex},{tag / 3 % 3}"
+      else => "{start},retag,{tag % 3},{sex},,,,{tag / 3 % 3}"
     }
   })
 

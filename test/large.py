@@ -9,7 +9,7 @@ import subprocess
 from decimal import Decimal
 from fractions import Fraction
 
-HEADER = "date,event,tag,sex,sire,dam,service"
+HEADER = "date,event,tag,sex,sire,dam,service,new_tag"
 
 
 def save(name, lines):

@@ -19,7 +19,7 @@ expect_text() {
 }
 
 cat > records.csv <<END
-date,event,tag,sex,sire,dam
+date,event,tag,sex,sire,dam,service,new_tag
 1992-03-01,birth,3,F,1,2
 1990-01-01,purchase,1,M
 1990-01-01,purchase,2,F

@@ -6,13 +6,14 @@ import resource
 import subprocess
 from datetime import date, timedelta as days
 
+HEADER = "date,event,tag,sex,sire,dam,service,new_tag"
 CALVES = 70 * 200
 
 
 def run(lines):
     """The limit is on the processor's time, so that a busy machine doesn't fail the test."""
     with open("records.csv", "w") as file:
-        file.write("\n".join(["date,event,tag,sex,sire,dam,new_tag", *lines]))
+        file.write("\n".join([HEADER, *lines]))
     result = subprocess.run(
         [os.environ["PROGRAM"], "pedigree", "records.csv"],
         capture_output=True,
@@ -34,7 +35,7 @@ def check_calves_tagged_at_two_days_old():
     lines = []
     for year, n, born, sex in spring_calves():
         tag, sold = f"{year % 10}-{n}", born + days(2500 if n % 5 == 0 else 240)
-        lines += [f"{born},birth,?,{sex}", f"{born + days(2)},retag,?,{sex},,,{tag}", f"{sold},sale,{tag},{sex}"]
+        lines += [f"{born},birth,?,{sex}", f"{born + days(2)},retag,?,{sex},,,,{tag}", f"{sold},sale,{tag},{sex}"]
 
     result = run(lines)
     assert (result.returncode, result.stdout) == (1, ""), result.returncode
@@ -55,7 +56,7 @@ def check_retaggings_at_the_limit():
     for year, n, born, sex in spring_calves():
         tag, sold = f"{year % 5}-{n}", date(year + 4, 7, 1) + days((199 - n) // 2)
         parents = f"{(year - 2) % 5}-{n // 2 * 2},{(year - 2) % 5}-{n // 2 * 2 + 1}"
-        lines += [f"{born},birth,?,{sex},{parents}", f"{born + days(2)},retag,?,{sex},,,{tag}", f"{sold},sale,{tag},{sex}"]
+        lines += [f"{born},birth,?,{sex},{parents}", f"{born + days(2)},retag,?,{sex},,,,{tag}", f"{sold},sale,{tag},{sex}"]
 
     check_all_are_listed(lines)
 
