@@ -6,6 +6,47 @@ import server/scenarios {
 }
 import ./helpers { facts_header, records_header }
 
+// Runs the scene on a machine that has the program, and no files.
+fn with_program(scene: fn()) { scenarios.run(main, autostart: false, scene) }
+
+// `lines` and `stated` are the records and the facts, without their headers. Messages call the
+// records r, the facts f and the matings m.
+fn run_pedigree(lines: Str, stated: Str? = none, options: Str = "") -> CommandResult {
+  run_on("pedigree r {options}", lines, stated)
+}
+
+fn run_matings(
+  lines: Str,
+  proposals: Str,
+  stated: Str? = none,
+  options: Str = "",
+) -> CommandResult {
+  write_file("m", proposals)
+  run_on("matings r m {options}", lines, stated)
+}
+
+// The test is run once with `pedigree`, and once with `matings`.
+fn run_each_command(lines: Str, stated: Str? = none, options: Str = "") -> CommandResult {
+  if each(true, false) {
+    run_pedigree(lines, stated, options)
+  } else {
+    run_matings(lines, "sire,dam\n7,12", stated, options)
+  }
+}
+
+fn run_on(command: Str, lines: Str, stated: Str?) -> CommandResult {
+  write_file("r", records_header + lines)
+  facts_lines = stated else return run_command(command)
+  write_file("f", facts_header + facts_lines)
+  run_command("{command} --facts f")
+}
+
+// The rows that a run printed below the header. It has to have ended with this exit code.
+fn rows_of(run: CommandResult, exit_code: Int = 0) -> List<Text> {
+  expect run.exit_code == exit_code
+  run.stdout.lines()[1..].map(row => Text(row))
+}
+
 const example_records: [u8] = embed "../example/records.csv"
 const example_matings: [u8] = embed "../example/matings.csv"
 const example_facts: [u8] = embed "../example/facts.csv"
@@ -26,7 +67,7 @@ const example_warning =
   "records.csv:10: warning: sire tag 7 could mean animal 1 (line 2) or animal 5 (line 9)\n"
 
 fn with_example(scene: fn()) {
-  scenarios.run(main, autostart: false, () => {
+  with_program(() => {
     write_file("records.csv", example_records)
     write_file("matings.csv", example_matings)
     scene()
@@ -69,8 +110,7 @@ test "a mating whose animals aren't certain gets no coefficient, but the others 
   with_example(() => {
     write_file("m", "sire,dam,dam_id\n7,12\n21,20\n21,12,6\n21,23")
     run = run_command("matings records.csv m")
-    expect run.exit_code == 4
-    expect run.stdout.lines()[1..] == [
+    expect rows_of(run, exit_code: 4) == [
       "7,12,0,3,,,sire tag 7 could mean animal 1 (line 2) or animal 5 (line 9)",
       "21,20,4,0,,,dam tag 20 fits no available female",
       "21,12,4,0,,,animal 6 isn't a female that has worn tag 12",
@@ -81,12 +121,10 @@ test "a mating whose animals aren't certain gets no coefficient, but the others 
 }
 
 test "a coefficient is flagged if an unresolved tag may hide a shared ancestor" with scenarios {
-  with_example(() => {
+  with_program(() => {
     write_file("r", concat([example_records, "2000-01-01,birth,24,M,21,22"]))
     write_file("m", "sire,dam,service\n7,22,natural\n24,23")
-    run = run_command("matings r m")
-    expect run.exit_code == 0
-    expect run.stdout.lines()[1..] == [
+    expect rows_of(run_command("matings r m")) == [
       "7,22,5,6,0,0.00,could be higher: a parent tag of animal 6 is unresolved",
       "24,23,8,7,5/32,15.63,could be higher: a parent tag of animal 6 is unresolved",
     ]
@@ -103,14 +141,15 @@ test "the results can't overwrite either input" with scenarios {
 }
 
 test "each reason for an unknown parent is given, in the order of the lines" with scenarios {
-  with_example(() => {
-    write_file(
-      "r",
-      records_header
-        + "1990-01-01,birth,1,F,8,9\n1990-01-01,birth,2,F,8,3\n1989-12-01,purchase,3,F\n"
-        + "1991-01-01,sale,8\n1991-01-01,birth,4,F,8,3",
-    )
-    expect run_command("pedigree r").stderr.lines() == [
+  with_program(() => {
+    lines = """
+      1990-01-01,birth,1,F,8,9
+      1990-01-01,birth,2,F,8,3
+      1989-12-01,purchase,3,F
+      1991-01-01,sale,8
+      1991-01-01,birth,4,F,8,3
+      """
+    expect run_pedigree(lines).stderr.lines() == [
       "r:2: warning: sire tag 8 may be another herd's, as the dam may have been bought in calf",
       "r:2: warning: dam tag 9 fits no female at the time",
       "r:3: warning: sire tag 8 may be another herd's, as the dam may have been bought in calf",
@@ -122,12 +161,9 @@ test "each reason for an unknown parent is given, in the order of the lines" wit
 
 test "a tag can't break out of its cell, or be run as a formula" with scenarios {
   (tag, cell) = each((`A,1`, `A,1`), (`A""1`, `A"1`), ("=1+1", "'=1+1"))
-  with_example(() => {
-    write_file(
-      "r",
-      records_header + "1990-01-01,purchase,\"{tag}\",F\n1992-01-01,birth,2,F,,\"{tag}\"",
-    )
-    expect run_command("pedigree r --out p.csv") == CommandResult {}
+  with_program(() => {
+    lines = "1990-01-01,purchase,\"{tag}\",F\n1992-01-01,birth,2,F,,\"{tag}\""
+    expect run_pedigree(lines, options: "--out p.csv") == CommandResult {}
     rows = csv.rows(read_file("p.csv") else "", ',')
     expect rows[1..].map(row => copy row[..6])
       == [["1", "0", "0", "F", cell, cell], ["2", "0", "1", "F", "2", "2"]]
@@ -135,10 +171,10 @@ test "a tag can't break out of its cell, or be run as a formula" with scenarios 
 }
 
 test "bad lines are all listed, and the old pedigree is kept" with scenarios {
-  with_example(() => {
+  with_program(() => {
     write_file("p.csv", "old")
-    write_file("r", records_header + "1990-01-01,birth,1\n1990-01-01,birth,2,F\n,sale,2")
-    expect run_command("pedigree r --out p.csv") == CommandResult {
+    lines = "1990-01-01,birth,1\n1990-01-01,birth,2,F\n,sale,2"
+    expect run_pedigree(lines, options: "--out p.csv") == CommandResult {
       exit_code: 1,
       stderr: "r:2: error: sex is missing\nr:4: error: date is missing\n",
     }
@@ -195,7 +231,7 @@ test "a reader that goes away ends the tool with 141" with scenarios {
 }
 
 test "two ditto marks in a notes column can't hide the line between them" with scenarios {
-  with_example(() => {
+  with_program(() => {
     write_file(
       "r",
       records_header.replace("service,new_tag", "notes")
@@ -212,14 +248,14 @@ test "two ditto marks in a notes column can't hide the line between them" with s
 }
 
 test "an animal's last tag is the one that it was certainly sold with" with scenarios {
-  with_example(() => {
-    write_file(
-      "r",
-      records_header
-        + "1990-01-01,birth,7,F\n1990-01-01,birth,7,M\n"
-        + "1991-01-01,retag,7,,,,,8\n1993-01-01,sale,8,F",
-    )
-    expect run_command("pedigree r").stdout.lines()[1..]
+  with_program(() => {
+    lines = """
+      1990-01-01,birth,7,F
+      1990-01-01,birth,7,M
+      1991-01-01,retag,7,,,,,8
+      1993-01-01,sale,8,F
+      """
+    expect rows_of(run_pedigree(lines))
       == ["1,0,0,F,7,8,birth,1990-01-01,2,", "2,0,0,M,7,7,birth,1990-01-01,3,"]
   })
 }
@@ -235,42 +271,35 @@ const untagged_bull_calf = """
   """
 
 test "a calf entered as unknown isn't the sire of those whose sire is unknown" with scenarios {
-  with_example(() => {
-    write_file("r", records_header + untagged_bull_calf)
-    write_file("m", "sire,dam\n20,21")
-    expect run_command("matings r m") == CommandResult {
+  with_program(() => {
+    expect run_matings(untagged_bull_calf, "sire,dam\n20,21") == CommandResult {
       stdout: "sire,dam,sire_id,dam_id,inbreeding,percent,note\n20,21,6,7,0,0.00,\n",
     }
   })
 }
 
 test "a word for unknown is a bad line in the matings" with scenarios {
-  with_example(() => {
-    write_file("r", records_header + untagged_bull_calf)
-    write_file("m", "sire,dam\n1,10\nunknown,10")
-    expect run_command("matings r m")
+  with_program(() => {
+    expect run_matings(untagged_bull_calf, "sire,dam\n1,10\nunknown,10")
       == CommandResult { exit_code: 1, stderr: "m:3: error: sire is missing\n" }
   })
 }
 
 test "an animal tagged 0 stays in the pedigree, and is a parent once it's retagged" with scenarios {
-  with_example(() => {
-    write_file(
-      "r",
-      records_header + """
-        1990-01-01,purchase,00,M
-        1990-01-01,purchase,10,F
-        1991-03-01,birth,0,F,00,10
-        1993-03-01,birth,20,M,00,0
-        1993-03-02,birth,21,F,00,?
-        1993-03-03,birth,22,F,-,na
-        1993-06-01,retag,0,,,,,11
-        1994-03-01,birth,23,F,0,11
-        """,
-    )
-    run = run_command("pedigree r")
-    expect run.exit_code == 0 and run.stderr == "r:4: warning: tag 0 can't name a parent\n"
-    expect run.stdout.lines()[1..] == [
+  with_program(() => {
+    lines = """
+      1990-01-01,purchase,00,M
+      1990-01-01,purchase,10,F
+      1991-03-01,birth,0,F,00,10
+      1993-03-01,birth,20,M,00,0
+      1993-03-02,birth,21,F,00,?
+      1993-03-03,birth,22,F,-,na
+      1993-06-01,retag,0,,,,,11
+      1994-03-01,birth,23,F,0,11
+      """
+    run = run_pedigree(lines)
+    expect run.stderr == "r:4: warning: tag 0 can't name a parent\n"
+    expect rows_of(run) == [
       "1,0,0,M,00,00,purchase,1990-01-01,2,",
       "2,0,0,F,10,10,purchase,1990-01-01,3,",
       "3,1,2,F,0,11,birth,1991-03-01,4,",
@@ -282,17 +311,9 @@ test "an animal tagged 0 stays in the pedigree, and is a parent once it's retagg
   })
 }
 
-// The pedigree's rows for these records, without the header.
-fn pedigree_rows(lines: Str) -> List<Text> {
-  write_file("r", records_header + lines)
-  run = run_command("pedigree r")
-  expect run.exit_code == 0
-  run.stdout.lines()[1..].map(row => Text(row))
-}
-
 test "two sales of a tag that two cows wear show that both are gone" with scenarios {
-  with_example(() => {
-    expect pedigree_rows("""
+  with_program(() => {
+    lines = """
       1990-01-01,purchase,1,M
       1990-01-01,purchase,5,F
       1992-03-01,birth,5,F,1,5
@@ -301,21 +322,21 @@ test "two sales of a tag that two cows wear show that both are gone" with scenar
       1993-03-01,birth,20,F,,5
       1995-01-01,purchase,5,F
       1997-03-01,birth,21,F,1,5
-      """)
-      == [
-        "1,0,0,M,1,1,purchase,1990-01-01,2,",
-        "2,0,0,F,5,5,purchase,1990-01-01,3,",
-        "3,1,2,F,5,5,birth,1992-03-01,4,",
-        "4,0,0,F,20,20,birth,1993-03-01,7,dam tag 5 fits no female at the time",
-        "5,0,0,F,5,5,purchase,1995-01-01,8,",
-        "6,1,5,F,21,21,birth,1997-03-01,9,",
-      ]
+      """
+    expect rows_of(run_pedigree(lines)) == [
+      "1,0,0,M,1,1,purchase,1990-01-01,2,",
+      "2,0,0,F,5,5,purchase,1990-01-01,3,",
+      "3,1,2,F,5,5,birth,1992-03-01,4,",
+      "4,0,0,F,20,20,birth,1993-03-01,7,dam tag 5 fits no female at the time",
+      "5,0,0,F,5,5,purchase,1995-01-01,8,",
+      "6,1,5,F,21,21,birth,1997-03-01,9,",
+    ]
   })
 }
 
 test "a bull's certain death shows that the cow was sold, and his semen remains" with scenarios {
-  with_example(() => {
-    expect pedigree_rows("""
+  with_program(() => {
+    lines = """
       1990-01-01,purchase,5,M
       1990-01-01,purchase,5,F
       1992-03-01,birth,20,F,5,5
@@ -323,20 +344,20 @@ test "a bull's certain death shows that the cow was sold, and his semen remains"
       1993-02-01,death,5,M
       1994-01-01,purchase,5,F
       1996-03-01,birth,21,F,5,5,ai
-      """)
-      == [
-        "1,0,0,M,5,5,purchase,1990-01-01,2,",
-        "2,0,0,F,5,5,purchase,1990-01-01,3,",
-        "3,1,2,F,20,20,birth,1992-03-01,4,",
-        "4,0,0,F,5,5,purchase,1994-01-01,7,",
-        "5,1,4,F,21,21,birth,1996-03-01,8,",
-      ]
+      """
+    expect rows_of(run_pedigree(lines)) == [
+      "1,0,0,M,5,5,purchase,1990-01-01,2,",
+      "2,0,0,F,5,5,purchase,1990-01-01,3,",
+      "3,1,2,F,20,20,birth,1992-03-01,4,",
+      "4,0,0,F,5,5,purchase,1994-01-01,7,",
+      "5,1,4,F,21,21,birth,1996-03-01,8,",
+    ]
   })
 }
 
 test "a sale that may have been typed twice counts once" with scenarios {
-  with_example(() => {
-    expect pedigree_rows("""
+  with_program(() => {
+    lines = """
       1990-01-01,purchase,1,M
       1990-01-01,purchase,5,F
       1991-01-01,purchase,5,F
@@ -344,36 +365,32 @@ test "a sale that may have been typed twice counts once" with scenarios {
       1992-09-01,sale,5
       1995-01-01,purchase,5,F
       1997-03-01,birth,21,F,1,5
-      """)
-      == [
-        "1,0,0,M,1,1,purchase,1990-01-01,2,",
-        "2,0,0,F,5,5,purchase,1990-01-01,3,",
-        "3,0,0,F,5,5,purchase,1991-01-01,4,",
-        "4,0,0,F,5,5,purchase,1995-01-01,7,",
-        "5,1,0,F,21,21,birth,1997-03-01,8,"
-          + "dam tag 5 could mean animal 2 (line 3) or animal 3 (line 4) or animal 4 (line 7)",
-      ]
+      """
+    expect rows_of(run_pedigree(lines)) == [
+      "1,0,0,M,1,1,purchase,1990-01-01,2,",
+      "2,0,0,F,5,5,purchase,1990-01-01,3,",
+      "3,0,0,F,5,5,purchase,1991-01-01,4,",
+      "4,0,0,F,5,5,purchase,1995-01-01,7,",
+      "5,1,0,F,21,21,birth,1997-03-01,8,"
+        + "dam tag 5 could mean animal 2 (line 3) or animal 3 (line 4) or animal 4 (line 7)",
+    ]
   })
 }
 
 test "a group is gone under every tag that it may wear, for matings too" with scenarios {
-  with_example(() => {
-    write_file(
-      "r",
-      records_header + """
-        1990-01-01,purchase,1,M
-        1990-01-01,purchase,9,F
-        1990-01-01,purchase,5,F
-        1991-01-01,purchase,5,F
-        1992-01-01,retag,5,,,,,6
-        1992-09-01,sale,5
-        1993-01-01,death,6
-        1994-03-01,birth,5,F,1,9
-        1995-03-01,birth,6,F,,9
-        """,
-    )
-    write_file("m", "sire,dam\n1,5\n1,6")
-    expect run_command("matings r m") == CommandResult {
+  with_program(() => {
+    lines = """
+      1990-01-01,purchase,1,M
+      1990-01-01,purchase,9,F
+      1990-01-01,purchase,5,F
+      1991-01-01,purchase,5,F
+      1992-01-01,retag,5,,,,,6
+      1992-09-01,sale,5
+      1993-01-01,death,6
+      1994-03-01,birth,5,F,1,9
+      1995-03-01,birth,6,F,,9
+      """
+    expect run_matings(lines, "sire,dam\n1,5\n1,6") == CommandResult {
       stdout: "sire,dam,sire_id,dam_id,inbreeding,percent,note\n"
         + "1,5,1,5,1/4,25.00,\n"
         + "1,6,1,6,0,0.00,\n",
@@ -382,8 +399,8 @@ test "a group is gone under every tag that it may wear, for matings too" with sc
 }
 
 test "a group that has grown counts the earlier lines too" with scenarios {
-  with_example(() => {
-    expect pedigree_rows("""
+  with_program(() => {
+    lines = """
       1990-01-01,purchase,5,F
       1990-06-01,purchase,5,F
       1991-01-01,sale,5
@@ -393,24 +410,17 @@ test "a group that has grown counts the earlier lines too" with scenarios {
       1994-01-01,death,5
       1994-06-01,purchase,5,F
       1996-03-01,birth,21,M,,5
-      """)
-      == [
-        "1,0,0,F,5,5,purchase,1990-01-01,2,",
-        "2,0,0,F,5,5,purchase,1990-06-01,3,",
-        "3,0,0,F,5,5,purchase,1991-06-01,5,",
-        "4,0,0,M,20,20,birth,1993-03-01,7,"
-          + "dam tag 5 could mean animal 1 (line 2) or animal 2 (line 3) or animal 3 (line 5)",
-        "5,0,0,F,5,5,purchase,1994-06-01,9,",
-        "6,0,5,M,21,21,birth,1996-03-01,10,",
-      ]
+      """
+    expect rows_of(run_pedigree(lines)) == [
+      "1,0,0,F,5,5,purchase,1990-01-01,2,",
+      "2,0,0,F,5,5,purchase,1990-06-01,3,",
+      "3,0,0,F,5,5,purchase,1991-06-01,5,",
+      "4,0,0,M,20,20,birth,1993-03-01,7,"
+        + "dam tag 5 could mean animal 1 (line 2) or animal 2 (line 3) or animal 3 (line 5)",
+      "5,0,0,F,5,5,purchase,1994-06-01,9,",
+      "6,0,5,M,21,21,birth,1996-03-01,10,",
+    ]
   })
-}
-
-// Runs a command, such as "pedigree r", with these records in r and these facts in f.
-fn run_with_facts(command: Str, lines: Str, facts_lines: Str) -> CommandResult {
-  write_file("r", records_header + lines)
-  write_file("f", facts_header + facts_lines)
-  run_command("{command} --facts f")
 }
 
 const two_bulls_tagged_7 = """
@@ -426,10 +436,10 @@ const two_bulls_tagged_7 = """
 const sire_of_22 = "sire,22,1997-03-30,7,1996-04-11"
 
 test "a stated sire settles one calf and no other, however often he's stated" with scenarios {
-  with_example(() => {
+  with_program(() => {
     doubt = "sire tag 7 could mean animal 1 (line 2) or animal 4 (line 6)"
     stated_twice = "{sire_of_22}\n{sire_of_22.replace("sire", "Sire")}"
-    expect run_with_facts("pedigree r", two_bulls_tagged_7, stated_twice) == CommandResult {
+    expect run_pedigree(two_bulls_tagged_7, stated_twice) == CommandResult {
       stdout: """
         id,sire_id,dam_id,sex,first_tag,last_tag,origin,date,line,note
         1,0,0,M,7,7,purchase,1988-04-02,2,
@@ -446,11 +456,9 @@ test "a stated sire settles one calf and no other, however often he's stated" wi
 }
 
 test "a stated sire counts in a coefficient" with scenarios {
-  with_example(() => {
-    write_file("m", "sire,dam,service\n7,22,natural\n7,23,natural")
-    run = run_with_facts("matings r m", two_bulls_tagged_7, sire_of_22)
-    expect run.exit_code == 0
-    expect run.stdout.lines()[1..] == [
+  with_program(() => {
+    proposals = "sire,dam,service\n7,22,natural\n7,23,natural"
+    expect rows_of(run_matings(two_bulls_tagged_7, proposals, sire_of_22)) == [
       "7,22,4,5,1/4,25.00,",
       "7,23,4,6,0,0.00,could be higher: a parent tag of animal 6 is unresolved",
     ]
@@ -458,7 +466,7 @@ test "a stated sire counts in a coefficient" with scenarios {
 }
 
 test "facts can name an untagged animal, and overrule the birth line" with scenarios {
-  with_example(() => {
+  with_program(() => {
     lines = """
       1990-04-01,purchase,5,M
       1990-04-01,purchase,5,F
@@ -474,9 +482,8 @@ test "facts can name an untagged animal, and overrule the birth line" with scena
       dam,31,1993-03-01,Unknown,1991-01-25
       sire,unknown,1991-01-25,5,1990-04-01
       """
-    run = run_with_facts("pedigree r", lines, stated)
-    expect run.exit_code == 0
-    expect run.stdout.lines()[1..] == [
+    run = run_pedigree(lines, stated)
+    expect rows_of(run) == [
       "1,0,0,M,5,5,purchase,1990-04-01,2,",
       "2,0,0,F,5,5,purchase,1990-04-01,3,",
       "3,0,0,M,6,6,purchase,1990-04-01,4,",
@@ -490,7 +497,7 @@ test "facts can name an untagged animal, and overrule the birth line" with scena
 }
 
 test "no fact makes a dam of a cow whom the count shows gone" with scenarios {
-  with_example(() => {
+  with_program(() => {
     lines = """
       1990-01-01,purchase,5,F
       1991-01-01,purchase,5,F
@@ -501,18 +508,17 @@ test "no fact makes a dam of a cow whom the count shows gone" with scenarios {
       """
     stated = "dam,20,1992-10-01,5,1991-01-01\ndam,21,1992-10-02,5,1990-01-01"
     write_file("p.csv", "old")
-    expect run_with_facts(each("pedigree r", "pedigree r --out p.csv"), lines, stated)
-      == CommandResult {
-        exit_code: 1,
-        stderr: "f:3: error: animal 1 (line 2) can't be the dam: she was gone before the birth\n",
-      }
+    expect run_pedigree(lines, stated, each("", "--out p.csv")) == CommandResult {
+      exit_code: 1,
+      stderr: "f:3: error: animal 1 (line 2) can't be the dam: she was gone before the birth\n",
+    }
 
     expect read_file("p.csv") == "old"
   })
 }
 
 test "a name that fits two calves is refused" with scenarios {
-  with_example(() => {
+  with_program(() => {
     lines = """
       1990-01-01,purchase,1,M
       1990-01-01,purchase,10,F
@@ -520,8 +526,7 @@ test "a name that fits two calves is refused" with scenarios {
       1992-03-01,birth,unknown,M,,10
       1992-03-01,birth,unknown,M,,11
       """
-    write_file("m", "sire,dam\n1,10")
-    expect run_with_facts("matings r m", lines, "sire,unknown,1992-03-01,1,1990-01-01")
+    expect run_matings(lines, "sire,dam\n1,10", "sire,unknown,1992-03-01,1,1990-01-01")
       == CommandResult {
         exit_code: 1,
         stderr: "f:2: error: tag UNKNOWN on 1992-03-01 could mean "
@@ -531,12 +536,11 @@ test "a name that fits two calves is refused" with scenarios {
 }
 
 test "the facts file has to be readable, and can't be overwritten" with scenarios {
-  command = each("pedigree r", "matings r matings.csv")
-  with_example(() => {
-    expect run_with_facts("{command} --out f", two_bulls_tagged_7, sire_of_22)
+  with_program(() => {
+    expect run_each_command(two_bulls_tagged_7, sire_of_22, "--out f")
       == CommandResult { exit_code: 2, stderr: "herd: --out would overwrite the input f\n" }
     expect read_file("f") == facts_header + sire_of_22
-    expect run_command("{command} --facts x")
+    expect run_each_command(two_bulls_tagged_7, options: "--facts x")
       == CommandResult { exit_code: 2, stderr: "herd: x: no such file or folder\n" }
   })
 }
@@ -568,11 +572,9 @@ const three_bulls_sold = """
   """
 
 test "of the bulls that are long gone, only a listed or a stated one is a sire" with scenarios {
-  with_example(() => {
+  with_program(() => {
     stated = "semen,8,1988-04-02\nsire,21,1993-03-01,9,1988-04-02"
-    run = run_with_facts("pedigree r", three_bulls_sold, stated)
-    expect run.exit_code == 0
-    expect run.stdout.lines()[1..] == [
+    expect rows_of(run_pedigree(three_bulls_sold, stated)) == [
       "1,0,0,M,7,7,purchase,1988-04-02,2,",
       "2,0,0,M,8,8,purchase,1988-04-02,3,",
       "3,0,0,M,9,9,purchase,1988-04-02,4,",
@@ -590,11 +592,9 @@ test "of the bulls that are long gone, only a listed or a stated one is a sire" 
 }
 
 test "with no stored semen, a bull who has left can only be mated by his id" with scenarios {
-  with_example(() => {
-    write_file("m", "sire,dam,service,sire_id\n7,22,ai\n8,23\n7,20,,1\n9,20,ai")
-    run = run_with_facts("matings r m", three_bulls_sold, "semen")
-    expect run.exit_code == 4
-    expect run.stdout.lines()[1..] == [
+  with_program(() => {
+    proposals = "sire,dam,service,sire_id\n7,22,ai\n8,23\n7,20,,1\n9,20,ai"
+    expect rows_of(run_matings(three_bulls_sold, proposals, "semen"), exit_code: 4) == [
       "7,22,7,9,1/4,25.00,",
       "8,23,8,10,1/4,25.00,",
       "7,20,1,5,1/4,25.00,",
@@ -604,10 +604,10 @@ test "with no stored semen, a bull who has left can only be mated by his id" wit
 }
 
 test "a listed bull and an unrecorded one are still available for a mating" with scenarios {
-  with_example(() => {
-    write_file("m", "sire,dam,service\n9,12,ai\n9,12,natural\n7,12,ai")
+  with_program(() => {
+    proposals = "sire,dam,service\n9,12,ai\n9,12,natural\n7,12,ai"
     lines = three_bulls_sold + "\n1980-01-01,sale,7"
-    expect run_with_facts("matings r m", lines, "semen,9,1988-04-02").stdout.lines()[1..] == [
+    expect rows_of(run_matings(lines, proposals, "semen,9,1988-04-02"), exit_code: 4) == [
       "9,12,3,4,0,0.00,",
       "9,12,0,4,,,sire tag 9 fits no available male",
       "7,12,0,4,,,sire tag 7 could mean animal 7 (line 11) or an unrecorded animal (line 17)",
@@ -627,14 +627,14 @@ const calf_at_foot = """
 const dam_of_40 = "dam,40,1992-05-01,12,1992-05-01"
 
 test "a calf that was bought at foot gets its stated dam, whichever line is first" with scenarios {
-  with_example(() => {
+  with_program(() => {
     var lines = calf_at_foot.lines(), cow_line = 4, calf_line = 5
     if each(false, true) {
       lines.swap(2, 3)
       (cow_line, calf_line) = (5, 4)
     }
 
-    expect run_with_facts("pedigree r", lines.join("\n"), dam_of_40) == CommandResult {
+    expect run_pedigree(lines.join("\n"), dam_of_40) == CommandResult {
       stdout: """
         id,sire_id,dam_id,sex,first_tag,last_tag,origin,date,line,note
         1,0,0,M,1,1,purchase,1990-04-01,2,
@@ -647,8 +647,8 @@ test "a calf that was bought at foot gets its stated dam, whichever line is firs
         """,
     }
 
-    write_file("m", "sire,dam\n40,12\n40,20\n40,13")
-    expect run_with_facts("matings r m", lines.join("\n"), dam_of_40) == CommandResult {
+    proposals = "sire,dam\n40,12\n40,20\n40,13"
+    expect run_matings(lines.join("\n"), proposals, dam_of_40) == CommandResult {
       stdout: """
         sire,dam,sire_id,dam_id,inbreeding,percent,note
         40,12,4,3,1/4,25.00,
@@ -661,7 +661,7 @@ test "a calf that was bought at foot gets its stated dam, whichever line is firs
 }
 
 test "a bought animal's parents may be long gone, and pass on their gaps" with scenarios {
-  with_example(() => {
+  with_program(() => {
     lines = """
       1990-04-01,purchase,1,M
       1990-04-01,purchase,12,F
@@ -672,18 +672,16 @@ test "a bought animal's parents may be long gone, and pass on their gaps" with s
       1993-06-01,death,1
       1997-05-01,purchase,50,M
       """
-    write_file("m", "sire,dam\n50,21\n50,12\n50,13")
+    proposals = "sire,dam\n50,21\n50,12\n50,13"
     stated = "sire,50,1997-05-01,1,1990-04-01\ndam,50,1997-05-01,20,1992-03-01"
-    run = run_with_facts("matings r m", lines, stated)
     gap = "could be higher: a parent tag of animal 4 is unresolved"
-    expect run.exit_code == 0
-    expect run.stdout.lines()[1..]
+    expect rows_of(run_matings(lines, proposals, stated))
       == ["50,21,6,5,3/16,18.75,{gap}", "50,12,6,2,1/8,12.50,{gap}", "50,13,6,3,0,0.00,{gap}"]
   })
 }
 
 test "a bought animal's dam was 420 days old by its purchase, and its sire 510" with scenarios {
-  with_example(() => {
+  with_program(() => {
     lines = """
       1993-01-01,birth,20,F
       1993-01-01,birth,21,M
@@ -695,9 +693,9 @@ test "a bought animal's dam was 420 days old by its purchase, and its sire 510" 
       1994-05-26,purchase,63,F
       """
     (dam, sire) = ("dam,61,1994-02-25,20,1993-01-01", "sire,63,1994-05-26,21,1993-01-01")
-    run = run_with_facts("pedigree r", lines, "{dam}\n{sire}")
-    expect run.exit_code == 0 and run.stderr == ""
-    expect run.stdout.lines()[1..] == [
+    run = run_pedigree(lines, "{dam}\n{sire}")
+    expect run.stderr == ""
+    expect rows_of(run) == [
       "1,0,0,F,20,20,birth,1993-01-01,2,",
       "2,0,0,M,21,21,birth,1993-01-01,3,",
       "3,0,0,F,60,60,purchase,1994-02-24,6,",
@@ -705,24 +703,22 @@ test "a bought animal's dam was 420 days old by its purchase, and its sire 510" 
       "5,0,0,F,62,62,purchase,1994-05-25,8,",
       "6,2,0,F,63,63,purchase,1994-05-26,9,sire stated",
     ]
-    expect run_with_facts("pedigree r", lines, "{dam}\ndam,60,1994-02-24,20,1993-01-01")
-      == CommandResult {
-        exit_code: 1,
-        stderr: "f:3: error: animal 1 (line 2) can't be the dam: "
-          + "she was under 420 days old when her calf was bought\n",
-      }
+    expect run_pedigree(lines, "{dam}\ndam,60,1994-02-24,20,1993-01-01") == CommandResult {
+      exit_code: 1,
+      stderr: "f:3: error: animal 1 (line 2) can't be the dam: "
+        + "she was under 420 days old when her calf was bought\n",
+    }
 
-    expect run_with_facts("pedigree r", lines, "sire,62,1994-05-25,21,1993-01-01\n{sire}")
-      == CommandResult {
-        exit_code: 1,
-        stderr: "f:2: error: animal 2 (line 3) can't be the sire: "
-          + "he was under 510 days old when his calf was bought\n",
-      }
+    expect run_pedigree(lines, "sire,62,1994-05-25,21,1993-01-01\n{sire}") == CommandResult {
+      exit_code: 1,
+      stderr: "f:2: error: animal 2 (line 3) can't be the sire: "
+        + "he was under 510 days old when his calf was bought\n",
+    }
   })
 }
 
 test "a birth is named before a purchase, and two purchases can't be told apart" with scenarios {
-  with_example(() => {
+  with_program(() => {
     lines = """
       1990-04-01,purchase,1,M
       1990-04-01,purchase,12,F
@@ -733,9 +729,7 @@ test "a birth is named before a purchase, and two purchases can't be told apart"
       2016-05-01,purchase,32,F
       """
     stated = "sire,30,1992-03-01,1,1990-04-01\ndam,32,2016-05-01,12,1990-04-01"
-    run = run_with_facts("pedigree r", lines, stated)
-    expect run.exit_code == 0
-    expect run.stdout.lines()[1..] == [
+    expect rows_of(run_pedigree(lines, stated)) == [
       "1,0,0,M,1,1,purchase,1990-04-01,2,",
       "2,0,0,F,12,12,purchase,1990-04-01,3,",
       "3,0,0,F,30,30,purchase,1992-03-01,4,",
@@ -744,7 +738,7 @@ test "a birth is named before a purchase, and two purchases can't be told apart"
       "6,0,0,F,31,31,purchase,1993-05-01,7,",
       "7,0,2,F,32,32,purchase,2016-05-01,8,dam stated",
     ]
-    expect run_with_facts("pedigree r", lines, "sire,31,1993-05-01,1,1990-04-01") == CommandResult {
+    expect run_pedigree(lines, "sire,31,1993-05-01,1,1990-04-01") == CommandResult {
       exit_code: 1,
       stderr: "f:2: error: tag 31 on 1993-05-01 could mean animal 5 (line 6) or animal 6 (line 7)\n",
     }
@@ -752,16 +746,16 @@ test "a birth is named before a purchase, and two purchases can't be told apart"
 }
 
 test "a bought heifer with stated parents is grown, and may be in calf" with scenarios {
-  with_example(() => {
+  with_program(() => {
     lines = "1990-01-01,purchase,1,M\n1995-01-01,purchase,2,F\n1995-01-02,birth,3,F,1,2"
-    expect run_with_facts("pedigree r", lines, "sire,2,1995-01-01,1,1990-01-01").stdout.lines()[3]
+    expect rows_of(run_pedigree(lines, "sire,2,1995-01-01,1,1990-01-01"))[2]
       == `3,0,2,F,3,3,birth,1995-01-02,4,"sire tag 1 may be another herd's, `
         + `as the dam may have been bought in calf"`
   })
 }
 
 test "when a parent moves up, every note, warning and id uses the new numbers" with scenarios {
-  with_example(() => {
+  with_program(() => {
     lines = """
       1990-01-01,purchase,7,M
       1990-01-01,purchase,8,M
@@ -774,7 +768,7 @@ test "when a parent moves up, every note, warning and id uses the new numbers" w
       """
     stated = "dam,7,1990-01-01,13,1995-01-01\nsire,21,1994-01-01,7,1990-01-01"
     choice = "could mean animal 2 (line 2) or animal 5 (line 5)"
-    expect run_with_facts("pedigree r", lines, stated) == CommandResult {
+    expect run_pedigree(lines, stated) == CommandResult {
       stdout: """
         id,sire_id,dam_id,sex,first_tag,last_tag,origin,date,line,note
         1,0,0,F,13,13,purchase,1995-01-01,8,
@@ -795,8 +789,8 @@ test "when a parent moves up, every note, warning and id uses the new numbers" w
         """,
     }
 
-    write_file("m", "sire,dam,sire_id\n7,13,2\n7,13,1\n7,13\n7,20,2")
-    expect run_with_facts("matings r m", lines, stated).stdout.lines()[1..] == [
+    proposals = "sire,dam,sire_id\n7,13,2\n7,13,1\n7,13\n7,20,2"
+    expect rows_of(run_matings(lines, proposals, stated), exit_code: 4) == [
       "7,13,2,1,1/4,25.00,",
       "7,13,0,1,,,animal 1 isn't a male that has worn tag 7",
       "7,13,0,1,,,sire tag 7 {choice}",
@@ -806,26 +800,24 @@ test "when a parent moves up, every note, warning and id uses the new numbers" w
 }
 
 test "a gap is passed on by a parent that was bought after its calf" with scenarios {
-  with_example(() => {
+  with_program(() => {
     lines = """
       1990-01-01,purchase,1,M
       1990-01-01,purchase,2,F
       1990-02-01,birth,3,F,,99
       1995-01-01,purchase,4,F
       """
-    write_file("m", "sire,dam\n1,2")
     stated = "dam,1,1990-01-01,4,1995-01-01\ndam,4,1995-01-01,3,1990-02-01"
-    expect run_with_facts("matings r m", lines, stated).stdout.lines()[1]
+    expect rows_of(run_matings(lines, "sire,dam\n1,2", stated))[0]
       == "1,2,3,4,0,0.00,could be higher: a parent tag of animal 1 is unresolved"
   })
 }
 
 test "facts that make an animal its own ancestor stop either command" with scenarios {
-  command = each("pedigree r", "matings r matings.csv")
-  with_example(() => {
+  with_program(() => {
     write_file("p.csv", "old")
     stated = "{dam_of_40}\nsire,12,1992-05-01,40,1992-05-01"
-    expect run_with_facts("{command} --out p.csv", calf_at_foot, stated) == CommandResult {
+    expect run_each_command(calf_at_foot, stated, "--out p.csv") == CommandResult {
       exit_code: 1,
       stderr: """
         f:2: error: animal 3 (line 4) can't be the dam: animal 4 (line 5) would be its own ancestor
@@ -849,11 +841,11 @@ fn write_papers_and_semen_list() {
 }
 
 test "a second --facts can't drop the first file, or let --out overwrite it" with scenarios {
-  with_example(() => {
+  with_program(() => {
     write_papers_and_semen_list()
 
     // The dam moves up, so she's animal 1.
-    expect run_command("matings r m --facts papers").stdout.lines()[1] == "1,2,2,1,1/4,25.00,"
+    expect rows_of(run_command("matings r m --facts papers")) == ["1,2,2,1,1/4,25.00,"]
 
     run = run_command("matings r m --facts papers --facts semen{each("", " --out papers")}")
     expect run.exit_code == 2
@@ -870,7 +862,7 @@ test "no option can be given twice, however it's spelled or placed" with scenari
   )
   (first, second) = (spellings[each(0..4)], spellings[each(0..4)])
   layout = each("1 2 pedigree r", "1 pedigree r 2", "pedigree 1 r 2", "matings r 1 m 2")
-  with_example(() => {
+  with_program(() => {
     write_papers_and_semen_list()
     run = run_command(layout.replace("1", first).replace("2", second))
     expect run.exit_code == 2 and run.stdout == ""
@@ -880,7 +872,7 @@ test "no option can be given twice, however it's spelled or placed" with scenari
 }
 
 test "a column headed Dam ID picks the dam, and one headed dam_no doesn't" with scenarios {
-  with_example(() => {
+  with_program(() => {
     write_file(
       "r",
       records_header.replace("new_tag", each("new_tag", "New-Tag")) + """
@@ -901,7 +893,7 @@ test "a column headed Dam ID picks the dam, and one headed dam_no doesn't" with 
 }
 
 test "the facts' columns can be spelled with spaces and hyphens too" with scenarios {
-  with_example(() => {
+  with_program(() => {
     write_papers_and_semen_list()
     write_file("f", papers.replace("parent_tag,parent_date", "Parent Tag,parent-date"))
     expect run_command("pedigree r --facts f") == run_command("pedigree r --facts papers")
@@ -909,20 +901,17 @@ test "the facts' columns can be spelled with spaces and hyphens too" with scenar
 }
 
 test "a sale that's typed twice doesn't remove the calf who takes the tag" with scenarios {
-  with_example(() => {
-    write_file(
-      "r",
-      records_header + """
-        1990-01-01,purchase,7,M
-        1990-01-01,purchase,12,F
-        1995-04-01,sale,7,M
-        1995-04-01,sale,7,M
-        1995-04-01,birth,7,M,,12
-        1998-03-01,birth,21,F,7,12
-        """,
-    )
+  with_program(() => {
+    lines = """
+      1990-01-01,purchase,7,M
+      1990-01-01,purchase,12,F
+      1995-04-01,sale,7,M
+      1995-04-01,sale,7,M
+      1995-04-01,birth,7,M,,12
+      1998-03-01,birth,21,F,7,12
+      """
     doubt = "sire tag 7 could mean animal 1 (line 2) or animal 3 (line 6)"
-    expect run_command("pedigree r") == CommandResult {
+    expect run_pedigree(lines) == CommandResult {
       stdout: """
         id,sire_id,dam_id,sex,first_tag,last_tag,origin,date,line,note
         1,0,0,M,7,7,purchase,1990-01-01,2,
@@ -934,15 +923,13 @@ test "a sale that's typed twice doesn't remove the calf who takes the tag" with 
       stderr: "r:5: warning: repeats line 4\nr:7: warning: {doubt}\n",
     }
 
-    write_file("m", "sire,dam\n7,12")
-    run = run_command("matings r m")
-    expect run.exit_code == 4 and run.stdout.lines()[1] == "7,12,0,2,,,{doubt}"
+    expect rows_of(run_matings(lines, "sire,dam\n7,12"), exit_code: 4) == ["7,12,0,2,,,{doubt}"]
   })
 }
 
 test "a line that's typed twice shows no unrecorded animal" with scenarios {
-  with_example(() => {
-    expect pedigree_rows("""
+  with_program(() => {
+    run = run_pedigree("""
       1990-01-01,purchase,7,M
       1990-01-01,purchase,12,F
       1990-01-01,purchase,7,F
@@ -955,23 +942,22 @@ test "a line that's typed twice shows no unrecorded animal" with scenarios {
       1998-03-01,birth,21,F,7,13
       1998-03-02,birth,22,F,7,7
       """)
-      == [
-        "1,0,0,M,7,7,purchase,1990-01-01,2,",
-        "2,0,0,F,12,13,purchase,1990-01-01,3,",
-        "3,0,0,F,7,7,purchase,1990-01-01,4,",
-        "4,0,0,F,7,7,purchase,1996-05-01,10,",
-        "5,1,2,F,21,21,birth,1998-03-01,11,",
-        "6,1,4,F,22,22,birth,1998-03-02,12,",
-      ]
-    expect run_command("pedigree r").stderr
-      == "r:7: warning: repeats line 5\nr:9: warning: repeats line 8\n"
+    expect rows_of(run) == [
+      "1,0,0,M,7,7,purchase,1990-01-01,2,",
+      "2,0,0,F,12,13,purchase,1990-01-01,3,",
+      "3,0,0,F,7,7,purchase,1990-01-01,4,",
+      "4,0,0,F,7,7,purchase,1996-05-01,10,",
+      "5,1,2,F,21,21,birth,1998-03-01,11,",
+      "6,1,4,F,22,22,birth,1998-03-02,12,",
+    ]
+    expect run.stderr == "r:7: warning: repeats line 5\nr:9: warning: repeats line 8\n"
   })
 }
 
 test "after a retagging that's typed twice, a calf who took the tag may wear either"
     with scenarios {
-  with_example(() => {
-    expect pedigree_rows("""
+  with_program(() => {
+    run = run_pedigree("""
       1990-01-01,purchase,7,M
       1990-01-01,purchase,12,F
       1995-04-01,retag,7,M,,,,70
@@ -981,42 +967,40 @@ test "after a retagging that's typed twice, a calf who took the tag may wear eit
       1998-03-01,birth,21,F,7,12,natural
       1999-03-01,birth,22,F,70,12,natural
       """)
-      == [
-        "1,0,0,M,7,70,purchase,1990-01-01,2,",
-        "2,0,0,F,12,12,purchase,1990-01-01,3,",
-        "3,0,2,M,7,7,birth,1995-04-01,6,",
-        "4,1,2,F,20,20,birth,1996-03-01,7,",
-        "5,3,2,F,21,21,birth,1998-03-01,8,",
-        "6,0,2,F,22,22,birth,1999-03-01,9,"
-          + "sire tag 70 could mean animal 1 (line 2) or animal 3 (line 6)",
-      ]
-    expect run_command("pedigree r").stderr.lines()[0] == "r:5: warning: repeats line 4"
+    expect rows_of(run) == [
+      "1,0,0,M,7,70,purchase,1990-01-01,2,",
+      "2,0,0,F,12,12,purchase,1990-01-01,3,",
+      "3,0,2,M,7,7,birth,1995-04-01,6,",
+      "4,1,2,F,20,20,birth,1996-03-01,7,",
+      "5,3,2,F,21,21,birth,1998-03-01,8,",
+      "6,0,2,F,22,22,birth,1999-03-01,9,"
+        + "sire tag 70 could mean animal 1 (line 2) or animal 3 (line 6)",
+    ]
+    expect run.stderr.lines()[0] == "r:5: warning: repeats line 4"
   })
 }
 
 // A bull calf and 500 heifers are born untagged, and these lines follow, from line 505.
-fn write_501_untagged_calves(lines: Str) {
+fn untagged_calves_and(lines: Str) -> Text {
   founders = "1990-01-01,purchase,7,M\n1990-01-01,purchase,12,F\n"
   calves = "1992-03-01,birth,?,M\n" + "1992-03-01,birth,?,F\n".repeat(500)
-  write_file("r", records_header + founders + calves + lines)
-  write_file("m", "sire,dam\n7,12")
+  founders + calves + lines
 }
 
 test "a retag line may mean 500 animals, and a sale any number" with scenarios {
-  with_example(() => {
-    write_501_untagged_calves("1992-03-03,retag,?,F,,,,20\n1992-03-04,sale,?")
-    expect run_command("matings r m") == CommandResult {
+  with_program(() => {
+    lines = untagged_calves_and("1992-03-03,retag,?,F,,,,20\n1992-03-04,sale,?")
+    expect run_matings(lines, "sire,dam\n7,12") == CommandResult {
       stdout: "sire,dam,sire_id,dam_id,inbreeding,percent,note\n7,12,1,2,0,0.00,\n",
     }
 
-    expect run_command("pedigree r").stderr.lines().filter(it => {
+    expect run_pedigree(lines).stderr.lines().filter(it => {
       it.starts_with("r:505:") and it.contains("may still be worn")
     }) == ["r:505: warning: tag 20 may still be worn by animal 4 (line 5)"]
   })
 }
 
 test "the earliest retag line that could mean more stops either command" with scenarios {
-  command = each("pedigree r", "matings r m")
   (lines, line, tag) = each(
     ("1992-03-03,retag,?,,,,,20", 505, "?"),
     ("1992-03-04,retag,?,,,,,21\n1992-03-03,retag,?,,,,,20", 506, "?"),
@@ -1026,10 +1010,10 @@ test "the earliest retag line that could mean more stops either command" with sc
       "20",
     ),
   )
-  with_example(() => {
-    write_501_untagged_calves(lines)
+  with_program(() => {
     write_file("p.csv", "old")
-    expect run_command("{command}{each("", " --out p.csv", " --facts missing")}") == CommandResult {
+    options = each("", "--out p.csv", "--facts missing")
+    expect run_each_command(untagged_calves_and(lines), none, options) == CommandResult {
       exit_code: 1,
       stderr: "r:{line}: error: tag {tag} could mean 501 animals, and a retag line may mean at "
         + "most 500: put each calf's own tag on its birth line\n",
