@@ -7,15 +7,15 @@ import server/scenarios {
 import ./helpers { facts_header, records_header }
 
 // Runs the scene on a machine that has the program, and no files.
-fn with_program(scene: fn()) { scenarios.run(main, autostart: false, scene) }
+pub fn with_program(scene: fn()) { scenarios.run(main, autostart: false, scene) }
 
 // `lines` and `stated` are the records and the facts, without their headers. Messages call the
 // records r, the facts f and the matings m.
-fn run_pedigree(lines: Str, stated: Str? = none, options: Str = "") -> CommandResult {
+pub fn run_pedigree(lines: Str, stated: Str? = none, options: Str = "") -> CommandResult {
   run_on("pedigree r {options}", lines, stated)
 }
 
-fn run_matings(
+pub fn run_matings(
   lines: Str,
   proposals: Str,
   stated: Str? = none,
@@ -26,7 +26,7 @@ fn run_matings(
 }
 
 // The test is run once with `pedigree`, and once with `matings`.
-fn run_each_command(lines: Str, stated: Str? = none, options: Str = "") -> CommandResult {
+pub fn run_each_command(lines: Str, stated: Str? = none, options: Str = "") -> CommandResult {
   if each(true, false) {
     run_pedigree(lines, stated, options)
   } else {
@@ -42,7 +42,7 @@ fn run_on(command: Str, lines: Str, stated: Str?) -> CommandResult {
 }
 
 // The rows that a run printed below the header. It has to have ended with this exit code.
-fn rows_of(run: CommandResult, exit_code: Int = 0) -> List<Text> {
+pub fn rows_of(run: CommandResult, exit_code: Int = 0) -> List<Text> {
   expect run.exit_code == exit_code
   run.stdout.lines()[1..].map(row => Text(row))
 }
@@ -257,169 +257,6 @@ test "an animal's last tag is the one that it was certainly sold with" with scen
       """
     expect rows_of(run_pedigree(lines))
       == ["1,0,0,F,7,8,birth,1990-01-01,2,", "2,0,0,M,7,7,birth,1990-01-01,3,"]
-  })
-}
-
-const untagged_bull_calf = """
-  1990-01-01,purchase,1,M
-  1990-01-01,purchase,10,F
-  1990-01-01,purchase,11,F
-  1990-01-01,purchase,12,F
-  1991-03-01,birth,unknown,M,1,10
-  1993-03-01,birth,20,M,Unknown,11
-  1993-03-02,birth,21,F,unknown,12
-  """
-
-test "a calf entered as unknown isn't the sire of those whose sire is unknown" with scenarios {
-  with_program(() => {
-    expect run_matings(untagged_bull_calf, "sire,dam\n20,21") == CommandResult {
-      stdout: "sire,dam,sire_id,dam_id,inbreeding,percent,note\n20,21,6,7,0,0.00,\n",
-    }
-  })
-}
-
-test "a word for unknown is a bad line in the matings" with scenarios {
-  with_program(() => {
-    expect run_matings(untagged_bull_calf, "sire,dam\n1,10\nunknown,10")
-      == CommandResult { exit_code: 1, stderr: "m:3: error: sire is missing\n" }
-  })
-}
-
-test "an animal tagged 0 stays in the pedigree, and is a parent once it's retagged" with scenarios {
-  with_program(() => {
-    lines = """
-      1990-01-01,purchase,00,M
-      1990-01-01,purchase,10,F
-      1991-03-01,birth,0,F,00,10
-      1993-03-01,birth,20,M,00,0
-      1993-03-02,birth,21,F,00,?
-      1993-03-03,birth,22,F,-,na
-      1993-06-01,retag,0,,,,,11
-      1994-03-01,birth,23,F,0,11
-      """
-    run = run_pedigree(lines)
-    expect run.stderr == "r:4: warning: tag 0 can't name a parent\n"
-    expect rows_of(run) == [
-      "1,0,0,M,00,00,purchase,1990-01-01,2,",
-      "2,0,0,F,10,10,purchase,1990-01-01,3,",
-      "3,1,2,F,0,11,birth,1991-03-01,4,",
-      "4,1,0,M,20,20,birth,1993-03-01,5,",
-      "5,1,0,F,21,21,birth,1993-03-02,6,",
-      "6,0,0,F,22,22,birth,1993-03-03,7,",
-      "7,0,3,F,23,23,birth,1994-03-01,9,",
-    ]
-  })
-}
-
-test "two sales of a tag that two cows wear show that both are gone" with scenarios {
-  with_program(() => {
-    lines = """
-      1990-01-01,purchase,1,M
-      1990-01-01,purchase,5,F
-      1992-03-01,birth,5,F,1,5
-      1992-09-01,sale,5
-      1992-10-01,sale,5
-      1993-03-01,birth,20,F,,5
-      1995-01-01,purchase,5,F
-      1997-03-01,birth,21,F,1,5
-      """
-    expect rows_of(run_pedigree(lines)) == [
-      "1,0,0,M,1,1,purchase,1990-01-01,2,",
-      "2,0,0,F,5,5,purchase,1990-01-01,3,",
-      "3,1,2,F,5,5,birth,1992-03-01,4,",
-      "4,0,0,F,20,20,birth,1993-03-01,7,dam tag 5 fits no female at the time",
-      "5,0,0,F,5,5,purchase,1995-01-01,8,",
-      "6,1,5,F,21,21,birth,1997-03-01,9,",
-    ]
-  })
-}
-
-test "a bull's certain death shows that the cow was sold, and his semen remains" with scenarios {
-  with_program(() => {
-    lines = """
-      1990-01-01,purchase,5,M
-      1990-01-01,purchase,5,F
-      1992-03-01,birth,20,F,5,5
-      1992-09-01,sale,5
-      1993-02-01,death,5,M
-      1994-01-01,purchase,5,F
-      1996-03-01,birth,21,F,5,5,ai
-      """
-    expect rows_of(run_pedigree(lines)) == [
-      "1,0,0,M,5,5,purchase,1990-01-01,2,",
-      "2,0,0,F,5,5,purchase,1990-01-01,3,",
-      "3,1,2,F,20,20,birth,1992-03-01,4,",
-      "4,0,0,F,5,5,purchase,1994-01-01,7,",
-      "5,1,4,F,21,21,birth,1996-03-01,8,",
-    ]
-  })
-}
-
-test "a sale that may have been typed twice counts once" with scenarios {
-  with_program(() => {
-    lines = """
-      1990-01-01,purchase,1,M
-      1990-01-01,purchase,5,F
-      1991-01-01,purchase,5,F
-      1992-09-01,sale,5
-      1992-09-01,sale,5
-      1995-01-01,purchase,5,F
-      1997-03-01,birth,21,F,1,5
-      """
-    expect rows_of(run_pedigree(lines)) == [
-      "1,0,0,M,1,1,purchase,1990-01-01,2,",
-      "2,0,0,F,5,5,purchase,1990-01-01,3,",
-      "3,0,0,F,5,5,purchase,1991-01-01,4,",
-      "4,0,0,F,5,5,purchase,1995-01-01,7,",
-      "5,1,0,F,21,21,birth,1997-03-01,8,"
-        + "dam tag 5 could mean animal 2 (line 3) or animal 3 (line 4) or animal 4 (line 7)",
-    ]
-  })
-}
-
-test "a group is gone under every tag that it may wear, for matings too" with scenarios {
-  with_program(() => {
-    lines = """
-      1990-01-01,purchase,1,M
-      1990-01-01,purchase,9,F
-      1990-01-01,purchase,5,F
-      1991-01-01,purchase,5,F
-      1992-01-01,retag,5,,,,,6
-      1992-09-01,sale,5
-      1993-01-01,death,6
-      1994-03-01,birth,5,F,1,9
-      1995-03-01,birth,6,F,,9
-      """
-    expect run_matings(lines, "sire,dam\n1,5\n1,6") == CommandResult {
-      stdout: "sire,dam,sire_id,dam_id,inbreeding,percent,note\n"
-        + "1,5,1,5,1/4,25.00,\n"
-        + "1,6,1,6,0,0.00,\n",
-    }
-  })
-}
-
-test "a group that has grown counts the earlier lines too" with scenarios {
-  with_program(() => {
-    lines = """
-      1990-01-01,purchase,5,F
-      1990-06-01,purchase,5,F
-      1991-01-01,sale,5
-      1991-06-01,purchase,5,F
-      1992-01-01,sale,5
-      1993-03-01,birth,20,M,,5
-      1994-01-01,death,5
-      1994-06-01,purchase,5,F
-      1996-03-01,birth,21,M,,5
-      """
-    expect rows_of(run_pedigree(lines)) == [
-      "1,0,0,F,5,5,purchase,1990-01-01,2,",
-      "2,0,0,F,5,5,purchase,1990-06-01,3,",
-      "3,0,0,F,5,5,purchase,1991-06-01,5,",
-      "4,0,0,M,20,20,birth,1993-03-01,7,"
-        + "dam tag 5 could mean animal 1 (line 2) or animal 2 (line 3) or animal 3 (line 5)",
-      "5,0,0,F,5,5,purchase,1994-06-01,9,",
-      "6,0,5,M,21,21,birth,1996-03-01,10,",
-    ]
   })
 }
 
@@ -897,128 +734,5 @@ test "the facts' columns can be spelled with spaces and hyphens too" with scenar
     write_papers_and_semen_list()
     write_file("f", papers.replace("parent_tag,parent_date", "Parent Tag,parent-date"))
     expect run_command("pedigree r --facts f") == run_command("pedigree r --facts papers")
-  })
-}
-
-test "a sale that's typed twice doesn't remove the calf who takes the tag" with scenarios {
-  with_program(() => {
-    lines = """
-      1990-01-01,purchase,7,M
-      1990-01-01,purchase,12,F
-      1995-04-01,sale,7,M
-      1995-04-01,sale,7,M
-      1995-04-01,birth,7,M,,12
-      1998-03-01,birth,21,F,7,12
-      """
-    doubt = "sire tag 7 could mean animal 1 (line 2) or animal 3 (line 6)"
-    expect run_pedigree(lines) == CommandResult {
-      stdout: """
-        id,sire_id,dam_id,sex,first_tag,last_tag,origin,date,line,note
-        1,0,0,M,7,7,purchase,1990-01-01,2,
-        2,0,0,F,12,12,purchase,1990-01-01,3,
-        3,0,2,M,7,7,birth,1995-04-01,6,
-        4,0,2,F,21,21,birth,1998-03-01,7,{doubt}
-
-        """,
-      stderr: "r:5: warning: repeats line 4\nr:7: warning: {doubt}\n",
-    }
-
-    expect rows_of(run_matings(lines, "sire,dam\n7,12"), exit_code: 4) == ["7,12,0,2,,,{doubt}"]
-  })
-}
-
-test "a line that's typed twice shows no unrecorded animal" with scenarios {
-  with_program(() => {
-    run = run_pedigree("""
-      1990-01-01,purchase,7,M
-      1990-01-01,purchase,12,F
-      1990-01-01,purchase,7,F
-      1995-04-01,sale,7,M
-      1995-04-01,sale,7,F
-      1995-04-01,sale,7,M
-      1996-01-01,retag,12,F,,,,13
-      1996-01-01,retag,12,F,,,,13
-      1996-05-01,purchase,7,F
-      1998-03-01,birth,21,F,7,13
-      1998-03-02,birth,22,F,7,7
-      """)
-    expect rows_of(run) == [
-      "1,0,0,M,7,7,purchase,1990-01-01,2,",
-      "2,0,0,F,12,13,purchase,1990-01-01,3,",
-      "3,0,0,F,7,7,purchase,1990-01-01,4,",
-      "4,0,0,F,7,7,purchase,1996-05-01,10,",
-      "5,1,2,F,21,21,birth,1998-03-01,11,",
-      "6,1,4,F,22,22,birth,1998-03-02,12,",
-    ]
-    expect run.stderr == "r:7: warning: repeats line 5\nr:9: warning: repeats line 8\n"
-  })
-}
-
-test "after a retagging that's typed twice, a calf who took the tag may wear either"
-    with scenarios {
-  with_program(() => {
-    run = run_pedigree("""
-      1990-01-01,purchase,7,M
-      1990-01-01,purchase,12,F
-      1995-04-01,retag,7,M,,,,70
-      1995-04-01,retag,7,M,,,,70
-      1995-04-01,birth,7,M,,12
-      1996-03-01,birth,20,F,70,12,natural
-      1998-03-01,birth,21,F,7,12,natural
-      1999-03-01,birth,22,F,70,12,natural
-      """)
-    expect rows_of(run) == [
-      "1,0,0,M,7,70,purchase,1990-01-01,2,",
-      "2,0,0,F,12,12,purchase,1990-01-01,3,",
-      "3,0,2,M,7,7,birth,1995-04-01,6,",
-      "4,1,2,F,20,20,birth,1996-03-01,7,",
-      "5,3,2,F,21,21,birth,1998-03-01,8,",
-      "6,0,2,F,22,22,birth,1999-03-01,9,"
-        + "sire tag 70 could mean animal 1 (line 2) or animal 3 (line 6)",
-    ]
-    expect run.stderr.lines()[0] == "r:5: warning: repeats line 4"
-  })
-}
-
-// A bull calf and 500 heifers are born untagged, and these lines follow, from line 505.
-fn untagged_calves_and(lines: Str) -> Text {
-  founders = "1990-01-01,purchase,7,M\n1990-01-01,purchase,12,F\n"
-  calves = "1992-03-01,birth,?,M\n" + "1992-03-01,birth,?,F\n".repeat(500)
-  founders + calves + lines
-}
-
-test "a retag line may mean 500 animals, and a sale any number" with scenarios {
-  with_program(() => {
-    lines = untagged_calves_and("1992-03-03,retag,?,F,,,,20\n1992-03-04,sale,?")
-    expect run_matings(lines, "sire,dam\n7,12") == CommandResult {
-      stdout: "sire,dam,sire_id,dam_id,inbreeding,percent,note\n7,12,1,2,0,0.00,\n",
-    }
-
-    expect run_pedigree(lines).stderr.lines().filter(it => {
-      it.starts_with("r:505:") and it.contains("may still be worn")
-    }) == ["r:505: warning: tag 20 may still be worn by animal 4 (line 5)"]
-  })
-}
-
-test "the earliest retag line that could mean more stops either command" with scenarios {
-  (lines, line, tag) = each(
-    ("1992-03-03,retag,?,,,,,20", 505, "?"),
-    ("1992-03-04,retag,?,,,,,21\n1992-03-03,retag,?,,,,,20", 506, "?"),
-    (
-      "1992-03-03,retag,?,F,,,,20\n1992-03-03,retag,?,M,,,,20\n1993-01-01,retag,20,,,,,21",
-      507,
-      "20",
-    ),
-  )
-  with_program(() => {
-    write_file("p.csv", "old")
-    options = each("", "--out p.csv", "--facts missing")
-    expect run_each_command(untagged_calves_and(lines), none, options) == CommandResult {
-      exit_code: 1,
-      stderr: "r:{line}: error: tag {tag} could mean 501 animals, and a retag line may mean at "
-        + "most 500: put each calf's own tag on its birth line\n",
-    }
-
-    expect read_file("p.csv") == "old"
   })
 }
