@@ -66,7 +66,7 @@ const example_pedigree = """
 const example_warning =
   "records.csv:10: warning: sire tag 7 could mean animal 1 (line 2) or animal 5 (line 9)\n"
 
-fn with_example(scene: fn()) {
+pub fn with_example(scene: fn()) {
   with_program(() => {
     write_file("records.csv", example_records)
     write_file("matings.csv", example_matings)
@@ -257,198 +257,6 @@ test "an animal's last tag is the one that it was certainly sold with" with scen
       """
     expect rows_of(run_pedigree(lines))
       == ["1,0,0,F,7,8,birth,1990-01-01,2,", "2,0,0,M,7,7,birth,1990-01-01,3,"]
-  })
-}
-
-const two_bulls_tagged_7 = """
-  1988-04-02,purchase,7,M
-  1988-04-02,purchase,12,F
-  1989-03-10,birth,20,F,7,12
-  1992-05-01,sale,7
-  1996-04-11,purchase,7,M
-  1997-03-30,birth,22,F,7,20
-  1998-04-04,birth,23,F,7,20,ai
-  """
-
-const sire_of_22 = "sire,22,1997-03-30,7,1996-04-11"
-
-test "a stated sire settles one calf and no other, however often he's stated" with scenarios {
-  with_program(() => {
-    doubt = "sire tag 7 could mean animal 1 (line 2) or animal 4 (line 6)"
-    stated_twice = "{sire_of_22}\n{sire_of_22.replace("sire", "Sire")}"
-    expect run_pedigree(two_bulls_tagged_7, stated_twice) == CommandResult {
-      stdout: """
-        id,sire_id,dam_id,sex,first_tag,last_tag,origin,date,line,note
-        1,0,0,M,7,7,purchase,1988-04-02,2,
-        2,0,0,F,12,12,purchase,1988-04-02,3,
-        3,1,2,F,20,20,birth,1989-03-10,4,
-        4,0,0,M,7,7,purchase,1996-04-11,6,
-        5,4,3,F,22,22,birth,1997-03-30,7,sire stated
-        6,0,3,F,23,23,birth,1998-04-04,8,{doubt}
-
-        """,
-      stderr: "r:8: warning: {doubt}\n",
-    }
-  })
-}
-
-test "a stated sire counts in a coefficient" with scenarios {
-  with_program(() => {
-    proposals = "sire,dam,service\n7,22,natural\n7,23,natural"
-    expect rows_of(run_matings(two_bulls_tagged_7, proposals, sire_of_22)) == [
-      "7,22,4,5,1/4,25.00,",
-      "7,23,4,6,0,0.00,could be higher: a parent tag of animal 6 is unresolved",
-    ]
-  })
-}
-
-test "facts can name an untagged animal, and overrule the birth line" with scenarios {
-  with_program(() => {
-    lines = """
-      1990-04-01,purchase,5,M
-      1990-04-01,purchase,5,F
-      1990-04-01,purchase,6,M
-      1991-01-25,birth,unknown,F,5,5
-      1991-06-01,retag,unknown,F,,,,30
-      1993-01-01,purchase,30,F
-      1993-03-01,birth,31,M,6,30
-      1994-03-01,birth,32,F,6,5,natural
-      """
-    stated = """
-      sire,32,1994-03-01,5,1990-04-01
-      dam,31,1993-03-01,Unknown,1991-01-25
-      sire,unknown,1991-01-25,5,1990-04-01
-      """
-    run = run_pedigree(lines, stated)
-    expect rows_of(run) == [
-      "1,0,0,M,5,5,purchase,1990-04-01,2,",
-      "2,0,0,F,5,5,purchase,1990-04-01,3,",
-      "3,0,0,M,6,6,purchase,1990-04-01,4,",
-      "4,1,2,F,UNKNOWN,30,birth,1991-01-25,5,sire stated",
-      "5,0,0,F,30,30,purchase,1993-01-01,7,",
-      "6,3,4,M,31,31,birth,1993-03-01,8,dam stated",
-      "7,1,2,F,32,32,birth,1994-03-01,9,sire stated in place of animal 3",
-    ]
-    expect run.stderr.lines().last() == "r:9: warning: sire stated in place of animal 3"
-  })
-}
-
-test "no fact makes a dam of a cow whom the count shows gone" with scenarios {
-  with_program(() => {
-    lines = """
-      1990-01-01,purchase,5,F
-      1991-01-01,purchase,5,F
-      1992-09-01,sale,5
-      1992-10-01,sale,5
-      1992-10-01,birth,20,F,,5
-      1992-10-02,birth,21,F,,5
-      """
-    stated = "dam,20,1992-10-01,5,1991-01-01\ndam,21,1992-10-02,5,1990-01-01"
-    write_file("p.csv", "old")
-    expect run_pedigree(lines, stated, each("", "--out p.csv")) == CommandResult {
-      exit_code: 1,
-      stderr: "f:3: error: animal 1 (line 2) can't be the dam: she was gone before the birth\n",
-    }
-
-    expect read_file("p.csv") == "old"
-  })
-}
-
-test "a name that fits two calves is refused" with scenarios {
-  with_program(() => {
-    lines = """
-      1990-01-01,purchase,1,M
-      1990-01-01,purchase,10,F
-      1990-01-01,purchase,11,F
-      1992-03-01,birth,unknown,M,,10
-      1992-03-01,birth,unknown,M,,11
-      """
-    expect run_matings(lines, "sire,dam\n1,10", "sire,unknown,1992-03-01,1,1990-01-01")
-      == CommandResult {
-        exit_code: 1,
-        stderr: "f:2: error: tag UNKNOWN on 1992-03-01 could mean "
-          + "animal 4 (line 5) or animal 5 (line 6)\n",
-      }
-  })
-}
-
-test "the facts file has to be readable, and can't be overwritten" with scenarios {
-  with_program(() => {
-    expect run_each_command(two_bulls_tagged_7, sire_of_22, "--out f")
-      == CommandResult { exit_code: 2, stderr: "herd: --out would overwrite the input f\n" }
-    expect read_file("f") == facts_header + sire_of_22
-    expect run_each_command(two_bulls_tagged_7, options: "--facts x")
-      == CommandResult { exit_code: 2, stderr: "herd: x: no such file or folder\n" }
-  })
-}
-
-test "a facts file with no facts changes nothing" with scenarios {
-  command = each("pedigree records.csv", "matings records.csv matings.csv")
-  with_example(() => {
-    write_file("f", facts_header)
-    expect run_command("{command} --facts f") == run_command(command)
-  })
-}
-
-const three_bulls_sold = """
-  1988-04-02,purchase,7,M
-  1988-04-02,purchase,8,M
-  1988-04-02,purchase,9,M
-  1988-04-02,purchase,12,F
-  1989-03-10,birth,20,F,7,12
-  1992-05-01,sale,7
-  1992-05-01,sale,8
-  1992-05-01,sale,9
-  1993-03-01,birth,21,M,9,12,ai
-  1994-04-11,purchase,7,M
-  1994-04-11,purchase,8,M
-  1995-03-30,birth,22,F,7,20,ai
-  1996-03-30,birth,23,F,8,20
-  1997-03-30,birth,24,F,8,20,natural
-  1998-03-30,birth,25,F,9,20,ai
-  """
-
-test "of the bulls that are long gone, only a listed or a stated one is a sire" with scenarios {
-  with_program(() => {
-    stated = "semen,8,1988-04-02\nsire,21,1993-03-01,9,1988-04-02"
-    expect rows_of(run_pedigree(three_bulls_sold, stated)) == [
-      "1,0,0,M,7,7,purchase,1988-04-02,2,",
-      "2,0,0,M,8,8,purchase,1988-04-02,3,",
-      "3,0,0,M,9,9,purchase,1988-04-02,4,",
-      "4,0,0,F,12,12,purchase,1988-04-02,5,",
-      "5,1,4,F,20,20,birth,1989-03-10,6,",
-      "6,3,4,M,21,21,birth,1993-03-01,10,sire stated",
-      "7,0,0,M,7,7,purchase,1994-04-11,11,",
-      "8,0,0,M,8,8,purchase,1994-04-11,12,",
-      "9,7,5,F,22,22,birth,1995-03-30,13,",
-      "10,0,5,F,23,23,birth,1996-03-30,14,sire tag 8 could mean animal 2 (line 3) or animal 8 (line 12)",
-      "11,8,5,F,24,24,birth,1997-03-30,15,",
-      "12,0,5,F,25,25,birth,1998-03-30,16,sire tag 9 fits no male at the time",
-    ]
-  })
-}
-
-test "with no stored semen, a bull who has left can only be mated by his id" with scenarios {
-  with_program(() => {
-    proposals = "sire,dam,service,sire_id\n7,22,ai\n8,23\n7,20,,1\n9,20,ai"
-    expect rows_of(run_matings(three_bulls_sold, proposals, "semen"), exit_code: 4) == [
-      "7,22,7,9,1/4,25.00,",
-      "8,23,8,10,1/4,25.00,",
-      "7,20,1,5,1/4,25.00,",
-      "9,20,0,5,,,sire tag 9 fits no available male",
-    ]
-  })
-}
-
-test "a listed bull and an unrecorded one are still available for a mating" with scenarios {
-  with_program(() => {
-    proposals = "sire,dam,service\n9,12,ai\n9,12,natural\n7,12,ai"
-    lines = three_bulls_sold + "\n1980-01-01,sale,7"
-    expect rows_of(run_matings(lines, proposals, "semen,9,1988-04-02"), exit_code: 4) == [
-      "9,12,3,4,0,0.00,",
-      "9,12,0,4,,,sire tag 9 fits no available male",
-      "7,12,0,4,,,sire tag 7 could mean animal 7 (line 11) or an unrecorded animal (line 17)",
-    ]
   })
 }
 
