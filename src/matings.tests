@@ -33,11 +33,11 @@ test "of the animals that have left, only a grown bull is available, by his seme
 test "an id picks any animal of the right sex that has worn the tag" {
   expect animals_in("4,2,,6,1") == (6, 1)
   expect animals_in("2,2,,3,4") == (0, 0)
-  expect animals_in("1,2,,99") == (0, 3)
+  expect animals_in("1,2,,{each("99", "72057594037927937")}") == (0, 3)
 }
 
 test "an id is a number from 1" {
-  id = each("0", "-1", "x", "-9223372036854775808", "9223372036854775807")
+  id = each("0", "-1", "x", "-9223372036854775808", "72057594037927938", "9223372036854775807")
   expect parse("sire,dam,sire_id\n1,2,{id}") fails sheet.BadSheet { .. }
 }
 

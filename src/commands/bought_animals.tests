@@ -216,3 +216,53 @@ test "facts that make an animal its own ancestor stop either command" with scena
     expect read_file("p.csv") == "old"
   })
 }
+
+const late_arrivals = """
+  1990-01-01,purchase,7,M
+  1990-01-01,purchase,12,F
+  1991-01-01,purchase,7,M
+  1993-03-01,birth,20,F,7,12
+  1995-01-01,purchase,30,F
+  1996-01-01,purchase,40,M
+  """
+
+const dam_and_grandsire_of_12 = "dam,12,1990-01-01,30,1995-01-01\nsire,30,1995-01-01,40,1996-01-01"
+
+test "a dam who moves up brings her own sire, in the pedigree and in matings" with scenarios {
+  with_program(() => {
+    run = run_pedigree(late_arrivals, dam_and_grandsire_of_12)
+    expect rows_of(run) == [
+      "1,0,0,M,7,7,purchase,1990-01-01,2,",
+      "2,0,0,M,40,40,purchase,1996-01-01,7,",
+      "3,2,0,F,30,30,purchase,1995-01-01,6,sire stated",
+      "4,0,3,F,12,12,purchase,1990-01-01,3,dam stated",
+      "5,0,0,M,7,7,purchase,1991-01-01,4,",
+      "6,0,4,F,20,20,birth,1993-03-01,5,sire tag 7 could mean animal 1 (line 2) or animal 5 (line 4)",
+    ]
+    expect run.stderr.lines()[0] == "r:4: warning: tag 7 may still be worn by animal 1 (line 2)"
+
+    proposals = "sire,dam,sire_id,dam_id\n40,12,,\n40,20,2,6\n7,12,5,\n7,12,3,"
+    mated = run_matings(late_arrivals, proposals, dam_and_grandsire_of_12)
+    expect rows_of(mated, exit_code: 4) == [
+      "40,12,2,4,1/8,12.50,",
+      "40,20,2,6,1/16,6.25,could be higher: a parent tag of animal 6 is unresolved",
+      "7,12,5,4,0,0.00,",
+      "7,12,0,4,,,animal 3 isn't a male that has worn tag 7",
+    ]
+    expect mated.stderr.lines().last() == "m:5: warning: animal 3 isn't a male that has worn tag 7"
+  })
+}
+
+test "a loop through a birth line is refused, with the numbers of no facts" with scenarios {
+  with_program(() => {
+    stated = "{dam_and_grandsire_of_12}\ndam,30,1995-01-01,20,1993-03-01"
+    expect run_each_command(late_arrivals, stated) == CommandResult {
+      exit_code: 1,
+      stderr: """
+        f:2: error: animal 5 (line 6) can't be the dam: animal 2 (line 3) would be its own ancestor
+        f:4: error: animal 4 (line 5) can't be the dam: animal 5 (line 6) would be its own ancestor
+
+        """,
+    }
+  })
+}

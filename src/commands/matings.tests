@@ -1,6 +1,6 @@
 // The coefficients of proposed matings, and their notes.
 import server/scenarios { run_command, write_file }
-import ../main { example_records, rows_of, with_example, with_program }
+import ../main { example_records, rows_of, run_matings, with_example, with_program, with_program }
 
 test "a mating whose animals aren't certain gets no coefficient, but the others do" with scenarios {
   with_example(() => {
@@ -24,5 +24,23 @@ test "a coefficient is flagged if an unresolved tag may hide a shared ancestor" 
       "7,22,5,6,0,0.00,could be higher: a parent tag of animal 6 is unresolved",
       "24,23,8,7,5/32,15.63,could be higher: a parent tag of animal 6 is unresolved",
     ]
+  })
+}
+
+test "inbred ancestors count, blank parents don't, and half a hundredth rounds up" with scenarios {
+  with_program(() => {
+    lines = """
+      1990-01-01,purchase,1,M
+      1990-01-01,purchase,2,F
+      1991-03-01,birth,3,M,1,2
+      1992-03-01,birth,4,F,1,2
+      1992-04-01,birth,5,F,1,
+      1994-03-01,birth,6,M,3,4
+      1994-04-01,birth,7,F,,5
+      1995-03-01,birth,8,F,3,4
+      1995-04-01,birth,9,M,3,
+      """
+    expect rows_of(run_matings(lines, "sire,dam\n6,8\n9,7\n6,4"))
+      == ["6,8,6,8,3/8,37.50,", "9,7,9,7,1/32,3.13,", "6,4,6,4,3/8,37.50,"]
   })
 }
