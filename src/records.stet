@@ -26,13 +26,15 @@ pub data Birth { sire: ParentTag?, dam: ParentTag?, service: Service }
 // A birth or purchase line. Each is one animal.
 pub data Animal { line: Int, date: Date, tag: Tag, sex: Sex, origin: Origin }
 
-// A line on which an animal stops wearing a tag. With no new tag, it has left the herd.
+pub type ChangeKind = retag(new_tag: Tag) | sale | death
+
+// A line on which an animal stops wearing a tag.
 pub data Change {
   line: Int,
   date: Date,
   tag: Tag,
   sex: Sex?,
-  new_tag: Tag?,
+  kind: ChangeKind,
   repeats: Int? = none,  // The first line that says just the same, if that's one above.
 }
 
@@ -41,18 +43,24 @@ pub data Records { animals: List<Animal> = [], changes: List<Change> = [] }
 // Any bad line fails the whole file. Skipping it could hide one of the animals that wore a tag,
 // and so make another look certain.
 pub fn parse(text: Str) -> Records {
-  var records = Records {}, first_lines = Map<Wording, Int>()
+  var records = Records {}
   required = ["date", "event", "tag", "sex", "sire", "dam"]
-  sheet.each_row(text, required, ["service", "new_tag"], row => records.add(row, edit first_lines))
+  sheet.each_row(text, required, ["service", "new_tag"], row => records.add(row))
+  mark_repeats(edit records.changes)
   records
+}
+
+fn mark_repeats(edit changes: List<Change>) {
+  var first_lines = Map<(Date, Tag, Sex?, ChangeKind), Int>()
+  for edit it in changes {
+    first = first_lines.get_or_insert((it.date, it.tag, it.sex, it.kind), it.line)
+    if first < it.line { it.repeats = first }
+  }
 }
 
 type Event = birth | purchase | retag | sale | death
 
-// All that a retag, sale or death line says.
-data Wording { date: Date, event: Event, tag: Tag, sex: Sex?, new_tag: Tag? }
-
-fn Records.add(edit self, row: Row, edit first_lines: Map<Wording, Int>) {
+fn Records.add(edit self, row: Row) {
   row.check_for_hidden_rows(pieces => {
     pieces.any(it => Date.parse(it) is not none)
       and pieces.any(it => Event.from_name(it.lower_ascii()) is not none)
@@ -67,7 +75,9 @@ fn Records.add(edit self, row: Row, edit first_lines: Map<Wording, Int>) {
   match event {
     :birth => @animals.push(read_animal(row, :birth(read_birth(row))))
     :purchase => @animals.push(read_animal(row, :purchase))
-    :retag | :sale | :death => @changes.push(read_change(row, event, edit first_lines))
+    :retag => @changes.push(read_change(row, :retag(required_tag(row, "new_tag"))))
+    :sale => @changes.push(read_change(row, :sale))
+    :death => @changes.push(read_change(row, :death))
   }
 }
 
@@ -87,12 +97,9 @@ fn read_birth(row: Row) -> Birth {
   Birth { sire, dam, service: read_service(row) }
 }
 
-fn read_change(row: Row, event: Event, edit first_lines: Map<Wording, Int>) -> Change {
-  new_tag = if event == :retag { some(required_tag(row, "new_tag")) } else { none }
+fn read_change(row: Row, take kind: ChangeKind) -> Change {
   (sex, date, tag) = (read_sex(row), read_date(row, "date"), required_tag(row, "tag"))
-  first = first_lines.get_or_insert(Wording { date, event, tag, sex, new_tag }, row.line)
-  repeats = if first < row.line { some(first) } else { none }
-  Change { line: row.line, date, tag, sex, new_tag, repeats }
+  Change { line: row.line, date, tag, sex, kind }
 }
 
 pub fn read_date(row: Row, column: Str) -> Date {

@@ -17,9 +17,9 @@ test "each kind of line is read" {
     Animal { line: 3, date, tag: "8", sex: :male, origin: :purchase },
   ]
   expect records.changes == [
-    Change { line: 4, date, tag: "8", sex: none, new_tag: "Y9" },
-    Change { line: 5, date, tag: "Y9", sex: :male, new_tag: none },
-    Change { line: 6, date, tag: "A7", sex: none, new_tag: none },
+    Change { line: 4, date, tag: "8", sex: none, kind: :retag("Y9") },
+    Change { line: 5, date, tag: "Y9", sex: :male, kind: :sale },
+    Change { line: 6, date, tag: "A7", sex: none, kind: :death },
   ]
 }
 

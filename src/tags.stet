@@ -118,7 +118,11 @@ pub fn Register.new(animals: [Animal], changes: [Change]) -> Register {
   }
 
   register.warnings.append(animals.filter_map(it => note_if_unusable(it.tag, it.line)))
-  register.warnings.append(changes.filter_map(it => note_if_unusable(try it.new_tag, it.line)))
+  register.warnings.append(changes.filter_map(it => {
+    :retag(new_tag) = it.kind else return none
+    note_if_unusable(new_tag, it.line)
+  }))
+
   var warned_lines = Set<Int>()
   for tag, wearings in register.ledger.by_tag {
     register.warnings.append(clashes(tag, wearings, animals, edit warned_lines))
@@ -138,7 +142,7 @@ fn latest_day(animals: [Animal], changes: [Change]) -> Day? {
 pub fn in_order(changes: [Change]) -> List<Change> {
   claim is_permutation(result, changes) and are_in_order(result)
 
-  changes.sorted_by(it => (it.date.day_number(), it.new_tag is none, it.line))
+  changes.sorted_by(it => (it.date.day_number(), it.kind is :sale | :death, it.line))
 }
 
 fn Ledger.of_arrivals(animals: [Animal]) -> Ledger {
@@ -200,7 +204,7 @@ fn Register.apply(edit self, change: Change, animals: [Animal]) {
   claim if change.repeats is not none { @has_lost_nothing_since(old self) }
 
   var wearers = @wearers_meant_by(change, animals)
-  if change.new_tag is not none and wearers.size > most_meant_by_retag {
+  if change.kind is :retag(_) and wearers.size > most_meant_by_retag {
     fail refusal_of(change, wearers.size)
   }
 
@@ -211,7 +215,7 @@ fn Register.apply(edit self, change: Change, animals: [Animal]) {
     @take_off_whats_certain(change, edit wearers, animals)
   }
 
-  new_tag = change.new_tag else return
+  :retag(new_tag) = change.kind else return
   day = change.date.day_number()
   start = Start.on(change.line, day, replaced_tag: change.tag)
   for wearer in wearers {
@@ -250,7 +254,7 @@ fn Register.take_off_whats_certain(
   var losing_tags = @count_out(change, wearers, animals)
   if wearers is [wearer] {
     losing_tags.push(wearer)
-    @latest_tags[wearer] = change.new_tag else change.tag
+    @latest_tags[wearer] = if change.kind is :retag(new_tag) { new_tag } else { change.tag }
   } else if losing_tags.is_empty() {
     @warn(change, :could_mean(Choice(wearers)))
   }
@@ -276,7 +280,7 @@ fn Register.count_out(
   proved require change.repeats is none
     and wearers.size > 0
     and not any it in @tally.lines { departures.is_certain_of_any(it, wearers) }
-  claim if change.new_tag is none {
+  claim if change.kind is :sale | :death {
     departures.adds_line(@tally.lines, old @tally.lines, day_of(change), change.tag)
       and @tally.lines[@tally.lines.size - 1].group == wearers
   } else {
@@ -287,7 +291,7 @@ fn Register.count_out(
     result.has(wearer) == counts_out(change, wearer, animals, @tally.lines)
   }
 
-  if change.new_tag is not none { return [] }
+  if change.kind is :retag(_) { return [] }
   day = change.date.day_number()
   @tally.add(day, change.tag, wearers).filter(it => day <= it.last_possible_day(animals))
 }
@@ -334,8 +338,8 @@ fn Register.wearers_fitting(
 // the one that gave it could be about that animal, just as well as about the older wearer. The
 // exception is a line that would just undo that retagging, so that two animals can swap tags.
 fn Wearing.began_above(self, change: Change) -> Bool {
-  @start.line < change.line
-    and (@start.replaced_tag is none or @start.replaced_tag != change.new_tag)
+  undoes_it = change.kind is :retag(new_tag) and @start.replaced_tag == new_tag
+  @start.line < change.line and not undoes_it
 }
 
 // The stranger may have had the tag ever since it was last free.

@@ -116,10 +116,10 @@ pub spec fn are_in_order(changes: [Change]) -> Bool {
       (a, b) = (changes[earlier], changes[later])
       day_of(a) < day_of(b)
         or (day_of(a) == day_of(b)
-          and if (a.new_tag is none) == (b.new_tag is none) {
+          and if (a.kind is :retag(_)) == (b.kind is :retag(_)) {
             a.line <= b.line
           } else {
-            b.new_tag is none
+            a.kind is :retag(_)
           })
     }
   }
@@ -192,7 +192,7 @@ spec fn Ledger.follows(
 }
 
 spec fn is_too_vague(change: Change, rivals: [Wearing], animals: [Animal]) -> Bool {
-  change.new_tag is not none and count_meant(change, rivals, animals) > 500
+  change.kind is :retag(_) and count_meant(change, rivals, animals) > 500
 }
 
 // No two open wearings of a tag are by one animal.
@@ -201,7 +201,9 @@ spec fn count_meant(change: Change, rivals: [Wearing], animals: [Animal]) -> Int
   if earlier > 0 { earlier } else { rivals.count(it => fits(change, it, animals)) }
 }
 
-spec fn adds_to_count(change: Change) -> Bool { change.new_tag is none and change.repeats is none }
+spec fn adds_to_count(change: Change) -> Bool {
+  change.kind is :sale | :death and change.repeats is none
+}
 
 // A sale or death line goes into the count, with just the animals that it could mean.
 spec fn is_counted(
@@ -279,7 +281,7 @@ spec fn counts_out(change: Change, wearer: Wearer, animals: [Animal], sales: [De
 
 // Every animal that the line could mean gets the new tag.
 spec fn Ledger.gives_new_tag(self, before: Ledger, change: Change, animals: [Animal]) -> Bool {
-  new_tag = change.new_tag else return true
+  :retag(new_tag) = change.kind else return true
   every wearer: Wearer {
     if could_mean(change, wearer, before.wearings(change.tag), animals) {
       is_open_for(@wearings(new_tag), wearer)
@@ -301,7 +303,7 @@ spec fn Ledger.adds_nothing_else(self, before: Ledger, change: Change, animals: 
   every tag: Tag {
     now = @wearings(tag)
     every at in before.wearings(tag).size..now.size {
-      is_new_tag = tag == change.new_tag
+      is_new_tag = change.kind == :retag(tag)
         and now[at].start.replaced_tag == change.tag
         and now[at].begins(change.line, day_of(change), animals)
       is_old_tag = tag == change.tag and reveals(change, now[at], rivals, animals)
@@ -350,7 +352,7 @@ spec fn allows_sex_of(given: Sex?, wearer: Wearer, animals: [Animal]) -> Bool {
 
 // The animal had the tag overnight, or got it on a line above, unless the two lines are a swap.
 spec fn comes_after(change: Change, wearing: Wearing) -> Bool {
-  is_swap = change.new_tag is not none and wearing.start.replaced_tag == change.new_tag
+  is_swap = change.kind is :retag(new_tag) and wearing.start.replaced_tag == new_tag
   wearing.from < day_of(change) or (wearing.start.line < change.line and not is_swap)
 }
 

@@ -21,7 +21,7 @@ pub spec fn tagging(id: Id, meant: [Id], animals: [Animal], changes: [Change]) -
 
   earlier = changes[..changes.size - 1]
   if meant.get(earlier.size) != id { return tagging(id, meant, animals, earlier) }
-  tag = change.new_tag else return none
+  :retag(tag) = change.kind else return none
   Tagging { tag, day: change.date.day_number(), line: change.line, is_retagging: true }
 }
 
@@ -59,8 +59,8 @@ pub spec fn is_possible(meant: [Id], animals: [Animal], changes: [Change]) -> Bo
 spec fn ends_a_swap(change: Change, earlier: [Change]) -> Bool {
   any it in earlier {
     it.date.day_number() == change.date.day_number()
-      and it.tag == change.new_tag
-      and it.new_tag == change.tag
+      and change.kind == :retag(it.tag)
+      and it.kind == :retag(change.tag)
   }
 }
 
@@ -117,7 +117,7 @@ pub spec fn gave_up(
 // animals share a tag, the first is retagged, and then the second is sold.
 pub proof fn a_shared_tag_is_possible(first: Animal, second: Animal, retag: Change, sale: Change) {
   require first.tag == second.tag == retag.tag == sale.tag, first.date == second.date
-  require retag.new_tag == "8" and sale.new_tag is none,
+  require retag.kind == :retag("8") and sale.kind is :sale | :death,
     retag.sex is none and sale.sex == second.sex
 
   spec (arrived, retagged, sold) =

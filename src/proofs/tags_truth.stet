@@ -16,7 +16,7 @@ spec fn is_explained(wearing: Wearing, tag: Tag, animals: [Animal], changes: [Ch
         and wearing.start.line == animal.line
         and wearing.start.replaced_tag is none)
       or any it in changes {
-        it.new_tag == tag
+        it.kind == :retag(tag)
           and wearing.start.replaced_tag == it.tag
           and wearing.from == day_of(it)
           and wearing.start.line == it.line
@@ -94,7 +94,7 @@ proof fn retagged_animal_is_tracked(
   changes: [Change],
 ) {
   require changes.size > 0 and truth.is_possible(meant, animals, changes), are_in_order(changes)
-  require meant.get(changes.size - 1) == id and changes[changes.size - 1].new_tag == new_tag
+  require meant.get(changes.size - 1) == id and changes[changes.size - 1].kind == :retag(new_tag)
   require ledger.is_explained(animals, changes),
     is_open_for(ledger.wearings(new_tag), :recorded(id))
   claim ledger.tracks(id, meant, animals, changes)
@@ -142,7 +142,7 @@ proof fn leavers_grow(
   claim count_leavers(group, meant, animals, changes)
     >= count_leavers(group, meant, animals, changes[..changes.size - 1]) + Int(
       about < animals.size
-        and changes[changes.size - 1].new_tag is none
+        and changes[changes.size - 1].kind is :sale | :death
         and group.has(:recorded(about))
     )
 
@@ -238,7 +238,7 @@ proof fn every_animal_is_tracked(
       }
 
       if id == about {
-        if about < animals.size and change.new_tag is some(new_tag) {
+        if about < animals.size and change.kind is :retag(new_tag) {
           retagged_animal_is_tracked(ledger, id, new_tag, meant, animals, changes)
         }
       } else if truth.tagging(id, meant, animals, earlier) is some(worn) {
