@@ -117,17 +117,8 @@ pub fn Register.new(animals: [Animal], changes: [Change]) -> Register {
     register.apply(change, animals)
   }
 
-  register.warnings.append(animals.filter_map(it => note_if_unusable(it.tag, it.line)))
-  register.warnings.append(changes.filter_map(it => {
-    :retag(new_tag) = it.kind else return none
-    note_if_unusable(new_tag, it.line)
-  }))
-
-  var warned_lines = Set<Int>()
-  for tag, wearings in register.ledger.by_tag {
-    register.warnings.append(clashes(tag, wearings, animals, edit warned_lines))
-  }
-
+  register.warn_of_unusable_tags(animals, changes)
+  register.warn_of_clashes(animals)
   register
 }
 
@@ -224,12 +215,6 @@ fn Register.apply(edit self, change: Change, animals: [Animal]) {
     wearing = Wearing(wearer, start, day, animals)
     @ledger.put_on(new_tag, wearing)
   }
-}
-
-fn refusal_of(retag: Change, count: Size) -> BadSheet {
-  message = "tag {retag.tag} could mean {count} animals, and a retag line may mean at most "
-    + "{most_meant_by_retag}: put each calf's own tag on its birth line"
-  BadSheet { remarks: [Remark { line: retag.line, message }] }
 }
 
 // If the line fits nobody, the stranger that it shows is added to `wearers`.
@@ -370,37 +355,4 @@ fn Register.last_free_day(self, change: Change, sex: Sex?, animals: [Animal]) ->
   }
 
   day
-}
-
-fn Register.warn(edit self, change: Change, take fault: Fault) {
-  @warnings.push(Warning { line: change.line, tag: change.tag, fault })
-}
-
-fn note_if_unusable(tag: Str, line: Int) -> Warning? {
-  if not records.means_unknown(tag) { return none }
-  Warning { line, tag, fault: :cannot_name_parent }
-}
-
-// Warns where two animals of one sex wear a tag together, which usually means a line is missing.
-// A retag line can begin many wearings, but is only warned once.
-fn clashes(
-  tag: Str,
-  wearings: [Wearing],
-  animals: [Animal],
-  edit warned_lines: Set<Int>,
-) -> List<Warning> {
-  in_order = wearings.sorted_by(it => it.from)
-  var warnings = List<Warning>()
-  for at, later in in_order {
-    if warned_lines.has(later.start.line) { continue }
-    rival = in_order[..at].last_where(it => {
-      later.from < min(it.until, later.until)
-        and Sex.all.any(sex => it.wearer.may_be(sex, animals) and later.wearer.may_be(sex, animals))
-    }) else continue
-
-    warned_lines.add(later.start.line)
-    warnings.push(Warning { line: later.start.line, tag, fault: :may_be_worn_by(rival.wearer) })
-  }
-
-  warnings
 }
