@@ -187,6 +187,7 @@ fn extend_stays(edit last_days: List<Day?>, wearings: [Wearing]) {
 // Its tag as of the last retag, sale or death line that was certainly about this animal.
 pub fn Register.latest_tag(self, id: Id) -> Tag? { @latest_tags.get(:recorded(id)) }
 
+// A repeat may be true of another animal or only typed twice, so it takes nothing away.
 fn Register.apply(edit self, change: Change, animals: [Animal]) {
   proved require @ledger.fits_nobody_gone(change, animals, @tally.lines)
   claim fails == is_too_vague(change, (old @ledger).wearings(change.tag), animals)
@@ -194,64 +195,73 @@ fn Register.apply(edit self, change: Change, animals: [Animal]) {
   claim sales_before(change, @tally.lines) == old @tally.lines
   claim if change.repeats is not none { @has_lost_nothing_since(old self) }
 
-  var wearers = @wearers_meant_by(change, animals)
-  if change.kind is :retag(_) and wearers.size > most_meant_by_retag {
-    fail refusal_of(change, wearers.size)
-  }
-
-  if change.repeats is some(first_line) {
-    // It may be true of another animal or only typed twice, so it takes nothing away.
-    @warn(change, :repeats(first_line))
-  } else {
-    @take_off_whats_certain(change, edit wearers, animals)
-  }
-
-  :retag(new_tag) = change.kind else return
-  day = change.date.day_number()
-  start = Start.on(change.line, day, replaced_tag: change.tag)
-  for wearer in wearers {
-    invariant @ledger.is_part_way(old @ledger, change, animals, @tally.lines)
-
-    wearing = Wearing(wearer, start, day, animals)
-    @ledger.put_on(new_tag, wearing)
+  match change.kind {
+    :retag(new_tag) => @apply_retag(change, new_tag, animals)
+    :sale | :death => @apply_departure(change, animals)
   }
 }
 
-// If the line fits nobody, the stranger that it shows is added to `wearers`.
-fn Register.take_off_whats_certain(
-  edit self,
-  change: Change,
-  edit wearers: List<Wearer>,
-  animals: [Animal],
-) {
-  spec rivals = (old @ledger).wearings(change.tag)
-  proved require change.repeats is none and @ledger.fits_nobody_gone(change, animals, @tally.lines)
-  proved require lists_fitting(wearers, change, @ledger.wearings(change.tag), animals)
-  claim lists_meant(wearers, change, rivals, animals)
-  claim @ledger.is_part_way(old @ledger, change, animals, @tally.lines)
-  claim sales_before(change, @tally.lines) == old @tally.lines
+// Every animal that the line could mean may wear the new tag. Only a certain one loses the old.
+fn Register.apply_retag(edit self, change: Change, new_tag: Tag, animals: [Animal]) {
+  proved require change.kind == :retag(new_tag)
+  claim fails == is_too_vague(change, (old @ledger).wearings(change.tag), animals)
+  claim if succeeds { @ledger.follows(old @ledger, change, animals, @tally.lines) }
+  claim identical(@tally, old @tally)
+  claim if change.repeats is not none { @has_lost_nothing_since(old self) }
 
-  if wearers.is_empty() { wearers.push(@add_stranger(change, animals)) }
+  var wearers = @wearers_meant_by(change, animals)
+  if wearers.size > most_meant_by_retag { fail refusal_of(change, wearers.size) }
+  if change.repeats is some(first_line) {
+    @warn(change, :repeats(first_line))
+    @ledger.give_new_tag(change, new_tag, wearers, animals)
+    return
+  }
+
+  if wearers.is_empty() { wearers = [@add_stranger(change, animals)] }
+
+  spec seen = @ledger
+
+  if wearers is [wearer] {
+    @latest_tags[wearer] = new_tag
+    @ledger.take_off_all_tags(wearers, change.date.day_number())
+  } else {
+    @warn(change, :could_mean(Choice(wearers)))
+  }
+
+  spec losing_tags = if wearers.size == 1 { wearers } else { [] }
+  proof ending(@ledger, seen, old @ledger, change, wearers, losing_tags, animals, @tally.lines)
+  @ledger.give_new_tag(change, new_tag, wearers, animals)
+}
+
+// A sale or death removes the animal that it's certainly about, and any group that it counts out.
+fn Register.apply_departure(edit self, change: Change, animals: [Animal]) {
+  proved require change.kind is :sale | :death
+  proved require @ledger.fits_nobody_gone(change, animals, @tally.lines)
+  claim @ledger.follows(old @ledger, change, animals, @tally.lines)
+  claim sales_before(change, @tally.lines) == old @tally.lines
+  claim if change.repeats is not none { @has_lost_nothing_since(old self) }
+
+  if change.repeats is some(first_line) {
+    @warn(change, :repeats(first_line))
+    return
+  }
+
+  var wearers = @wearers_meant_by(change, animals)
+  if wearers.is_empty() { wearers = [@add_stranger(change, animals)] }
 
   spec seen = @ledger
   proof none_has_certainly_left(old @ledger, change, wearers, animals, @tally.lines)
 
-  var losing_tags = @count_out(change, wearers, animals)
+  var gone = @count_out(change, wearers, animals)
   if wearers is [wearer] {
-    losing_tags.push(wearer)
-    @latest_tags[wearer] = if change.kind is :retag(new_tag) { new_tag } else { change.tag }
-  } else if losing_tags.is_empty() {
+    gone.push(wearer)
+    @latest_tags[wearer] = change.tag
+  } else if gone.is_empty() {
     @warn(change, :could_mean(Choice(wearers)))
   }
 
-  prove every wearer: Wearer {
-    means_only(change, wearer, rivals, animals) == (wearers == [wearer])
-  } by {
-    meaning_one(wearers, wearer, change, rivals, animals)
-  }
-
-  @ledger.take_off_all_tags(losing_tags, change.date.day_number())
-  proof ending(@ledger, seen, old @ledger, change, losing_tags, animals, @tally.lines)
+  @ledger.take_off_all_tags(gone, change.date.day_number())
+  proof ending(@ledger, seen, old @ledger, change, wearers, gone, animals, @tally.lines)
 }
 
 // Counts a sale or death line, and returns the animals that it shows to be gone. One that has
@@ -262,23 +272,36 @@ fn Register.count_out(
   wearers: [Wearer],
   animals: [Animal],
 ) -> List<Wearer> {
-  proved require change.repeats is none
+  proved require adds_to_count(change)
     and wearers.size > 0
     and not any it in @tally.lines { departures.is_certain_of_any(it, wearers) }
-  claim if change.kind is :sale | :death {
-    departures.adds_line(@tally.lines, old @tally.lines, day_of(change), change.tag)
-      and @tally.lines[@tally.lines.size - 1].group == wearers
-  } else {
-    @tally.lines == old @tally.lines
-  }
-
+  claim departures.adds_line(@tally.lines, old @tally.lines, day_of(change), change.tag)
+    and @tally.lines[@tally.lines.size - 1].group == wearers
   claim every wearer: Wearer {
     result.has(wearer) == counts_out(change, wearer, animals, @tally.lines)
   }
 
-  if change.kind is :retag(_) { return [] }
   day = change.date.day_number()
   @tally.add(day, change.tag, wearers).filter(it => day <= it.last_possible_day(animals))
+}
+
+fn Ledger.give_new_tag(
+  edit self,
+  retag: Change,
+  new_tag: Tag,
+  wearers: [Wearer],
+  animals: [Animal],
+) {
+  claim @adds_new_tag_to(old self, retag, new_tag, wearers, animals)
+
+  day = retag.date.day_number()
+  start = Start.on(retag.line, day, replaced_tag: retag.tag)
+  for at, wearer in wearers {
+    invariant @adds_new_tag_to(old self, retag, new_tag, wearers[..at], animals)
+
+    wearing = Wearing(wearer, start, day, animals)
+    @put_on(new_tag, wearing)
+  }
 }
 
 fn Register.wearers_meant_by(self, change: Change, animals: [Animal]) -> List<Wearer> {

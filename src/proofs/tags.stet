@@ -1,7 +1,6 @@
 part of tags
 
-// The two stages of `Register.take_off_whats_certain` follow. In the first, a stranger may be
-// added.
+// The stages of a line that isn't a repeat follow. In the first, a stranger may be added.
 spec fn Ledger.adds_stranger_to(self, before: Ledger, change: Change, animals: [Animal]) -> Bool {
   (was, now) = (before.wearings(change.tag), @wearings(change.tag))
   (every tag: Tag { tag == change.tag or @wearings(tag) == before.wearings(tag) })
@@ -29,6 +28,27 @@ spec fn Ledger.is_part_way(
     and @adds_nothing_else(before, change, animals)
 }
 
+// In the third, these animals get the new tag, and nothing else changes.
+spec fn Ledger.adds_new_tag_to(
+  self,
+  before: Ledger,
+  retag: Change,
+  new_tag: Tag,
+  wearers: [Wearer],
+  animals: [Animal],
+) -> Bool {
+  (was, now) = (before.wearings(new_tag), @wearings(new_tag))
+  (every tag: Tag { tag == new_tag or @wearings(tag) == before.wearings(tag) })
+    and (every wearer in wearers { is_open_for(now, wearer) })
+    and now.size >= was.size
+    and (every at, it in was { now[at] == it })
+    and every at in was.size..now.size {
+      wearers.has(now[at].wearer)
+        and now[at].start.replaced_tag == retag.tag
+        and now[at].begins(retag.line, day_of(retag), animals)
+    }
+}
+
 proof fn meaning_one(
   wearers: [Wearer],
   wearer: Wearer,
@@ -45,6 +65,7 @@ proof fn ending(
   seen: Ledger,
   before: Ledger,
   change: Change,
+  wearers: [Wearer],
   losing_tags: [Wearer],
   animals: [Animal],
   sales: [Departure],
@@ -52,9 +73,9 @@ proof fn ending(
   spec rivals = before.wearings(change.tag)
 
   require change.repeats is none, is_counted(change, before.wearings(change.tag), animals, sales)
+  require wearers.size > 0 and lists_meant(wearers, change, rivals, animals)
   require every wearer: Wearer {
-    losing_tags.has(wearer)
-      == (means_only(change, wearer, rivals, animals) or counts_out(change, wearer, animals, sales))
+    losing_tags.has(wearer) == (wearers == [wearer] or counts_out(change, wearer, animals, sales))
   }
 
   require if fits_any(change, rivals, animals) {
@@ -68,6 +89,12 @@ proof fn ending(
   }
 
   claim now.is_part_way(before, change, animals, sales)
+
+  prove every wearer: Wearer {
+    means_only(change, wearer, rivals, animals) == (wearers == [wearer])
+  } by {
+    meaning_one(wearers, wearer, change, rivals, animals)
+  }
 
   prove now.ends_only_whats_certain(before, change, animals, sales)
   if not fits_any(change, rivals, animals) { prove losing_tags.has(stranger_on(change)) }
