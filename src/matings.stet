@@ -9,8 +9,11 @@ import ./tags { Wearing }
 
 part matings_rules
 
-// `place` picks one of the animals that have worn the tag, by its row in the pedigree, from 0.
-pub data Mate { tag: ParentTag, place: Size? }
+// An animal's number in the pedigree, as it's given in `sire_id` or `dam_id`. Nobody need have it.
+pub type Number = Int where 1 <= it <= Size.largest() + 1
+
+// `number` picks one of the animals that have worn the tag.
+pub data Mate { tag: ParentTag, number: Number? }
 pub data Proposal { line: Int, sire: Mate, dam: Mate, service: Service }
 
 pub fn parse(text: Str) -> List<Proposal> {
@@ -27,9 +30,9 @@ pub fn parse(text: Str) -> List<Proposal> {
 
 fn read_mate(row: Row, tag_column: Str, id_column: Str) -> Mate {
   tag = records.read_parent(row, tag_column) else fail BadRow { message: "{tag_column} is missing" }
-  digits = row.cell(id_column) else return Mate { tag, place: none }
-  if digits.to_int() is some(number) and number >= 1 and Size.of(number - 1) is some(place) {
-    return Mate { tag, place }
+  digits = row.cell(id_column) else return Mate { tag, number: none }
+  if digits.to_int() is some(typed) and Number.of(typed) is some(number) {
+    return Mate { tag, number }
   }
 
   fail row.bad_cell(id_column, "an id from the pedigree")
@@ -66,8 +69,8 @@ fn identify(herd: Herd, ancestry: Pedigree, mate: Mate, sex: Sex, service: Servi
 
   verdict_on(wearers_where(herd.register.wearings(mate.tag), it => {
     it.wearer.may_be(sex, herd.animals)
-      and if mate.place is some(place) {
-        ancestry.order.get(place) is some(id) and it.wearer == :recorded(id)
+      and if mate.number is some(number) {
+        it.wearer is :recorded(id) and ancestry.number(id) == number
       } else {
         is_available(herd, it, sex, service)
       }

@@ -21,14 +21,14 @@ spec fn Mate.fits(
   can_use_semen = sex == :male and service != :natural
   match wearing.wearer {
     :stranger(_, _, stated) =>
-      (stated else sex) == sex and @place is none and (is_here or can_use_semen)
+      (stated else sex) == sex and @number is none and (is_here or can_use_semen)
     :recorded(id) => {
       animal = herd.animals.get(id) else return false
       was_grown = animal.date.day_number() + (if animal.origin is :birth(_) { 270 } else { 0 })
         <= wearing.until
       animal.sex == sex
-        and if @place is some(place) {
-          number_in(ancestry.numbers, id) == place + 1
+        and if @number is some(number) {
+          number_in(ancestry.numbers, id) == number
         } else {
           is_here or (can_use_semen and was_grown and not herd.is_unlisted(id))
         }
@@ -69,6 +69,6 @@ spec fn Mate.describes(self, verdict: Verdict, sex: Sex, herd: Herd, ancestry: P
   :known(id) = verdict else return true
   herd.animals.get(id) is some(animal)
     and animal.sex == sex
-    and (if @place is some(place) { number_in(ancestry.numbers, id) == place + 1 } else { true })
+    and (if @number is some(number) { number_in(ancestry.numbers, id) == number } else { true })
     and herd.register.wearings(@tag).any(it => it.wearer == :recorded(id))
 }

@@ -2,7 +2,8 @@
 
 part pedigree_rules
 
-// An animal's position in the order of arrival, from 0. Users only see its `Pedigree.number`.
+// An animal's position in the order of arrival, from 0. Users only see its `Pedigree.number`,
+// which the files call its id.
 pub type Id = Size
 
 // An unknown parent is none, so it has no Id that two animals could share.

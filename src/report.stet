@@ -153,8 +153,8 @@ fn why_unidentified(
   verdict: Verdict,
 ) -> Text? {
   if verdict is not :nobody { return why_unknown(herd, ancestry, sex, mate.tag, verdict) }
-  place = mate.place else return "{sex.parent_role} tag {mate.tag} fits no available {sex.name}"
-  "animal {place + 1} isn't a {sex.name} that has worn tag {mate.tag}"
+  number = mate.number else return "{sex.parent_role} tag {mate.tag} fits no available {sex.name}"
+  "animal {number} isn't a {sex.name} that has worn tag {mate.tag}"
 }
 
 // For each animal, the highest number among itself and its ancestors that has an unresolved parent
