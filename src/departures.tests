@@ -3,6 +3,7 @@ import random
 import time { Date }
 import ./helpers { records_header }
 import ./herd { Herd }
+import ./herdbook { Herdbook }
 import ./matings
 import ./records
 
@@ -132,9 +133,9 @@ test "a cow is never the dam of a calf born after the count shows her gone" (see
 test "a natural mating takes the only bull and cow who may still wear its tags" (seed: u64) {
   var model = run_model(seed)
   model.buy(4, "F")
-  (herd, tag) = (model.herd(), each(1..=3))
+  (book, tag) = (Herdbook(model.herd()), each(1..=3))
   proposals = matings.parse("sire,dam,service\n{tag},{tag},natural")
-  mating = matings.assess(herd, proposals)[0]
+  mating = matings.assess(book, proposals)[0]
   for (verdict, sex) in [(mating.sire, "M"), (mating.dam, "F")] {
     expect verdict.id() == if model.wearers(tag, sex) is [id] { some(id) } else { none }
   }

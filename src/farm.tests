@@ -6,6 +6,7 @@ import time { Date }
 import ./facts
 import ./helpers { facts_header, records_header }
 import ./herd { Herd }
+import ./herdbook { Herdbook }
 import ./matings
 import ./pedigree { Parents }
 import ./records
@@ -230,10 +231,9 @@ fn Farm.shuffled_lines(edit self) -> List<Size> {
 
 // The rows of the pedigree file below its header, and the beast that each is about.
 data Written {
-  herd: Herd,
+  book: Herdbook,
   rows: List<List<Text>>,
   beasts: List<Size>,
-  numbers: List<Int>,  // By the herd's Id.
   doubted: Set<Size>,  // The positions in `lines` that got a warning.
 }
 
@@ -244,14 +244,14 @@ fn Farm.write_pedigree(edit self) -> Written {
   text = records_header + order.map(at => @lines[at]).join("\n")
   var herd = Herd(records.parse(text))
   facts.add_file(edit herd, facts_header + @facts.join("\n"))
-  rows = copy csv.rows(report.of_pedigree(herd).csv, ',')[1..]
+  book = Herdbook(herd)
+  rows = copy csv.rows(report.of_pedigree(book).csv, ',')[1..]
   beasts: List<Size> = rows.map(row => {
     @beasts.find_where(it => it.arrival == order[number_in(row[8]) - 2]) else panic("it has a line")
   })
 
-  doubted = Set.of(herd.register.warnings.map(it => order[it.line - 2]))
-  numbers = herd.pedigree().numbers
-  Written { herd, rows, beasts, numbers, doubted }
+  doubted = Set.of(book.herd.register.warnings.map(it => order[it.line - 2]))
+  Written { book, rows, beasts, doubted }
 }
 
 fn Written.beast_in(self, cell: Str) -> Size? {
@@ -297,10 +297,10 @@ fn Written.kinships(self) -> List<List<Int>> {
 fn Farm.may_complete_count(self, sale: Size, written: Written) -> Bool {
   cells = @lines[sale].split(',').list()
   day = (Date.parse(cells[0]) else panic("the farm writes real dates")).day_number()
-  written.herd.register.wearings(cells[2]).any(it => {
+  written.book.herd.register.wearings(cells[2]).any(it => {
     it.until == day
       and it.wearer is :recorded(id)
-      and @beasts[written.beasts[written.numbers[id] - 1]].sale is some(earlier)
+      and @beasts[written.beasts[written.book.number(id) - 1]].sale is some(earlier)
       and earlier < sale
   })
 }
@@ -338,8 +338,8 @@ test "each mating gets the two animals that wear its tags, and their exact kinsh
     }
   }
 
-  assessments = matings.assess(written.herd, matings.parse(proposals))
-  rows = copy csv.rows(report.of_matings(written.herd, assessments).csv, ',')[1..]
+  assessments = matings.assess(written.book, matings.parse(proposals))
+  rows = copy csv.rows(report.of_matings(written.book, assessments).csv, ',')[1..]
   expect rows.size == pairs.size
   kinships = written.kinships()
   for at, row in rows {

@@ -4,6 +4,7 @@ import io
 import system
 import ./facts
 import ./herd { Herd }
+import ./herdbook { Herdbook }
 import ./matings
 import ./records
 import ./report
@@ -56,7 +57,7 @@ fn run(options: Options) {
 }
 
 fn write_pedigree(records_file: cli.File, options: Options) {
-  pedigree = report.of_pedigree(read_herd(records_file, options))
+  pedigree = report.of_pedigree(Herdbook(read_herd(records_file, options)))
   print_remarks(records_file, "warning", pedigree.warnings)
   write_output(options.out, pedigree.csv)
 }
@@ -64,8 +65,9 @@ fn write_pedigree(records_file: cli.File, options: Options) {
 fn write_matings(records_file: cli.File, matings_file: cli.File, options: Options) {
   herd = read_herd(records_file, options)
   proposals = read_input(matings_file, options.out, text => matings.parse(text))
-  assessments = matings.assess(herd, proposals)
-  results = report.of_matings(herd, assessments)
+  book = Herdbook(herd)
+  assessments = matings.assess(book, proposals)
+  results = report.of_matings(book, assessments)
   print_remarks(matings_file, "warning", results.warnings)
   write_output(options.out, results.csv)
   if assessments.any(it => it.coefficient is none) { fail Failure.unanswered }

@@ -1,6 +1,7 @@
 // Finds the animals of each proposed mating, and how inbred their calf would be.
 import ./fraction { Fraction }
 import ./herd { Herd, Verdict, verdict_on, wearers_where }
+import ./herdbook { Herdbook }
 import ./inbreeding { Calculator, kinship }
 import ./pedigree { Id, Pedigree, number_in }
 import ./records { ParentTag, Service, Sex }
@@ -40,17 +41,17 @@ fn read_mate(row: Row, tag_column: Str, id_column: Str) -> Mate {
 
 pub data Assessment { proposal: Proposal, sire: Verdict, dam: Verdict, coefficient: Fraction? }
 
-pub fn assess(herd: Herd, proposals: [Proposal]) -> List<Assessment> {
+pub fn assess(book: Herdbook, proposals: [Proposal]) -> List<Assessment> {
   claim result.size == proposals.size
   claim every at, assessment in result { assessment.proposal == proposals[at] }
-  claim every assessment in result { assessment.names_only_fits(herd, herd.pedigree()) }
-  claim every assessment in result { assessment.is_as_asked(herd, herd.pedigree()) }
-  claim every assessment in result { assessment.is_exact(herd.pedigree()) }
+  claim every assessment in result { assessment.names_only_fits(book) }
+  claim every assessment in result { assessment.is_as_asked(book) }
+  claim every assessment in result { assessment.is_exact(book.pedigree) }
 
-  var calculator = Calculator(herd.pedigree()), assessments = List<Assessment>()
+  var calculator = Calculator(book.pedigree), assessments = List<Assessment>()
   for proposal in proposals {
-    sire = identify(herd, calculator.pedigree, proposal.sire, :male, proposal.service)
-    dam = identify(herd, calculator.pedigree, proposal.dam, :female, proposal.service)
+    sire = identify(book, proposal.sire, :male, proposal.service)
+    dam = identify(book, proposal.dam, :female, proposal.service)
     coefficient = if (sire, dam) is (:known(bull), :known(cow)) {
       some(calculator.coefficient(bull, cow))
     } else {
@@ -63,16 +64,16 @@ pub fn assess(herd: Herd, proposals: [Proposal]) -> List<Assessment> {
   assessments
 }
 
-fn identify(herd: Herd, ancestry: Pedigree, mate: Mate, sex: Sex, service: Service) -> Verdict {
-  claim mate.is_settled_by(result, sex, service, herd, ancestry)
-  claim mate.describes(result, sex, herd, ancestry)
+fn identify(book: Herdbook, mate: Mate, sex: Sex, service: Service) -> Verdict {
+  claim mate.is_settled_by(result, sex, service, book)
+  claim mate.describes(result, sex, book)
 
-  verdict_on(wearers_where(herd.register.wearings(mate.tag), it => {
-    it.wearer.may_be(sex, herd.animals)
+  verdict_on(wearers_where(book.herd.register.wearings(mate.tag), it => {
+    it.wearer.may_be(sex, book.herd.animals)
       and if mate.number is some(number) {
-        it.wearer is :recorded(id) and ancestry.number(id) == number
+        it.wearer is :recorded(id) and book.number(id) == number
       } else {
-        is_available(herd, it, sex, service)
+        is_available(book.herd, it, sex, service)
       }
   }))
 }

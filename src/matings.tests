@@ -15,9 +15,9 @@ const herd_lines = """
 // The pedigree numbers of the sire and the dam.
 fn animals_in(proposal: Str) -> (Int, Int) {
   proposals = parse("sire,dam,service,sire_id,dam_id\n" + proposal)
-  herd = Herd(records.parse(records_header + herd_lines))
-  (assessment, ancestry) = (assess(herd, proposals)[0], herd.pedigree())
-  (ancestry.number(assessment.sire.id()), ancestry.number(assessment.dam.id()))
+  book = Herdbook(Herd(records.parse(records_header + herd_lines)))
+  assessment = assess(book, proposals)[0]
+  (book.number(assessment.sire.id()), book.number(assessment.dam.id()))
 }
 
 test "a tag means the animal that wears it when the records end, however young" {
@@ -43,9 +43,9 @@ test "an id is a number from 1" {
 
 test "a tag that two cows wear, or that an unrecorded one does, means neither without an id" {
   rival = each("1991-03-01,purchase,2,F,,,", "1991-03-01,retag,9,,,,,2")
-  herd = Herd(records.parse(records_header + "{herd_lines}\n{rival}"))
-  assessments = assess(herd, parse("sire,dam,dam_id\n3,2\n3,2,3"))
-  expect assessments.map(it => herd.pedigree().number(it.dam.id())) == [0, 3]
+  book = Herdbook(Herd(records.parse(records_header + "{herd_lines}\n{rival}")))
+  assessments = assess(book, parse("sire,dam,dam_id\n3,2\n3,2,3"))
+  expect assessments.map(it => book.number(it.dam.id())) == [0, 3]
 }
 
 test "a note can have a line break, but can't swallow a mating" {

@@ -9,28 +9,22 @@ spec fn Assessment.is_exact(self, ancestry: Pedigree) -> Bool {
   are_known and coefficient.ratio().equals(kinship(ancestry, @sire.id(), @dam.id()))
 }
 
-spec fn Mate.fits(
-  self,
-  wearing: Wearing,
-  sex: Sex,
-  service: Service,
-  herd: Herd,
-  ancestry: Pedigree,
-) -> Bool {
-  is_here = not wearing.is_ended and herd.register.last_day is some(day) and day <= wearing.until
+spec fn Mate.fits(self, wearing: Wearing, sex: Sex, service: Service, book: Herdbook) -> Bool {
+  is_here =
+    not wearing.is_ended and book.herd.register.last_day is some(day) and day <= wearing.until
   can_use_semen = sex == :male and service != :natural
   match wearing.wearer {
     :stranger(_, _, stated) =>
       (stated else sex) == sex and @number is none and (is_here or can_use_semen)
     :recorded(id) => {
-      animal = herd.animals.get(id) else return false
+      animal = book.herd.animals.get(id) else return false
       was_grown = animal.date.day_number() + (if animal.origin is :birth(_) { 270 } else { 0 })
         <= wearing.until
       animal.sex == sex
         and if @number is some(number) {
-          number_in(ancestry.numbers, id) == number
+          number_in(book.pedigree.numbers, id) == number
         } else {
-          is_here or (can_use_semen and was_grown and not herd.is_unlisted(id))
+          is_here or (can_use_semen and was_grown and not book.herd.is_unlisted(id))
         }
     }
   }
@@ -42,33 +36,35 @@ spec fn Mate.is_settled_by(
   verdict: Verdict,
   sex: Sex,
   service: Service,
-  herd: Herd,
-  ancestry: Pedigree,
+  book: Herdbook,
 ) -> Bool {
-  wearings = herd.register.wearings(@tag)
+  wearings = book.herd.register.wearings(@tag)
   every id: Id {
     (verdict == :known(id))
-      == (wearings.any(it => @fits(it, sex, service, herd, ancestry)) and every it in wearings {
-        if @fits(it, sex, service, herd, ancestry) { it.wearer == :recorded(id) }
+      == (wearings.any(it => @fits(it, sex, service, book)) and every it in wearings {
+        if @fits(it, sex, service, book) { it.wearer == :recorded(id) }
       })
   }
 }
 
-spec fn Assessment.names_only_fits(self, herd: Herd, ancestry: Pedigree) -> Bool {
-  @proposal.sire.is_settled_by(@sire, :male, @proposal.service, herd, ancestry)
-    and @proposal.dam.is_settled_by(@dam, :female, @proposal.service, herd, ancestry)
+spec fn Assessment.names_only_fits(self, book: Herdbook) -> Bool {
+  @proposal.sire.is_settled_by(@sire, :male, @proposal.service, book)
+    and @proposal.dam.is_settled_by(@dam, :female, @proposal.service, book)
 }
 
 // Whatever the dates say, a breeder is never told about an animal that they didn't ask about.
-spec fn Assessment.is_as_asked(self, herd: Herd, ancestry: Pedigree) -> Bool {
-  @proposal.sire.describes(@sire, :male, herd, ancestry)
-    and @proposal.dam.describes(@dam, :female, herd, ancestry)
+spec fn Assessment.is_as_asked(self, book: Herdbook) -> Bool {
+  @proposal.sire.describes(@sire, :male, book) and @proposal.dam.describes(@dam, :female, book)
 }
 
-spec fn Mate.describes(self, verdict: Verdict, sex: Sex, herd: Herd, ancestry: Pedigree) -> Bool {
+spec fn Mate.describes(self, verdict: Verdict, sex: Sex, book: Herdbook) -> Bool {
   :known(id) = verdict else return true
-  herd.animals.get(id) is some(animal)
+  book.herd.animals.get(id) is some(animal)
     and animal.sex == sex
-    and (if @number is some(number) { number_in(ancestry.numbers, id) == number } else { true })
-    and herd.register.wearings(@tag).any(it => it.wearer == :recorded(id))
+    and (if @number is some(number) {
+      number_in(book.pedigree.numbers, id) == number
+    } else {
+      true
+    })
+    and book.herd.register.wearings(@tag).any(it => it.wearer == :recorded(id))
 }

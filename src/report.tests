@@ -1,5 +1,6 @@
 import csv
 import ./helpers { records_header }
+import ./herd { Herd }
 import ./records
 
 // Animal 6 is a calf with these parent tags, and the animals numbered in `stated` are its parents.
@@ -24,7 +25,7 @@ fn herd_with(parent_tags: Str, stated: [Int]) -> Herd {
 
 // The note on that calf, and its warnings.
 fn said_of_calf(parent_tags: Str, stated: [Int]) -> (Text, List<Text>) {
-  report = of_pedigree(herd_with(parent_tags, stated))
+  report = of_pedigree(Herdbook(herd_with(parent_tags, stated)))
   note = csv.rows(report.csv, ',')[6][9]
   (note, report.warnings.filter(it => it.line == 7).map(it => it.message))
 }
@@ -54,8 +55,8 @@ test "a stated parent is no gap in the ancestry, but passes on its own" {
     ("2,99", 1, "1/4,25.00,could be higher: a parent tag of animal 6 is unresolved"),
     ("2,3", 5, "0,0.00,could be higher: a parent tag of animal 5 is unresolved"),
   )
-  herd = herd_with(parent_tags, [stated])
-  results = of_matings(herd, matings.assess(herd, matings.parse("sire,dam\n1,6")))
+  book = Herdbook(herd_with(parent_tags, [stated]))
+  results = of_matings(book, matings.assess(book, matings.parse("sire,dam\n1,6")))
   expect results.csv.lines()[1] == "1,6,1,6,{ending}"
 }
 
@@ -63,7 +64,7 @@ test "a bought animal's stated parents are noted, with no warning" {
   var herd = herd_with(",", [])
   herd.state_parent(3, 0)
   herd.state_parent(3, 2)
-  report = of_pedigree(herd)
+  report = of_pedigree(Herdbook(herd))
   expect csv.rows(report.csv, ',')[4].join(",")
     == "4,1,3,F,4,4,purchase,1990-01-01,5,sire stated; dam stated"
   expect report.warnings.map(it => it.line) == [6]

@@ -3,6 +3,7 @@ import server/scenarios { CommandResult, read_file, run_command, write_file }
 import ../helpers { records_header }
 import ../main { example_records, run_pedigree, with_program }
 import ../herd { Herd }
+import ../herdbook { Herdbook }
 import ../records
 import ../report
 
@@ -28,7 +29,7 @@ test "damaged records are read or refused, without a crash" (position: u16, new_
     return
   }
 
-  expect report.of_pedigree(Herd(parsed)).csv.lines().size == parsed.animals.size + 1
+  expect report.of_pedigree(Herdbook(Herd(parsed))).csv.lines().size == parsed.animals.size + 1
 }
 
 test "two ditto marks in a notes column can't hide the line between them" with scenarios {
