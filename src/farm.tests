@@ -326,6 +326,15 @@ test "the file has each recorded animal once, below its parents" (seed: u64) {
   }
 }
 
+test "an animal has an unresolved tag just when its note is about a tag" (seed: u64) {
+  var farm = run_farm(seed, each(Habit.all))
+  if each(false, true) { _ = farm.state_true_parents(odds: 3) }
+  written = farm.write_pedigree()
+  for at, id in written.book.pedigree.order {
+    expect written.book.has_unresolved_tag(id) == written.rows[at][9].contains(" tag ")
+  }
+}
+
 test "each mating gets the two animals that wear its tags, and their exact kinship" (seed: u64) {
   var farm = run_farm(seed, :careful)
   if each(false, true) { _ = farm.state_papers() }

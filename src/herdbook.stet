@@ -14,3 +14,11 @@ pub fn Herdbook.new(take herd: Herd) -> Herdbook {
 }
 
 pub fn Herdbook.number(self, animal: Id?) -> Int { @pedigree.number(animal) }
+
+// Whether its birth line gives a tag for a parent that's still unknown.
+pub fn Herdbook.has_unresolved_tag(self, id: Id) -> Bool {
+  :birth(birth) = @herd.animals[id].origin else return false
+  parents = @pedigree.parents[id]
+  (birth.sire is not none and parents.sire is none)
+    or (birth.dam is not none and parents.dam is none)
+}

@@ -40,7 +40,7 @@ pub fn of_pedigree(book: Herdbook) -> Report {
     animal = book.herd.animals[id]
     notes = notes_on_parents(book, id)
     for note in notes {
-      if note.kind.is_warning {
+      if note.is_warning {
         warnings.push(Remark { line: animal.line, message: note.message })
       }
     }
@@ -72,13 +72,7 @@ fn pedigree_row(book: Herdbook, id: Id, notes: [Text]) -> List<Text> {
 }
 
 // What the pedigree says about one of a calf's parents.
-data Note { kind: NoteKind, message: Text }
-
-table NoteKind | is_warning: Bool {
-  unresolved   | true
-  stated       | false
-  replaced     | true
-}
+data Note { message: Text, is_warning: Bool }
 
 fn notes_on_parents(book: Herdbook, id: Id) -> List<Note> {
   (sire_tag, dam_tag): (Str?, Str?) = match book.herd.animals[id].origin {
@@ -95,14 +89,13 @@ fn notes_on_parents(book: Herdbook, id: Id) -> List<Note> {
 fn note_on_parent(book: Herdbook, calf: Id, sex: Sex, tag: Str?) -> Note? {
   verdict = book.herd.parent_by_tag(calf, sex)
   stated = book.herd.stated.get((calf, sex))
-    else return Note { kind: :unresolved, message: try why_unknown(book, sex, tag, verdict) }
-
+    else return Note { message: try why_unknown(book, sex, tag, verdict), is_warning: true }
   if verdict is :known(other) and other != stated {
     message = "{sex.parent_role} stated in place of animal {book.number(other)}"
-    return Note { kind: :replaced, message }
+    return Note { message, is_warning: true }
   }
 
-  Note { kind: :stated, message: "{sex.parent_role} stated" }
+  Note { message: "{sex.parent_role} stated", is_warning: false }
 }
 
 pub fn of_matings(book: Herdbook, assessments: [Assessment]) -> Report {
@@ -155,8 +148,7 @@ fn latest_gaps(book: Herdbook) -> List<Int?> {
   for id in book.pedigree.order {
     parents = book.pedigree.parents[id]
     inherited = [parents.sire, parents.dam].filter_map(parent => gaps[try parent]).max()
-    is_gap = notes_on_parents(book, id).any(it => it.kind == :unresolved)
-    gaps[id] = if is_gap { book.number(id) } else { inherited }
+    gaps[id] = if book.has_unresolved_tag(id) { book.number(id) } else { inherited }
   }
 
   gaps
