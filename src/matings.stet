@@ -30,7 +30,8 @@ pub fn parse(text: Str) -> List<Proposal> {
 }
 
 fn read_mate(row: Row, tag_column: Str, id_column: Str) -> Mate {
-  tag = records.read_parent(row, tag_column) else fail BadRow { message: "{tag_column} is missing" }
+  tag = records.read_parent_tag(row, tag_column)
+    else fail BadRow { message: "{tag_column} is missing" }
   digits = row.cell(id_column) else return Mate { tag, number: none }
   if digits.to_int() is some(typed) and Number.of(typed) is some(number) {
     return Mate { tag, number }

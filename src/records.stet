@@ -93,7 +93,7 @@ fn read_animal(row: Row, take origin: Origin) -> Animal {
 }
 
 fn read_birth(row: Row) -> Birth {
-  (sire, dam) = (read_parent(row, "sire"), read_parent(row, "dam"))
+  (sire, dam) = (read_parent_tag(row, "sire"), read_parent_tag(row, "dam"))
   Birth { sire, dam, service: read_service(row) }
 }
 
@@ -106,7 +106,7 @@ pub fn read_date(row: Row, column: Str) -> Date {
   Date.parse(row.required_cell(column)) else fail row.bad_cell(column, "a real day as YYYY-MM-DD")
 }
 
-pub fn read_parent(row: Row, column: Str) -> ParentTag? {
+pub fn read_parent_tag(row: Row, column: Str) -> ParentTag? {
   tag = try read_tag(row, column)
   if means_unknown(tag) { none } else { tag }
 }
