@@ -31,7 +31,7 @@ fn add_all(edit herd: Herd, facts: [Fact]) -> List<Remark> {
     == (can_all_be_added(facts, old herd) and not pedigree.has_loop(herd.all_parents()))
 
   directory = Directory(herd.animals)
-  var refusals = List<Remark>()
+  var refusals = List<Remark>(), links = List<Link>()
   for at, fact in facts {
     invariant refusals.is_empty() == can_all_be_added(facts[..at], old herd)
     invariant if refusals.is_empty() { has_gained_just(facts[..at], herd, old herd) }
@@ -42,17 +42,21 @@ fn add_all(edit herd: Herd, facts: [Fact]) -> List<Remark> {
       a_refusal_has_a_cause(facts, at, herd, old herd)
     }
 
-    add(edit herd, fact, directory) catch bad {
+    added = add(edit herd, fact, directory) catch bad {
       refusals.push(Remark { line: fact.line, message: bad.message })
+      continue
     }
+
+    if added is some(link) { links.push(link) }
   }
 
   // Any fact can make or break a loop, by changing what a birth line gives, so this comes last.
-  if herd.has_loop() { refusals.append(refuse_loops(herd, facts, directory)) }
+  if herd.has_loop() { refusals.append(refuse_loops(herd, links)) }
   refusals
 }
 
-fn add(edit herd: Herd, fact: Fact, directory: Directory) {
+// Returns the link that a sire or dam line makes, or none for a semen line.
+fn add(edit herd: Herd, fact: Fact, directory: Directory) -> Link? {
   proved require directory.is_index_of(herd.animals, herd.animals.size)
   claim herd.has_records_of(old herd)
   claim succeeds == fact.statement.can_be_added(old herd)
@@ -65,10 +69,14 @@ fn add(edit herd: Herd, fact: Fact, directory: Directory) {
       herd.state_parent(calf, parent) catch objection {
         fail BadRow { message: why_not(parent, objection.reason, herd) }
       }
+
+      return Link { line: fact.line, calf, parent }
     }
     :semen(none) => herd.list_semen(none)
     :semen(some(bull)) => herd.list_semen(directory.find(bull, :parent(:male), herd.animals))
   }
+
+  none
 }
 
 fn why_not(parent: Id, reason: Str, herd: Herd) -> Text {
