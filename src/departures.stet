@@ -1,4 +1,8 @@
 // Counts sale and death lines, to find when all of the animals that one could mean must be gone.
+//
+// The animals that a line could mean are its group. The `Tally` keeps those in `Groups`, with an
+// `Entry` that has each one's count so far. A new line adds to the counts of the groups around its
+// own, and its own count starts from the lines whose groups lie within it.
 import ./groups { Groups }
 import ./records { Tag }
 import ./tags { Day, Wearer }

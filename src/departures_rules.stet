@@ -1,4 +1,5 @@
-// The count, as the claims state it. It looks at every line, and uses neither of the indexes.
+// The count, as the claims state it. It's worked out afresh from all the lines, and uses none of
+// the tally's groups, entries or running counts.
 part of departures
 
 pub spec fn is_within(wearers: [Wearer], group: [Wearer]) -> Bool {
@@ -11,8 +12,8 @@ pub spec fn counted(lines: [Departure], group: [Wearer]) -> [Departure] {
 
   last = lines.last() else return []
   earlier = counted(lines[..lines.size - 1], group)
-  is_repeat = earlier.any(it => it.day == last.day and it.tag == last.tag)
-  if is_within(last.group, group) and not is_repeat { earlier + [last] } else { earlier }
+  is_occasion_counted = earlier.any(it => it.day == last.day and it.tag == last.tag)
+  if is_within(last.group, group) and not is_occasion_counted { earlier + [last] } else { earlier }
 }
 
 pub spec fn is_complete(lines: [Departure], group: [Wearer]) -> Bool {

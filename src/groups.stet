@@ -1,5 +1,10 @@
 // Groups of animals, and which of them lie within which. Untagged calves make thousands of groups
 // with thousands of members each, so a large group is kept as bits.
+//
+// Other modules see only `Groups`, which is a `Roll` and a `Shelf`:
+// - The `Roll` gives each animal a small number, which has nothing to do with the pedigree's.
+// - The `Shelf` has one `Members` for each group, and indexes that say which are worth comparing.
+// - A `Members` has its group's `Numbers`, as a list or as bits, and two of them to try first.
 import bitset { BitSet }
 import ./departures { is_within }
 import ./tags { Wearer }
@@ -105,6 +110,9 @@ const most_listed = 32
 
 type Numbers = few(List<Size>) | many(BitSet)
 
+// `first` and `last` are the ends of the list that the group was given as. They needn't be the
+// least and the greatest, since an earlier group may have put its animals on the roll in another
+// order. All that the code relies on is that both are members.
 type Members { first: Size, last: Size, numbers: Numbers }
   claim @numbers.has(@first) and @numbers.has(@last)
 
@@ -151,8 +159,8 @@ fn Members.has_all(self, other: Members) -> Bool {
 // The groups' members, with indexes that leave few groups to compare.
 type Shelf {
   sets: List<Members> = [],
-  by_first: Map<Size, List<Size>> = Map(),
-  small_by_member: Map<Size, List<Size>> = Map(),
+  by_first: Map<Size, List<Size>> = Map(),  // For `within`: each group, under its `first`.
+  small_by_member: Map<Size, List<Size>> = Map(),  // For `around`, together with `large`.
   large: List<Size> = [],  // Filing these under every member would take gigabytes.
 }
   claim every number: Size { @indexes_first(number) and @indexes_member(number) }
@@ -198,6 +206,7 @@ fn Shelf.may_have(self, number: Size) -> List<Size> {
   (@small_by_member.get(number) else []) + @large
 }
 
+// Each group whose `first` is one of these.
 fn Shelf.led_by_any(self, numbers: [Size]) -> List<Size> {
   claim every it in result { it < @sets.size }
   claim every at, members in @sets { result.has(at) or not numbers.has(members.first) }

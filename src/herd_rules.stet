@@ -1,4 +1,4 @@
-// The rules for parents, as herd's claims state them. They repeat the code's numbers on purpose,
+// The rules for parents, as herd's claims state them. They restate the code's numbers on purpose,
 // so that a slip in one place fails the proof.
 part of herd
 

@@ -49,7 +49,7 @@ pub fn Pedigree.of(parents: [Parents]) -> Pedigree? {
         _ = line.pop()
       } else if parents[id].first_without_number(numbers) is some(parent) {
         if not moved_up.add(parent) {
-          proof a_repeat_is_a_loop(line, parent, parents)
+          proof a_parent_met_again_is_a_loop(line, parent, parents)
           return none
         }
 

@@ -99,7 +99,7 @@ proof fn ancestors_arrived_earlier(line: [Id], parents: [Parents]) {
   if line.size > 2 { ancestors_arrived_earlier(line[..line.size - 1], parents) }
 }
 
-proof fn a_repeat_is_a_loop(line: [Id], parent: Id, parents: [Parents]) {
+proof fn a_parent_met_again_is_a_loop(line: [Id], parent: Id, parents: [Parents]) {
   require line.has(parent), is_line_of_parents(line + [parent], parents)
   claim has_loop(parents)
 

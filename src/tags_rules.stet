@@ -1,5 +1,5 @@
 // What each line of the records does to the wearings, as the register's claims state it. These
-// repeat the code's numbers and call none of its rules, so that a slip in one place fails the
+// restate the code's numbers and call none of its rules, so that a slip in one place fails the
 // proof.
 part of tags
 
