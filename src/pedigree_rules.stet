@@ -77,8 +77,9 @@ pub proof fn nobody_is_their_own_ancestor(pedigree: Pedigree, line: [Id]) {
 proof fn a_pedigree_has_no_loop(pedigree: Pedigree) {
   claim not has_loop(pedigree.parents)
 
-  // The numbers fall along a line of parents, so it can't end where it began.
+  // No line of parents is a loop.
   prove every line: Line { not is_loop(line.ids, pedigree.parents) } by {
+    // The numbers fall along it, so it can't end where it began.
     if is_loop(line.ids, pedigree.parents) { nobody_is_their_own_ancestor(pedigree, line.ids) }
   }
 }

@@ -97,7 +97,6 @@ proof fn ending(
   }
 
   prove now.ends_only_whats_certain(before, change, animals, sales)
-  if not fits_any(change, rivals, animals) { prove losing_tags.has(stranger_on(change)) }
 }
 
 // Whether these are the wearers of the wearings that fit the line, once each.
