@@ -1,12 +1,37 @@
 # Herd Pedigree File Cleaner
 
-`herd` works out which animal each reused ear tag meant in a cattle herd's records. It writes a
-numbered pedigree with parents before offspring, and gives the exact inbreeding coefficient of the
-calf of each proposed mating.
+`herd` turns a cattle herd's records into a pedigree, and tells you how inbred the calf of a
+proposed mating would be. Birth records name parents by their ear tags, and over the decades one tag
+is worn by many animals. The program uses dates and sex to work out which animal each tag meant. If
+a tag could mean two, it leaves that parent unknown and tells you why.
 
-Build it with `stet build -o tmp/herd`.
+Start with [a first run](#a-first-run). Before you rely on an answer, read the [limits](#limits) and
+[what's proved](#whats-proved-and-whats-only-tested).
 
-## The pedigree
+## A first run
+
+Build the program in this folder, with Stet's toolchain:
+
+    stet build -o tmp/herd
+
+The records are a CSV file with a line for each birth, purchase, retagging, sale and death. In this
+small herd, two bulls have worn tag 7 and two cows have worn tag 12.
+
+    $ cat example/records.csv
+    date,event,tag,sex,sire,dam,service,new_tag
+    1988-04-02,purchase,7,M,,,,
+    1988-04-02,purchase,12,F,,,,
+    1989-03-10,birth,20,F,7,12,,
+    1991-10-01,sale,7,,,,,
+    1992-05-15,sale,12,,,,,
+    1992-06-01,retag,20,,,,,12
+    1994-03-22,birth,21,M,7,12,ai,
+    1996-04-11,purchase,7,M,,,,
+    1997-03-30,birth,22,F,7,12,,
+    1998-04-04,birth,23,F,7,12,natural,
+
+The `pedigree` command gives each animal a number, and lists parents before their offspring. It
+prints the pedigree, unless you name a file with `--out`.
 
     $ tmp/herd pedigree example/records.csv --out tmp/pedigree.csv
     example/records.csv:10: warning: sire tag 7 could mean animal 1 (line 2) or animal 5 (line 9)
@@ -20,13 +45,39 @@ Build it with `stet build -o tmp/herd`.
     6,0,3,F,22,22,birth,1997-03-30,10,sire tag 7 could mean animal 1 (line 2) or animal 5 (line 9)
     7,5,3,F,23,23,birth,1998-04-04,11,
 
-A parent of 0 is unknown. Animals are numbered as they arrived, except that a parent who came after
-its offspring moves up to just before it. The [records](example/records.csv) are UTF-8 CSV with a
-header, and needn't be sorted by date.
+`sire_id` is the father's number, `dam_id` is the mother's, and 0 means that a parent is unknown.
+`line` is the animal's birth or purchase line in the records. Animal 6 has no sire, because the
+first bull 7 may have left stored semen, and the bull in the herd doesn't win over him. Animal 7 has
+one, because her birth line says that the service was natural.
 
-| Column | Holds |
+The `matings` command takes the same records, and a file of the bulls and cows that you might pair.
+
+    $ cat example/matings.csv
+    sire,dam,service,sire_id
+    21,12,,
+    7,12,natural,
+    7,23,ai,1
+    $ tmp/herd matings example/records.csv example/matings.csv
+    sire,dam,sire_id,dam_id,inbreeding,percent,note
+    21,12,4,3,3/8,37.50,
+    7,12,5,3,0,0.00,
+    7,23,1,7,1/8,12.50,
+
+`inbreeding` is the calf's inbreeding coefficient, as an exact fraction. It measures the ancestry
+that both parents share, so it's 0 for unrelated animals and 1/4 for a bull and his daughter. In a
+spreadsheet, import that column as text, or 3/8 may become a date.
+
+## Writing your own files
+
+Every input is UTF-8 CSV with a header. Column names ignore case, spaces, hyphens and underscores,
+so `New Tag` is `new_tag`. A header that has one of its file's columns twice is bad. Other columns
+are ignored.
+
+### The records
+
+| Column | What it holds |
 |-|-|
-| `date` | YYYY-MM-DD |
+| `date` | The day, as YYYY-MM-DD |
 | `event` | `birth`, `purchase`, `retag`, `sale` or `death` |
 | `tag` | The animal's tag. On a retag line, the old one |
 | `sex` | `M` or `F`. Optional on a retag, sale or death, where it helps to pick the animal |
@@ -34,63 +85,27 @@ header, and needn't be sorted by date.
 | `service` | Optional column. On a birth, `natural`, `ai` (artificial insemination) or blank |
 | `new_tag` | Optional column. On a retag line, the new tag |
 
-In every input, column names ignore case, spaces, hyphens and underscores, so `New Tag` is
-`new_tag`. A header that has one of its file's columns twice is bad. Other columns are ignored.
+The records needn't be sorted by date, but a day's lines must be in the order that things happened.
+A file with the newest line first can remove the wrong animal.
 
-As a `sire` or `dam`, in either file, `?`, `0`, `-`, `NA` and `unknown` are the same as a blank, in
-any case of letters. `00` and `N/A` are tags. An untagged calf can be entered, retagged and sold
-under one of those five words, but only a [fact](#stating-what-the-records-cant-settle) can name it
-as a parent by that word. Each line that gives an animal such a tag gets a warning.
+Enter the founding animals as purchases. For an outside bull whose semen was bought, enter a
+purchase and then a sale on the day it arrived.
 
-Enter the founding animals as purchases. A cow who calves within 320 days of her purchase may have
-been bought in calf, so that calf's sire is unknown. So is the sire of a calf whose dam's tag fits
-nobody, or is blank within 320 days of any cow's purchase. For an outside bull whose semen was
-bought, enter a purchase and a sale on the day it arrived.
+### The matings
 
-Unless it's stated, a parent is filled in only when exactly one animal fits:
-
-- **A dam** is a female who wore the tag in the herd on the day of the birth, aged 420 days or more.
-- **A sire** is a male who, at least 240 days before the birth, had arrived and was 270 days old. He
-  had worn the tag by the birth, and at that age or later. He may be long gone, since semen can be
-  stored. If the service is `natural`, or there's a semen list and he isn't on it, he must have worn
-  it in the herd in the last 320 days.
-
-A bought animal counts as old enough from the day it arrives.
-
-A retag, sale or death line is a repeat if a line above it has the same date, event, tag, sex and
-new tag. A blank sex matches only a blank. A repeat gets a warning like `repeats line 4`. It ends
-nobody's tag, changes no `last_tag`, adds to no count, and shows no unrecorded animal. But it may be
-true, so any animal that a repeated retag line could mean may also wear the new tag. Birth and
-purchase lines are never repeats.
-
-A sale or death line that could mean several animals doesn't say which one left. Call those animals
-a group, and count the sale and death lines, earlier or later, that could mean only its members.
-Lines with the same date and tag count as one. Once the count reaches the group's size, all of its
-members are gone, under every tag, as if sold on the day of the line that completed the count.
-Nothing is deduced beyond this count, even where a person could work out who left. So if two animals
-share a tag, two identical sale lines remove neither.
-
-## Proposed matings
-
-    $ tmp/herd matings example/records.csv example/matings.csv
-    sire,dam,sire_id,dam_id,inbreeding,percent,note
-    21,12,4,3,3/8,37.50,
-    7,12,5,3,0,0.00,
-    7,23,1,7,1/8,12.50,
-
-The [matings file](example/matings.csv) has tags in `sire` and `dam`, and neither can be blank. A
-tag means the animal that wears it when the records end. Unless `service` is `natural`, a sire's tag
-can also mean any grown bull who ever wore it, except one who's left off a semen list. To pick one
-of a tag's wearers, give its pedigree number in `sire_id` or `dam_id`. In a spreadsheet, import
-`inbreeding` as text, or 3/8 may become a date.
+The matings file has tags in `sire` and `dam`, and neither can be blank. A tag means the animal that
+wears it when the records end. Unless `service` is `natural`, a sire's tag can also mean any grown
+bull who ever wore it, except one who's left off a semen list. To pick one of a tag's wearers, give
+its pedigree number in `sire_id` or `dam_id`.
 
 A coefficient counts only known ancestry. Its note says "could be higher" if either animal, or an
 ancestor, has a parent tag that wasn't resolved, and that parent isn't stated.
 
-## Stating what the records can't settle
+### The facts
 
-Both commands take `--facts FILE`, for what you know from herd books, DNA tests and semen lists. Put
-it all in one file, since giving `--facts` or `--out` twice is a wrong command line.
+You may know things that the records can't settle, from herd books, DNA tests and semen lists. State
+them in a file, and give it to either command with `--facts FILE`. This one lists the first bull 7
+as having stored semen, and says that the second one sired calf 22.
 
     $ cat example/facts.csv
     fact,tag,date,parent_tag,parent_date
@@ -99,15 +114,79 @@ it all in one file, since giving `--facts` or `--out` twice is a wrong command l
     $ tmp/herd pedigree example/records.csv --facts example/facts.csv | grep stated
     6,5,3,F,22,22,birth,1997-03-30,10,sire stated
 
-The file is read like the other inputs, and its lines can be in any order or repeated. A fact names
-an animal by the tag and date of its birth or purchase line, and the five words for unknown are
-ordinary tags here. A calf is looked for among births, and among purchases only if no birth fits. A
-bull is looked for among males and a dam among females. Exactly one has to fit.
+A fact names an animal by the tag and date of its birth or purchase line. The lines can be in any
+order, and a fact can be given more than once. Put them all in one file, since giving `--facts` or
+`--out` twice is a wrong command line.
 
 | `fact` | `tag` and `date` | `parent_tag` and `parent_date`, which are optional columns |
 |-|-|-|
 | `sire`, `dam` | The calf | Its parent |
 | `semen` | A bull whose semen was stored, or blank | Blank |
+
+## Exit codes
+
+| Exit code | Meaning |
+|-|-|
+| 0 | The run is done, perhaps with warnings |
+| 1 | An input has bad lines. They're listed, and nothing is written |
+| 2 | The command line is wrong, or an input can't be read |
+| 3 | The output couldn't be written |
+| 4 | The output was written, but some mating has no coefficient. Its note says why |
+| 141 | The output's reader went away, as with `head` |
+
+## The rules in detail
+
+[NOTES.md](NOTES.md) has the finest points, such as how the lines of one day are matched to animals.
+
+### Who can be a parent
+
+Unless it's stated, a parent is filled in only when exactly one animal fits:
+
+- **A dam** is a female who wore the tag in the herd on the day of the birth, aged 420 days or more.
+  So embryo transfer isn't covered.
+- **A sire** is a male who, at least 240 days before the birth, had arrived and was 270 days old. He
+  had worn the tag by the birth, and at that age or later. He may be long gone, since semen can be
+  stored. If the service is `natural`, or there's a semen list and he isn't on it, he must have worn
+  it in the herd in the last 320 days.
+
+A bought animal counts as old enough from the day it arrives. A cow who calves within 320 days of
+her purchase may have been bought in calf, so that calf's sire is unknown unless he's stated. So is
+the sire of a calf whose dam's tag fits nobody, or is blank within 320 days of any cow's purchase.
+
+Animals are numbered as they arrived, except that a parent who came after its offspring moves up to
+just before it.
+
+### Words for an unknown parent
+
+As a `sire` or `dam`, in the records or the matings, `?`, `0`, `-`, `NA` and `unknown` are the same
+as a blank, in any case of letters. `00` and `N/A` are tags. An untagged calf can be entered,
+retagged and sold under one of those five words, but only a fact can name it as a parent by that
+word. Each line that gives an animal such a tag gets a warning.
+
+### When an animal is gone
+
+An animal that no line shows leaving is taken to be gone 25 years after its birth or purchase.
+
+A sale or death line that could mean several animals doesn't say which one left. Call those animals
+a group, and count the sale and death lines, earlier or later, that could mean only its members.
+Lines with the same date and tag count as one. Once the count reaches the group's size, all of its
+members are gone, under every tag, as if sold on the day of the line that completed the count.
+Nothing is deduced beyond this count, even where a person could work out who left. So if two animals
+share a tag, two identical sale lines remove neither.
+
+### Lines that are typed twice
+
+A retag, sale or death line is a repeat if a line above it has the same date, event, tag, sex and
+new tag. A blank sex matches only a blank. A repeat gets a warning like `repeats line 4`. It ends
+nobody's tag, changes no `last_tag`, adds to no count, and shows no unrecorded animal. But it may be
+true, so any animal that a repeated retag line could mean may also wear the new tag. Birth and
+purchase lines are never repeats.
+
+### Stated parents and the semen list
+
+In a fact, a calf is looked for among births, and among purchases only if no birth fits. A bull is
+looked for among males and a dam among females. Exactly one has to fit. The five words for unknown
+are ordinary tags here.
 
 A stated parent is used whatever the birth line says, but has to be possible. For a calf born here:
 
@@ -133,17 +212,6 @@ in matings, even where it says `ai`.
 A line is bad if it can't be read, a name fits no animal or several, the parent is impossible, or
 the calf already has another stated. If the facts would make an animal its own ancestor, every
 `sire` and `dam` line in that loop is bad.
-
-## Exit codes
-
-| Exit code | Meaning |
-|-|-|
-| 0 | Done, perhaps with warnings |
-| 1 | An input has bad lines. They're listed, and nothing is written |
-| 2 | The command line is wrong, or an input can't be read |
-| 3 | The output couldn't be written |
-| 4 | The output was written, but some mating has no coefficient. Its note says why |
-| 141 | The output's reader went away, as with `head` |
 
 ## Limits
 
