@@ -27,8 +27,8 @@ These add to what SPEC.md and README.md say.
 - Columns can be in any order, and in their names any dash counts as a hyphen. Blank rows are
   ignored, and a row may leave off its last cells. Sex may also be written `male` or `female`.
 - `sire`, `dam` and `service` are ignored on any line of the records but a birth.
-- Tags ignore case, invisible characters, how an accent was typed and the spaces around them, and
-  any run of spaces inside counts as one. They're printed in capitals. 007 and 7 are different.
+- Tags ignore case, how an accent was typed and the spaces around them, and any run of spaces inside
+  counts as one. They're printed in capitals. 007 and 7 are different.
 - A quoted note may have line breaks, unless it looks like rows caught between two stray quotes. In
   the records, that's a date and an event, each alone between commas or breaks. In the matings, it's
   three or more commas and breaks. In the facts, it's `semen`, or a date and `sire` or `dam`.

@@ -215,41 +215,81 @@ the calf already has another stated. If the facts would make an animal its own a
 
 ## Limits
 
+### A wrong parent or coefficient, with no warning
+
+These come from records that are incomplete, or aren't written as the program expects:
+
+- A retagging that wasn't written down can give a calf to another wearer of the tag. So can a parent
+  that's written down by an earlier tag.
 - An animal with no birth or purchase line is only noticed by a retag, sale or death line that fits
   nobody else. Its calves can go to another wearer of its tag, and its sale or death can be counted
   as another wearer's.
-- A bull who left under 270 days old is taken to have left no semen. If his was used later, his
-  calves can go to another wearer of his tag.
-- With a semen list, an unlisted bull is only known by the tags that he wore in the 320 days before
-  a birth. If a birth line gives an older one, his calf can go to another wearer of that tag.
-- A bought animal's parent needn't be in the herd on any given day, and its sale, death and 25 years
-  don't count against it. So a parent that died too soon to have had that calf is accepted.
-- A bought animal's grandparents aren't checked. One that was born too late is accepted, if the
-  parent between them was bought.
-- A parent that was bought after its offspring moves up, which changes the pedigree's numbers.
-- A bull who arrived under 240 days before a birth can't be stated as its sire, even if he was
-  bought along with the cows that he served.
-- A retag line that could mean more than 500 animals is a bad line, under any tag, and either
-  command stops at the earliest. That happens when calves are born as `?` and retagged later, so put
-  each calf's own tag on its birth line. Sale and death lines have no such limit.
-- 70 years of 200 calves a year are answered or refused within ten seconds and 1 GB, however many
-  are untagged or sold together. Two extremes reach those bounds. Retagging every calf twice, on
-  lines that could each mean nearly 500, takes just over 1 GB. Naming every sire and dam by one tag
-  that all the calves share takes about ten seconds.
-- Two animals that really were sold, or really died, on one day under one tag look like a line typed
-  twice, and the second may be taken to stay for its 25 years. So give each its own tag.
-- A line gets at most one "may still be worn" warning, which names just one of the other wearers.
-- A column under any other name, such as `dam_no`, is ignored with no warning.
-- Two calves born on one day under one tag can't be named in a fact, and nor can two parents of one
-  sex that arrived so. A bought animal can't be named as a calf if any other animal was born or
-  bought that day under its tag. Give one of them another tag in the records.
-- Facts can link bought animals for any number of generations. Beyond some 200,000 in one line,
-  `matings` runs out of stack, and stops with exit code 101 and no output.
+- A day's lines must be in the order that things happened. In a file with the newest line first, a
+  sale can remove the wrong animal.
 - A retagging that's undone on the same day reads as a swap. If another animal had the new tag, the
   two get each other's calves, so remove both lines.
 - An animal that's bought back is a new, unrelated animal, unless its sale and purchase lines are
   removed. Until then, a mating with its own parent gets 0, with no note, unless that parent is
   stated. Even so, it isn't the parent of the calves that it had before it left.
+- A bull who left under 270 days old is taken to have left no semen. If his was used later, his
+  calves can go to another wearer of his tag.
+- With a semen list, an unlisted bull is only known by the tags that he wore in the 320 days before
+  a birth. If a birth line gives an older one, his calf can go to another wearer of that tag.
+
+These come from how a file is read:
+
+- Two ditto marks (`"`) side by side read as one cell, and shift the rest of their row.
+- Two stray quotes can hide a row if one of them is in the header, or if that row has a mistake of
+  its own.
+- A column whose name the program doesn't know, such as `dam_no`, is ignored.
+
+These mistakes aren't looked for:
+
+- The time between a cow's calvings isn't checked, so a mistyped dam can pass.
+- A bought animal's parent needn't be in the herd on any given day, and its sale, death and 25 years
+  don't count against it. So a parent that died too soon to have had that calf is accepted.
+- A bought animal's grandparents aren't checked. One that was born too late is accepted, if the
+  parent between them was bought.
+
+### An unknown parent, or a mating with no coefficient
+
+- Calves that wear their dam's number leave most later dams unknown, since no line can say whether
+  the cow or the calf left.
+- A date that's mistyped far in the future leaves the other cows unavailable for matings, since
+  they're all past their 25 years when the records end. Nothing points to that line.
+- A sale over 25 years after a cow's arrival shows an unrecorded animal with her tag. Her calves
+  then lose their dam, with warnings.
+- Two animals that really were sold, or really died, on one day under one tag look like a line typed
+  twice, and the second may be taken to stay for its 25 years. So give each its own tag.
+
+### True lines that are refused
+
+- A retag line that could mean more than 500 animals is a bad line, under any tag, and either
+  command stops at the earliest. That happens when calves are born as `?` and retagged later, so put
+  each calf's own tag on its birth line. Sale and death lines have no such limit.
+- A direction mark in a tag, such as a pasted U+200E, is refused as a control character, although
+  other invisible characters are ignored.
+- A bull who arrived under 240 days before a birth can't be stated as its sire, even if he was
+  bought along with the cows that he served.
+- Two calves born on one day under one tag can't be named in a fact, and nor can two parents of one
+  sex that arrived so. A bought animal can't be named as a calf if any other animal was born or
+  bought that day under its tag. Give one of them another tag in the records.
+
+### Surprises in the output
+
+- A parent that was bought after its offspring moves up, which changes the pedigree's numbers.
+- Some rows, such as one with two notes or the tag `?`, have every cell in quotes. That's valid CSV,
+  but it trips tools such as `cut` and `awk`.
+- A line gets at most one "may still be worn" warning, which names just one of the other wearers.
+
+### Time and memory
+
+- Seventy years of 200 calves a year are answered or refused within ten seconds and 1 GB, however
+  many are untagged or sold together. Two extremes reach those bounds. Retagging every calf twice,
+  on lines that could each mean nearly 500, takes just over 1 GB. Naming every sire and dam by one
+  tag that all the calves share can take about ten seconds.
+- Facts can link bought animals for any number of generations. Beyond some 200,000 in one line,
+  `matings` runs out of stack, and stops with exit code 101 and no output.
 
 ## What's proved, and what's only tested
 
