@@ -293,8 +293,14 @@ These mistakes aren't looked for:
 
 ## What's proved, and what's only tested
 
-The proofs start from the lines once they've been read, and end at the CSV text. Whatever the lines
-say, they prove that:
+Stet's prover checks some of the rules for every possible input, and tests try the rest on many
+inputs. In short, it's proved that parents come first, that a parent is filled in only by the rules
+above, and that coefficients are exact. Reading the files and giving the warnings are only tested.
+
+### Proved for any records
+
+The proofs start from the lines once they've been read, and end at the CSV text. They cover runs
+that finish, and don't rule out a crash or a slow run. Whatever the lines say, they prove that:
 
 - Every parent comes before its offspring, and no animal is its own ancestor. Each animal is listed
   once, and in the order of arrival unless a bought animal has a stated parent that came after it.
@@ -329,6 +335,8 @@ say, they prove that:
   `dam`.
 - Nothing is saved until the system has said that `--out` isn't a file that the run has read.
 
+### Proved for true records
+
 Three more things are proved if the records are true, however tags were reused or shared, or sales
 left out:
 
@@ -349,18 +357,18 @@ Those three assume that:
 - One day's lines about an animal are in the order that things happened.
 - Two retag lines that read as a swap of tags aren't about an animal retagged twice that day.
 
-The proofs cover runs that finish, and don't rule out a crash or a slow run. Only tested:
+### Only tested
 
-- Reading the command line and the files, including that an option can't be given twice, how column
-  names are matched, and that the five words for an unknown parent are read as blanks.
-- Handing the text to the output, and that a crash never leaves half a file.
-- The other columns, including `percent` and the note "could be higher".
-- The warnings and the exit codes, and that a refused fact stops the run.
-- Just where a parent moves up to, and which lines of a loop are listed.
-- That no wrong parent is given when birth or purchase lines are missing. The tests assume that such
-  an animal's leaving is written down, that no tag is shared within a sex or reused within a day,
-  and that lines give the sex if bulls and cows share tags. Otherwise it can be taken for another
-  animal, and a calf can get a wrong parent.
+- Reading the command line and the files is only tested. That includes refusing an option that's
+  given twice, matching column names, and reading the five words for an unknown parent as blanks.
+- So is handing the text to the output, and that a crash never leaves half a file.
+- So are the output's other columns, including `percent` and the note "could be higher".
+- So are the warnings and the exit codes, and that a refused fact stops the run.
+- Tests alone check just where a parent moves up to, and which lines of a loop are listed.
+- Tests alone check that no wrong parent is given when birth or purchase lines are missing. They
+  assume that such an animal's leaving is written down, that no tag is shared within a sex or reused
+  within a day, and that lines give the sex if bulls and cows share tags. Otherwise it can be taken
+  for another animal, and a calf can get a wrong parent.
 
 The tests include Wright's path method, 70 years of a 200-cow herd, which takes well under a second,
 and simulated farms that know each calf's true parents. Those have busy days, stored semen, cows
@@ -368,3 +376,6 @@ bought in calf, shared tags, missing lines, lines typed twice and true facts, in
 animals' parents, and their CSV is read back and checked. The count of sales and deaths is also
 compared with a plain model, and run on 3,000 cows with one tag. The ten seconds are tested on 70
 years of untagged calves, retagged or sold in several ways. The 1 GB was only measured by hand.
+
+To run the proofs and the tests, use `stet prove --thorough` and `stet test --thorough --scripts`.
+The tests of whole commands are in [src/commands](src/commands), with one file for each topic.
