@@ -209,7 +209,7 @@ If there's any `semen` line, those lines are the whole list, and `semen` alone s
 stored. A recorded bull who isn't listed is judged as if the service were `natural`, in births and
 in matings, even where it says `ai`.
 
-A line is bad if it can't be read, a name fits no animal or several, the parent is impossible, or
+A fact is bad if it can't be read, a name fits no animal or several, the parent is impossible, or
 the calf already has another stated. If the facts would make an animal its own ancestor, every
 `sire` and `dam` line in that loop is bad.
 

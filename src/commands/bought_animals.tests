@@ -237,7 +237,8 @@ test "a dam who moves up brings her own sire, in the pedigree and in matings" wi
       "3,2,0,F,30,30,purchase,1995-01-01,6,sire stated",
       "4,0,3,F,12,12,purchase,1990-01-01,3,dam stated",
       "5,0,0,M,7,7,purchase,1991-01-01,4,",
-      "6,0,4,F,20,20,birth,1993-03-01,5,sire tag 7 could mean animal 1 (line 2) or animal 5 (line 4)",
+      "6,0,4,F,20,20,birth,1993-03-01,5,"
+        + "sire tag 7 could mean animal 1 (line 2) or animal 5 (line 4)",
     ]
     expect run.stderr.lines()[0] == "r:4: warning: tag 7 may still be worn by animal 1 (line 2)"
 
